@@ -1,0 +1,65 @@
+// Splits a whole number of units in proportion to some weights, by the largest remainder.
+
+// Whether each share is less than one unit from its exact part of what was shared.
+pub spec fn is_proportional(shares: [Int], weights: [Int]) -> Bool {
+  shares.size == weights.size and every i in 0..weights.size {
+    error = shares.sum() * weights[i] - shares[i] * weights.sum()
+    weights.sum() == 0 or -weights.sum() < error < weights.sum()
+  }
+}
+
+// Each share is first rounded down. The units that are left go one at a time to whichever share is
+// furthest short of its exact part, and to the earliest if there's a tie.
+pub fn split(amount: Int, weights: [Int]) -> List<Int> {
+  proved require every weight in weights { weight >= 0 }
+  proved require 0 < amount <= weights.sum()
+  claim result.size == weights.size and result.sum() == amount
+  claim every i in 0..weights.size { 0 <= result[i] <= weights[i] }
+  claim is_proportional(result, weights)
+
+  whole = weights.sum()
+
+  // A shortfall is counted in parts, of which a unit has `whole`.
+  var shares = List<Int>(), shortfalls = List<Int>()
+  for at, weight in weights {
+    invariant shares.size == at and shortfalls.size == at
+    invariant shortfalls.sum() == amount * weights[..at].sum() - shares.sum() * whole
+    invariant every i in 0..at {
+      shortfalls[i] == amount * weights[i] - shares[i] * whole and 0 <= shortfalls[i] < whole
+    }
+
+    exact = i128(amount) * weight
+    shares.push(Int(exact / whole))
+    shortfalls.push(Int(exact % whole))
+  }
+
+  prove shares.sum() <= amount
+  for shared in shares.sum()..amount {
+    invariant shares.sum() == shared and shortfalls.sum() == (amount - shared) * whole
+    invariant every i in 0..weights.size {
+      shortfalls[i] == amount * weights[i] - shares[i] * whole and -whole < shortfalls[i] < whole
+    }
+
+    neediest = position_of_largest(shortfalls)
+    prove shortfalls[neediest] > 0
+    shares[neediest] += 1
+    shortfalls[neediest] -= whole
+  }
+
+  shares
+}
+
+// If several are the largest, this is the first of them.
+pub fn position_of_largest(numbers: [Int]) -> Size {
+  proved require not numbers.is_empty()
+  claim result < numbers.size
+  claim every number in numbers { number <= numbers[result] }
+  claim every i in 0..result { numbers[i] < numbers[result] }
+
+  var best: Size = 0
+  for at, number in numbers {
+    if number > numbers[best] { best = at }
+  }
+
+  best
+}
