@@ -1,0 +1,108 @@
+// What an analyst enters, and how a request becomes a rate.
+
+// A rate is a whole number of units. One unit raises $1 from this many dollars of assessed value,
+// so it's a thousandth of a mill.
+pub const dollars_per_unit = 1_000_000
+
+// These limits keep every sum within an Int, and the chart within what a browser draws quickly.
+pub const max_areas = 200
+pub const max_districts = 100
+pub const max_value = 1_000_000_000_000
+pub const max_request = 50_000_000_000
+pub const lowest_priority = 20
+
+pub type Value = Int where 1 <= it <= max_value
+pub type Request = Int where 0 <= it <= max_request
+
+// The highest cap would take all that a property is worth.
+pub type Cap = Int where 0 <= it <= dollars_per_unit
+
+// Priority 1 is the highest, so a larger number is cut sooner.
+pub type Priority = Int where 1 <= it <= lowest_priority
+
+pub table Kind | label: Str {
+  school       | "School"
+  fire         | "Fire"
+  park         | "Park"
+  library      | "Library"
+  hospital     | "Hospital"
+  other        | "Other"
+}
+
+// A neighborhood in which every property pays the same districts.
+pub data Area { key id: Int, name: Text, value: Value, own_cap: Cap? = none }
+
+pub data District {
+  key id: Int,
+  name: Text,
+  kind: Kind,
+  request: Request,
+  priority: Priority,
+  area_ids: Set<Int>,
+}
+
+pub data County { name: Text, cap: Cap, areas: List<Area>, districts: List<District> }
+  where areas.size <= max_areas and districts.size <= max_districts
+
+pub fn District.covers(self, area: Area) -> Bool { @area_ids.has(area.id) }
+
+pub fn County.cap_of(self, area: Area) -> Cap { area.own_cap else @cap }
+
+// The assessed value of a district's whole territory.
+pub fn County.tax_base(self, district: District) -> Int {
+  claim 0 <= result <= max_areas * max_value
+
+  @areas.sum(area => if district.covers(area) { area.value } else { 0 })
+}
+
+// The highest rate that raises no more than the request. A district with no territory has no rate.
+pub fn rate_for(request: Request, tax_base: Int) -> Int {
+  require tax_base >= 0
+  claim 0 <= result <= max_request * dollars_per_unit
+  claim result * tax_base <= request * dollars_per_unit
+  claim if tax_base == 0 {
+    result == 0
+  } else {
+    (result + 1) * tax_base > request * dollars_per_unit
+  }
+
+  if tax_base == 0 { 0 } else { request * dollars_per_unit / tax_base }
+}
+
+// What a rate raises, rounded down to a dollar.
+pub fn revenue(rate: Int, tax_base: Int) -> Int { Int(i128(rate) * tax_base / dollars_per_unit) }
+
+// Here and elsewhere, a list of rates has one for each district, in the county's order. There's
+// nowhere to keep a second rate for part of a district's territory.
+pub fn County.requested_rates(self) -> List<Int> {
+  claim result.size == @districts.size
+  claim every i in 0..result.size {
+    result[i] == rate_for(@districts[i].request, @tax_base(@districts[i]))
+  }
+
+  @districts.map(district => rate_for(district.request, @tax_base(district)))
+}
+
+// What each district charges in an area.
+pub fn County.charges(self, area: Area, rates: [Int]) -> List<Int> {
+  require rates.size == @districts.size
+  claim result.size == rates.size
+  claim every i in 0..rates.size {
+    result[i] == if @districts[i].area_ids.has(area.id) { rates[i] } else { 0 }
+  }
+
+  List.filled_by(rates.size, i => if @districts[i].covers(area) { rates[i] } else { 0 })
+}
+
+pub fn County.total_rate(self, area: Area, rates: [Int]) -> Int {
+  require rates.size == @districts.size
+
+  @charges(area, rates).sum()
+}
+
+// How far an area is over its cap. This is negative if it has room to spare.
+pub fn County.excess(self, area: Area, rates: [Int]) -> Int {
+  require rates.size == @districts.size
+
+  @total_rate(area, rates) - @cap_of(area)
+}

@@ -1,0 +1,42 @@
+import ./county { Area, County, District, Kind, Priority, Request }
+
+pub fn district(
+  id: Int,
+  name: Str,
+  kind: Kind,
+  request: Request,
+  priority: Priority,
+  area_ids: [Int],
+) -> District {
+  District { id, name, kind, request, priority, area_ids: Set.of(area_ids) }
+}
+
+// A county that's small enough to work by hand. These are its requested rates, in mills.
+//
+//              Priority   North   Middle   South
+//     Schools         1   6.000    6.000   6.000
+//     Fire            2   3.000    3.000
+//     Parks           3            2.000   2.000
+//     Library         3   1.000    1.000
+//     Total              10.000   12.000   8.000
+//     Cap                 8.500   10.000  10.000
+//
+// Middle is cut first, by 2.000, which leaves Parks at 0.667 and Library at 0.333. North is then
+// 0.833 over, which takes the rest of Library and 0.500 of Fire.
+pub fn small_county() -> County {
+  County {
+    name: "Small County",
+    cap: 10_000,
+    areas: [
+      Area { id: 11, name: "North", value: 100_000_000, own_cap: 8_500 },
+      Area { id: 12, name: "Middle", value: 200_000_000 },
+      Area { id: 13, name: "South", value: 300_000_000 },
+    ],
+    districts: [
+      district(21, "Schools", :school, 3_600_000, 1, [11, 12, 13]),
+      district(22, "Parks", :park, 1_000_000, 3, [12, 13]),
+      district(23, "Fire", :fire, 900_000, 2, [11, 12]),
+      district(24, "Library", :library, 300_250, 3, [11, 12]),
+    ],
+  }
+}
