@@ -1,4 +1,5 @@
 // What an analyst enters, and how a request becomes a rate.
+import ./law
 
 // A rate is a whole number of units. One unit raises $1 from this many dollars of assessed value,
 // so it's a thousandth of a mill.
@@ -58,7 +59,7 @@ pub fn County.tax_base(self, district: District) -> Int {
 // The highest rate that raises no more than the request. A district with no territory has no rate.
 pub fn rate_for(request: Request, tax_base: Int) -> Int {
   require tax_base >= 0
-  claim 0 <= result <= max_request * dollars_per_unit
+  claim result >= 0
   claim result * tax_base <= request * dollars_per_unit
   claim if tax_base == 0 {
     result == 0
@@ -86,10 +87,7 @@ pub fn County.requested_rates(self) -> List<Int> {
 // What each district charges in an area.
 pub fn County.charges(self, area: Area, rates: [Int]) -> List<Int> {
   require rates.size == @districts.size
-  claim result.size == rates.size
-  claim every i in 0..rates.size {
-    result[i] == if @districts[i].area_ids.has(area.id) { rates[i] } else { 0 }
-  }
+  claim result == law.charged(self, area, rates)
 
   List.filled_by(rates.size, i => if @districts[i].covers(area) { rates[i] } else { 0 })
 }
@@ -103,6 +101,7 @@ pub fn County.total_rate(self, area: Area, rates: [Int]) -> Int {
 // How far an area is over its cap. This is negative if it has room to spare.
 pub fn County.excess(self, area: Area, rates: [Int]) -> Int {
   require rates.size == @districts.size
+  claim result == law.over_cap(self, area, rates)
 
   @total_rate(area, rates) - @cap_of(area)
 }

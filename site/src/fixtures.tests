@@ -1,4 +1,4 @@
-import ./county { Area, County, District, Kind, Priority, Request }
+import ./county { Area, Cap, County, District, Kind, Priority, Request }
 
 pub fn district(
   id: Int,
@@ -39,4 +39,26 @@ pub fn small_county() -> County {
       district(24, "Library", :library, 300_250, 3, [11, 12]),
     ],
   }
+}
+
+// A generated county, with numbers so small that overlaps, ties and exhausted districts are common.
+pub data Sketch { areas: [AreaSketch; 4], districts: [DistrictSketch; 6], cap: u8 }
+pub data AreaSketch { wealth: Few, own_cap: u8? }
+pub data DistrictSketch { request: u8, priority: Few, covers: [Bool; 4] }
+pub type Few = Int where 1 <= it <= 3
+
+pub fn Sketch.county(self) -> County {
+  var county = County { name: "Sketch", cap: @cap, areas: [], districts: [] }
+  for id, area in @areas {
+    own_cap = area.own_cap.map(cap => Cap(cap))
+    county.areas.push(Area { id, name: "Area {id}", value: area.wealth * 700_001, own_cap })
+  }
+
+  for id, one in @districts {
+    area_ids = [0, 1, 2, 3].filter(at => one.covers[at])
+    request = Int(one.request) * 5
+    county.districts.push(district(id, "District {id}", :other, request, one.priority, area_ids))
+  }
+
+  county
 }

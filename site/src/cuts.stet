@@ -1,0 +1,107 @@
+// The cuts that bring every area within its cap, in the order that they're made.
+import ./county { Area, County, Priority }
+import ./ladder
+import ./law { are_rates, charged, is_furthest_over, is_lawful_cut, over_cap }
+import ./shares
+
+// `stages` has the requested rates, and then the rates after each cut. `cut_areas` has the position
+// of the area that each cut was made for.
+pub type Schedule {
+  pub readonly county: County,
+  pub readonly stages: List<List<Int>>,
+  pub readonly cut_areas: List<Size>,
+}
+  claim @stages.size == @cut_areas.size + 1
+  claim every rates in @stages { are_rates(@county, rates) }
+  claim law.are_requested(@county, @stages[0])
+  claim every n in 0..@cut_areas.size {
+    is_lawful_cut(@county, @cut_areas[n], @stages[n], @stages[n + 1])
+  }
+  // Every area ends at or below its cap, and no district ends above the rate that it asked for.
+  claim every area in @county.areas { over_cap(@county, area, @stages[@cut_areas.size]) <= 0 }
+  claim every i in 0..@county.districts.size { @stages[@cut_areas.size][i] <= @stages[0][i] }
+
+pub fn Schedule.cut_count(self) -> Size { @cut_areas.size }
+
+// Rates only fall, so an area that has been cut is never over its cap again.
+pub fn schedule(county: County) -> Schedule {
+  claim terminates
+  claim identical(result.county, county)
+  claim result.cut_count() <= county.areas.size
+
+  var rates = county.requested_rates()
+  var stages: List<List<Int>> = [rates], cut_areas = List<Size>()
+  while furthest_over(county, rates) is some(at) {
+    invariant stages.size == cut_areas.size + 1 and identical(stages[cut_areas.size], rates)
+    invariant law.are_requested(county, stages[0])
+    invariant every stage in stages { are_rates(county, stage) }
+    invariant every n in 0..cut_areas.size {
+      is_lawful_cut(county, cut_areas[n], stages[n], stages[n + 1])
+    }
+
+    invariant every i in 0..rates.size { rates[i] <= stages[0][i] }
+    invariant cut_areas.size + count_over(county, rates) <= county.areas.size
+    decreases count_over(county, rates)
+
+    after = cut_to_cap(county, county.areas[at], rates)
+    proof fewer_are_over(county, at, rates, after)
+    rates = after
+    stages.push(rates)
+    cut_areas.push(at)
+  }
+
+  Schedule { county, stages, cut_areas }
+}
+
+// Of areas that are equally far over, this is the first in the county's list.
+fn furthest_over(county: County, rates: [Int]) -> Size? {
+  require rates.size == county.districts.size
+  claim match result {
+    some(at) => at < county.areas.size and is_furthest_over(county, county.areas[at], rates)
+    none => every area in county.areas { over_cap(county, area, rates) <= 0 }
+  }
+
+  if county.areas.is_empty() { return none }
+  excesses = county.areas.map(area => county.excess(area, rates))
+  worst = shares.position_of_largest(excesses)
+  if excesses[worst] > 0 { worst } else { none }
+}
+
+fn cut_to_cap(county: County, area: Area, rates: [Int]) -> List<Int> {
+  proved require are_rates(county, rates) and over_cap(county, area, rates) > 0
+  claim are_rates(county, result) and over_cap(county, area, result) == 0
+  claim law.only_lowers(county, area, rates, result)
+  claim law.respects_priority(county, area, rates, result)
+  claim law.shares_fairly(county, area, rates, result)
+
+  priorities: List<Priority> = county.districts.map(district => district.priority)
+  trims = ladder.trims(county.excess(area, rates), county.charges(area, rates), priorities)
+  after = List.filled_by(rates.size, i => rates[i] - trims[i])
+  prove identical(law.falls(rates, after), trims)
+  proof ladder.sums_add(charged(county, area, after), trims, charged(county, area, rates))
+  after
+}
+
+spec fn count_over(county: County, rates: [Int]) -> Int {
+  require rates.size == county.districts.size
+
+  county.areas.count(area => over_cap(county, area, rates) > 0)
+}
+
+proof fn fewer_are_over(county: County, at: Size, before: [Int], after: [Int]) {
+  require is_lawful_cut(county, at, before, after)
+  claim count_over(county, after) < count_over(county, before)
+
+  prove every area in county.areas {
+    over_cap(county, area, after) <= over_cap(county, area, before)
+  } by {
+    sum_falls(charged(county, area, before), charged(county, area, after))
+  }
+}
+
+proof fn sum_falls(before: [Int], after: [Int]) {
+  require before.size == after.size and every i in 0..after.size { after[i] <= before[i] }
+  claim after.sum() <= before.sum()
+
+  if after.size > 0 { sum_falls(before[1..], after[1..]) }
+}

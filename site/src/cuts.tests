@@ -1,0 +1,83 @@
+import ./county { max_areas, max_districts, max_request, max_value }
+import ./fixtures { Sketch, district, small_county }
+
+test "the small county takes the two cuts that were worked by hand" {
+  made = schedule(small_county())
+  expect made.cut_areas == [1, 0]
+  expect made.stages[1] == [6_000, 667, 3_000, 333]
+  expect made.stages[2] == [6_000, 667, 2_500, 0]
+}
+
+test "an area is chosen by how far it's over its own cap, and not by its total" {
+  var county = small_county()
+  county.areas[2].own_cap = 5_000
+  expect schedule(county).cut_areas[0] == 2
+}
+
+test "of two areas that are equally far over, the first goes first" {
+  var county = small_county()
+  county.areas[0].own_cap = 8_000
+  expect schedule(county).cut_areas == [0]
+}
+
+test "an area that's exactly at its cap isn't cut" {
+  var county = County { ..small_county(), cap: 12_000 }
+  county.areas[0].own_cap = none
+  expect schedule(county).cut_areas.is_empty()
+}
+
+test "a county with no areas or no districts needs no cuts" {
+  expect schedule(County { ..small_county(), areas: [] }).stages[0] == [0, 0, 0, 0]
+  expect schedule(County { ..small_county(), districts: [] }).cut_areas.is_empty()
+}
+
+test "the largest requests don't overflow, on the smallest tax base or the largest" {
+  areas = List.filled_by(each(1, max_areas), id => Area { id, name: "A", value: 1 })
+  var county = County { name: "Extreme", cap: 1_000, areas, districts: [] }
+  if each(true, false) {
+    for edit area in county.areas { area.value = max_value }
+  }
+
+  everywhere = county.areas.map(area => area.id)
+  county.districts =
+    List.filled_by(max_districts, id => district(id, "D", :fire, max_request, 1, everywhere))
+  expect schedule(county).stages[1] == List.filled(max_districts, 10)
+}
+
+test "every cut is the one that a slow, plain model makes" (sketch: Sketch) {
+  county = sketch.county()
+  var rates = county.requested_rates()
+  var stages: List<List<Int>> = [rates]
+  while county.areas.min_by(area => -plain_excess(county, area, rates)) is some(area)
+      and plain_excess(county, area, rates) > 0 {
+    for priority in reverse 1..4 { trim_plainly(county, area, priority, edit rates) }
+    stages.push(rates)
+  }
+
+  expect schedule(county).stages == stages
+}
+
+fn plain_excess(county: County, area: Area, rates: [Int]) -> Int {
+  var excess = -(area.own_cap else county.cap)
+  for i, one in county.districts {
+    if one.area_ids.has(area.id) { excess += rates[i] }
+  }
+
+  excess
+}
+
+// Takes a unit at a time from whichever district of this priority is furthest short of its part.
+fn trim_plainly(county: County, area: Area, priority: Int, edit rates: List<Int>) {
+  var members = List<Int>()
+  for i, one in county.districts {
+    if one.priority == priority and one.area_ids.has(area.id) { members.push(i) }
+  }
+
+  before = copy rates
+  whole = members.sum(i => before[i])
+  amount = min(whole, plain_excess(county, area, before))
+  for _ in 0..amount {
+    next = members.min_by(i => (before[i] - rates[i]) * whole - amount * before[i])
+    rates[next else panic("somebody has a rate")] -= 1
+  }
+}

@@ -1,0 +1,98 @@
+// The rules of SPEC.md, as the claims state them. Nothing here runs. It's kept apart from the code
+// that it judges, so that one slip can't change both.
+import ./county { Area, County, Priority }
+import ./ladder { rung }
+import ./shares { is_proportional }
+
+// Each district has exactly one rate, and it isn't negative.
+pub spec fn are_rates(county: County, rates: [Int]) -> Bool {
+  rates.size == county.districts.size and every rate in rates { rate >= 0 }
+}
+
+// Each rate is the highest that raises no more than its district's request.
+pub spec fn are_requested(county: County, rates: [Int]) -> Bool {
+  rates.size == county.districts.size and every i in 0..rates.size {
+    district = county.districts[i]
+    base = county.areas.sum(area => if district.covers(area) { area.value } else { 0 })
+    if base == 0 {
+      rates[i] == 0
+    } else {
+      rates[i] * base <= district.request * 1_000_000 < (rates[i] + 1) * base
+    }
+  }
+}
+
+pub spec fn charged(county: County, area: Area, rates: [Int]) -> [Int] {
+  require rates.size == county.districts.size
+
+  range_list(0, rates.size)
+    .map(i => if county.districts[i].area_ids.has(area.id) { rates[i] } else { 0 })
+}
+
+pub spec fn over_cap(county: County, area: Area, rates: [Int]) -> Int {
+  require rates.size == county.districts.size
+
+  charged(county, area, rates).sum() - (area.own_cap else county.cap)
+}
+
+pub spec fn is_furthest_over(county: County, area: Area, rates: [Int]) -> Bool {
+  require rates.size == county.districts.size
+
+  over_cap(county, area, rates) > 0 and every other in county.areas {
+    over_cap(county, other, rates) <= over_cap(county, area, rates)
+  }
+}
+
+// No rate rises, and only the area's own districts are touched.
+pub spec fn only_lowers(county: County, area: Area, before: [Int], after: [Int]) -> Bool {
+  require before.size == county.districts.size and after.size == before.size
+
+  every i in 0..before.size {
+    after[i] == before[i] or (after[i] < before[i] and county.districts[i].covers(area))
+  }
+}
+
+// A district is only cut if every one of lower priority in the area is left with nothing.
+pub spec fn respects_priority(county: County, area: Area, before: [Int], after: [Int]) -> Bool {
+  require before.size == county.districts.size and after.size == before.size
+
+  every high in 0..before.size {
+    every low in 0..before.size {
+      is_lower = county.districts[low].priority > county.districts[high].priority
+      if after[high] < before[high] and is_lower and county.districts[low].covers(area) {
+        after[low] == 0
+      }
+    }
+  }
+}
+
+// The area's districts of one priority give in proportion to their rates.
+pub spec fn shares_fairly(county: County, area: Area, before: [Int], after: [Int]) -> Bool {
+  require before.size == county.districts.size and after.size == before.size
+
+  priorities = county.districts.map(district => district.priority)
+  every priority: Priority {
+    is_proportional(
+      rung(falls(before, after), priorities, priority),
+      rung(charged(county, area, before), priorities, priority),
+    )
+  }
+}
+
+pub spec fn falls(before: [Int], after: [Int]) -> [Int] {
+  require after.size == before.size
+
+  range_list(0, before.size).map(i => before[i] - after[i])
+}
+
+// `at` is the position of the area that the cut is made for.
+pub spec fn is_lawful_cut(county: County, at: Size, before: [Int], after: [Int]) -> Bool {
+  at < county.areas.size
+    and are_rates(county, before)
+    and are_rates(county, after)
+    and is_furthest_over(county, county.areas[at], before)
+    and over_cap(county, county.areas[at], after) == 0
+    and only_lowers(county, county.areas[at], before, after)
+    and respects_priority(county, county.areas[at], before, after)
+    and shares_fairly(county, county.areas[at], before, after)
+}
