@@ -1,4 +1,5 @@
 // What an analyst enters, and how a request becomes a rate.
+import json { Json }
 import ./law
 
 // A rate is a whole number of units. One unit raises $1 from this many dollars of assessed value,
@@ -45,9 +46,16 @@ pub data District {
 pub data County { name: Text, cap: Cap, areas: List<Area>, districts: List<District> }
   where areas.size <= max_areas and districts.size <= max_districts
 
+pub County is Json
+
 pub fn District.covers(self, area: Area) -> Bool { @area_ids.has(area.id) }
 
 pub fn County.cap_of(self, area: Area) -> Cap { area.own_cap else @cap }
+
+// The districts' positions, from the highest priority to the lowest.
+pub fn County.by_priority(self) -> List<Size> {
+  List.filled_by(@districts.size, at => Size(at)).sorted_by(at => @districts[at].priority)
+}
 
 // The assessed value of a district's whole territory.
 pub fn County.tax_base(self, district: District) -> Int {

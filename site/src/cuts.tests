@@ -1,5 +1,6 @@
 import ./county { max_areas, max_districts, max_request, max_value }
-import ./fixtures { Sketch, district, small_county }
+import ./examples { district }
+import ./fixtures { Sketch, small_county }
 
 test "the small county takes the two cuts that were worked by hand" {
   made = schedule(small_county())

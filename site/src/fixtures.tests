@@ -1,15 +1,5 @@
-import ./county { Area, Cap, County, District, Kind, Priority, Request }
-
-pub fn district(
-  id: Int,
-  name: Str,
-  kind: Kind,
-  request: Request,
-  priority: Priority,
-  area_ids: [Int],
-) -> District {
-  District { id, name, kind, request, priority, area_ids: Set.of(area_ids) }
-}
+import ./county { Area, Cap, County }
+import ./examples { district }
 
 // A county that's small enough to work by hand. These are its requested rates, in mills.
 //

@@ -1,0 +1,131 @@
+.scroller { overflow-x: auto; --label-width: 11.5rem; --area-width: 5rem }
+.chart { min-width: calc(var(--label-width) + var(--areas) * var(--area-width)) }
+
+.band {
+  display: grid;
+  grid-template-columns: var(--label-width) repeat(var(--areas), minmax(0, 1fr));
+}
+
+.label { position: sticky; left: 0; z-index: 3; grid-area: 1 / 1; background: var(--card) }
+
+.key {
+  display: flex;
+  flex-direction: column;
+  gap: 1rem;
+  padding: 2rem 1.25rem 0 0;
+  color: var(--muted-foreground);
+  font-size: 0.78rem;
+}
+.key ul { display: grid; gap: 0.4rem; margin: 0; padding: 0; list-style: none }
+.key li { display: flex; align-items: center; gap: 0.5rem; margin: 0 }
+.sample { flex: none; width: 1.4rem }
+.sample:not(.cap) { height: 0.85rem }
+
+/* The towers */
+
+.area { padding-top: 1.6rem; border-radius: 10px 10px 0 0; transition: background 0.3s }
+.area.is-cut, .spotlight { background: var(--spotlight) }
+
+.tower {
+  position: relative;
+  display: flex;
+  flex-direction: column-reverse;
+  align-items: center;
+  height: clamp(13rem, 100vh - 41rem, 24rem);
+  border-bottom: 1px solid var(--input);
+}
+.tower > div { flex: none; width: min(62%, 6rem); transition: height 0.6s ease 0.45s, bottom 0.4s }
+
+/* The area that's cut falls first, and the others follow it. */
+.is-cut .tower > div { transition-delay: 0s }
+
+.block {
+  display: grid;
+  place-content: center;
+  overflow: hidden;
+  background: var(--color);
+  box-shadow: inset 0 1px var(--card);
+  color: var(--on-color);
+  font-size: 0.7rem;
+}
+.block span { z-index: 2; padding-inline: 2px; background: var(--color); line-height: 1 }
+
+.removed { position: relative; outline: 1px dashed var(--muted-foreground); outline-offset: -1px }
+.removed.is-empty { outline: none }
+.removed span {
+  position: absolute;
+  bottom: 100%;
+  left: 50%;
+  z-index: 2;
+  translate: -50% -2px;
+  padding: 0 0.3rem;
+  border-radius: 4px;
+  background: var(--foreground);
+  color: var(--card);
+  font-size: 0.7rem;
+  font-weight: 600;
+}
+
+.overflow {
+  background: repeating-linear-gradient(135deg, #d92d2080 0 2px, #d92d2018 2px 7px);
+  pointer-events: none;
+}
+.cap { border-top: 2px solid var(--over) }
+.tower > .overflow { position: absolute; width: min(82%, 7.5rem) }
+.tower > .block { position: relative }
+.tower > .cap { position: absolute; z-index: 1; width: 100%; pointer-events: none }
+
+.caption { display: grid; justify-items: center; padding: 0.5rem 0 0.75rem; text-align: center; line-height: 1.3 }
+.caption > * { max-width: 100%; overflow-wrap: anywhere }
+.caption strong { font-size: 0.82rem }
+.caption small { margin-bottom: 0.25rem; color: var(--muted-foreground); font-size: 0.7rem }
+.caption :global(.badge) { padding-inline: 0.35rem; font-size: 0.68rem }
+.total { font-size: 0.95rem }
+
+/* The districts' lines */
+
+.territory { border-top: 1px solid color-mix(in srgb, var(--border) 60%, transparent) }
+.territory .label { display: flex; align-items: center; gap: 0.45rem; height: 1.65rem; padding-right: 0.5rem; font-size: 0.8rem }
+.name { flex: 1; overflow: hidden; text-overflow: ellipsis; white-space: nowrap }
+.rate { color: var(--muted-foreground) }
+.is-trimmed .label { font-weight: 700 }
+.is-trimmed .rate { color: var(--destructive) }
+
+.rank {
+  flex: none;
+  width: 1.15rem;
+  border-radius: 4px;
+  background: var(--color);
+  color: var(--on-color);
+  font-size: 0.7rem;
+  font-weight: 600;
+  text-align: center;
+}
+
+.spotlight, .line, .stop { grid-row: 1; grid-column: calc(var(--from) + 2) / span var(--span, 1) }
+.line { align-self: center; height: 2px; margin-inline: calc(50% / var(--span)); background: var(--color) }
+.is-trimmed .line { height: 5px }
+
+.stop { position: relative; place-self: center; width: 10px; height: 10px; border-radius: 50%; background: var(--color); transition: scale 0.3s }
+.is-trimmed .stop { scale: 1.5 }
+.is-trimmed .is-origin { border: 2.5px solid var(--color); background: var(--card); scale: 1.9 }
+
+.pulse {
+  position: absolute;
+  inset: 0;
+  border-radius: 50%;
+  background: var(--color);
+  opacity: 0;
+  animation: pulse 0.9s ease-out calc(var(--distance) * 0.2s);
+}
+@keyframes pulse { from { opacity: 0.8 } to { scale: 3 } }
+
+@media (max-width: 40rem) {
+  .scroller { --label-width: 9rem; --area-width: 4.6rem }
+  .territory .label { gap: 0.3rem; font-size: 0.7rem }
+}
+
+@media (prefers-reduced-motion: reduce) {
+  .tower > div, .stop { transition: none }
+  .pulse { animation: none }
+}

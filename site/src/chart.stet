@@ -1,0 +1,147 @@
+// A tower of rates for each area. Under the towers, a line for each district joins the areas that
+// it covers, so that a cut can be followed from one area into the others.
+import ./colors { Swatch, color_class }
+import ./county { Area, County }
+import ./cuts { Schedule }
+import ./figures { mills, percent_of }
+
+// A block that's shorter than this has no room for its rate.
+const least_labeled_percent = 6.0
+
+// Shows the county once `cuts_made` cuts have been made, and marks what the last of them changed.
+pub view Chart(schedule: Schedule, cuts_made: Size) {
+  live county = schedule.county
+  live rates = schedule.stages[cuts_made]
+  live before = schedule.stages[max(cuts_made - 1, 0)]
+  live cut_area: Size? = if cuts_made > 0 { schedule.cut_areas[cuts_made - 1] } else { none }
+  live top = top_of_scale(@county, schedule.stages[0], @before)
+
+  <div class="scroller" role="group" aria-label="Rates by area" tabindex="0">
+    <div class="chart" style.--areas={@county.areas.size}>
+      <div class="band">
+        <Key/>
+        for at, area in @county.areas {
+          <div class="area" class.is-cut={@cut_area == at}>
+            <Tower county={@county} area={area} rates={@rates} before={@before} top={@top}/>
+            <Caption county={@county} area={area} rates={@rates}/>
+          </div>
+        }
+      </div>
+      for at in @county.by_priority() key @county.districts[at].id {
+        <Territory
+          county={@county}
+          at={at}
+          rate={@rates[at]}
+          before={@before[at]}
+          cut_area={@cut_area}
+        />
+      }
+    </div>
+  </div>
+}
+
+// The scale holds still from cut to cut, unless an outsized request would flatten the later steps.
+fn top_of_scale(county: County, requested: [Int], shown: [Int]) -> Int {
+  highest_cap = county.areas.map(area => county.cap_of(area)).max() else 0
+  steady = tallest(county, requested).clamp(highest_cap, 2 * highest_cap)
+  max(steady, tallest(county, shown))
+}
+
+fn tallest(county: County, rates: [Int]) -> Int {
+  county.areas.map(area => county.total_rate(area, rates)).max() else 0
+}
+
+view Key() {
+  <div class="label key">
+    <ul>
+      <li><span class="sample cap"></span>"Cap"</li>
+      <li><span class="sample overflow"></span>"Over the cap"</li>
+      <li><span class="sample removed"></span>"Just removed"</li>
+    </ul>
+    <p>"Rates are in mills: dollars per $1,000 of assessed value."</p>
+  </div>
+}
+
+view Tower(county: County, area: Area, rates: [Int], before: [Int], top: Int) {
+  live total = county.total_rate(area, rates)
+  live cap = county.cap_of(area)
+  live fall = county.total_rate(area, before) - @total
+
+  <div
+    class="tower"
+    role="img"
+    aria-label="{area.name}: {mills(@total)} mills, capped at {mills(@cap)}"
+  >
+    <div
+      class="overflow"
+      style.bottom="{percent_of(@cap, top)}%"
+      style.height="{percent_of(max(@total - @cap, 0), top)}%"
+    ></div>
+    for at in county.by_priority() key county.districts[at].id {
+      district = county.districts[at]
+      if not district.covers(area) { continue }
+      <div
+        class="block {color_class(county, district)}"
+        style.height="{percent_of(rates[at], top)}%"
+        data-tip="{district.name}: {mills(rates[at])}"
+      >
+        if percent_of(rates[at], top) >= least_labeled_percent { <span>{mills(rates[at])}</span> }
+      </div>
+    }
+    <div class="removed" class.is-empty={@fall == 0} style.height="{percent_of(@fall, top)}%">
+      if @fall > 0 { <span>"−{mills(@fall)}"</span> }
+    </div>
+    <div class="cap" style.bottom="{percent_of(@cap, top)}%"></div>
+  </div>
+}
+
+view Caption(county: County, area: Area, rates: [Int]) {
+  <div class="caption">
+    <strong>{area.name}</strong>
+    <span class="total">{mills(county.total_rate(area, rates))}</span>
+    <small>"cap {mills(county.cap_of(area))}"</small>
+    <Standing excess={county.excess(area, rates)}/>
+  </div>
+}
+
+pub view Standing(excess: Int) {
+  if excess > 0 {
+    <span class="badge danger">"{mills(excess)} over"</span>
+  } else if excess == 0 {
+    <span class="badge success">"At cap"</span>
+  } else {
+    <span class="badge">"{mills(-excess)} under"</span>
+  }
+}
+
+// The line of the district at this position, with a stop under each area that it covers.
+view Territory(county: County, at: Size, rate: Int, before: Int, cut_area: Size?) {
+  live district = county.districts[at]
+  live first = county.areas.find_where(area => @district.covers(area))
+  live last = county.areas.find_last_where(area => @district.covers(area))
+
+  <div class="band territory {color_class(county, @district)}" class.is-trimmed={rate < before}>
+    <div class="label">
+      <span class="rank" data-tip="Priority {@district.priority}">"{@district.priority}"</span>
+      <span class="name">{@district.name}</span>
+      <span class="rate">{mills(rate)}</span>
+    </div>
+    if cut_area is some(column) { <div class="spotlight" style.--from={column}></div> }
+    if @first is some(from) and @last is some(to) {
+      <div class="line" style.--from={from} style.--span={to - from + 1}></div>
+    }
+    for column, area in county.areas {
+      if not @district.covers(area) { continue }
+      <div
+        class="stop"
+        class.is-origin={cut_area == column}
+        role="img"
+        aria-label="Covers {area.name}"
+        style.--from={column}
+        style.--distance={(column - (cut_area else column)).abs()}
+      >
+        if rate < before { <span class="pulse" key={rate}></span> }
+      </div>
+    }
+  </div>
+}

@@ -1,0 +1,38 @@
+import test_tabs { css }
+import ./browsing { open_county }
+import ./fixtures { small_county }
+
+test "each area shows its districts' rates, their total and its cap" with test_tabs {
+  tab = open_county(small_county())
+  expect tab.texts(css(".area:nth-child(2) .block")) == ["6.000", "3.000", "1.000"]
+  expect tab.texts(css(".caption .total")) == ["10.000", "12.000", "8.000"]
+  expect tab.texts(css(".caption small")) == ["cap 8.500", "cap 10.000", "cap 10.000"]
+  expect tab.texts(css(".caption .badge")) == ["1.500 over", "2.000 over", "2.000 under"]
+}
+
+test "districts are listed by priority, each with a stop in the areas that it covers"
+    with test_tabs {
+  tab = open_county(small_county())
+  expect tab.texts(css(".territory .name")) == ["Schools", "Fire", "Parks", "Library"]
+  expect tab.texts(css(".territory .rate")) == ["6.000", "3.000", "2.000", "1.000"]
+  expect tab.count(css(".kind-park .stop")) == 2
+  stop = tab.bounding_box(css(".kind-park [aria-label='Covers South']"))
+  south = tab.bounding_box(css(".area:nth-child(4)"))
+  expect south.x < stop.x < south.x + south.width
+}
+
+test "a tower is drawn to scale against its cap" with test_tabs {
+  tab = open_county(small_county())
+  schools = tab.bounding_box(css(".area:nth-child(2) .kind-school"))
+  overflow = tab.bounding_box(css(".area:nth-child(2) .overflow"))
+  cap = tab.bounding_box(css(".area:nth-child(2) .cap"))
+  mill = schools.height / 6.0
+  expect (overflow.height - 1.5 * mill).abs() < 1.0
+  expect (schools.y - (cap.y + cap.height) - 2.5 * mill).abs() < 1.0
+}
+
+test "an outsized request stops setting the scale once it has been cut" {
+  huge = [900_000, 0, 0, 0]
+  expect top_of_scale(small_county(), huge, huge) == 900_000
+  expect top_of_scale(small_county(), huge, [8_500, 0, 0, 0]) == 20_000
+}
