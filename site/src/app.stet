@@ -1,11 +1,11 @@
 import widgets/tooltips
-import ./chart { Chart }
+import ./cuts_screen { CutsScreen }
 import ./workspace
 
 view Page() {
   <main class="page">
     <h1>{workspace.county.name}</h1>
-    <section class="panel"><Chart schedule={workspace.schedule} cuts_made={0}/></section>
+    <CutsScreen schedule={workspace.schedule}/>
     <tooltips.Tooltips/>
   </main>
 }

@@ -1,0 +1,42 @@
+import test_tabs { BrowserTab, css, wait }
+import ./browsing { open_county }
+import ./fixtures { small_county }
+
+with test_tabs
+
+fn current(tab: BrowserTab) -> Text { tab.texts(css("[aria-current=step]")).join(",") }
+
+test "each step lowers a district's rate in every area that it covers" {
+  tab = open_county(small_county())
+  expect tab.is_disabled("Previous cut")
+  tab.click("Next cut")
+  expect tab.texts(css(".is-cut strong")) == ["Middle"]
+  expect tab.texts(css(".caption .total")) == ["9.333", "10.000", "6.667"]
+  expect tab.texts(css(".removed span")) == ["−0.667", "−2.000", "−1.333"]
+  expect tab.texts(css(".is-trimmed .name")) == ["Parks", "Library"]
+  tab.click("Next cut")
+  expect tab.texts(css(".caption .badge")) == ["At cap", "0.833 under", "3.333 under"]
+  expect tab.texts(css(".territory .rate")) == ["6.000", "2.500", "0.667", "0.000"]
+  expect tab.texts(css(".removed span")) == ["−0.833", "−0.833"]
+  expect tab.is_disabled("Next cut")
+  tab.click("Previous cut")
+  expect current(tab) == "1. Middle"
+}
+
+test "Play goes to the last cut, and then from the beginning again" {
+  tab = open_county(small_county())
+  tab.click("Play")
+  expect current(tab) == "1. Middle"
+  wait(4s)
+  expect current(tab) == "2. North"
+  tab.click("Play")
+  expect current(tab) == "Requests"
+}
+
+test "pausing or choosing a step stops the playing" {
+  tab = open_county(small_county())
+  tab.click("Play")
+  tab.click(each("Pause", "1. Middle"))
+  wait(10s)
+  expect current(tab) == "1. Middle"
+}

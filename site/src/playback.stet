@@ -1,0 +1,41 @@
+// How far through the cuts the analyst has stepped.
+import ./workspace
+
+const time_per_cut = 3s
+
+var wanted: Size = 0
+
+// The county can change a moment before `start_over` hears of it.
+pub live cuts_made: Size = min(@wanted, workspace.schedule.cut_count())
+pub live is_at_end = @cuts_made == workspace.schedule.cut_count()
+pub live is_playing = play.running
+
+// A changed county has different cuts, so the old place among them means nothing.
+task start_over {
+  restart on workspace.county
+
+  go_to(0)
+}
+
+pub fn go_to(cut: Int) {
+  play.stop()
+  @wanted = cut.clamp(0, workspace.schedule.cut_count())
+}
+
+pub fn forward() { go_to(@cuts_made + 1) }
+
+pub fn back() { go_to(@cuts_made - 1) }
+
+pub fn play_or_pause() {
+  if @is_playing { play.stop() } else { play() }
+}
+
+action play() {
+  skip if running
+
+  @wanted = if @is_at_end { 0 } else { @cuts_made + 1 }
+  while not @is_at_end {
+    await sleep(time_per_cut)
+    @wanted += 1
+  }
+}
