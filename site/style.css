@@ -39,3 +39,24 @@ html, body { background: var(--paper); font-variant-numeric: tabular-nums }
 .shade-2 { --color: oklch(0.83 var(--chroma) calc(var(--hue) + 18)); --on-color: #14110d }
 
 .swatch { display: inline-block; flex: none; width: 0.7rem; height: 0.7rem; margin-right: 0.45rem; border-radius: 3px; background: var(--color) }
+
+/* A wide panel, and the one beside it that explains it */
+
+.beside { display: grid; grid-template-columns: minmax(0, 1fr); align-items: start; gap: 0.9rem }
+@media (min-width: 68rem) { .beside { grid-template-columns: minmax(0, 1fr) clamp(20rem, 26vw, 24rem) } }
+
+.panel > * { margin-block: 0 }
+.panel h3 { font-family: var(--font-sans); font-size: 0.88rem; letter-spacing: 0 }
+.panel > p, .panel header p { color: var(--muted-foreground); font-size: 0.88rem }
+.panel > h3 + p { margin-top: -0.6rem }
+.page .eyebrow { color: var(--primary-text); font-size: 0.72rem; font-weight: 700; letter-spacing: 0.08em; text-transform: uppercase }
+
+.ledger { margin: 0; padding: 0; font-size: 0.88rem; line-height: 1.25; list-style: none }
+.ledger > li { display: flex; align-items: center; gap: 0.75rem; margin: 0; padding-block: 0.35rem; border-top: 1px solid var(--border) }
+.ledger > li > div { flex: 1; min-width: 0; overflow-wrap: anywhere }
+.ledger small { display: block; color: var(--muted-foreground); font-size: 0.76rem }
+.ledger b { white-space: nowrap }
+h3 + .ledger { margin-top: 0.4rem }
+
+.note { padding: 0.7rem 0.85rem; border-radius: 8px; background: var(--spotlight); font-size: 0.88rem; overflow-wrap: anywhere }
+.note.is-good { background: var(--success-soft) }

@@ -3,6 +3,7 @@ import icons { Icon }
 import ./chart { Chart }
 import ./cuts { Schedule }
 import ./playback
+import ./story { Story }
 
 pub view CutsScreen(schedule: Schedule) {
   <div class="beside">
@@ -13,6 +14,7 @@ pub view CutsScreen(schedule: Schedule) {
       </div>
       <Chart schedule={schedule} cuts_made={playback.cuts_made}/>
     </section>
+    <Story schedule={schedule} cuts_made={playback.cuts_made}/>
   </div>
 }
 

@@ -1,0 +1,112 @@
+// Tells the current step in words, beside the chart.
+import ./chart { Standing }
+import ./colors { Swatch }
+import ./county { County }
+import ./cuts { Schedule }
+import ./effects { Ripple, Tier }
+import ./figures { dollars, mills }
+
+pub view Story(schedule: Schedule, cuts_made: Size) {
+  <aside class="panel story" aria-label="This step">
+    if cuts_made == 0 {
+      <Requests schedule={schedule}/>
+    } else {
+      <Cut schedule={schedule} cut={cuts_made}/>
+    }
+    <Outlook schedule={schedule} cuts_made={cuts_made}/>
+  </aside>
+}
+
+view Requests(schedule: Schedule) {
+  county = schedule.county
+
+  <hgroup><p class="eyebrow">"Before any cuts"</p><h2>"Requests become rates"</h2></hgroup>
+  <p>
+    "Each district's request is divided by the value of all the areas that it covers, and rounded "
+    "down to 0.001 mill. Where districts overlap, their rates stack up."
+  </p>
+  <ul class="ledger">
+    for at in county.by_priority() {
+      district = county.districts[at]
+      <li>
+        <div>
+          <Swatch county={county} district={district}/>{district.name}
+          <small>"{dollars(district.request)} ÷ {dollars(county.tax_base(district))}"</small>
+        </div>
+        <b>{mills(schedule.stages[0][at])}</b>
+      </li>
+    }
+  </ul>
+}
+
+view Cut(schedule: Schedule, cut: Size) {
+  live made = effects.of_cut(schedule, cut)
+
+  <hgroup>
+    <p class="eyebrow">"Cut {cut} of {schedule.cut_count()}"</p>
+    <h2>"{@made.area.name} sheds {mills(@made.excess)} mills"</h2>
+  </hgroup>
+  <p>"No area was further over its cap. Its lowest priority gives first."</p>
+  for tier in @made.tiers { <TierTrims county={schedule.county} tier={tier}/> }
+  <h3>"Where else it lands"</h3>
+  if @made.ripples.is_empty() {
+    <p>"Nowhere. The districts that were trimmed cover no other area."</p>
+  } else {
+    <p>"A district charges one rate everywhere, so these totals fall too."</p>
+    <ul class="ledger ripples">
+      for ripple in @made.ripples key ripple.area.id { <RippleRow ripple={ripple}/> }
+    </ul>
+  }
+}
+
+fn fate_of(tier: Tier) -> Text {
+  if tier.had() == 0 { return "has nothing left to give" }
+  if tier.gave() == tier.had() { return "gives all of its {mills(tier.had())}" }
+  manner = if tier.trims.size > 1 { ", in proportion" } else { "" }
+  "gives {mills(tier.gave())} of its {mills(tier.had())}{manner}"
+}
+
+view TierTrims(county: County, tier: Tier) {
+  <div class="tier">
+    <h3>"Priority {tier.priority} {fate_of(tier)}"</h3>
+    <ul class="ledger">
+      for trim in tier.trims key trim.district.id {
+        <li>
+          <div>
+            <Swatch county={county} district={trim.district}/>{trim.district.name}
+            <small>"{mills(trim.before)} → {mills(trim.after)}"</small>
+          </div>
+          if trim.dollars > 0 { <b class="danger">"−{dollars(trim.dollars)}"</b> }
+        </li>
+      }
+    </ul>
+  </div>
+}
+
+view RippleRow(ripple: Ripple) {
+  <li>
+    <div>{ripple.area.name}</div>
+    match ripple.outcome() {
+      :cleared => <span class="badge success">"No longer over"</span>
+      :still_over => <Standing excess={ripple.excess}/>
+      :was_within => <span class="badge">"Wasn't over"</span>
+    }
+    <b>"−{mills(ripple.fall)}"</b>
+  </li>
+}
+
+view Outlook(schedule: Schedule, cuts_made: Size) {
+  county = schedule.county
+  rates = schedule.stages[cuts_made]
+
+  <div class="note" class.is-good={cuts_made == schedule.cut_count()} role="status">
+    if schedule.cut_areas.get(cuts_made) is some(at) {
+      next = county.areas[at]
+      over = county.areas.count(area => county.excess(area, rates) > 0)
+      <strong>"{over.with_noun("area is", "areas are")} over the cap. "</strong>
+      "{next.name} is next, at {mills(county.excess(next, rates))} over."
+    } else {
+      <strong>"Every area is at or below its cap."</strong>
+    }
+  </div>
+}

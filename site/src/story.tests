@@ -1,0 +1,47 @@
+import test_tabs { css }
+import ./browsing { open_county }
+import ./fixtures { small_county }
+
+with test_tabs
+
+test "the first step shows how each rate was worked out, and which area is next" {
+  tab = open_county(small_county())
+  expect tab.texts(css(".story small"))[2] == "$1,000,000 ÷ $500,000,000"
+  expect tab.texts(css(".story b")) == ["6.000", "3.000", "2.000", "1.000"]
+  expect tab.texts(css(".note")) == ["2 areas are over the cap. Middle is next, at 2.000 over."]
+}
+
+test "a shared cut is followed into the other areas" {
+  tab = open_county(small_county())
+  tab.click("Next cut")
+  expect tab.is_visible("Middle sheds 2.000 mills")
+  expect tab.texts(css(".tier h3")) == ["Priority 3 gives 2.000 of its 3.000, in proportion"]
+  expect tab.texts(css(".tier small")) == ["2.000 → 0.667", "1.000 → 0.333"]
+  expect tab.texts(css(".tier b")) == ["−$666,500", "−$200,100"]
+  expect tab.texts(css(".ripples li > *"))
+    == ["North", "0.833 over", "−0.667", "South", "Wasn't over", "−1.333"]
+}
+
+test "a cut that climbs shows the exhausted priority first" {
+  tab = open_county(small_county())
+  tab.click("2. North")
+  expect tab.texts(css(".tier h3"))
+    == ["Priority 3 gives all of its 0.333", "Priority 2 gives 0.500 of its 3.000"]
+  expect tab.texts(css(".ripples li > *")) == ["Middle", "Wasn't over", "−0.833"]
+  expect tab.is_visible("Every area is at or below its cap.")
+}
+
+test "an area that another's cut brings just to its cap needs no cut of its own" {
+  var county = small_county()
+  county.areas[0].own_cap = 9_333
+  tab = open_county(county)
+  tab.click("Next cut")
+  expect tab.texts(css(".ripples .badge")) == ["No longer over", "Wasn't over"]
+  expect tab.is_disabled("Next cut")
+}
+
+test "a priority that an earlier cut exhausted is said to have nothing left" {
+  tab = open_county(County { ..small_county(), cap: 9_000 })
+  tab.click("2. North")
+  expect tab.texts(css(".tier h3"))[0] == "Priority 3 has nothing left to give"
+}
