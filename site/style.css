@@ -7,6 +7,7 @@
   --paper: light-dark(#f6f3ec, #131211);
   --spotlight: light-dark(#fdf3d3, #37301c);
   --over: light-dark(#c4281c, #ff7a6e);
+  --hatching: repeating-linear-gradient(135deg, #e5484d90 0 2px, #e5484d20 2px 6px);
 }
 
 html, body { background: var(--paper); font-variant-numeric: tabular-nums }
@@ -16,6 +17,7 @@ html, body { background: var(--paper); font-variant-numeric: tabular-nums }
 .page h2 { font-size: 1.35rem; line-height: 1.2; overflow-wrap: anywhere }
 
 .panel {
+  --background: var(--card);
   display: grid;
   grid-template-columns: minmax(0, 1fr);
   align-content: start;
@@ -45,7 +47,7 @@ html, body { background: var(--paper); font-variant-numeric: tabular-nums }
 .beside { display: grid; grid-template-columns: minmax(0, 1fr); align-items: start; gap: 0.9rem }
 @media (min-width: 68rem) { .beside { grid-template-columns: minmax(0, 1fr) clamp(20rem, 26vw, 24rem) } }
 
-.panel > * { margin-block: 0 }
+.panel > *, .page h1, .page h2 { margin-block: 0 }
 .panel h3 { font-family: var(--font-sans); font-size: 0.88rem; letter-spacing: 0 }
 .panel > p, .panel header p { color: var(--muted-foreground); font-size: 0.88rem }
 .panel > h3 + p { margin-top: -0.6rem }
@@ -60,3 +62,12 @@ h3 + .ledger { margin-top: 0.4rem }
 
 .note { padding: 0.7rem 0.85rem; border-radius: 8px; background: var(--spotlight); font-size: 0.88rem; overflow-wrap: anywhere }
 .note.is-good { background: var(--success-soft) }
+
+.panel > header { display: flex; flex-wrap: wrap; align-items: center; justify-content: space-between; gap: 0.5rem }
+
+.totals { display: grid; grid-template-columns: repeat(auto-fit, minmax(9rem, 1fr)); gap: 0.5rem }
+.totals div { padding: 0.6rem 0.8rem; border-radius: 8px; background: var(--paper) }
+.totals dt { color: var(--muted-foreground); font-size: 0.8rem; font-weight: 400 }
+.totals dd { margin: 0; font-size: 1.25rem; font-weight: 700; overflow-wrap: anywhere }
+
+@media screen { .rates, .area-totals { max-height: 40rem } }

@@ -5,7 +5,8 @@ import ./cuts { Schedule }
 // What one cut took from a district. Cuts are numbered from 1, as they are on the page.
 pub data Loss { key cut: Int, area: Area, before: Int, after: Int, dollars: Int }
 
-// `rounding` is what was lost when the request was rounded down to a whole rate.
+// `rounding` is what was lost when the request was rounded down to a whole rate. `untaxed` is the
+// request of a district that covers no area.
 pub data Account {
   district: District,
   tax_base: Int,
@@ -13,6 +14,7 @@ pub data Account {
   rate: Int,
   levied: Int,
   rounding: Int,
+  untaxed: Int,
   losses: List<Loss>,
 }
 
@@ -27,18 +29,24 @@ pub fn account(schedule: Schedule, at: Size, cuts_made: Size) -> Account {
   // Every dollar is explained, and nobody levies more than they asked for.
   claim identical(result.district, schedule.county.districts[at])
   claim result.district.request
-    == result.levied + result.rounding + result.losses.sum(loss => loss.dollars)
+    == result.levied + result.rounding + result.untaxed + result.losses.sum(loss => loss.dollars)
   claim 0 <= result.levied <= result.district.request
   claim result.rounding >= 0 and every loss in result.losses { loss.dollars >= 0 }
+
+  // Nothing else can hide in the rounding, which is at most what one unit raises, plus a dollar.
+  claim result.tax_base == schedule.county.tax_base(result.district)
+  claim result.rounding <= result.tax_base / 1_000_000 + 1
+  claim result.untaxed == 0 or result.tax_base == 0
 
   district = schedule.county.districts[at]
   tax_base = schedule.county.tax_base(district)
   requested_rate = schedule.stages[0][at]
   var levied = revenue(requested_rate, tax_base), losses = List<Loss>()
-  rounding = district.request - levied
+  untaxed = if tax_base == 0 { district.request } else { 0 }
+  rounding = district.request - untaxed - levied
   for n in 0..cuts_made {
     invariant levied == schedule.stages[n][at] * tax_base / 1_000_000
-    invariant district.request == levied + rounding + losses.sum(loss => loss.dollars)
+    invariant district.request == levied + rounding + untaxed + losses.sum(loss => loss.dollars)
     invariant every loss in losses { loss.dollars >= 0 }
 
     (before, after) = (schedule.stages[n][at], schedule.stages[n + 1][at])
@@ -50,7 +58,7 @@ pub fn account(schedule: Schedule, at: Size, cuts_made: Size) -> Account {
   }
 
   rate = schedule.stages[cuts_made][at]
-  Account { district, tax_base, requested_rate, rate, levied, rounding, losses }
+  Account { district, tax_base, requested_rate, rate, levied, rounding, untaxed, losses }
 }
 
 pub fn all(schedule: Schedule, cuts_made: Size) -> List<Account> {

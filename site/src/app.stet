@@ -1,11 +1,28 @@
+import widgets/tabs
 import widgets/tooltips
 import ./cuts_screen { CutsScreen }
+import ./navigation { Screen }
+import ./results_screen { ResultsScreen }
 import ./workspace
 
 view Page() {
   <main class="page">
     <h1>{workspace.county.name}</h1>
-    <CutsScreen schedule={workspace.schedule}/>
+    <tabs.Tabs
+      id="screens"
+      aria-label="Screens"
+      items={Screen.all}
+      selected={navigation.screen}
+      on.select={navigation.show(value)}
+    >
+      view label(screen) { {screen.label} }
+    </tabs.Tabs>
+    <tabs.Panel id="screens">
+      match navigation.screen {
+        :cuts => <CutsScreen schedule={workspace.schedule}/>
+        :results => <ResultsScreen schedule={workspace.schedule}/>
+      }
+    </tabs.Panel>
     <tooltips.Tooltips/>
   </main>
 }

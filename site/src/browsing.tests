@@ -1,5 +1,5 @@
 import json
-import test_tabs { BrowserTab, open_blank_tab }
+import test_tabs { BrowserTab, css, open_blank_tab }
 import ./county { County }
 
 // Opens the page with this county already saved in the browser.
@@ -8,4 +8,9 @@ pub fn open_county(county: County) -> BrowserTab {
   tab.store(:local, "county", json.encode(county))
   tab.visit("/")
   tab
+}
+
+// The cells in one column of a table. Columns count from 1.
+pub fn column(tab: BrowserTab, table: Str, number: Int) -> List<Text> {
+  tab.texts(css("{table} tbody tr > :nth-child({number})"))
 }

@@ -67,7 +67,7 @@
 }
 
 .overflow {
-  background: repeating-linear-gradient(135deg, #d92d2080 0 2px, #d92d2018 2px 7px);
+  background: var(--hatching);
   pointer-events: none;
 }
 .cap { border-top: 2px solid var(--over) }
@@ -86,7 +86,8 @@
 
 .territory { border-top: 1px solid color-mix(in srgb, var(--border) 60%, transparent) }
 .territory .label { display: flex; align-items: center; gap: 0.45rem; height: 1.65rem; padding-right: 0.5rem; font-size: 0.8rem }
-.name { flex: 1; overflow: hidden; text-overflow: ellipsis; white-space: nowrap }
+.name:hover { text-decoration: underline }
+.name { display: block; flex: 1; min-height: 0; font: inherit; text-align: start; overflow: hidden; text-overflow: ellipsis; white-space: nowrap }
 .rate { color: var(--muted-foreground) }
 .is-trimmed .label { font-weight: 700 }
 .is-trimmed .rate { color: var(--destructive) }

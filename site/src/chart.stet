@@ -4,6 +4,7 @@ import ./colors { Swatch, color_class }
 import ./county { Area, County }
 import ./cuts { Schedule }
 import ./figures { mills, percent_of }
+import ./navigation
 
 // A block that's shorter than this has no room for its rate.
 const least_labeled_percent = 6.0
@@ -123,7 +124,9 @@ view Territory(county: County, at: Size, rate: Int, before: Int, cut_area: Size?
   <div class="band territory {color_class(county, @district)}" class.is-trimmed={rate < before}>
     <div class="label">
       <span class="rank" data-tip="Priority {@district.priority}">"{@district.priority}"</span>
-      <span class="name">{@district.name}</span>
+      <button class="plain name" on.click={navigation.explain(@district.id)}>
+        {@district.name}
+      </button>
       <span class="rate">{mills(rate)}</span>
     </div>
     if cut_area is some(column) { <div class="spotlight" style.--from={column}></div> }

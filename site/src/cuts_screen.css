@@ -1,3 +1,4 @@
+section { outline: none }
 .controls { display: flex; flex-wrap: wrap; align-items: center; gap: 0.5rem 1rem }
 .buttons { display: flex; align-self: start; gap: 0.4rem; margin-left: auto }
 

@@ -7,7 +7,7 @@ import ./story { Story }
 
 pub view CutsScreen(schedule: Schedule) {
   <div class="beside">
-    <section class="panel" aria-label="The cuts">
+    <section id="cuts" class="panel" aria-label="The cuts" tabindex="-1">
       <div class="controls">
         <Timeline schedule={schedule}/>
         <Buttons has_cuts={schedule.cut_count() > 0}/>

@@ -18,7 +18,7 @@ task start_over {
 }
 
 pub fn go_to(cut: Int) {
-  play.stop()
+  pause()
   @wanted = cut.clamp(0, workspace.schedule.cut_count())
 }
 
@@ -26,8 +26,10 @@ pub fn forward() { go_to(@cuts_made + 1) }
 
 pub fn back() { go_to(@cuts_made - 1) }
 
+pub fn pause() { play.stop() }
+
 pub fn play_or_pause() {
-  if @is_playing { play.stop() } else { play() }
+  if @is_playing { pause() } else { play() }
 }
 
 action play() {

@@ -5,6 +5,7 @@ import ./county { County }
 import ./cuts { Schedule }
 import ./effects { Ripple, Tier }
 import ./figures { dollars, mills }
+import ./navigation
 
 pub view Story(schedule: Schedule, cuts_made: Size) {
   <aside class="panel story" aria-label="This step">
@@ -106,7 +107,8 @@ view Outlook(schedule: Schedule, cuts_made: Size) {
       <strong>"{over.with_noun("area is", "areas are")} over the cap. "</strong>
       "{next.name} is next, at {mills(county.excess(next, rates))} over."
     } else {
-      <strong>"Every area is at or below its cap."</strong>
+      <strong>"Every area is at or below its cap. "</strong>
+      <button class="link" on.click={navigation.show(:results)}>"See the final rates"</button>
     }
   </div>
 }

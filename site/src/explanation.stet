@@ -1,0 +1,98 @@
+// Explains one district's lost revenue, from its request down to what it levies.
+import ./accounts { Account, Loss }
+import ./colors { color_class }
+import ./county { revenue }
+import ./cuts { Schedule }
+import ./effects
+import ./figures { dollars, mills, percent_of }
+import ./navigation
+
+pub view Explanation(schedule: Schedule, at: Size) {
+  live account = accounts.account(schedule, at, schedule.cut_count())
+  live district = @account.district
+  live room = accounts.room_to_restore(schedule, at)
+
+  <aside
+    id="explanation"
+    class="panel {color_class(schedule.county, @district)}"
+    aria-label="Explanation"
+    tabindex="-1"
+  >
+    <hgroup><p class="eyebrow">"Where the request went"</p><h2>{@district.name}</h2></hgroup>
+    <div class="bar" aria-hidden="true">
+      <div class="kept" style.width="{percent_of(@account.levied, @district.request)}%"></div>
+      for loss in @account.losses {
+        <div class="lost" style.width="{percent_of(loss.dollars, @district.request)}%"></div>
+      }
+    </div>
+    <Ledger schedule={schedule} account={@account}/>
+    if @account.losses.is_empty() {
+      <div class="note is-good">"No cut took anything from this district."</div>
+    } else if @room > 0 {
+      <div class="note">
+        <strong>"Later cuts left room for {mills(@room)} mills of this rate. "</strong>
+        "That much would now fit in all of its areas, if no other district took any back. "
+        "These rules never restore a rate."
+      </div>
+    }
+  </aside>
+}
+
+view Ledger(schedule: Schedule, account: Account) {
+  <ul class="ledger">
+    <li><div>"Requested"</div><b>{dollars(account.district.request)}</b></li>
+    if account.untaxed > 0 {
+      <li>
+        <div>"No territory"<small>"It covers no area, so it has nothing to tax."</small></div>
+        <b class="danger">"−{dollars(account.untaxed)}"</b>
+      </li>
+    }
+    if account.rounding > 0 {
+      <li>
+        <div>
+          "Rounding"
+          <small>"Its rate was rounded down to {mills(account.requested_rate)} mills."</small>
+        </div>
+        <b>"−{dollars(account.rounding)}"</b>
+      </li>
+    }
+    for loss in account.losses {
+      <li>
+        <div>
+          <button class="link" on.click={navigation.show_cut(loss.cut)}>
+            "Cut {loss.cut}, in {loss.area.name}"
+          </button>
+          <small>{reason_for(schedule, loss, account.district.priority)}</small>
+          <small>{reach_of(loss, account.tax_base)}</small>
+        </div>
+        <b class="danger">"−{dollars(loss.dollars)}"</b>
+      </li>
+    }
+    <li class="sum">
+      <div>"Levied"<small>"{mills(account.rate)} mills on {dollars(account.tax_base)}"</small></div>
+      <b>{dollars(account.levied)}</b>
+    </li>
+  </ul>
+}
+
+fn reason_for(schedule: Schedule, loss: Loss, priority: Int) -> Text {
+  made = effects.of_cut(schedule, loss.cut)
+  is_lowest = made.tiers.all(tier => tier.priority <= priority)
+  why = if is_lowest {
+    "priority {priority} is the lowest there"
+  } else {
+    "its lower priorities were exhausted"
+  }
+
+  "{loss.area.name} was {mills(made.excess)} over its cap, and {why}."
+}
+
+fn reach_of(loss: Loss, tax_base: Int) -> Text {
+  fall = "The rate fell from {mills(loss.before)} to {mills(loss.after)}"
+  elsewhere = revenue(loss.before - loss.after, tax_base - loss.area.value)
+  if elsewhere == 0 {
+    "{fall}."
+  } else {
+    "{fall}, and {dollars(elsewhere)} of the loss was in other areas."
+  }
+}

@@ -1,0 +1,136 @@
+// The final rates, by district and by area.
+import fields
+import extra/data_table
+import ./accounts { Account }
+import ./chart { Standing }
+import ./colors { Swatch }
+import ./county { County }
+import ./cuts { Schedule }
+import ./explanation { Explanation }
+import ./figures { dollars, mills }
+import ./navigation
+
+data RateRow { at: Int, name: Text, asked: Int, rate: Int, request: Int, levied: Int, lost: Int }
+RateRow is fields.Fields
+
+data TotalRow { id: Int, name: Text, asked: Int, total: Int, cap: Int, excess: Int }
+TotalRow is fields.Fields
+
+pub view ResultsScreen(schedule: Schedule) {
+  live books = accounts.all(schedule, schedule.cut_count())
+  live hardest_hit = @books.max_by(it => it.lost_to_cuts())?.district.id
+  live explained = @books.find_where(it => navigation.explained_id == it.district.id)
+    else @books.find_where(it => @hardest_hit == it.district.id)
+
+  <div class="beside">
+    <section class="panel">
+      <header><h2>"What each district levies"</h2></header>
+      <Totals books={@books}/>
+      <RateTable county={schedule.county} books={@books} explained={@explained}/>
+    </section>
+    if @explained is some(at) { <Explanation schedule={schedule} at={at}/> }
+    <section class="panel">
+      <h2>"What each area pays"</h2>
+      <TotalTable schedule={schedule}/>
+    </section>
+  </div>
+}
+
+view Totals(books: [Account]) {
+  live untaxed = books.sum(it => it.untaxed)
+
+  <dl class="totals">
+    <div><dt>"Requested"</dt><dd>{dollars(books.sum(it => it.district.request))}</dd></div>
+    <div>
+      <dt>"Lost to cuts"</dt><dd class="danger">{dollars(books.sum(it => it.lost_to_cuts()))}</dd>
+    </div>
+    <div><dt>"Lost to rounding"</dt><dd>{dollars(books.sum(it => it.rounding))}</dd></div>
+    if @untaxed > 0 {
+      <div><dt>"No territory to tax"</dt><dd>{dollars(@untaxed)}</dd></div>
+    }
+    <div><dt>"Levied"</dt><dd>{dollars(books.sum(it => it.levied))}</dd></div>
+  </dl>
+}
+
+fn rate_row(at: Int, account: Account) -> RateRow {
+  RateRow {
+    at,
+    name: account.district.name,
+    asked: account.requested_rate,
+    rate: account.rate,
+    request: account.district.request,
+    levied: account.levied,
+    lost: account.lost_to_cuts(),
+  }
+}
+
+view RateTable(county: County, books: [Account], explained: Size?) {
+  live rows = List.filled_by(books.size, at => rate_row(at, books[at]))
+  live columns = [
+    data_table.column("name", "District", cell_class: "wrap"),
+    data_table.column("asked", "Requested mills"),
+    data_table.column("rate", "Final mills"),
+    data_table.column("request", "Requested"),
+    data_table.column("lost", "Lost to cuts"),
+    data_table.column("levied", "Levied"),
+  ]
+  live table = data_table.table(@rows, row => "{row.at}", @columns, is_paged: false)
+
+  <data_table.Table table={@table} label="Rates by district" class="rates">
+    view cell(row, field) {
+      district = county.districts.get(row.at) else return
+      match field {
+        "name" => <button
+          class="plain row-link"
+          aria-current={explained == row.at}
+          on.click={navigation.explain(district.id)}
+        >
+          <Swatch county={county} district={district}/>{row.name}
+        </button>
+        "asked" => "{mills(row.asked)}"
+        "rate" => <b>{mills(row.rate)}</b>
+        "request" => "{dollars(row.request)}"
+        "lost" => <span class={if row.lost > 0 { "danger" } else { "muted" }}>
+          {dollars(row.lost)}
+        </span>
+        else => "{dollars(row.levied)}"
+      }
+    }
+  </data_table.Table>
+}
+
+fn total_rows(schedule: Schedule) -> List<TotalRow> {
+  county = schedule.county
+  rates = schedule.stages[schedule.cut_count()]
+  county.areas.map(area => TotalRow {
+    id: area.id,
+    name: area.name,
+    asked: county.total_rate(area, schedule.stages[0]),
+    total: county.total_rate(area, rates),
+    cap: county.cap_of(area),
+    excess: county.excess(area, rates),
+  })
+}
+
+view TotalTable(schedule: Schedule) {
+  live columns = [
+    data_table.column("name", "Area", cell_class: "wrap"),
+    data_table.column("asked", "Mills before cuts"),
+    data_table.column("total", "Mills after cuts"),
+    data_table.column("cap", "Cap"),
+    data_table.column("excess", "Standing"),
+  ]
+  live table = data_table.table(total_rows(schedule), row => "{row.id}", @columns, is_paged: false)
+
+  <data_table.Table table={@table} label="Totals by area" class="area-totals">
+    view cell(row, field) {
+      match field {
+        "name" => "{row.name}"
+        "asked" => "{mills(row.asked)}"
+        "total" => <b>{mills(row.total)}</b>
+        "cap" => "{mills(row.cap)}"
+        else => <Standing excess={row.excess}/>
+      }
+    }
+  </data_table.Table>
+}

@@ -1,0 +1,66 @@
+import test_tabs { BrowserTab, css }
+import ./browsing { column, open_county }
+import ./fixtures { small_county }
+
+with test_tabs
+
+fn open_results(county: County) -> BrowserTab {
+  tab = open_county(county)
+  tab.click("Final rates")
+  tab
+}
+
+test "the final rates and sums are the ones worked by hand, whichever step was showing" {
+  tab = open_results(small_county())
+  expect tab.texts(css(".totals dd")) == ["$5,800,250", "$1,116,500", "$250", "$4,683,500"]
+  expect column(tab, ".rates", 2) == ["6.000", "2.000", "3.000", "1.000"]
+  expect column(tab, ".rates", 3) == ["6.000", "0.667", "2.500", "0.000"]
+  expect column(tab, ".rates", 4) == ["$3,600,000", "$1,000,000", "$900,000", "$300,250"]
+  expect column(tab, ".rates", 5) == ["$0", "$666,500", "$150,000", "$300,000"]
+  expect column(tab, ".rates", 6) == ["$3,600,000", "$333,500", "$750,000", "$0"]
+  expect column(tab, ".area-totals", 2) == ["10.000", "12.000", "8.000"]
+  expect column(tab, ".area-totals", 3) == ["8.500", "9.167", "6.667"]
+  expect column(tab, ".area-totals", 4) == ["8.500", "10.000", "10.000"]
+  expect column(tab, ".area-totals", 5) == ["At cap", "0.833 under", "3.333 under"]
+}
+
+test "the district that lost most is explained first" {
+  tab = open_results(small_county())
+  expect tab.texts(css("#explanation h2")) == ["Parks"]
+  expect tab.texts(css("#explanation small")) == [
+    "Middle was 2.000 over its cap, and priority 3 is the lowest there.",
+    "The rate fell from 2.000 to 0.667, and $399,900 of the loss was in other areas.",
+    "0.667 mills on $500,000,000",
+  ]
+  expect tab.has_text(css(".note"), "room for 0.833 mills")
+  expect (tab.bounding_box(css(".kept")).width / tab.bounding_box(css(".bar")).width - 0.3335).abs()
+    < 0.01
+}
+
+test "a district that's picked from a sorted table has its own losses listed" {
+  tab = open_results(small_county())
+  tab.click("Final mills")
+  tab.click("Library")
+  expect tab.texts(css("#explanation b")) == ["$300,250", "−$250", "−$200,100", "−$99,900", "$0"]
+  tab.click("Schools")
+  expect tab.is_visible("No cut took anything from this district.")
+}
+
+test "the chart leads to a district's explanation, and that leads back to its cut" {
+  tab = open_county(small_county())
+  tab.click("Fire")
+  expect tab.is_visible("North was 0.833 over its cap, and its lower priorities were exhausted.")
+  tab.click("Cut 2, in North")
+  expect tab.is_visible("North sheds 0.833 mills")
+  tab.click("See the final rates")
+  expect tab.is_visible("What each district levies")
+}
+
+test "a district with no territory is told so" {
+  var county = small_county()
+  county.districts[1].area_ids = Set()
+  tab = open_results(county)
+  tab.click("Parks")
+  expect tab.is_visible("It covers no area, so it has nothing to tax.")
+  expect tab.texts(css(".totals dd"))[2..4] == ["$250", "$1,000,000"]
+}
