@@ -1,0 +1,98 @@
+// Reads what's typed into the forms, or says what's wrong with it.
+import unicode
+import ./county { Area, Cap, County, District, Kind, Priority, max_request, max_value }
+import ./figures { dollars, mills }
+
+pub type Field = name | amount | cap | areas
+pub data Problem { field: Field, message: Text }
+
+// Reads whole dollars, such as "$1,250,000", "750k" or "1.25m".
+fn read_dollars(typed: Str) -> Int? {
+  lowered = unicode.trim(typed).lower_ascii()
+  text = lowered.strip_prefix("$") else lowered
+  if text.strip_suffix("k") is some(number) { return read_scaled(number.trim(), 3) }
+  if text.strip_suffix("m") is some(number) { return read_scaled(number.trim(), 6) }
+  if text.strip_suffix("b") is some(number) { return read_scaled(number.trim(), 9) }
+  read_scaled(text.trim(), 0)
+}
+
+// Reads a number, and moves its point to the right by `places`. Nothing is ever rounded, so this is
+// none if a fraction is left.
+fn read_scaled(number: Str, places: Size) -> Int? {
+  if number is "" | "." { return none }
+  (whole, after_point) = number.cut('.')
+  fraction = (after_point else "").pad_end(places, fill: '0')
+  if not has_commas_in_place(whole) or fraction.bytes[places..].any(c => c != '0') { return none }
+  "{whole.replace(",", "")}{fraction.first_bytes(places)}".parse_digits(10)
+}
+
+// A comma only separates thousands, so that a decimal comma isn't taken for a far larger number.
+fn has_commas_in_place(whole: Str) -> Bool {
+  (first, some(rest)) = whole.cut(',') else return true
+  1 <= first.size <= 3 and rest.split(',').all(group => group.size == 3)
+}
+
+pub fn read_cap(typed: Str) -> Cap {
+  if not typed.has(',')
+      and read_scaled(unicode.trim(typed), 3) is some(rate)
+      and Cap.of(rate) is some(cap) {
+    return cap
+  }
+
+  fail Problem { field: :cap, message: "Enter 0 to 1000 mills, with up to three decimals." }
+}
+
+pub fn read_name(typed: Str, taken: [Text]) -> Text {
+  name = unicode.trim(typed)
+  if name.is_empty() { fail Problem { field: :name, message: "Enter a name." } }
+  if taken.any(other => unicode.lower(other) == unicode.lower(name)) {
+    fail Problem { field: :name, message: "That name is already in use." }
+  }
+
+  name
+}
+
+fn read_amount(typed: Str, least: Int, most: Int) -> Int {
+  if read_dollars(typed) is some(amount) and least <= amount <= most { return amount }
+  message = "Enter whole dollars, from {dollars(least)} to {dollars(most)}."
+  fail Problem { field: :amount, message }
+}
+
+pub data AreaEntry { id: Int, name: Text = "", value: Text = "", cap: Text = "" }
+
+pub fn of_area(area: Area) -> AreaEntry {
+  cap = area.own_cap.map(rate => mills(rate)) else ""
+  AreaEntry { id: area.id, name: area.name, value: area.value.with_commas(), cap }
+}
+
+pub fn AreaEntry.to_area(self, county: County) -> Area {
+  others = county.areas.filter(area => area.id != @id)
+  name = read_name(@name, others.map(area => area.name))
+  value = read_amount(@value, 1, max_value)
+  Area { id: @id, name, value, own_cap: if @cap.is_blank() { none } else { read_cap(@cap) } }
+}
+
+pub data DistrictEntry {
+  id: Int,
+  name: Text = "",
+  kind: Kind = :school,
+  request: Text = "",
+  priority: Priority = 1,
+  area_ids: Set<Int> = Set(),
+}
+
+pub fn of_district(take district: District) -> DistrictEntry {
+  District { id, name, kind, request, priority, area_ids } = take district
+  DistrictEntry { id, name, kind, request: request.with_commas(), priority, area_ids }
+}
+
+pub fn DistrictEntry.to_district(self, county: County) -> District {
+  others = county.districts.filter(district => district.id != @id)
+  name = read_name(@name, others.map(district => district.name))
+  request = read_amount(@request, 0, max_request)
+  if not county.areas.any(area => @area_ids.has(area.id)) {
+    fail Problem { field: :areas, message: "Choose at least one area." }
+  }
+
+  District { id: @id, name, kind: @kind, request, priority: @priority, area_ids: @area_ids }
+}

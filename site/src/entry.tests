@@ -1,0 +1,64 @@
+import ./county { Value }
+import ./fixtures { small_county }
+
+expect read_dollars(" $1,250,000 ") == 1_250_000
+expect read_dollars("1,250.00") == 1_250
+expect read_dollars("750K") == 750_000
+expect read_dollars("1.25 m") == 1_250_000
+expect read_dollars(".5b") == 500_000_000
+expect read_cap("5.9") == 5_900
+expect read_cap("0") == 0
+expect read_cap("1000") == 1_000_000
+
+test "an amount is refused if reading it would take a guess or a rounding" {
+  typed = each(
+    "",
+    "$",
+    "m",
+    ".k",
+    "12.50",
+    "1.2345k",
+    "1,5m",
+    "1234,567",
+    "-5",
+    "1e6",
+    "1.2.3",
+    "1.éék",
+    "99999999999b",
+  )
+  expect read_dollars(typed) is none
+}
+
+test "a cap is refused if it's finer than a unit, out of range or has a comma" {
+  expect read_cap(each("", "5.9001", "-1", "1000.001", "5,9", "1,000", "ten")) fails Problem {
+    field: :cap,
+    ..,
+  }
+}
+
+test "what the page writes reads back the same" (amount: Value, cap: Cap) {
+  expect read_dollars(dollars(amount)) == amount
+  expect read_cap(mills(cap)) == cap
+}
+
+test "no text makes reading panic" (typed: Text) { _ = read_dollars(typed) }
+
+test "an entry that's saved untouched changes nothing" {
+  county = small_county()
+  for area in county.areas { expect of_area(area).to_area(county) == area }
+  for one in county.districts { expect of_district(one).to_district(county) == one }
+}
+
+test "an area needs a name of its own, and some value" {
+  county = small_county()
+  entry = AreaEntry { id: 1, name: "East", value: "1" }
+  expect AreaEntry { ..entry, name: each(" ", " north ") }.to_area(county) fails Problem {
+    field: :name,
+    ..,
+  }
+
+  expect AreaEntry { ..entry, value: each("0", "1001b") }.to_area(county) fails Problem {
+    field: :amount,
+    ..,
+  }
+}
