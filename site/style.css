@@ -16,6 +16,8 @@ html, body { background: var(--paper); font-variant-numeric: tabular-nums }
 .page h1 { font-size: 1.8rem; line-height: 1.15; overflow-wrap: anywhere }
 .page h2 { font-size: 1.35rem; line-height: 1.2; overflow-wrap: anywhere }
 
+.panels { display: grid; grid-template-columns: minmax(0, 1fr); gap: 0.9rem }
+
 .panel {
   --background: var(--card);
   display: grid;
@@ -70,4 +72,11 @@ h3 + .ledger { margin-top: 0.4rem }
 .totals dt { color: var(--muted-foreground); font-size: 0.8rem; font-weight: 400 }
 .totals dd { margin: 0; font-size: 1.25rem; font-weight: 700; overflow-wrap: anywhere }
 
-@media screen { .rates, .area-totals { max-height: 40rem } }
+/* Tables and forms */
+
+@media screen { .rates, .area-totals, .areas { max-height: 40rem } }
+.row-link svg { width: 0.8rem; margin-left: 0.45rem; color: var(--muted-foreground) }
+
+.entry { display: grid; gap: 0.3rem }
+.entry small:empty { display: none }
+.delete { margin-right: auto }

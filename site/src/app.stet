@@ -1,5 +1,6 @@
 import widgets/tabs
 import widgets/tooltips
+import ./county_screen { CountyScreen }
 import ./cuts_screen { CutsScreen }
 import ./navigation { Screen }
 import ./results_screen { ResultsScreen }
@@ -19,6 +20,7 @@ view Page() {
     </tabs.Tabs>
     <tabs.Panel id="screens">
       match navigation.screen {
+        :county => <CountyScreen schedule={workspace.schedule}/>
         :cuts => <CutsScreen schedule={workspace.schedule}/>
         :results => <ResultsScreen schedule={workspace.schedule}/>
       }

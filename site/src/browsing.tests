@@ -14,3 +14,15 @@ pub fn open_county(county: County) -> BrowserTab {
 pub fn column(tab: BrowserTab, table: Str, number: Int) -> List<Text> {
   tab.texts(css("{table} tbody tr > :nth-child({number})"))
 }
+
+pub fn open_editor(county: County) -> BrowserTab {
+  tab = open_county(county)
+  tab.click("Districts and rules")
+  tab
+}
+
+// Goes to the last screen, and reads each district's final rate.
+pub fn final_rates(tab: BrowserTab) -> List<Text> {
+  tab.click("Final rates")
+  column(tab, ".rates", 3)
+}

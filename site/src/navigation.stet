@@ -2,7 +2,8 @@
 import ./playback
 
 pub table Screen | label: Str {
-  cuts           | "Step through the cuts"
+  county         | "Districts and rules"
+  cuts           | "Cut by cut"
   results        | "Final rates"
 }
 

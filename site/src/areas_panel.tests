@@ -1,0 +1,48 @@
+import test_tabs { role }
+import ./browsing { column, final_rates, open_editor }
+import ./fixtures { small_county }
+
+with test_tabs
+
+test "a new area is listed, and is still there after a reload" {
+  tab = open_editor(small_county())
+  tab.click("Add an area")
+  tab.type("Name", " East ")
+  tab.type("Total assessed value", "45.5m")
+  tab.type("Its own cap", "7.25")
+  tab.click("Save")
+  tab.reload()
+  tab.click("Districts and rules")
+  expect column(tab, ".areas", 2) == ["$100,000,000", "$200,000,000", "$300,000,000", "$45,500,000"]
+  expect column(tab, ".areas", 3) == ["Its own 8.500", "10.000", "10.000", "Its own 7.250"]
+}
+
+test "clearing an area's own cap gives it the county's, and changes the cuts" {
+  tab = open_editor(small_county())
+  tab.click("Edit North")
+  expect tab.value("Its own cap") == "8.500"
+  tab.type("Its own cap", "")
+  tab.press("enter")
+  expect final_rates(tab) == ["6.000", "0.667", "3.000", "0.333"]
+}
+
+test "a mistake is pointed out, and a form that's abandoned leaves no trace" {
+  tab = open_editor(small_county())
+  tab.click("Edit North")
+  tab.type("Name", "Uptown")
+  tab.type("Total assessed value", "lots")
+  tab.click("Save")
+  expect tab.texts(role(:alert)) == ["Enter whole dollars, from $1 to $1,000,000,000,000."]
+  expect tab.is_focused("Total assessed value") and tab.value("Name") == "Uptown"
+  tab.press("escape")
+  tab.click("Edit North")
+  expect tab.value("Total assessed value") == "100,000,000" and tab.count(role(:alert)) == 0
+}
+
+test "deleting an area spreads its districts' requests over what's left" {
+  tab = open_editor(small_county())
+  tab.click("Edit South")
+  tab.click("Delete")
+  tab.click("Final rates")
+  expect column(tab, ".rates", 2) == ["12.000", "5.000", "3.000", "1.000"]
+}
