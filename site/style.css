@@ -74,9 +74,12 @@ h3 + .ledger { margin-top: 0.4rem }
 
 /* Tables and forms */
 
-@media screen { .rates, .area-totals, .areas { max-height: 40rem } }
+@media screen { .rates, .area-totals, .areas, .districts { max-height: 40rem } }
 .row-link svg { width: 0.8rem; margin-left: 0.45rem; color: var(--muted-foreground) }
 
+.covers { display: block; padding-left: 1.15rem; color: var(--muted-foreground); font-weight: 400 }
+
+.pair { display: grid; grid-template-columns: 1fr 1fr; align-items: end; gap: 1rem }
 .entry { display: grid; gap: 0.3rem }
 .entry small:empty { display: none }
 .delete { margin-right: auto }

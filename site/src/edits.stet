@@ -1,5 +1,5 @@
 // The changes that an analyst can make. Each returns a new county, so the old one can be kept.
-import ./county { Area, County }
+import ./county { Area, County, District }
 
 // Replaces the area that has this one's id, or else adds it.
 pub fn with_area(take county: County, area: Area) -> County {
@@ -15,5 +15,20 @@ pub fn with_area(take county: County, area: Area) -> County {
 pub fn without_area(take county: County, id: Int) -> County {
   county.areas.retain(area => area.id != id)
   for edit district in county.districts { _ = district.area_ids.swap_remove(id) }
+  county
+}
+
+// Replaces the district that has this one's id, or else adds it.
+pub fn with_district(take county: County, district: District) -> County {
+  match county.districts.find_where(it => it.id == district.id) {
+    some(at) => county.districts[at] = district
+    none => county.districts.push(district)
+  }
+
+  county
+}
+
+pub fn without_district(take county: County, id: Int) -> County {
+  county.districts.retain(district => district.id != id)
   county
 }

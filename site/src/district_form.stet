@@ -1,0 +1,87 @@
+// The form that adds or changes a district.
+import text_search
+import widgets/combobox { MultiSelect, Option }
+import ./county { Area, County, Kind, lowest_priority }
+import ./edits
+import ./entry { DistrictEntry, Problem }
+import ./forms { FormDialog, Hint, TextField }
+import ./workspace
+
+pub view DistrictForm(county: County, start: DistrictEntry, on.close) {
+  var typed = start
+  var problem: Problem? = none
+  live exists = county.districts.any(district => district.id == start.id)
+
+  fn save() {
+    district = @typed.to_district(county) catch found {
+      @problem = found
+      return forms.focus(found.field)
+    }
+
+    workspace.save(edits.with_district(county, district))
+    on.close()
+  }
+
+  fn delete() {
+    workspace.save(edits.without_district(county, start.id))
+    on.close()
+  }
+
+  <FormDialog
+    title={if @exists { "Edit district" } else { "New district" }}
+    can_delete={@exists}
+    on.save={save()}
+    on.delete={delete()}
+    on.close={on.close()}
+  >
+    <TextField field={:name} label="Name" problem={@problem} text={edit @typed.name}/>
+    <TextField
+      field={:amount}
+      label="Requested revenue"
+      hint="In dollars, such as 3,100,000 or 3.1m."
+      problem={@problem}
+      text={edit @typed.request}
+    />
+    <AreaPicker areas={county.areas} problem={@problem} ids={edit @typed.area_ids}/>
+    <div class="pair">
+      <label>
+        "Kind"
+        <select value={edit @typed.kind}>
+          for kind in Kind.all { <option value={kind.name}>{kind.label}</option> }
+        </select>
+      </label>
+      <label>
+        "Priority (1 is cut last)"
+        <select value={edit @typed.priority}>
+          for priority in 1..=lowest_priority { <option value="{priority}">"{priority}"</option> }
+        </select>
+      </label>
+    </div>
+  </FormDialog>
+}
+
+fn option_of(area: Area) -> Option { Option { value: "{area.id}", label: area.name } }
+
+view AreaPicker(areas: [Area], problem: Problem?, edit ids: Set<Int>) {
+  var search = ""
+  live chosen = areas.filter(area => @ids.has(area.id))
+  live matches = areas.filter(area => text_search.contains(area.name, @search))
+
+  <div class="entry">
+    <div class="row">
+      <label for="field-areas">"Areas it covers"</label>
+      <button type="button" class="link end" on.click={@ids = Set.of(areas.map(area => area.id))}>
+        "Cover every area"
+      </button>
+    </div>
+    <MultiSelect
+      id="field-areas"
+      aria-describedby="hint-areas"
+      chosen={@chosen.map(option_of)}
+      options={@matches.map(option_of)}
+      on.search={@search = value}
+      on.change={@ids = Set.of(value.filter_map(option => option.value.to_int()))}
+    />
+    <Hint field={:areas} hint="It charges one rate in all of them." problem={problem}/>
+  </div>
+}

@@ -1,0 +1,59 @@
+import test_tabs { css, role }
+import ./browsing { column, final_rates, open_editor }
+import ./fixtures { small_county }
+
+with test_tabs
+
+test "each district is listed with its territory, its request and both rates" {
+  tab = open_editor(small_county())
+  expect tab.texts(css(".covers"))[..2] == ["The whole county", "Middle, South"]
+  expect column(tab, ".districts", 2) == ["$3,600,000", "$1,000,000", "$900,000", "$300,250"]
+  expect column(tab, ".districts", 3) == ["6.000", "2.000", "3.000", "1.000"]
+  expect column(tab, ".districts", 4) == ["6.000", "0.667", "2.500", "0.000"]
+}
+
+test "a new district has to cover an area, and then takes part in the cuts" {
+  tab = open_editor(small_county())
+  tab.click("Add a district")
+  tab.type("Name", "Clinic")
+  tab.type("Requested revenue", "1.5m")
+  tab.type("Kind", "Hospital")
+  tab.type("Priority (1 is cut last)", "4")
+  tab.click("Save")
+  expect tab.texts(role(:alert)) == ["Choose at least one area."]
+  tab.type("Areas it covers", "sou")
+  tab.click(role(:option, "South"))
+  tab.click("Save")
+  expect tab.count(css(".districts .kind-hospital")) == 1
+
+  // It asks for 5 mills in South, which had room for 2.
+  expect final_rates(tab) == ["6.000", "0.667", "2.500", "0.000", "2.000"]
+}
+
+test "a wider territory lowers the rate that a request needs" {
+  tab = open_editor(small_county())
+  tab.click("Edit Fire")
+  tab.click("Cover every area")
+  tab.click("Save")
+  expect column(tab, ".districts", 3) == ["6.000", "2.000", "1.500", "1.000"]
+}
+
+test "two districts can't share a name" {
+  tab = open_editor(small_county())
+  tab.click("Edit Fire")
+  tab.type("Name", "PARKS")
+  tab.click("Save")
+  expect tab.texts(role(:alert)) == ["That name is already in use."]
+}
+
+test "deleting a district after the last cut starts the shorter schedule from its beginning" {
+  tab = open_editor(small_county())
+  tab.click("Cut by cut")
+  tab.click("2. North")
+  tab.click("Districts and rules")
+  tab.click("Edit Parks")
+  tab.click("Delete")
+  tab.click("Cut by cut")
+  expect tab.texts(css(".timeline button")) == ["Requests", "1. North"]
+  expect tab.is_visible("Requests become rates")
+}
