@@ -83,3 +83,13 @@ h3 + .ledger { margin-top: 0.4rem }
 .entry { display: grid; gap: 0.3rem }
 .entry small:empty { display: none }
 .delete { margin-right: auto }
+
+/* The local rules */
+
+.dial { display: flex; align-items: center; justify-content: space-between }
+.dial b { font-size: 2rem }
+
+.rung { display: grid; grid-template-columns: 2rem minmax(0, 1fr); align-items: center; border-radius: 8px; background: var(--paper) }
+.rung > b { color: var(--muted-foreground); text-align: center }
+.rung ul { gap: 0.3rem; min-height: 2.9rem; margin: 0; padding: 0.4rem 0.4rem 0.4rem 0 }
+.rung li { gap: 0; padding: 0.1rem 0.5rem 0.1rem 0; font-size: 0.82rem; overflow-wrap: anywhere }

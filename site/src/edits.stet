@@ -1,5 +1,5 @@
 // The changes that an analyst can make. Each returns a new county, so the old one can be kept.
-import ./county { Area, County, District }
+import ./county { Area, County, District, Priority }
 
 // Replaces the area that has this one's id, or else adds it.
 pub fn with_area(take county: County, area: Area) -> County {
@@ -30,5 +30,13 @@ pub fn with_district(take county: County, district: District) -> County {
 
 pub fn without_district(take county: County, id: Int) -> County {
   county.districts.retain(district => district.id != id)
+  county
+}
+
+pub fn with_priority(take county: County, id: Int, priority: Priority) -> County {
+  if edit county.districts.first_where(it => it.id == id) is some(district) {
+    district.priority = priority
+  }
+
   county
 }

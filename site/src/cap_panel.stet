@@ -1,0 +1,81 @@
+// The county's cap, and what it costs the districts.
+import icons { Icon }
+import ./accounts
+import ./county { Cap, County }
+import ./cuts { Schedule }
+import ./entry { Problem }
+import ./figures { dollars, mills }
+import ./forms { FormDialog, TextField }
+import ./workspace
+
+const nudge = 250
+
+pub view CapPanel(schedule: Schedule) {
+  var is_editing = false
+  live county = schedule.county
+  live lost = accounts.all(schedule, schedule.cut_count()).sum(it => it.lost_to_cuts())
+
+  <section class="panel">
+    <header>
+      <h2>"County cap"</h2>
+      <button on.click={@is_editing = true}><Icon name={icons.pencil}/>"Name and cap"</button>
+    </header>
+    <div class="dial">
+      <Nudge county={@county} change={-nudge}/>
+      <div><b>{mills(@county.cap)}</b>" mills"</div>
+      <Nudge county={@county} change={nudge}/>
+    </div>
+    <div class="note" class.is-good={schedule.cut_count() == 0} role="status">
+      if schedule.cut_count() == 0 {
+        "No cuts are needed."
+      } else {
+        "Districts lose {dollars(@lost)} in {schedule.cut_count().with_noun("cut", "cuts")}."
+      }
+    </div>
+  </section>
+  if @is_editing {
+    <CountyForm county={@county} on.close={@is_editing = false}/>
+  }
+}
+
+view Nudge(county: County, change: Int) {
+  live nudged = Cap.of(county.cap + change)
+  live label = "{if change > 0 { "Raise" } else { "Lower" }} the cap by {mills(change.abs())}"
+
+  <button
+    class="icon"
+    aria-label={@label}
+    data-tip={@label}
+    disabled={@nudged is none}
+    on.click={if @nudged is some(cap) { workspace.save(County { ..county, cap }) }}
+  >
+    <Icon name={if change > 0 { icons.plus } else { icons.minus }}/>
+  </button>
+}
+
+view CountyForm(county: County, on.close) {
+  var name = county.name
+  var cap = mills(county.cap)
+  var problem: Problem? = none
+
+  fn save() {
+    (new_name, new_cap) = (entry.read_name(@name, []), entry.read_cap(@cap)) catch found {
+      @problem = found
+      return forms.focus(found.field)
+    }
+
+    workspace.save(County { ..county, name: new_name, cap: new_cap })
+    on.close()
+  }
+
+  <FormDialog title="The county" on.save={save()} on.close={on.close()}>
+    <TextField field={:name} label="Name" problem={@problem} text={edit @name}/>
+    <TextField
+      field={:cap}
+      label="Cap"
+      hint="In mills. It limits the total rate of every area that has no cap of its own."
+      problem={@problem}
+      text={edit @cap}
+    />
+  </FormDialog>
+}

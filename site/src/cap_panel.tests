@@ -1,0 +1,28 @@
+import test_tabs { css, role }
+import ./browsing { open_editor }
+import ./fixtures { small_county }
+
+with test_tabs
+
+test "nudging the cap shows what it then costs" {
+  tab = open_editor(small_county())
+  expect tab.is_visible("Districts lose $1,116,500 in 2 cuts.")
+  tab.double_click("Raise the cap by 0.250")
+  expect tab.texts(css(".dial b")) == ["10.500"]
+
+  // North now goes first, and its cut is enough for Middle too.
+  expect tab.is_visible("Districts lose $450,000 in 1 cut.")
+}
+
+test "the county's name and cap are saved together or not at all" {
+  tab = open_editor(small_county())
+  tab.click("Name and cap")
+  tab.type("Name", "Tiny County")
+  tab.type("Cap", "0.1234")
+  tab.click("Save")
+  expect tab.count(role(:alert)) == 1 and tab.texts(css("h1")) == ["Small County"]
+  tab.type("Cap", "0.1")
+  tab.click("Save")
+  expect tab.texts(css("h1, .dial b")) == ["Tiny County", "0.100"]
+  expect tab.is_disabled("Lower the cap by 0.250")
+}
