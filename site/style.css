@@ -4,6 +4,7 @@
 
 :root {
   --font-heading: "Iowan Old Style", Charter, Georgia, "Liberation Serif", serif;
+  --background: var(--card);
   --paper: light-dark(#f6f3ec, #131211);
   --spotlight: light-dark(#fdf3d3, #37301c);
   --over: light-dark(#c4281c, #ff7a6e);
@@ -16,10 +17,13 @@ html, body { background: var(--paper); font-variant-numeric: tabular-nums }
 .page h1 { font-size: 1.8rem; line-height: 1.15; overflow-wrap: anywhere }
 .page h2 { font-size: 1.35rem; line-height: 1.2; overflow-wrap: anywhere }
 
+.masthead { display: flex; flex-wrap: wrap; align-items: center; justify-content: space-between; gap: 0.5rem 1rem; margin-bottom: -0.5rem }
+.tools { --gap: 0.15rem }
+@media print { .tools, [role="tablist"] { display: none } }
+
 .panels { display: grid; grid-template-columns: minmax(0, 1fr); gap: 0.9rem }
 
 .panel {
-  --background: var(--card);
   display: grid;
   grid-template-columns: minmax(0, 1fr);
   align-content: start;

@@ -2,13 +2,15 @@ import widgets/tabs
 import widgets/tooltips
 import ./county_screen { CountyScreen }
 import ./cuts_screen { CutsScreen }
+import ./keys
+import ./masthead { Masthead }
 import ./navigation { Screen }
 import ./results_screen { ResultsScreen }
 import ./workspace
 
 view Page() {
-  <main class="page">
-    <h1>{workspace.county.name}</h1>
+  <main class="page" on.keydown={keys.press(event)}>
+    <Masthead/>
     <tabs.Tabs
       id="screens"
       aria-label="Screens"

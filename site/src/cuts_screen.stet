@@ -47,6 +47,7 @@ view Buttons(has_cuts: Bool) {
       class="icon"
       aria-label="Previous cut"
       data-tip="Previous cut"
+      data-tip-keys="←"
       disabled={playback.cuts_made == 0}
       on.click={playback.back()}
     >

@@ -1,15 +1,35 @@
 // The county that's being worked on, which is kept in this browser.
 import storage
+import extra/undo { History }
 import ./county { County }
 import ./cuts
 import ./examples
 
-live saved = storage.slot("county", examples.alder_county())
+var history = History<County>.new(max_steps: 200)
+
+// Once another tab has saved, Undo here would erase its work.
+live saved = storage.slot("county", examples.alder_county(), on.outside_change: @history.clear())
 
 pub live county = @saved.value
 pub live schedule = cuts.schedule(@county)
+pub live can_undo = @history.can_undo()
+pub live can_redo = @history.can_redo()
 
-pub fn save(county: County) { @saved.set(county) }
+pub fn save(changed: County) {
+  if changed == @county { return }
+  @history.record(@county)
+  @saved.set(changed)
+}
+
+pub fn undo() {
+  var version = copy @county
+  if @history.undo(edit version) { @saved.set(version) }
+}
+
+pub fn redo() {
+  var version = copy @county
+  if @history.redo(edit version) { @saved.set(version) }
+}
 
 // An id is random so that a new area or district is never taken for one that another tab has added.
 pub fn new_id() -> Int { Random.below(1 << 50) }
