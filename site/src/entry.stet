@@ -90,9 +90,12 @@ pub fn DistrictEntry.to_district(self, county: County) -> District {
   others = county.districts.filter(district => district.id != @id)
   name = read_name(@name, others.map(district => district.name))
   request = read_amount(@request, 0, max_request)
-  if not county.areas.any(area => @area_ids.has(area.id)) {
+
+  // Another tab may have deleted an area since it was chosen.
+  area_ids = Set.of(county.areas.map(area => area.id).filter(id => @area_ids.has(id)))
+  if area_ids.is_empty() {
     fail Problem { field: :areas, message: "Choose at least one area." }
   }
 
-  District { id: @id, name, kind: @kind, request, priority: @priority, area_ids: @area_ids }
+  District { id: @id, name, kind: @kind, request, priority: @priority, area_ids }
 }

@@ -62,3 +62,8 @@ test "an area needs a name of its own, and some value" {
     ..,
   }
 }
+
+test "an area that has gone since it was chosen is left out of a district" {
+  entry = DistrictEntry { id: 1, name: "Port", request: "5", area_ids: Set.of([11, 99]) }
+  expect entry.to_district(small_county()).area_ids == Set.of([11])
+}

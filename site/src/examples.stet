@@ -40,3 +40,7 @@ pub fn alder_county() -> County {
     ],
   }
 }
+
+pub fn blank() -> County {
+  County { name: "New County", cap: 10_000, areas: [], districts: [] }
+}

@@ -1,5 +1,8 @@
 // The top of the page, with the controls that act on the whole county.
 import icons { Icon }
+import uploads { FileButton }
+import ./examples
+import ./filing
 import ./workspace
 
 pub view Masthead() {
@@ -26,6 +29,23 @@ pub view Masthead() {
         on.click={workspace.redo()}
       >
         <Icon name={icons.redo_2}/>
+      </button>
+      <button class="ghost" on.click={filing.start_with(examples.blank())}>
+        <Icon name={icons.file_plus}/>"New"
+      </button>
+      <button class="ghost" on.click={filing.start_with(examples.alder_county())}>
+        <Icon name={icons.landmark}/>"Example"
+      </button>
+      <FileButton
+        class="ghost"
+        accept=".json"
+        multiple={false}
+        on.files={for file in value { filing.open(file) }}
+      >
+        <Icon name={icons.folder_open}/>"Open"
+      </FileButton>
+      <button class="ghost" on.click={filing.download_county()}>
+        <Icon name={icons.download}/>"Save a copy"
       </button>
     </div>
   </header>

@@ -12,6 +12,7 @@ live saved = storage.slot("county", examples.alder_county(), on.outside_change: 
 
 pub live county = @saved.value
 pub live schedule = cuts.schedule(@county)
+pub live is_unreadable = @saved.is_unreadable
 pub live can_undo = @history.can_undo()
 pub live can_redo = @history.can_redo()
 
