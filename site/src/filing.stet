@@ -6,6 +6,7 @@ import widgets/toasts
 import ./county { County }
 import ./examples
 import ./navigation
+import ./worksheet
 import ./workspace
 
 pub action start_with(county: County) {
@@ -57,4 +58,8 @@ fn switch_to(county: County) {
 
 pub fn download_county() {
   Files.download(File([json.encode(workspace.county)], "{workspace.county.name}.json"))
+}
+
+pub fn download_worksheet() {
+  Files.download(File([worksheet.to_csv(workspace.schedule)], "{workspace.county.name} rates.csv"))
 }

@@ -1,5 +1,6 @@
 // The final rates, by district and by area.
 import fields
+import icons { Icon }
 import extra/data_table
 import ./accounts { Account }
 import ./chart { Standing }
@@ -8,6 +9,7 @@ import ./county { County }
 import ./cuts { Schedule }
 import ./explanation { Explanation }
 import ./figures { dollars, mills }
+import ./filing
 import ./navigation
 
 data RateRow { at: Int, name: Text, asked: Int, rate: Int, request: Int, levied: Int, lost: Int }
@@ -24,7 +26,12 @@ pub view ResultsScreen(schedule: Schedule) {
 
   <div class="beside">
     <section class="panel">
-      <header><h2>"What each district levies"</h2></header>
+      <header>
+        <h2>"What each district levies"</h2>
+        <button on.click={filing.download_worksheet()}>
+          <Icon name={icons.download}/>"Download as CSV"
+        </button>
+      </header>
       <Totals books={@books}/>
       <RateTable county={schedule.county} books={@books} explained={@explained}/>
     </section>
