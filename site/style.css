@@ -19,6 +19,7 @@ html, body { background: var(--paper); font-variant-numeric: tabular-nums }
 
 .masthead { display: flex; flex-wrap: wrap; align-items: center; justify-content: space-between; gap: 0.5rem 1rem; margin-bottom: -0.5rem }
 .tools { --gap: 0.15rem }
+@media (max-width: 40rem) { .tools button:not(.icon) svg { display: none } }
 @media print { .tools, [role="tablist"] { display: none } }
 
 .panels { display: grid; grid-template-columns: minmax(0, 1fr); gap: 0.9rem }
@@ -78,7 +79,7 @@ h3 + .ledger { margin-top: 0.4rem }
 
 /* Tables and forms */
 
-@media screen { .rates, .area-totals, .areas, .districts { max-height: 40rem } }
+@media screen and (min-width: 68rem) { .rates, .area-totals, .areas, .districts { max-height: 42rem } }
 .row-link svg { width: 0.8rem; margin-left: 0.45rem; color: var(--muted-foreground) }
 
 .covers { display: block; padding-left: 1.15rem; color: var(--muted-foreground); font-weight: 400 }

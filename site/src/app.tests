@@ -1,6 +1,6 @@
-import test_tabs { css, open_tab }
+import test_tabs { becomes_true, css, open_tab }
 import ./browsing { final_rates, open_county, open_editor }
-import ./fixtures { small_county }
+import ./fixtures { largest_county, small_county }
 
 with test_tabs
 
@@ -60,4 +60,32 @@ test "Undo by its key stops the playing, and starts the cuts over" {
   tab.press("ctrl+z")
   expect tab.is_visible("Requests become rates") and tab.is_visible("Play")
   expect tab.texts(css(".caption small"))[1] == "cap 10.000"
+}
+
+test "every screen fits a phone, and so does the example's whole chart" {
+  set_time_limit(120s)
+  tab = open_tab("/")
+  tab.resize(390, 800)
+  expect not tab.overflows_horizontally(css("#chart"))
+  expect tab.bounding_boxes(css(".area")).all(box => box.width > 40.0)
+  for screen in Screen.all {
+    tab.click(screen.label)
+    expect not tab.overflows_horizontally(css("html"))
+  }
+}
+
+test "the largest county's chart scrolls to the area that's cut" {
+  set_time_limit(120s)
+  tab = open_county(largest_county())
+  tab.click("Next cut")
+  frame = tab.bounding_box(css("#chart"))
+  expect becomes_true(1s, () => tab.bounding_box(css(".is-cut")).overlaps(frame))
+  expect not tab.bounding_box(css(".area:nth-child(2)")).overlaps(frame)
+}
+
+test "nothing that's clicked or typed at random makes the page panic" {
+  set_time_limit(120s)
+  tab = open_county(small_county())
+  tab.click(each("Districts and rules", "Cut by cut", "Final rates"))
+  tab.run_random_steps(60)
 }

@@ -1,5 +1,5 @@
-.scroller { overflow-x: auto; --label-width: 11.5rem; --area-width: 5rem }
-.chart { min-width: calc(var(--label-width) + var(--areas) * var(--area-width)) }
+.scroller { overflow-x: auto; print-color-adjust: exact; --label-width: 11.5rem; --area-width: 5rem }
+.chart { padding-bottom: 1rem; min-width: calc(var(--label-width) + var(--areas) * var(--area-width)) }
 
 .band {
   display: grid;
@@ -18,6 +18,8 @@
 }
 .key ul { display: grid; gap: 0.4rem; margin: 0; padding: 0; list-style: none }
 .key li { display: flex; align-items: center; gap: 0.5rem; margin: 0 }
+.key p { margin: 0 }
+.key .lines-key { margin: auto 0 0.6rem }
 .sample { flex: none; width: 1.4rem }
 .sample:not(.cap) { height: 0.85rem }
 
@@ -31,7 +33,7 @@
   display: flex;
   flex-direction: column-reverse;
   align-items: center;
-  height: clamp(13rem, 100vh - 41rem, 24rem);
+  height: clamp(13rem, 100vh - 37.5rem, 24rem);
   border-bottom: 1px solid var(--input);
 }
 .tower > div { flex: none; width: min(62%, 6rem); transition: height 0.6s ease 0.45s, bottom 0.4s }
@@ -121,9 +123,24 @@
 }
 @keyframes pulse { from { opacity: 0.8 } to { scale: 3 } }
 
+/* A phone has no room for a column of labels, so each goes above its band. */
 @media (max-width: 40rem) {
-  .scroller { --label-width: 9rem; --area-width: 4.6rem }
-  .territory .label { gap: 0.3rem; font-size: 0.7rem }
+  .scroller { --label-width: 0rem; --area-width: 2.6rem; container-type: inline-size }
+  .label { grid-column: 1 / -1; width: 100cqw; background: none }
+  .key { gap: 0.3rem; padding: 0 0 0.4rem; font-size: 0.72rem }
+  .key ul { display: flex; gap: 0.9rem }
+  .lines-key, .block span, .caption small { display: none }
+  .key + .area { grid-column: 2 }
+  .tower { height: 11rem }
+  .removed span { padding-inline: 2px }
+  .caption strong, .removed span { font-size: 0.58rem; letter-spacing: -0.03em }
+  .caption strong { min-height: 2lh; align-content: center; font-weight: 400 }
+  .caption :global(.badge) { display: block; width: 94%; height: auto; padding: 1px; font-size: 0.6rem; line-height: 1.2; white-space: normal }
+  .total { font-size: 0.7rem; font-weight: 700 }
+  .territory { grid-template-rows: auto 1.2rem }
+  .territory .label { height: 1.4rem; font-size: 0.75rem }
+  .line, .stop { grid-row: 2 }
+  .spotlight { grid-row: 1 / 3 }
 }
 
 @media (prefers-reduced-motion: reduce) {

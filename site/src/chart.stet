@@ -1,5 +1,6 @@
 // A tower of rates for each area. Under the towers, a line for each district joins the areas that
 // it covers, so that a cut can be followed from one area into the others.
+import page
 import ./colors { Swatch, color_class }
 import ./county { Area, County }
 import ./cuts { Schedule }
@@ -17,7 +18,19 @@ pub view Chart(schedule: Schedule, cuts_made: Size) {
   live cut_area: Size? = if cuts_made > 0 { schedule.cut_areas[cuts_made - 1] } else { none }
   live top = top_of_scale(@county, schedule.stages[0], @before)
 
-  <div class="scroller" role="group" aria-label="Rates by area" tabindex="0">
+  // A chart that's too wide to fit scrolls to the area that was cut.
+  task follow_cut {
+    restart on @cut_area
+
+    await next_draw()
+    column = page.rect("#chart .is-cut") else return
+    whole = page.rect("#chart .chart") else return
+    frame = page.rect("#chart") else return
+    left = column.x - whole.x - frame.width / 2.0
+    Window.scroll("chart", left.round().to_int() else 0, 0)
+  }
+
+  <div id="chart" class="scroller" role="group" aria-label="Rates by area" tabindex="0">
     <div class="chart" style.--areas={@county.areas.size}>
       <div class="band">
         <Key/>
@@ -28,7 +41,7 @@ pub view Chart(schedule: Schedule, cuts_made: Size) {
           </div>
         }
       </div>
-      for at in @county.by_priority() key @county.districts[at].id {
+      for at in @county.by_priority().reversed() key @county.districts[at].id {
         <Territory
           county={@county}
           at={at}
@@ -60,6 +73,7 @@ view Key() {
       <li><span class="sample removed"></span>"Just removed"</li>
     </ul>
     <p>"Rates are in mills: dollars per $1,000 of assessed value."</p>
+    <p class="lines-key">"Each line joins a district's areas. Priority 1 is cut last."</p>
   </div>
 }
 

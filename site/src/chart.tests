@@ -10,11 +10,11 @@ test "each area shows its districts' rates, their total and its cap" with test_t
   expect tab.texts(css(".caption .badge")) == ["1.500 over", "2.000 over", "2.000 under"]
 }
 
-test "districts are listed by priority, each with a stop in the areas that it covers"
+test "districts are listed as the towers stack them, each with a stop in the areas that it covers"
     with test_tabs {
   tab = open_county(small_county())
-  expect tab.texts(css(".territory .name")) == ["Schools", "Fire", "Parks", "Library"]
-  expect tab.texts(css(".territory .rate")) == ["6.000", "3.000", "2.000", "1.000"]
+  expect tab.texts(css(".territory .name")) == ["Library", "Parks", "Fire", "Schools"]
+  expect tab.texts(css(".territory .rate")) == ["1.000", "2.000", "3.000", "6.000"]
   expect tab.count(css(".kind-park .stop")) == 2
   stop = tab.bounding_box(css(".kind-park [aria-label='Covers South']"))
   south = tab.bounding_box(css(".area:nth-child(4)"))

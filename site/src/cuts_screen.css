@@ -7,10 +7,8 @@ section { outline: none }
   flex: 1 1 20rem;
   flex-wrap: wrap;
   row-gap: 0.35rem;
-  max-height: 7rem;
   margin: 0;
-  padding: 3px;
-  overflow-y: auto;
+  padding: 0;
   list-style: none;
 }
 .timeline li { display: flex; align-items: center; margin: 0; --track: var(--border) }

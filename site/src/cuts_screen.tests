@@ -13,10 +13,10 @@ test "each step lowers a district's rate in every area that it covers" {
   expect tab.texts(css(".is-cut strong")) == ["Middle"]
   expect tab.texts(css(".caption .total")) == ["9.333", "10.000", "6.667"]
   expect tab.texts(css(".removed span")) == ["−0.667", "−2.000", "−1.333"]
-  expect tab.texts(css(".is-trimmed .name")) == ["Parks", "Library"]
+  expect tab.texts(css(".is-trimmed .name")) == ["Library", "Parks"]
   tab.click("Next cut")
   expect tab.texts(css(".caption .badge")) == ["At cap", "0.833 under", "3.333 under"]
-  expect tab.texts(css(".territory .rate")) == ["6.000", "2.500", "0.667", "0.000"]
+  expect tab.texts(css(".territory .rate")) == ["0.000", "0.667", "2.500", "6.000"]
   expect tab.texts(css(".removed span")) == ["−0.833", "−0.833"]
   expect tab.is_disabled("Next cut")
   tab.click("Previous cut")

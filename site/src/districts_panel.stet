@@ -30,7 +30,13 @@ pub view DistrictsPanel(schedule: Schedule) {
         <Icon name={icons.plus}/>"Add a district"
       </button>
     </header>
-    <DistrictTable schedule={schedule} on.pick={@editing = entry.of_district(value)}/>
+    if @county.districts.is_empty() {
+      <div class="note">
+        "There are no districts yet. Add the areas first, so that there's something to cover."
+      </div>
+    } else {
+      <DistrictTable schedule={schedule} on.pick={@editing = entry.of_district(value)}/>
+    }
   </section>
   if @editing is some(start) {
     <DistrictForm county={@county} start={start} on.close={@editing = none}/>
@@ -61,12 +67,7 @@ view DistrictTable(schedule: Schedule, on.pick: District) {
   ]
   live table = data_table.table(rows_of(schedule), row => "{row.id}", @columns, is_paged: false)
 
-  <data_table.Table
-    table={@table}
-    label="Districts"
-    class="districts"
-    empty="There are no districts yet. Each needs an area to cover."
-  >
+  <data_table.Table table={@table} label="Districts" class="districts">
     view cell(row, field) {
       district = schedule.county.districts.first_where(it => it.id == row.id) else return
       match field {

@@ -1,4 +1,4 @@
-import ./county { Area, Cap, County }
+import ./county { Area, Cap, County, Kind, max_areas, max_districts }
 import ./examples { district }
 
 // A county that's small enough to work by hand. These are its requested rates, in mills.
@@ -51,4 +51,20 @@ pub fn Sketch.county(self) -> County {
   }
 
   county
+}
+
+// As many areas and districts as a county may have. Each district covers a run of areas.
+pub fn largest_county() -> County {
+  areas = List.filled_by(max_areas, id => Area {
+    id,
+    name: "Area {id}",
+    value: (id % 7 + 1) * 50_000_000,
+  })
+
+  districts = List.filled_by(max_districts, id => {
+    covered = List.filled_by(12, n => (2 * id + n) % max_areas)
+    district(id, "District {id}", Kind.all[id % 6], 4_000_000 + id * 30_011, id % 5 + 1, covered)
+  })
+
+  County { name: "Largest County", cap: 10_000, areas, districts }
 }
