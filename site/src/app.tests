@@ -89,3 +89,22 @@ test "nothing that's clicked or typed at random makes the page panic" {
   tab.click(each("Districts and rules", "Cut by cut", "Final rates"))
   tab.run_random_steps(60)
 }
+
+test "a county that's full says why nothing can be added" {
+  set_time_limit(120s)
+  tab = open_editor(largest_county())
+  expect tab.is_disabled("Add an area") and tab.is_disabled("Add a district")
+  expect tab.is_visible("A county can have at most 200 areas.")
+  expect tab.is_visible("A county can have at most 100 districts.")
+}
+
+test "a rate that's too large for a JavaScript number is still shown exactly" {
+  var county = small_county()
+  for edit area in county.areas { area.value = 1 }
+  county.districts[0].request = 49_999_999_999
+  tab = open_county(county)
+  expect tab.texts(css(".story b"))[0] == "16666666666333.333"
+  tab.click("Final rates")
+  tab.click("Requested mills")
+  expect final_rates(tab).sorted() == ["0.000", "0.000", "0.000", "8.500"]
+}
