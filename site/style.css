@@ -80,6 +80,10 @@ h3 + .ledger { margin-top: 0.4rem }
 /* Tables and forms */
 
 @media screen and (min-width: 68rem) { .rates, .area-totals, .areas, .districts { max-height: 42rem } }
+
+/* A column is as wide as its figures, so that none is cut off. The table sets its own width inline. */
+.panel table { table-layout: auto; min-width: 0 !important }
+
 .row-link svg { width: 0.8rem; margin-left: 0.45rem; color: var(--muted-foreground) }
 
 .covers { display: block; padding-left: 1.15rem; color: var(--muted-foreground); font-weight: 400 }

@@ -78,6 +78,7 @@ view Key() {
 }
 
 view Tower(county: County, area: Area, rates: [Int], before: [Int], top: Int) {
+  live stacked = county.by_priority().filter(at => county.districts[at].covers(area))
   live total = county.total_rate(area, rates)
   live cap = county.cap_of(area)
   live fall = county.total_rate(area, before) - @total
@@ -92,9 +93,8 @@ view Tower(county: County, area: Area, rates: [Int], before: [Int], top: Int) {
       style.bottom="{percent_of(@cap, top)}%"
       style.height="{percent_of(max(@total - @cap, 0), top)}%"
     ></div>
-    for at in county.by_priority() key county.districts[at].id {
+    for at in @stacked key county.districts[at].id {
       district = county.districts[at]
-      if not district.covers(area) { continue }
       <div
         class="block {color_class(county, district)}"
         style.height="{percent_of(rates[at], top)}%"
@@ -132,8 +132,7 @@ pub view Standing(excess: Int) {
 // The line of the district at this position, with a stop under each area that it covers.
 view Territory(county: County, at: Size, rate: Int, before: Int, cut_area: Size?) {
   live district = county.districts[at]
-  live first = county.areas.find_where(area => @district.covers(area))
-  live last = county.areas.find_last_where(area => @district.covers(area))
+  live stops = county.territory(@district)
 
   <div class="band territory {color_class(county, @district)}" class.is-trimmed={rate < before}>
     <div class="label">
@@ -144,16 +143,15 @@ view Territory(county: County, at: Size, rate: Int, before: Int, cut_area: Size?
       <span class="rate">{mills(rate)}</span>
     </div>
     if cut_area is some(column) { <div class="spotlight" style.--from={column}></div> }
-    if @first is some(from) and @last is some(to) {
+    if @stops.first() is some(from) and @stops.last() is some(to) {
       <div class="line" style.--from={from} style.--span={to - from + 1}></div>
     }
-    for column, area in county.areas {
-      if not @district.covers(area) { continue }
+    for column in @stops {
       <div
         class="stop"
         class.is-origin={cut_area == column}
         role="img"
-        aria-label="Covers {area.name}"
+        aria-label="Covers {county.areas[column].name}"
         style.--from={column}
         style.--distance={(column - (cut_area else column)).abs()}
       >

@@ -57,6 +57,11 @@ pub fn County.by_priority(self) -> List<Size> {
   List.filled_by(@districts.size, at => Size(at)).sorted_by(at => @districts[at].priority)
 }
 
+// The positions of the areas that a district covers.
+pub fn County.territory(self, district: District) -> List<Size> {
+  List.filled_by(@areas.size, at => Size(at)).filter(at => district.covers(@areas[at]))
+}
+
 // The assessed value of a district's whole territory.
 pub fn County.tax_base(self, district: District) -> Int {
   claim 0 <= result <= max_areas * max_value

@@ -1,5 +1,6 @@
 import test_tabs { BrowserTab, css }
 import ./browsing { column, open_county }
+import ./examples
 import ./fixtures { small_county }
 
 with test_tabs
@@ -54,6 +55,12 @@ test "the chart leads to a district's explanation, and that leads back to its cu
   expect tab.is_visible("North sheds 0.833 mills")
   tab.click("See the final rates")
   expect tab.is_visible("What each district levies")
+}
+
+test "no figure is cut off where the table is narrowest beside the explanation" {
+  tab = open_results(examples.alder_county())
+  tab.resize(1100, 800)
+  expect not tab.overflows_horizontally(css(".rates"))
 }
 
 test "a district with no territory is told so" {
