@@ -20,6 +20,16 @@ pub data Account {
 
 pub fn Account.lost_to_cuts(self) -> Int { @losses.sum(loss => loss.dollars) }
 
+// The loss is what its cut took from this district, and names the area that the cut was made for.
+pub spec fn is_true_loss(schedule: Schedule, at: Size, tax_base: Int, loss: Loss) -> Bool {
+  at < schedule.county.districts.size
+    and 1 <= loss.cut <= schedule.cut_count()
+    and identical(loss.area, schedule.county.areas[schedule.cut_areas[loss.cut - 1]])
+    and loss.before == schedule.stages[loss.cut - 1][at]
+    and loss.after == schedule.stages[loss.cut][at]
+    and loss.dollars == loss.before * tax_base / 1_000_000 - loss.after * tax_base / 1_000_000
+}
+
 // The account of the district at this position, once `cuts_made` cuts have been made.
 pub fn account(schedule: Schedule, at: Size, cuts_made: Size) -> Account {
   require at < schedule.county.districts.size and cuts_made <= schedule.cut_count()
@@ -32,6 +42,7 @@ pub fn account(schedule: Schedule, at: Size, cuts_made: Size) -> Account {
     == result.levied + result.rounding + result.untaxed + result.losses.sum(loss => loss.dollars)
   claim 0 <= result.levied <= result.district.request
   claim result.rounding >= 0 and every loss in result.losses { loss.dollars >= 0 }
+  claim every loss in result.losses { is_true_loss(schedule, at, result.tax_base, loss) }
 
   // Nothing else can hide in the rounding, which is at most what one unit raises, plus a dollar.
   claim result.tax_base == schedule.county.tax_base(result.district)
@@ -41,6 +52,9 @@ pub fn account(schedule: Schedule, at: Size, cuts_made: Size) -> Account {
   district = schedule.county.districts[at]
   tax_base = schedule.county.tax_base(district)
   requested_rate = schedule.stages[0][at]
+
+  // This is why the rounding is never negative.
+  prove requested_rate * tax_base <= district.request * 1_000_000
   var levied = revenue(requested_rate, tax_base), losses = List<Loss>()
   untaxed = if tax_base == 0 { district.request } else { 0 }
   rounding = district.request - untaxed - levied
@@ -48,6 +62,7 @@ pub fn account(schedule: Schedule, at: Size, cuts_made: Size) -> Account {
     invariant levied == schedule.stages[n][at] * tax_base / 1_000_000
     invariant district.request == levied + rounding + untaxed + losses.sum(loss => loss.dollars)
     invariant every loss in losses { loss.dollars >= 0 }
+    invariant every loss in losses { is_true_loss(schedule, at, tax_base, loss) }
 
     (before, after) = (schedule.stages[n][at], schedule.stages[n + 1][at])
     if after == before { continue }

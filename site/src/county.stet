@@ -6,7 +6,7 @@ import ./law
 // so it's a thousandth of a mill.
 pub const dollars_per_unit = 1_000_000
 
-// These limits keep every sum within an Int, and the chart within what a browser draws quickly.
+// These limits keep every sum within an Int, and the chart within what a browser can draw.
 pub const max_areas = 200
 pub const max_districts = 100
 pub const max_value = 1_000_000_000_000
@@ -64,6 +64,7 @@ pub fn County.territory(self, district: District) -> List<Size> {
 
 // The assessed value of a district's whole territory.
 pub fn County.tax_base(self, district: District) -> Int {
+  claim result == law.taxable(self, district)
   claim 0 <= result <= max_areas * max_value
 
   @areas.sum(area => if district.covers(area) { area.value } else { 0 })

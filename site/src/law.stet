@@ -1,6 +1,6 @@
 // The rules of SPEC.md, as the claims state them. Nothing here runs. It's kept apart from the code
 // that it judges, so that one slip can't change both.
-import ./county { Area, County, Priority }
+import ./county { Area, County, District, Priority }
 import ./ladder { rung }
 import ./shares { is_proportional }
 
@@ -9,11 +9,15 @@ pub spec fn are_rates(county: County, rates: [Int]) -> Bool {
   rates.size == county.districts.size and every rate in rates { rate >= 0 }
 }
 
+pub spec fn taxable(county: County, district: District) -> Int {
+  county.areas.sum(area => if district.area_ids.has(area.id) { area.value } else { 0 })
+}
+
 // Each rate is the highest that raises no more than its district's request.
 pub spec fn are_requested(county: County, rates: [Int]) -> Bool {
   rates.size == county.districts.size and every i in 0..rates.size {
     district = county.districts[i]
-    base = county.areas.sum(area => if district.covers(area) { area.value } else { 0 })
+    base = taxable(county, district)
     if base == 0 {
       rates[i] == 0
     } else {
@@ -48,7 +52,7 @@ pub spec fn only_lowers(county: County, area: Area, before: [Int], after: [Int])
   require before.size == county.districts.size and after.size == before.size
 
   every i in 0..before.size {
-    after[i] == before[i] or (after[i] < before[i] and county.districts[i].covers(area))
+    after[i] == before[i] or (after[i] < before[i] and county.districts[i].area_ids.has(area.id))
   }
 }
 
@@ -59,7 +63,7 @@ pub spec fn respects_priority(county: County, area: Area, before: [Int], after: 
   every high in 0..before.size {
     every low in 0..before.size {
       is_lower = county.districts[low].priority > county.districts[high].priority
-      if after[high] < before[high] and is_lower and county.districts[low].covers(area) {
+      if after[high] < before[high] and is_lower and county.districts[low].area_ids.has(area.id) {
         after[low] == 0
       }
     }
