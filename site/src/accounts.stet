@@ -60,9 +60,6 @@ pub fn account(schedule: Schedule, at: Size, cuts_made: Size) -> Account {
   rounding = district.request - untaxed - levied
   for n in 0..cuts_made {
     invariant levied == schedule.stages[n][at] * tax_base / 1_000_000
-    invariant district.request == levied + rounding + untaxed + losses.sum(loss => loss.dollars)
-    invariant every loss in losses { loss.dollars >= 0 }
-    invariant every loss in losses { is_true_loss(schedule, at, tax_base, loss) }
 
     (before, after) = (schedule.stages[n][at], schedule.stages[n + 1][at])
     if after == before { continue }

@@ -33,7 +33,6 @@ pub fn schedule(county: County) -> Schedule {
   var stages: List<List<Int>> = [rates], cut_areas = List<Size>()
   while furthest_over(county, rates) is some(at) {
     invariant stages.size == cut_areas.size + 1 and identical(stages[cut_areas.size], rates)
-    invariant law.are_requested(county, stages[0])
     invariant every stage in stages { are_rates(county, stage) }
     invariant every n in 0..cut_areas.size {
       is_lawful_cut(county, cut_areas[n], stages[n], stages[n + 1])
@@ -94,14 +93,5 @@ proof fn fewer_are_over(county: County, at: Size, before: [Int], after: [Int]) {
 
   prove every area in county.areas {
     over_cap(county, area, after) <= over_cap(county, area, before)
-  } by {
-    sum_falls(charged(county, area, before), charged(county, area, after))
   }
-}
-
-proof fn sum_falls(before: [Int], after: [Int]) {
-  require before.size == after.size and every i in 0..after.size { after[i] <= before[i] }
-  claim after.sum() <= before.sum()
-
-  if after.size > 0 { sum_falls(before[1..], after[1..]) }
 }

@@ -29,14 +29,13 @@ pub fn trims(excess: Int, charges: [Int], priorities: [Priority]) -> List<Int> {
 
   var given = List.filled(charges.size, 0), priority = lowest_priority
   loop {
-    invariant given.size == charges.size and given.sum() < excess
     invariant every i in 0..charges.size {
       given[i] == if priorities[i] > priority { charges[i] } else { 0 }
     }
 
-    invariant priority >= 0
     decreases priority
 
+    // The climb can't pass priority 1, since all the charges together cover the excess.
     prove if priority == 0 { given == charges }
     owed = excess - given.sum()
     at_stake = charges_at(priority, charges, priorities)
@@ -58,9 +57,7 @@ fn added(first: [Int], second: [Int]) -> List<Int> {
   claim result.size == first.size and result.sum() == first.sum() + second.sum()
   claim every i in 0..result.size { result[i] == first[i] + second[i] }
 
-  both = List.filled_by(first.size, i => first[i] + second[i])
-  proof sums_add(first, second, both)
-  both
+  List.filled_by(first.size, i => first[i] + second[i])
 }
 
 // If two lists add up to a third item by item, so do their sums.

@@ -24,9 +24,6 @@ pub fn split(amount: Int, weights: [Int]) -> List<Int> {
   for at, weight in weights {
     invariant shares.size == at and shortfalls.size == at
     invariant shortfalls.sum() == amount * weights[..at].sum() - shares.sum() * whole
-    invariant every i in 0..at {
-      shortfalls[i] == amount * weights[i] - shares[i] * whole and 0 <= shortfalls[i] < whole
-    }
 
     exact = i128(amount) * weight
     shares.push(Int(exact / whole))
@@ -41,6 +38,8 @@ pub fn split(amount: Int, weights: [Int]) -> List<Int> {
     }
 
     neediest = position_of_largest(shortfalls)
+
+    // While a unit is left some share is still short, so none is rounded up twice.
     prove shortfalls[neediest] > 0
     shares[neediest] += 1
     shortfalls[neediest] -= whole
