@@ -36,3 +36,20 @@ test "an outsized request stops setting the scale once it has been cut" {
   expect top_of_scale(small_county(), huge, huge) == 900_000
   expect top_of_scale(small_county(), huge, [8_500, 0, 0, 0]) == 20_000
 }
+
+test "a cut is drawn from its own area, along each line, to what it removed elsewhere"
+    with test_tabs {
+  tab = open_county(small_county())
+  tab.set_reduced_motion(true)
+  tab.click("Next cut")
+  expect tab.attribute(css(".kind-park .is-origin"), "aria-label") == "Covers Middle"
+
+  // The line of Parks runs from the center of Middle to the center of South.
+  line = tab.bounding_box(css(".kind-park .line"))
+  middle = tab.bounding_box(css(".is-cut"))
+  expect (line.x - middle.x - middle.width / 2.0).abs() < 1.0
+  expect (line.width - middle.width).abs() < 1.0
+
+  mill = tab.bounding_box(css(".area:nth-child(4) .kind-school")).height / 6.0
+  expect (tab.bounding_box(css(".area:nth-child(4) .removed")).height - 1.333 * mill).abs() < 1.0
+}

@@ -33,10 +33,11 @@ test "Play goes to the last cut, and then from the beginning again" {
   expect current(tab) == "Requests"
 }
 
-test "pausing or choosing a step stops the playing" {
+test "pausing, choosing a step or leaving the screen stops the playing" {
   tab = open_county(small_county())
   tab.click("Play")
-  tab.click(each("Pause", "1. Middle"))
+  tab.click(each("Pause", "1. Middle", "Final rates"))
   wait(10s)
+  tab.click("Cut by cut")
   expect current(tab) == "1. Middle"
 }

@@ -43,6 +43,9 @@ test "a district that's picked from a sorted table has its own losses listed" {
   tab.click("Final mills")
   tab.click("Library")
   expect tab.texts(css("#explanation b")) == ["$300,250", "−$250", "−$200,100", "−$99,900", "$0"]
+  whole = tab.bounding_box(css(".bar")).width
+  expect tab.bounding_boxes(css(".lost")).map(it => (it.width / whole).to_fixed(2))
+    == ["0.67", "0.33"]
   tab.click("Schools")
   expect tab.is_visible("No cut took anything from this district.")
 }
