@@ -12,7 +12,7 @@ pub fn district(
   District { id, name, kind, request, priority, area_ids: Set.of(area_ids) }
 }
 
-// Its four cuts include one that climbs a priority, and three areas never need a cut of their own.
+// Seven areas start over the cap, but four cuts are enough. The second of them climbs a priority.
 pub fn alder_county() -> County {
   County {
     name: "Alder County",
