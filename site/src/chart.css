@@ -1,5 +1,13 @@
-.scroller { overflow-x: auto; print-color-adjust: exact; --label-width: 11.5rem; --area-width: 5rem }
-.chart { padding-bottom: 1rem; min-width: calc(var(--label-width) + var(--areas) * var(--area-width)) }
+.scroller {
+  overflow-x: auto;
+  print-color-adjust: exact;
+  --label-width: 11.5rem;
+  --area-width: 5rem;
+}
+.chart {
+  padding-bottom: 1rem;
+  min-width: calc(var(--label-width) + var(--areas) * var(--area-width));
+}
 
 .band {
   display: grid;
@@ -77,7 +85,13 @@
 .tower > .block { position: relative }
 .tower > .cap { position: absolute; z-index: 1; width: 100%; pointer-events: none }
 
-.caption { display: grid; justify-items: center; padding: 0.5rem 0 0.75rem; text-align: center; line-height: 1.3 }
+.caption {
+  display: grid;
+  justify-items: center;
+  padding: 0.5rem 0 0.75rem;
+  text-align: center;
+  line-height: 1.3;
+}
 .caption > * { max-width: 100%; overflow-wrap: anywhere }
 .caption strong { font-size: 0.82rem }
 .caption small { margin-bottom: 0.25rem; color: var(--muted-foreground); font-size: 0.7rem }
@@ -87,9 +101,25 @@
 /* The districts' lines */
 
 .territory { border-top: 1px solid color-mix(in srgb, var(--border) 60%, transparent) }
-.territory .label { display: flex; align-items: center; gap: 0.45rem; height: 1.65rem; padding-right: 0.5rem; font-size: 0.8rem }
+.territory .label {
+  display: flex;
+  align-items: center;
+  gap: 0.45rem;
+  height: 1.65rem;
+  padding-right: 0.5rem;
+  font-size: 0.8rem;
+}
 .name:hover { text-decoration: underline }
-.name { display: block; flex: 1; min-height: 0; font: inherit; text-align: start; overflow: hidden; text-overflow: ellipsis; white-space: nowrap }
+.name {
+  display: block;
+  flex: 1;
+  min-height: 0;
+  font: inherit;
+  text-align: start;
+  overflow: hidden;
+  text-overflow: ellipsis;
+  white-space: nowrap;
+}
 .rate { color: var(--muted-foreground) }
 .is-trimmed .label { font-weight: 700 }
 .is-trimmed .rate { color: var(--destructive) }
@@ -106,10 +136,23 @@
 }
 
 .spotlight, .line, .stop { grid-row: 1; grid-column: calc(var(--from) + 2) / span var(--span, 1) }
-.line { align-self: center; height: 2px; margin-inline: calc(50% / var(--span)); background: var(--color) }
+.line {
+  align-self: center;
+  height: 2px;
+  margin-inline: calc(50% / var(--span));
+  background: var(--color);
+}
 .is-trimmed .line { height: 5px }
 
-.stop { position: relative; place-self: center; width: 10px; height: 10px; border-radius: 50%; background: var(--color); transition: scale 0.3s }
+.stop {
+  position: relative;
+  place-self: center;
+  width: 10px;
+  height: 10px;
+  border-radius: 50%;
+  background: var(--color);
+  transition: scale 0.3s;
+}
 .is-trimmed .stop { scale: 1.5 }
 .is-trimmed .is-origin { border: 2.5px solid var(--color); background: var(--card); scale: 1.9 }
 
@@ -135,7 +178,15 @@
   .removed span { padding-inline: 2px }
   .caption strong, .removed span { font-size: 0.58rem; letter-spacing: -0.03em }
   .caption strong { min-height: 2lh; align-content: center; font-weight: 400 }
-  .caption :global(.badge) { display: block; width: 94%; height: auto; padding: 1px; font-size: 0.6rem; line-height: 1.2; white-space: normal }
+  .caption :global(.badge) {
+    display: block;
+    width: 94%;
+    height: auto;
+    padding: 1px;
+    font-size: 0.6rem;
+    line-height: 1.2;
+    white-space: normal;
+  }
   .total { font-size: 0.7rem; font-weight: 700 }
   .territory { grid-template-rows: auto 1.2rem }
   .territory .label { height: 1.4rem; font-size: 0.75rem }

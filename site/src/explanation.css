@@ -1,7 +1,13 @@
 aside { outline: none }
 @media (min-width: 68rem) { aside { grid-row: span 2 } }
 
-.bar { display: flex; height: 1.4rem; overflow: hidden; border-radius: 5px; background: var(--secondary) }
+.bar {
+  display: flex;
+  height: 1.4rem;
+  overflow: hidden;
+  border-radius: 5px;
+  background: var(--secondary);
+}
 .kept { background: var(--color) }
 .lost { background: var(--hatching); box-shadow: inset 2px 0 var(--card) }
 
