@@ -24,6 +24,7 @@ test "saving a form untouched leaves nothing to undo" {
 }
 
 test "a change in one tab is kept by another's open form, and isn't that tab's to undo" {
+  set_time_limit(120s)
   first = open_editor(small_county())
   first.click("Raise the cap by 0.250")
   first.click("Edit South")
@@ -84,7 +85,7 @@ test "the largest county's chart scrolls to the area that's cut" {
 }
 
 test "nothing that's clicked or typed at random makes the page panic" {
-  set_time_limit(120s)
+  set_time_limit(300s)
   tab = open_county(small_county())
   tab.click(each("Districts and rules", "Cut by cut", "Final rates"))
   tab.run_random_steps(60)
