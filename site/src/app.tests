@@ -1,5 +1,6 @@
 import test_tabs { becomes_true, css, open_tab }
 import ./browsing { final_rates, open_county, open_editor }
+import ./county { County }
 import ./fixtures { largest_county, small_county }
 
 with test_tabs
@@ -108,4 +109,25 @@ test "a rate that's too large for a JavaScript number is still shown exactly" {
   tab.click("Final rates")
   tab.click("Requested mills")
   expect final_rates(tab).sorted() == ["0.000", "0.000", "0.000", "8.500"]
+}
+
+test "a form says so if another tab has taken the last place for an area" {
+  set_time_limit(120s)
+  largest = largest_county()
+  first = open_editor(County { ..largest, areas: largest.areas[1..], districts: [] })
+  first.click("Add an area")
+  first.type("Name", "East")
+  first.type("Total assessed value", "1m")
+  second = open_tab("/")
+  second.click("Districts and rules")
+  second.click("Add an area")
+  second.type("Name", "West")
+  second.type("Total assessed value", "1m")
+  second.click("Save")
+  first.click("Save")
+  expect first.texts(css("#hint-name")) == ["A county can have at most 200 areas."]
+  first.click("Cancel")
+  first.click("Save a copy")
+  saved = first.downloads()[0].text()
+  expect saved.contains("West") and not saved.contains("East")
 }

@@ -66,12 +66,12 @@ view AreaForm(county: County, start: AreaEntry, on.close) {
   live exists = county.areas.any(area => area.id == start.id)
 
   fn save() {
-    area = @typed.to_area(county) catch found {
+    changed = @typed.saved_in(county) catch found {
       @problem = found
       return forms.focus(found.field)
     }
 
-    workspace.save(edits.with_area(county, area))
+    workspace.save(changed)
     on.close()
   }
 

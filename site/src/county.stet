@@ -1,5 +1,4 @@
 // What an analyst enters, and how a request becomes a rate.
-import json { Json }
 import ./law
 
 // A rate is a whole number of units. One unit raises $1 from this many dollars of assessed value,
@@ -43,10 +42,28 @@ pub data District {
   area_ids: Set<Int>,
 }
 
+// Every county is sound. `edits` and `county_file` are proved to keep these conditions, and any
+// other code that makes or changes a county is checked as it runs.
 pub data County { name: Text, cap: Cap, areas: List<Area>, districts: List<District> }
-  where areas.size <= max_areas and districts.size <= max_districts
+  where areas.size <= max_areas and districts.size <= max_districts,
+    all_differ(areas.map(area => area.id)),
+    all_differ(districts.map(district => district.id)),
+    every district in districts { are_listed(district.area_ids, areas) }
 
-pub County is Json
+pub fn all_differ<T: Key + Copy>(keys: [T]) -> Bool {
+  claim result == keys.all_distinct(key => key)
+
+  Set.of(keys).size == keys.size
+}
+
+pub fn are_listed(ids: Set<Int>, areas: [Area]) -> Bool {
+  claim result == every id in ids {
+    any area in areas { area.id == id }
+  }
+
+  listed = Set.of(areas.map(area => area.id))
+  ids.all(id => listed.has(id))
+}
 
 pub fn District.covers(self, area: Area) -> Bool { @area_ids.has(area.id) }
 

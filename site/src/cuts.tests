@@ -28,7 +28,9 @@ test "an area that's exactly at its cap isn't cut" {
 }
 
 test "a county with no areas or no districts needs no cuts" {
-  expect schedule(County { ..small_county(), areas: [] }).stages[0] == [0, 0, 0, 0]
+  var landless = small_county()
+  for edit one in landless.districts { one.area_ids = Set() }
+  expect schedule(County { ..landless, areas: [] }).stages[0] == [0, 0, 0, 0]
   expect schedule(County { ..small_county(), districts: [] }).cut_areas.is_empty()
 }
 

@@ -13,12 +13,12 @@ pub view DistrictForm(county: County, start: DistrictEntry, on.close) {
   live exists = county.districts.any(district => district.id == start.id)
 
   fn save() {
-    district = @typed.to_district(county) catch found {
+    changed = @typed.saved_in(county) catch found {
       @problem = found
       return forms.focus(found.field)
     }
 
-    workspace.save(edits.with_district(county, district))
+    workspace.save(changed)
     on.close()
   }
 

@@ -1,42 +1,97 @@
 // The changes that an analyst can make. Each returns a new county, so the old one can be kept.
-import ./county { Area, County, District, Priority }
+// A change that broke one of a county's conditions would panic, and it's proved that none can.
+import extra/sortable/moves { Move }
+import ./county { Area, County, District, Priority, are_listed, max_areas, max_districts }
+
+pub fn has_room_for_area(county: County, id: Int) -> Bool {
+  county.areas.size < max_areas or county.areas.any(area => area.id == id)
+}
+
+pub fn has_room_for_district(county: County, id: Int) -> Bool {
+  county.districts.size < max_districts or county.districts.any(district => district.id == id)
+}
 
 // Replaces the area that has this one's id, or else adds it.
-pub fn with_area(take county: County, area: Area) -> County {
-  match county.areas.find_where(it => it.id == area.id) {
-    some(at) => county.areas[at] = area
-    none => county.areas.push(area)
+pub fn with_area(county: County, area: Area) -> County {
+  proved require has_room_for_area(county, area.id)
+  claim never panics
+  claim result.areas.has(area)
+  claim result.areas.filter(it => it.id != area.id) == county.areas.filter(it => it.id != area.id)
+  claim (result.name, result.cap, result.districts) == (county.name, county.cap, county.districts)
+
+  var areas = county.areas
+  match areas.find_where(it => it.id == area.id) {
+    some(at) => areas[at] = area
+    none => areas.push(area)
   }
 
-  county
+  County { ..county, areas }
 }
 
 // The area leaves its districts' territories too.
-pub fn without_area(take county: County, id: Int) -> County {
-  county.areas.retain(area => area.id != id)
-  for edit district in county.districts { _ = district.area_ids.swap_remove(id) }
-  county
+pub fn without_area(county: County, id: Int) -> County {
+  claim never panics
+  claim result.areas == county.areas.filter(area => area.id != id)
+  claim (result.name, result.cap) == (county.name, county.cap)
+  claim result.districts.size == county.districts.size
+  claim every i, was in county.districts {
+    now = result.districts[i]
+    identical(now, District { ..was, area_ids: now.area_ids }) and every other: Int {
+      now.area_ids.has(other) == (other != id and was.area_ids.has(other))
+    }
+  }
+
+  areas = county.areas.filter(area => area.id != id)
+  districts = county.districts.map(district => withdrawn_from(id, district))
+  prove districts.map(it => it.id) == county.districts.map(it => it.id)
+  County { ..county, areas, districts }
+}
+
+fn withdrawn_from(area_id: Int, take district: District) -> District {
+  district.area_ids.swap_remove(area_id)
+  district
 }
 
 // Replaces the district that has this one's id, or else adds it.
-pub fn with_district(take county: County, district: District) -> County {
-  match county.districts.find_where(it => it.id == district.id) {
-    some(at) => county.districts[at] = district
-    none => county.districts.push(district)
+pub fn with_district(county: County, district: District) -> County {
+  proved require has_room_for_district(county, district.id)
+  proved require are_listed(district.area_ids, county.areas)
+  claim never panics
+  claim result.districts.has(district)
+  claim result.districts.filter(it => it.id != district.id)
+    == county.districts.filter(it => it.id != district.id)
+  claim (result.name, result.cap, result.areas) == (county.name, county.cap, county.areas)
+
+  var districts = county.districts
+  match districts.find_where(it => it.id == district.id) {
+    some(at) => districts[at] = district
+    none => districts.push(district)
   }
 
-  county
+  County { ..county, districts }
 }
 
-pub fn without_district(take county: County, id: Int) -> County {
-  county.districts.retain(district => district.id != id)
-  county
+pub fn without_district(county: County, id: Int) -> County {
+  claim never panics
+  claim result.districts == county.districts.filter(district => district.id != id)
+  claim (result.name, result.cap, result.areas) == (county.name, county.cap, county.areas)
+
+  County { ..county, districts: county.districts.filter(district => district.id != id) }
 }
 
-pub fn with_priority(take county: County, id: Int, priority: Priority) -> County {
-  if edit county.districts.first_where(it => it.id == id) is some(district) {
-    district.priority = priority
-  }
+// The district takes this priority, and the place in its row where it was dropped.
+pub fn with_move(county: County, move: Move<Int>, priority: Priority) -> County {
+  claim never panics
+  claim is_permutation(result.districts, county.districts.map(it => if it.id == move.id {
+    District { ..it, priority }
+  } else {
+    it
+  }))
 
-  county
+  claim (result.name, result.cap, result.areas) == (county.name, county.cap, county.areas)
+
+  var districts =
+    county.districts.map(it => if it.id == move.id { District { ..it, priority } } else { it })
+  move.apply(edit districts, district => district.id)
+  County { ..county, districts }
 }

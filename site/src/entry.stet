@@ -1,6 +1,9 @@
 // Reads what's typed into the forms, or says what's wrong with it.
 import unicode
-import ./county { Area, Cap, County, District, Kind, Priority, max_request, max_value }
+import ./county {
+  Area, Cap, County, District, Kind, Priority, max_areas, max_districts, max_request, max_value,
+}
+import ./edits
 import ./figures { dollars, mills }
 
 pub type Field = name | amount | cap | areas
@@ -65,7 +68,17 @@ pub fn of_area(area: Area) -> AreaEntry {
   AreaEntry { id: area.id, name: area.name, value: area.value.with_commas(), cap }
 }
 
-pub fn AreaEntry.to_area(self, county: County) -> Area {
+// The county as it is once this entry is saved.
+pub fn AreaEntry.saved_in(self, county: County) -> County {
+  // The county may have filled up since the form was opened, by an Undo or in another tab.
+  if not edits.has_room_for_area(county, @id) {
+    fail Problem { field: :name, message: "A county can have at most {max_areas} areas." }
+  }
+
+  edits.with_area(county, @to_area(county))
+}
+
+fn AreaEntry.to_area(self, county: County) -> Area {
   others = county.areas.filter(area => area.id != @id)
   name = read_name(@name, others.map(area => area.name))
   value = read_amount(@value, 1, max_value)
@@ -86,7 +99,15 @@ pub fn of_district(take district: District) -> DistrictEntry {
   DistrictEntry { id, name, kind, request: request.with_commas(), priority, area_ids }
 }
 
-pub fn DistrictEntry.to_district(self, county: County) -> District {
+pub fn DistrictEntry.saved_in(self, county: County) -> County {
+  if not edits.has_room_for_district(county, @id) {
+    fail Problem { field: :name, message: "A county can have at most {max_districts} districts." }
+  }
+
+  edits.with_district(county, @to_district(county))
+}
+
+fn DistrictEntry.to_district(self, county: County) -> District {
   others = county.districts.filter(district => district.id != @id)
   name = read_name(@name, others.map(district => district.name))
   request = read_amount(@request, 0, max_request)

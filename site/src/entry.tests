@@ -1,5 +1,5 @@
 import ./county { Value }
-import ./fixtures { small_county }
+import ./fixtures { largest_county, small_county }
 
 expect read_dollars(" $1,250,000 ") == 1_250_000
 expect read_dollars("1,250.00") == 1_250
@@ -66,4 +66,21 @@ test "an area needs a name of its own, and some value" {
 test "an area that has gone since it was chosen is left out of a district" {
   entry = DistrictEntry { id: 1, name: "Port", request: "5", area_ids: Set.of([11, 99]) }
   expect entry.to_district(small_county()).area_ids == Set.of([11])
+}
+
+test "a county that's full takes a change, but nothing new" {
+  county = largest_county()
+  area = AreaEntry { id: 0, name: "East", value: "1" }
+  expect area.saved_in(county).areas[0].name == "East"
+  expect AreaEntry { ..area, id: -1 }.saved_in(county) fails Problem {
+    field: :name,
+    message: "A county can have at most 200 areas.",
+  }
+
+  district = DistrictEntry { id: 0, name: "Port", request: "5", area_ids: Set.of([0]) }
+  expect district.saved_in(county).districts[0].name == "Port"
+  expect DistrictEntry { ..district, id: -1 }.saved_in(county) fails Problem {
+    field: :name,
+    message: "A county can have at most 100 districts.",
+  }
 }

@@ -4,6 +4,7 @@ import json
 import widgets/dialog
 import widgets/toasts
 import ./county { County }
+import ./county_file { CountyFile }
 import ./examples
 import ./navigation
 import ./worksheet
@@ -19,24 +20,9 @@ pub action open(file: File) {
   skip if running
 
   text = (await Files.read_text(file)) else return refuse("it isn't text")
-  county = json.decode<County>(text) catch error { return refuse("{error}") }
-  if flaw_in(county) is some(flaw) { return refuse(flaw) }
+  written = json.decode<CountyFile>(text) catch error { return refuse("{error}") }
+  county = written.to_county() catch flaw { return refuse(flaw.reason) }
   await switch_to(county)
-}
-
-// The forms can't make these mistakes, but a file may have been edited by hand.
-fn flaw_in(county: County) -> Text? {
-  area_ids = Set.of(county.areas.map(area => area.id))
-  district_ids = Set.of(county.districts.map(district => district.id))
-  if area_ids.size < county.areas.size { return "two areas have the same id" }
-  if district_ids.size < county.districts.size { return "two districts have the same id" }
-  for district in county.districts {
-    for id in district.area_ids {
-      if not area_ids.has(id) { return "{district.name} covers an area that isn't listed" }
-    }
-  }
-
-  none
 }
 
 fn refuse(reason: Str) {
@@ -57,7 +43,8 @@ fn switch_to(county: County) {
 }
 
 pub fn download_county() {
-  Files.download(File([json.encode(workspace.county)], "{workspace.county.name}.json"))
+  text = json.encode(county_file.of(workspace.county))
+  Files.download(File([text], "{workspace.county.name}.json"))
 }
 
 pub fn download_worksheet() {

@@ -21,7 +21,7 @@ test "a saved copy opens in another browser, with the same rates" {
 test "a file that isn't a sound county is refused, and changes nothing" {
   set_time_limit(120s)
   tab = open_tab("/")
-  sound = json.encode(small_county())
+  sound = json.encode(county_file.of(small_county()))
   (good, bad) = each(
     (`"areas"`, "areas"),
     (`"cap":10000`, `"cap":-1`),
@@ -68,7 +68,8 @@ test "a county can be built from nothing" {
 
 test "saved work that can't be read is owned up to" {
   tab = open_tab("/")
-  tab.store(:local, "county", "damaged")
+  unsound = json.encode(county_file.of(small_county())).replace(`"id":13`, `"id":12`)
+  tab.store(:local, "county", each("damaged", unsound))
   tab.reload()
   expect tab.has_text(css(".alert"), "couldn't be read")
 }

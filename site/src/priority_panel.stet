@@ -15,9 +15,7 @@ pub view PriorityPanel(county: County) {
     sortable.board(@rows, it => it.id, it => it.name, flow: :across, on.move: move(value))
 
   fn move(made: sortable.Move<Int>) {
-    var changed = edits.with_priority(county, made.id, made.to.list + 1)
-    made.apply(edit changed.districts, district => district.id)
-    workspace.save(changed)
+    workspace.save(edits.with_move(county, made, made.to.list + 1))
   }
 
   <section class="panel">

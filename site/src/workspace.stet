@@ -2,34 +2,41 @@
 import storage
 import extra/undo { History }
 import ./county { County }
+import ./county_file
 import ./cuts
 import ./examples
 
 var history = History<County>.new(max_steps: 200)
 
 // Once another tab has saved, Undo here would erase its work.
-live saved = storage.slot("county", examples.alder_county(), on.outside_change: @history.clear())
+live saved = storage.slot(
+  "county",
+  county_file.of(examples.alder_county()),
+  on.outside_change: @history.clear(),
+)
 
-pub live county = @saved.value
+live found: County? = @saved.value.to_county() catch _ { none }
+
+pub live county = @found else examples.alder_county()
 pub live schedule = cuts.schedule(@county)
-pub live is_unreadable = @saved.is_unreadable
+pub live is_unreadable = @saved.is_unreadable or @found is none
 pub live can_undo = @history.can_undo()
 pub live can_redo = @history.can_redo()
 
 pub fn save(changed: County) {
   if changed == @county { return }
   @history.record(@county)
-  @saved.set(changed)
+  @saved.set(county_file.of(changed))
 }
 
 pub fn undo() {
   var version = copy @county
-  if @history.undo(edit version) { @saved.set(version) }
+  if @history.undo(edit version) { @saved.set(county_file.of(version)) }
 }
 
 pub fn redo() {
   var version = copy @county
-  if @history.redo(edit version) { @saved.set(version) }
+  if @history.redo(edit version) { @saved.set(county_file.of(version)) }
 }
 
 // An id is random so that a new area or district is never taken for one that another tab has added.

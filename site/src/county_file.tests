@@ -1,0 +1,25 @@
+import ./examples
+import ./fixtures { small_county }
+
+test "a file is refused for its flaw" {
+  (good, bad, reason) = each(
+    (`"id":13`, `"id":12`, "two areas have the same id"),
+    (`"id":22`, `"id":21`, "two districts have the same id"),
+    ("[12,13]", "[12,14]", "Parks covers an area that isn't listed"),
+  )
+  text = json.encode(of(small_county())).replace(good, bad)
+  expect json.decode<CountyFile>(text).to_county() fails Flaw { reason: reason }
+}
+
+test "a file that the first version of the page saved still opens" {
+  text = """
+    \{"name":"Old","cap":9000,"areas":[\{"id":1,"name":"Town","value":500,"own_cap":70}],
+    "districts":[\{"id":2,"name":"Fire","kind":"fire","request":6,"priority":3,"area_ids":[1]}]}
+    """
+  expect json.decode<CountyFile>(text).to_county() == County {
+    name: "Old",
+    cap: 9_000,
+    areas: [Area { id: 1, name: "Town", value: 500, own_cap: 70 }],
+    districts: [examples.district(2, "Fire", :fire, 6, 3, [1])],
+  }
+}
