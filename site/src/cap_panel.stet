@@ -3,6 +3,7 @@ import icons { Icon }
 import ./accounts
 import ./county { Cap, County }
 import ./cuts { Schedule }
+import ./edits
 import ./entry { Problem }
 import ./figures { dollars, mills }
 import ./forms { FormDialog, TextField }
@@ -47,7 +48,11 @@ view Nudge(county: County, change: Int) {
     aria-label={@label}
     data-tip={@label}
     disabled={@nudged is none}
-    on.click={if @nudged is some(cap) { workspace.save(County { ..county, cap }) }}
+    on.click={
+      if @nudged is some(cap) {
+        workspace.save(edits.with_name_and_cap(county, county.name, cap))
+      }
+    }
   >
     <Icon name={if change > 0 { icons.plus } else { icons.minus }}/>
   </button>
@@ -64,7 +69,7 @@ view CountyForm(county: County, on.close) {
       return forms.focus(found.field)
     }
 
-    workspace.save(County { ..county, name: new_name, cap: new_cap })
+    workspace.save(edits.with_name_and_cap(county, new_name, new_cap))
     on.close()
   }
 

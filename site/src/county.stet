@@ -1,5 +1,6 @@
 // What an analyst enters, and how a request becomes a rate.
 import ./law
+import ./names
 
 // A rate is a whole number of units. One unit raises $1 from this many dollars of assessed value,
 // so it's a thousandth of a mill.
@@ -48,7 +49,12 @@ pub data County { name: Text, cap: Cap, areas: List<Area>, districts: List<Distr
   where areas.size <= max_areas and districts.size <= max_districts,
     all_differ(areas.map(area => area.id)),
     all_differ(districts.map(district => district.id)),
-    every district in districts { are_listed(district.area_ids, areas) }
+    every district in districts { are_listed(district.area_ids, areas) },
+    not names.is_blank(name),
+    every area in areas { not names.is_blank(area.name) },
+    every district in districts { not names.is_blank(district.name) },
+    all_differ(areas.map(area => names.key_of(area.name))),
+    all_differ(districts.map(district => names.key_of(district.name)))
 
 pub fn all_differ<T: Key + Copy>(keys: [T]) -> Bool {
   claim result == keys.all_distinct(key => key)

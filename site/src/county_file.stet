@@ -1,6 +1,7 @@
 // A county as it's kept in a file or in the browser.
 import json { Json }
 import ./county { Area, Cap, County, District, all_differ, are_listed, max_areas, max_districts }
+import ./names
 
 // Unlike a County, this may have flaws, since it may have been edited by hand.
 pub data CountyFile { name: Text, cap: Cap, areas: List<Area>, districts: List<District> }
@@ -27,6 +28,20 @@ pub fn CountyFile.to_county(self) -> County {
     fail Flaw { reason: "two districts have the same id" }
   }
 
+  if names.is_blank(@name) { fail Flaw { reason: "it has no name" } }
+  if @areas.any(area => names.is_blank(area.name)) { fail Flaw { reason: "an area has no name" } }
+  if @districts.any(district => names.is_blank(district.name)) {
+    fail Flaw { reason: "a district has no name" }
+  }
+
+  if not all_differ(@areas.map(area => names.key_of(area.name))) {
+    fail Flaw { reason: "two areas have the same name" }
+  }
+
+  if not all_differ(@districts.map(district => names.key_of(district.name))) {
+    fail Flaw { reason: "two districts have the same name" }
+  }
+
   if @districts.first_where(it => not are_listed(it.area_ids, @areas)) is some(district) {
     fail Flaw { reason: "{district.name} covers an area that isn't listed" }
   }
@@ -34,8 +49,24 @@ pub fn CountyFile.to_county(self) -> County {
   County { name: @name, cap: @cap, areas: @areas, districts: @districts }
 }
 
+// Open used to accept blank and repeated names, so a browser may still hold a county that has them.
+// That's someone's work, so it's mended and not refused.
+pub fn CountyFile.recovered(self) -> County? {
+  @to_county() catch _ { @with_names_mended().to_county() catch _ { none } }
+}
+
+fn CountyFile.with_names_mended(take self) -> CountyFile {
+  if names.is_blank(@name) { @name = "County" }
+  area_names = names.mended(@areas.map(area => area.name), "Area")
+  for at, edit area in @areas { area.name = area_names[at] }
+  district_names = names.mended(@districts.map(district => district.name), "District")
+  for at, edit district in @districts { district.name = district_names[at] }
+  self
+}
+
 // No county is refused when it's opened again, and none comes back changed.
 pub proof fn opens_again(county: County) {
   claim identical(of(county).to_county(), county)
+  claim identical(of(county).recovered(), some(county))
   claim json.try_decode<CountyFile>(json.encode(of(county))) == of(county)
 }

@@ -6,6 +6,11 @@ test "a file is refused for its flaw" {
     (`"id":13`, `"id":12`, "two areas have the same id"),
     (`"id":22`, `"id":21`, "two districts have the same id"),
     ("[12,13]", "[12,14]", "Parks covers an area that isn't listed"),
+    ("Small County", " ", "it has no name"),
+    ("South", "", "an area has no name"),
+    ("Fire", "\u{a0}", "a district has no name"),
+    ("South", " north", "two areas have the same name"),
+    ("Fire", "PARKS", "two districts have the same name"),
   )
   text = json.encode(of(small_county())).replace(good, bad)
   expect json.decode<CountyFile>(text).to_county() fails Flaw { reason: reason }
@@ -22,4 +27,9 @@ test "a file that the first version of the page saved still opens" {
     areas: [Area { id: 1, name: "Town", value: 500, own_cap: 70 }],
     districts: [examples.district(2, "Fire", :fire, 6, 3, [1])],
   }
+}
+
+test "an area and a district may share a name" {
+  text = json.encode(of(small_county())).replace("Parks", "North")
+  expect json.decode<CountyFile>(text).to_county() succeeds
 }

@@ -35,7 +35,7 @@ test "a county with no areas or no districts needs no cuts" {
 }
 
 test "the largest requests don't overflow, on the smallest tax base or the largest" {
-  areas = List.filled_by(each(1, max_areas), id => Area { id, name: "A", value: 1 })
+  areas = List.filled_by(each(1, max_areas), id => Area { id, name: "A{id}", value: 1 })
   var county = County { name: "Extreme", cap: 1_000, areas, districts: [] }
   if each(true, false) {
     for edit area in county.areas { area.value = max_value }
@@ -43,7 +43,7 @@ test "the largest requests don't overflow, on the smallest tax base or the large
 
   everywhere = county.areas.map(area => area.id)
   county.districts =
-    List.filled_by(max_districts, id => district(id, "D", :fire, max_request, 1, everywhere))
+    List.filled_by(max_districts, id => district(id, "D{id}", :fire, max_request, 1, everywhere))
   expect schedule(county).stages[1] == List.filled(max_districts, 10)
 }
 

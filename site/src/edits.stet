@@ -1,7 +1,8 @@
 // The changes that an analyst can make. Each returns a new county, so the old one can be kept.
 // A change that broke one of a county's conditions would panic, and it's proved that none can.
 import extra/sortable/moves { Move }
-import ./county { Area, County, District, Priority, are_listed, max_areas, max_districts }
+import ./county { Area, Cap, County, District, Priority, are_listed, max_areas, max_districts }
+import ./names
 
 pub fn has_room_for_area(county: County, id: Int) -> Bool {
   county.areas.size < max_areas or county.areas.any(area => area.id == id)
@@ -11,13 +12,36 @@ pub fn has_room_for_district(county: County, id: Int) -> Bool {
   county.districts.size < max_districts or county.districts.any(district => district.id == id)
 }
 
+// The names that the area with this id can't have.
+pub fn other_area_names(county: County, id: Int) -> List<Text> {
+  county.areas.filter(area => area.id != id).map(area => area.name)
+}
+
+pub fn other_district_names(county: County, id: Int) -> List<Text> {
+  county.districts.filter(district => district.id != id).map(district => district.name)
+}
+
+pub fn with_name_and_cap(county: County, name: Str, cap: Cap) -> County {
+  proved require not names.is_blank(name)
+  claim never panics
+  claim result.name == name and result.cap == cap
+  claim (result.areas, result.districts) == (county.areas, county.districts)
+
+  County { ..county, name, cap }
+}
+
 // Replaces the area that has this one's id, or else adds it.
 pub fn with_area(county: County, area: Area) -> County {
   proved require has_room_for_area(county, area.id)
+  proved require names.is_free(area.name, other_area_names(county, area.id))
   claim never panics
   claim result.areas.has(area)
   claim result.areas.filter(it => it.id != area.id) == county.areas.filter(it => it.id != area.id)
   claim (result.name, result.cap, result.districts) == (county.name, county.cap, county.districts)
+
+  prove every it in county.areas {
+    it.id == area.id or names.key_of(it.name) != names.key_of(area.name)
+  }
 
   var areas = county.areas
   match areas.find_where(it => it.id == area.id) {
@@ -25,6 +49,8 @@ pub fn with_area(county: County, area: Area) -> County {
     none => areas.push(area)
   }
 
+  prove areas.all_distinct(it => it.id)
+  prove areas.all_distinct(it => names.key_of(it.name))
   County { ..county, areas }
 }
 
@@ -55,6 +81,7 @@ fn withdrawn_from(area_id: Int, take district: District) -> District {
 // Replaces the district that has this one's id, or else adds it.
 pub fn with_district(county: County, district: District) -> County {
   proved require has_room_for_district(county, district.id)
+  proved require names.is_free(district.name, other_district_names(county, district.id))
   proved require are_listed(district.area_ids, county.areas)
   claim never panics
   claim result.districts.has(district)
@@ -62,12 +89,18 @@ pub fn with_district(county: County, district: District) -> County {
     == county.districts.filter(it => it.id != district.id)
   claim (result.name, result.cap, result.areas) == (county.name, county.cap, county.areas)
 
+  prove every it in county.districts {
+    it.id == district.id or names.key_of(it.name) != names.key_of(district.name)
+  }
+
   var districts = county.districts
   match districts.find_where(it => it.id == district.id) {
     some(at) => districts[at] = district
     none => districts.push(district)
   }
 
+  prove districts.all_distinct(it => it.id)
+  prove districts.all_distinct(it => names.key_of(it.name))
   County { ..county, districts }
 }
 
@@ -92,6 +125,12 @@ pub fn with_move(county: County, move: Move<Int>, priority: Priority) -> County 
 
   var districts =
     county.districts.map(it => if it.id == move.id { District { ..it, priority } } else { it })
+  spec unmoved = districts
+  prove unmoved.all_distinct(it => it.id)
+  prove unmoved.all_distinct(it => names.key_of(it.name))
   move.apply(edit districts, district => district.id)
+  proof permutation_distinct(districts, unmoved, it => it.id)
+  proof permutation_distinct(districts, unmoved, it => names.key_of(it.name))
+  proof permutation_has_same_items(districts, unmoved)
   County { ..county, districts }
 }

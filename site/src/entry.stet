@@ -5,6 +5,7 @@ import ./county {
 }
 import ./edits
 import ./figures { dollars, mills }
+import ./names
 
 pub type Field = name | amount | cap | areas
 pub data Problem { field: Field, message: Text }
@@ -46,9 +47,12 @@ pub fn read_cap(typed: Str) -> Cap {
 }
 
 pub fn read_name(typed: Str, taken: [Text]) -> Text {
+  claim succeeds == names.is_free(unicode.trim(typed), taken)
+  claim if succeeds { result == unicode.trim(typed) }
+
   name = unicode.trim(typed)
-  if name.is_empty() { fail Problem { field: :name, message: "Enter a name." } }
-  if taken.any(other => unicode.lower(other) == unicode.lower(name)) {
+  if names.is_blank(name) { fail Problem { field: :name, message: "Enter a name." } }
+  if not names.is_free(name, taken) {
     fail Problem { field: :name, message: "That name is already in use." }
   }
 
@@ -79,8 +83,7 @@ pub fn AreaEntry.saved_in(self, county: County) -> County {
 }
 
 fn AreaEntry.to_area(self, county: County) -> Area {
-  others = county.areas.filter(area => area.id != @id)
-  name = read_name(@name, others.map(area => area.name))
+  name = read_name(@name, edits.other_area_names(county, @id))
   value = read_amount(@value, 1, max_value)
   Area { id: @id, name, value, own_cap: if @cap.is_blank() { none } else { read_cap(@cap) } }
 }
@@ -108,8 +111,7 @@ pub fn DistrictEntry.saved_in(self, county: County) -> County {
 }
 
 fn DistrictEntry.to_district(self, county: County) -> District {
-  others = county.districts.filter(district => district.id != @id)
-  name = read_name(@name, others.map(district => district.name))
+  name = read_name(@name, edits.other_district_names(county, @id))
   request = read_amount(@request, 0, max_request)
 
   // Another tab may have deleted an area since it was chosen.

@@ -28,6 +28,8 @@ test "a file that isn't a sound county is refused, and changes nothing" {
     (`"id":13`, `"id":12`),
     (`"id":22`, `"id":21`),
     ("[12,13]", "[12,14]"),
+    ("South", " "),
+    ("Fire", "PARKS"),
   )
   open_file(tab, sound.replace(good, bad))
   expect tab.has_text(css(".toast"), "couldn't be opened as a county")
@@ -72,4 +74,16 @@ test "saved work that can't be read is owned up to" {
   tab.store(:local, "county", each("damaged", unsound))
   tab.reload()
   expect tab.has_text(css(".alert"), "couldn't be read")
+}
+
+test "saved work that has blank or repeated names is kept, with those names numbered" {
+  tab = open_tab("/")
+  sound = json.encode(county_file.of(small_county()))
+  flawed = sound.replace("Small County", "").replace("South", "North").replace("Fire", " ")
+  tab.store(:local, "county", flawed)
+  tab.reload()
+  expect tab.count(css(".alert")) == 0 and tab.texts(css("h1")) == ["County"]
+  expect tab.texts(css(".caption strong")) == ["North", "Middle", "North 2"]
+  expect tab.is_visible("District 2")
+  expect final_rates(tab) == ["6.000", "0.667", "2.500", "0.000"]
 }

@@ -15,7 +15,7 @@ live saved = storage.slot(
   on.outside_change: @history.clear(),
 )
 
-live found: County? = @saved.value.to_county() catch _ { none }
+live found = @saved.value.recovered()
 
 pub live county = @found else examples.alder_county()
 pub live schedule = cuts.schedule(@county)
