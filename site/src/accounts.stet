@@ -1,9 +1,11 @@
 // Where each dollar of a district's request went.
-import ./county { Area, District, revenue }
+import ./county { Area, County, District, revenue }
 import ./cuts { Schedule }
+import ./law { over_cap }
 
 // What one cut took from a district. Cuts are numbered from 1, as they are on the page.
-pub data Loss { key cut: Int, area: Area, before: Int, after: Int, dollars: Int }
+// `elsewhere` is the part of `dollars` that the district's other areas would have paid.
+pub data Loss { key cut: Int, area: Area, before: Int, after: Int, dollars: Int, elsewhere: Int }
 
 // `rounding` is what was lost when the request was rounded down to a whole rate. `untaxed` is the
 // request of a district that covers no area.
@@ -28,11 +30,23 @@ pub spec fn is_true_loss(schedule: Schedule, at: Size, tax_base: Int, loss: Loss
     and loss.before == schedule.stages[loss.cut - 1][at]
     and loss.after == schedule.stages[loss.cut][at]
     and loss.dollars == loss.before * tax_base / 1_000_000 - loss.after * tax_base / 1_000_000
+    and schedule.county.districts[at].area_ids.has(loss.area.id)
+    and loss.elsewhere == (loss.before - loss.after) * (tax_base - loss.area.value) / 1_000_000
+}
+
+pub spec fn cuts_that_lowered(schedule: Schedule, at: Size, cuts_made: Int) -> [Int] {
+  require at < schedule.county.districts.size and 0 <= cuts_made <= schedule.cut_count()
+
+  if cuts_made == 0 { return [] }
+  earlier = cuts_that_lowered(schedule, at, cuts_made - 1)
+  has_fallen = schedule.stages[cuts_made][at] < schedule.stages[cuts_made - 1][at]
+  if has_fallen { earlier + [cuts_made] } else { earlier }
 }
 
 // The account of the district at this position, once `cuts_made` cuts have been made.
 pub fn account(schedule: Schedule, at: Size, cuts_made: Size) -> Account {
   require at < schedule.county.districts.size and cuts_made <= schedule.cut_count()
+  claim result.requested_rate == schedule.stages[0][at]
   claim result.rate == schedule.stages[cuts_made][at]
   claim result.levied == result.rate * schedule.county.tax_base(result.district) / 1_000_000
 
@@ -44,10 +58,15 @@ pub fn account(schedule: Schedule, at: Size, cuts_made: Size) -> Account {
   claim result.rounding >= 0 and every loss in result.losses { loss.dollars >= 0 }
   claim every loss in result.losses { is_true_loss(schedule, at, result.tax_base, loss) }
 
+  // Each cut that lowered its rate is listed once, in order, even if it cost less than a dollar.
+  claim result.losses.map(loss => loss.cut) == cuts_that_lowered(schedule, at, cuts_made)
+  claim result.losses.is_empty() == (result.rate == result.requested_rate)
+  claim every loss in result.losses { 0 <= loss.elsewhere <= loss.dollars }
+
   // Nothing else can hide in the rounding, which is at most what one unit raises, plus a dollar.
   claim result.tax_base == schedule.county.tax_base(result.district)
   claim result.rounding <= result.tax_base / 1_000_000 + 1
-  claim result.untaxed == 0 or result.tax_base == 0
+  claim result.untaxed == if result.tax_base == 0 { result.district.request } else { 0 }
 
   district = schedule.county.districts[at]
   tax_base = schedule.county.tax_base(district)
@@ -60,12 +79,21 @@ pub fn account(schedule: Schedule, at: Size, cuts_made: Size) -> Account {
   rounding = district.request - untaxed - levied
   for n in 0..cuts_made {
     invariant levied == schedule.stages[n][at] * tax_base / 1_000_000
+    invariant losses.map(loss => loss.cut) == cuts_that_lowered(schedule, at, n)
+    invariant schedule.stages[n][at] <= requested_rate
+    invariant losses.is_empty() == (schedule.stages[n][at] == requested_rate)
+    invariant every loss in losses { 0 <= loss.elsewhere <= loss.dollars }
 
     (before, after) = (schedule.stages[n][at], schedule.stages[n + 1][at])
     if after == before { continue }
     area = schedule.county.areas[schedule.cut_areas[n]]
     dollars = levied - revenue(after, tax_base)
-    losses.push(Loss { cut: n + 1, area, before, after, dollars })
+    elsewhere = revenue(before - after, tax_base - area.value)
+    prove after < before and district.covers(area)
+    prove area.value <= tax_base
+    prove (before - after) * (tax_base - area.value) <= before * tax_base - after * tax_base
+    prove 0 <= elsewhere <= dollars
+    losses.push(Loss { cut: n + 1, area, before, after, dollars, elsewhere })
     levied -= dollars
   }
 
@@ -79,17 +107,93 @@ pub fn all(schedule: Schedule, cuts_made: Size) -> List<Account> {
   List.filled_by(schedule.county.districts.size, at => account(schedule, at, cuts_made))
 }
 
+pub type Reason = is_lowest | lower_are_exhausted
+
+// `excess` is how far the cut's area was over its cap.
+pub data Cause { excess: Int, reason: Reason }
+
+// Why a cut that lowered the district at this position reached it.
+pub fn cause_of(schedule: Schedule, at: Size, cut: Size) -> Cause {
+  require at < schedule.county.districts.size and 1 <= cut <= schedule.cut_count()
+  spec districts = schedule.county.districts
+  spec cut_area = schedule.county.areas[schedule.cut_areas[cut - 1]]
+  spec before = schedule.stages[cut - 1]
+  spec after = schedule.stages[cut]
+  claim result.excess == over_cap(schedule.county, cut_area, before) and result.excess > 0
+
+  // A lower priority counts even if it had nothing left to give.
+  claim (result.reason == :is_lowest) == every other in districts {
+    if other.area_ids.has(cut_area.id) { other.priority <= districts[at].priority }
+  }
+
+  // A district is only told that its lower priorities were exhausted if it has some, and they were.
+  spec lower = range_list(0, districts.size).filter(
+    i => districts[i].priority > districts[at].priority and districts[i].area_ids.has(cut_area.id)
+  )
+  claim if result.reason == :lower_are_exhausted and after[at] < before[at] {
+    lower.size > 0 and every i in lower { after[i] == 0 }
+  }
+
+  county = schedule.county
+  area = county.areas[schedule.cut_areas[cut - 1]]
+  priority = county.districts[at].priority
+  has_lower = county.districts.any(other => other.covers(area) and other.priority > priority)
+  Cause {
+    excess: county.excess(area, schedule.stages[cut - 1]),
+    reason: if has_lower { :lower_are_exhausted } else { :is_lowest },
+  }
+}
+
 // A later cut can open up room in an area that was cut earlier. This is how much of its rate the
 // district could then have back, if no other district took any.
 pub fn room_to_restore(schedule: Schedule, at: Size) -> Int {
   require at < schedule.county.districts.size
+  spec final = schedule.stages[schedule.cut_count()]
+  spec restored = final.with_item_at(at, final[at] + result)
+
+  // Taking it would put no area over its cap, and wouldn't give the district more than it asked
+  // for.
+  claim result >= 0 and restored[at] <= schedule.stages[0][at]
+  claim every area in schedule.county.areas { over_cap(schedule.county, area, restored) <= 0 }
+
+  // One unit more would do one or the other.
+  claim restored[at] == schedule.stages[0][at] or any area in schedule.county.areas {
+    schedule.county.districts[at].area_ids.has(area.id)
+      and over_cap(schedule.county, area, restored) == 0
+  }
 
   county = schedule.county
   rates = schedule.stages[schedule.cut_count()]
   var room = schedule.stages[0][at] - rates[at]
-  for area in county.areas {
+  for n, area in county.areas {
+    invariant 0 <= room <= schedule.stages[0][at] - rates[at]
+    invariant every done in county.areas[..n] {
+      if county.districts[at].covers(done) { over_cap(county, done, rates) + room <= 0 }
+    }
+
+    invariant room == schedule.stages[0][at] - rates[at] or any done in county.areas {
+      county.districts[at].covers(done) and over_cap(county, done, rates) + room == 0
+    }
+
     if county.districts[at].covers(area) { room = min(room, -county.excess(area, rates)) }
   }
 
+  proof raising_one_rate(county, rates, at, room)
   room
+}
+
+proof fn raising_one_rate(county: County, rates: [Int], at: Size, rise: Int) {
+  require at < rates.size and rates.size == county.districts.size
+
+  spec raised = rates.with_item_at(at, rates[at] + rise)
+  claim every area in county.areas {
+    over_cap(county, area, raised)
+      == over_cap(county, area, rates) + if county.districts[at].covers(area) { rise } else { 0 }
+  }
+
+  prove every area in county.areas {
+    was = law.charged(county, area, rates)
+    law.charged(county, area, raised)
+      == was.with_item_at(at, was[at] + if county.districts[at].covers(area) { rise } else { 0 })
+  }
 }

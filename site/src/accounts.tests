@@ -1,4 +1,4 @@
-import ./fixtures { small_county }
+import ./fixtures { roomy_county, small_county }
 
 test "a district that's cut twice has both losses, and what rounding cost it" {
   library = account(cuts.schedule(small_county()), 3, 2)
@@ -22,4 +22,18 @@ test "a rate could be restored only as far as its tightest area allows" {
   // The second cut leaves Middle 0.833 under its cap, and North exactly at its own.
   schedule = cuts.schedule(small_county())
   expect [0, 1, 2, 3].map(at => room_to_restore(schedule, at)) == [0, 833, 0, 0]
+}
+
+test "a rate could be restored no further than to what was requested" {
+  schedule = cuts.schedule(roomy_county())
+  expect [0, 1, 2].map(at => room_to_restore(schedule, at)) == [2_000, 0, 0]
+}
+
+test "a cut that costs less than a dollar is still listed" {
+  // On $300, both rates raise between $3 and $4.
+  var county = County { ..roomy_county(), cap: 13_000 }
+  county.areas[0].value = 300
+  county.districts = [District { ..county.districts[0], request: 4 }]
+  losses = account(cuts.schedule(county), 0, 1).losses
+  expect losses.map(loss => (loss.before, loss.after, loss.dollars)) == [(13_333, 13_000, 0)]
 }

@@ -52,7 +52,11 @@ pub fn CountyFile.to_county(self) -> County {
 // Open used to accept blank and repeated names, so a browser may still hold a county that has them.
 // That's someone's work, so it's mended and not refused.
 pub fn CountyFile.recovered(self) -> County? {
-  @to_county() catch _ { @with_names_mended().to_county() catch _ { none } }
+  claim if @to_county() returns county { identical(result, some(county)) }
+
+  @to_county() catch _ {
+    @with_names_mended().to_county() catch _ { none }
+  }
 }
 
 fn CountyFile.with_names_mended(take self) -> CountyFile {
@@ -67,6 +71,5 @@ fn CountyFile.with_names_mended(take self) -> CountyFile {
 // No county is refused when it's opened again, and none comes back changed.
 pub proof fn opens_again(county: County) {
   claim identical(of(county).to_county(), county)
-  claim identical(of(county).recovered(), some(county))
   claim json.try_decode<CountyFile>(json.encode(of(county))) == of(county)
 }

@@ -1,9 +1,7 @@
 // Explains one district's lost revenue, from its request down to what it levies.
 import ./accounts { Account, Loss }
 import ./colors { color_class }
-import ./county { revenue }
 import ./cuts { Schedule }
-import ./effects
 import ./figures { dollars, mills, percent_of }
 import ./navigation
 
@@ -25,7 +23,7 @@ pub view Explanation(schedule: Schedule, at: Size) {
         <div class="lost" style.width="{percent_of(loss.dollars, @district.request)}%"></div>
       }
     </div>
-    <Ledger schedule={schedule} account={@account}/>
+    <Ledger schedule={schedule} at={at} account={@account}/>
     if @account.losses.is_empty() {
       <div class="note is-good">"No cut took anything from this district."</div>
     } else if @room > 0 {
@@ -38,7 +36,7 @@ pub view Explanation(schedule: Schedule, at: Size) {
   </aside>
 }
 
-view Ledger(schedule: Schedule, account: Account) {
+view Ledger(schedule: Schedule, at: Size, account: Account) {
   <ul class="ledger">
     <li><div>"Requested"</div><b>{dollars(account.district.request)}</b></li>
     if account.untaxed > 0 {
@@ -62,8 +60,8 @@ view Ledger(schedule: Schedule, account: Account) {
           <button class="link" on.click={navigation.show_cut(loss.cut)}>
             "Cut {loss.cut}, in {loss.area.name}"
           </button>
-          <small>{reason_for(schedule, loss, account.district.priority)}</small>
-          <small>{reach_of(loss, account.tax_base)}</small>
+          <small>{reason_for(schedule, at, loss)}</small>
+          <small>{reach_of(loss)}</small>
         </div>
         <b class="danger">"−{dollars(loss.dollars)}"</b>
       </li>
@@ -75,24 +73,21 @@ view Ledger(schedule: Schedule, account: Account) {
   </ul>
 }
 
-fn reason_for(schedule: Schedule, loss: Loss, priority: Int) -> Text {
-  made = effects.of_cut(schedule, loss.cut)
-  is_lowest = made.tiers.all(tier => tier.priority <= priority)
-  why = if is_lowest {
-    "priority {priority} is the lowest there"
-  } else {
-    "its lower priorities were exhausted"
+fn reason_for(schedule: Schedule, at: Size, loss: Loss) -> Text {
+  cause = accounts.cause_of(schedule, at, loss.cut)
+  why = match cause.reason {
+    :is_lowest => "priority {schedule.county.districts[at].priority} is the lowest there"
+    :lower_are_exhausted => "its lower priorities were exhausted"
   }
 
-  "{loss.area.name} was {mills(made.excess)} over its cap, and {why}."
+  "{loss.area.name} was {mills(cause.excess)} over its cap, and {why}."
 }
 
-fn reach_of(loss: Loss, tax_base: Int) -> Text {
+fn reach_of(loss: Loss) -> Text {
   fall = "The rate fell from {mills(loss.before)} to {mills(loss.after)}"
-  elsewhere = revenue(loss.before - loss.after, tax_base - loss.area.value)
-  if elsewhere == 0 {
+  if loss.elsewhere == 0 {
     "{fall}."
   } else {
-    "{fall}, and {dollars(elsewhere)} of the loss was in other areas."
+    "{fall}, and {dollars(loss.elsewhere)} of the loss was in other areas."
   }
 }

@@ -31,6 +31,25 @@ pub fn small_county() -> County {
   }
 }
 
+// Center is cut first, and Parks loses 2.000 of its 5.000. The cuts in West and East then lower the
+// fire districts by 1.500 and 1.400, which leaves Center more room than Parks lost.
+pub fn roomy_county() -> County {
+  County {
+    name: "Roomy County",
+    cap: 9_000,
+    areas: [
+      Area { id: 1, name: "Center", value: 1_000_000 },
+      Area { id: 2, name: "West", value: 1_000_000, own_cap: 1_500 },
+      Area { id: 3, name: "East", value: 1_000_000, own_cap: 1_600 },
+    ],
+    districts: [
+      district(1, "Parks", :park, 5_000, 2, [1]),
+      district(2, "West Fire", :fire, 6_000, 1, [1, 2]),
+      district(3, "East Fire", :fire, 6_000, 1, [1, 3]),
+    ],
+  }
+}
+
 // A generated county, with numbers so small that overlaps, ties and exhausted districts are common.
 pub data Sketch { areas: [AreaSketch; 4], districts: [DistrictSketch; 6], cap: u8 }
 pub data AreaSketch { wealth: Few, own_cap: u8? }

@@ -1,7 +1,7 @@
 import test_tabs { BrowserTab, css }
 import ./browsing { column, open_county }
 import ./examples
-import ./fixtures { small_county }
+import ./fixtures { roomy_county, small_county }
 
 with test_tabs
 
@@ -73,4 +73,34 @@ test "a district with no territory is told so" {
   tab.click("Parks")
   expect tab.is_visible("It covers no area, so it has nothing to tax.")
   expect tab.texts(css(".totals dd"))[2..4] == ["$250", "$1,000,000"]
+}
+
+test "a lower priority that an earlier cut emptied still counts as exhausted" {
+  // The cut in Middle takes all of priority 3, so the one in North begins with Fire.
+  tab = open_results(County { ..small_county(), cap: 9_000 })
+  tab.click("Fire")
+  expect tab.texts(css("#explanation small"))[..2] == [
+    "North was 0.500 over its cap, and its lower priorities were exhausted.",
+    "The rate fell from 3.000 to 2.500, and $100,000 of the loss was in other areas.",
+  ]
+  expect tab.count(css("#explanation .note")) == 0
+}
+
+test "a district isn't offered more room than it lost" {
+  tab = open_results(roomy_county())
+  tab.click("Parks")
+  expect tab.texts(css("#explanation .note strong"))
+    == ["Later cuts left room for 2.000 mills of this rate."]
+  expect tab.texts(css("#explanation small"))[..2] == [
+    "Center was 2.000 over its cap, and priority 2 is the lowest there.",
+    "The rate fell from 5.000 to 3.000.",
+  ]
+}
+
+test "a district that's lowest in the cut's area is told so, though another area has a lower one" {
+  var county = roomy_county()
+  county.districts[0].area_ids = Set.of([3])
+  tab = open_results(county)
+  tab.click("West Fire")
+  expect tab.is_visible("West was 1.500 over its cap, and priority 1 is the lowest there.")
 }
