@@ -1,34 +1,62 @@
 // What one cut did, to the districts of its own area and to the other areas that they cover.
+import ./accounts
 import ./county { Area, County, District, lowest_priority, revenue }
 import ./cuts { Schedule }
+import ./effects_law {
+  is_touched, is_true_ripple, is_true_tier, is_true_trim, members, was_reached,
+}
+import ./ladder
+import ./law { over_cap }
 
-pub data Trim { district: District, before: Int, after: Int, dollars: Int }
+// `at` is the district's position in the county.
+pub data Trim { at: Size, district: District, before: Int, after: Int, dollars: Int }
 
-// The area's districts that have one priority.
-pub data Tier { key priority: Int, trims: List<Trim> }
+// The area's districts that have one priority, with the sums of the rates that they had and gave.
+pub data Tier { key priority: Int, trims: List<Trim>, had: Int, gave: Int }
 
 pub type Outcome = cleared | still_over | was_within
-pub data Ripple { area: Area, fall: Int, excess: Int }
+pub data Ripple { area: Area, fall: Int, excess: Int, outcome: Outcome }
 
 // `tiers` runs from the area's lowest priority to the highest that the cut reached.
 pub data Effects { area: Area, excess: Int, tiers: List<Tier>, ripples: List<Ripple> }
 
-pub fn Tier.had(self) -> Int { @trims.sum(trim => trim.before) }
-
-pub fn Tier.gave(self) -> Int { @trims.sum(trim => trim.before - trim.after) }
-
-pub fn Ripple.outcome(self) -> Outcome {
-  if @excess > 0 { :still_over } else if @excess + @fall > 0 { :cleared } else { :was_within }
-}
-
 // Cuts are numbered from 1.
 pub fn of_cut(schedule: Schedule, cut: Size) -> Effects {
   require 1 <= cut <= schedule.cut_count()
+  spec whole = schedule.county
+  spec was = schedule.stages[cut - 1]
+  spec now = schedule.stages[cut]
+  claim identical(result.area, whole.areas[schedule.cut_areas[cut - 1]])
+  claim result.excess == over_cap(whole, result.area, was)
+
+  // The priorities that were reached are listed once each, from the lowest.
+  claim every tier in result.tiers { is_true_tier(whole, result.area, was, now, tier) }
+  claim every n in 1..result.tiers.size { result.tiers[n].priority < result.tiers[n - 1].priority }
+  claim every priority in 1..=lowest_priority {
+    result.tiers.any(tier => tier.priority == priority)
+      == was_reached(whole, result.area, was, now, priority)
+  }
+
+  // What they're shown to give is just what the area had to shed.
+  claim result.tiers.sum(tier => tier.gave) == result.excess
+
+  // The cut is followed into every other area that a trimmed district covers, and into no more.
+  claim every ripple in result.ripples { is_true_ripple(whole, was, now, ripple) }
+  claim identical(
+    result.ripples.map(ripple => ripple.area),
+    whole.areas.filter(other => other.id != result.area.id and is_touched(whole, other, was, now)),
+  )
 
   county = schedule.county
   before = schedule.stages[cut - 1]
   after = schedule.stages[cut]
   area = county.areas[schedule.cut_areas[cut - 1]]
+  proof ladder.sums_add(
+    law.charged(county, area, after),
+    law.falls(before, after),
+    law.charged(county, area, before),
+  )
+  prove given_from(county, before, after, 1) == law.falls(before, after).sum()
   Effects {
     area,
     excess: county.excess(area, before),
@@ -38,27 +66,133 @@ pub fn of_cut(schedule: Schedule, cut: Size) -> Effects {
 }
 
 fn tiers_reached(county: County, area: Area, before: [Int], after: [Int]) -> List<Tier> {
-  var tiers =
-    List.filled_by(lowest_priority, n => Tier { priority: lowest_priority - n, trims: [] })
-  for at, district in county.districts {
-    if not district.covers(area) { continue }
-    tax_base = county.tax_base(district)
-    dollars = revenue(before[at], tax_base) - revenue(after[at], tax_base)
-    trim = Trim { district, before: before[at], after: after[at], dollars }
-    tiers[lowest_priority - district.priority].trims.push(trim)
+  require before.size == county.districts.size and after.size == before.size
+  proved require law.only_lowers(county, area, before, after)
+  claim every tier in result { is_true_tier(county, area, before, after, tier) }
+  claim every n in 1..result.size { result[n].priority < result[n - 1].priority }
+  claim every priority in 1..=lowest_priority {
+    result.any(tier => tier.priority == priority)
+      == was_reached(county, area, before, after, priority)
   }
 
-  highest = tiers.find_last_where(tier => tier.gave() > 0) else panic("every cut takes something")
-  tiers[..highest + 1].filter(tier => not tier.trims.is_empty())
+  claim result.sum(tier => tier.gave) == given_from(county, before, after, 1)
+
+  var highest = lowest_priority + 1
+  for at, district in county.districts {
+    invariant every i in 0..at {
+      after[i] == before[i] or highest <= county.districts[i].priority
+    }
+
+    invariant highest == lowest_priority + 1 or any i in 0..at {
+      after[i] < before[i] and highest == county.districts[i].priority
+    }
+
+    if after[at] < before[at] { highest = min(highest, district.priority) }
+  }
+
+  var tiers = List<Tier>()
+  for priority in reverse highest..lowest_priority + 1 {
+    invariant every tier in tiers {
+      is_true_tier(county, area, before, after, tier) and tier.priority >= priority
+    }
+
+    invariant every n in 1..tiers.size { tiers[n].priority < tiers[n - 1].priority }
+    invariant every done in priority..lowest_priority + 1 {
+      tiers.any(tier => tier.priority == done) == (members(county, area, done).size > 0)
+    }
+
+    invariant tiers.sum(tier => tier.gave) == given_from(county, before, after, priority)
+
+    tier = tier_of(county, area, before, after, priority)
+    if not tier.trims.is_empty() { tiers.push(tier) }
+  }
+
+  tiers
+}
+
+// What the districts of this priority and all the lower ones gave.
+spec fn given_from(county: County, before: [Int], after: [Int], priority: Int) -> Int {
+  require before.size == county.districts.size and after.size == before.size
+
+  range_list(0, before.size)
+    .sum(i => if county.districts[i].priority >= priority { before[i] - after[i] } else { 0 })
+}
+
+fn tier_of(county: County, area: Area, before: [Int], after: [Int], priority: Int) -> Tier {
+  require before.size == county.districts.size and after.size == before.size
+  proved require law.only_lowers(county, area, before, after)
+  claim result.priority == priority and is_true_tier(county, area, before, after, result)
+  claim result.gave
+    == given_from(county, before, after, priority) - given_from(county, before, after, priority + 1)
+
+  var trims = List<Trim>(), had = 0, gave = 0
+  for at, district in county.districts {
+    invariant trims.map(trim => Int(trim.at)) == range_list(0, at).filter(
+      i => county.districts[i].area_ids.has(area.id) and county.districts[i].priority == priority
+    )
+    invariant every trim in trims { is_true_trim(county, before, after, trim) }
+    invariant had == trims.sum(trim => trim.before)
+      and gave == trims.sum(trim => trim.before - trim.after)
+    invariant gave == range_list(0, at)
+      .sum(i => if county.districts[i].priority == priority { before[i] - after[i] } else { 0 })
+
+    if district.priority != priority or not district.covers(area) { continue }
+    tax_base = county.tax_base(district)
+    dollars = revenue(before[at], tax_base) - revenue(after[at], tax_base)
+    trims.push(Trim { at, district, before: before[at], after: after[at], dollars })
+    had += before[at]
+    gave += before[at] - after[at]
+  }
+
+  Tier { priority, trims, had, gave }
 }
 
 fn ripples_from(county: County, origin: Area, before: [Int], after: [Int]) -> List<Ripple> {
+  require before.size == county.districts.size and after.size == before.size
+  proved require law.only_lowers(county, origin, before, after)
+  claim every ripple in result { is_true_ripple(county, before, after, ripple) }
+  claim identical(
+    result.map(ripple => ripple.area),
+    county.areas.filter(
+      other => other.id != origin.id and is_touched(county, other, before, after)
+    ),
+  )
+
   var ripples = List<Ripple>()
-  for area in county.areas {
+  for n, area in county.areas {
+    invariant every ripple in ripples { is_true_ripple(county, before, after, ripple) }
+    invariant identical(
+      ripples.map(ripple => ripple.area),
+      county.areas[..n].filter(
+        other => other.id != origin.id and is_touched(county, other, before, after)
+      ),
+    )
+
     excess = county.excess(area, after)
     fall = county.excess(area, before) - excess
-    if fall > 0 and area.id != origin.id { ripples.push(Ripple { area, fall, excess }) }
+    prove (fall > 0) == is_touched(county, area, before, after)
+    if fall > 0 and area.id != origin.id {
+      ripples.push(Ripple { area, fall, excess, outcome: outcome_of(excess, fall) })
+    }
   }
 
   ripples
+}
+
+fn outcome_of(excess: Int, fall: Int) -> Outcome {
+  if excess > 0 { :still_over } else if excess + fall > 0 { :cleared } else { :was_within }
+}
+
+// The story of a cut and the explanation of a district work out their dollars apart, and agree.
+pub proof fn agrees_with_accounts(schedule: Schedule, cut: Size) {
+  require 1 <= cut <= schedule.cut_count()
+  claim if of_cut(schedule, cut) returns made {
+    every tier in made.tiers, trim in tier.trims {
+      if accounts.account(schedule, trim.at, schedule.cut_count()) returns account {
+        every loss in account.losses {
+          if loss.cut == cut { loss.dollars == trim.dollars }
+        }
+      }
+    }
+  }
 }

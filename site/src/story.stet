@@ -61,10 +61,10 @@ view Cut(schedule: Schedule, cut: Size) {
 }
 
 fn fate_of(tier: Tier) -> Text {
-  if tier.had() == 0 { return "has nothing left to give" }
-  if tier.gave() == tier.had() { return "gives all of its {mills(tier.had())}" }
+  if tier.had == 0 { return "has nothing left to give" }
+  if tier.gave == tier.had { return "gives all of its {mills(tier.had)}" }
   manner = if tier.trims.size > 1 { ", in proportion" } else { "" }
-  "gives {mills(tier.gave())} of its {mills(tier.had())}{manner}"
+  "gives {mills(tier.gave)} of its {mills(tier.had)}{manner}"
 }
 
 view TierTrims(county: County, tier: Tier) {
@@ -87,7 +87,7 @@ view TierTrims(county: County, tier: Tier) {
 view RippleRow(ripple: Ripple) {
   <li>
     <div>{ripple.area.name}</div>
-    match ripple.outcome() {
+    match ripple.outcome {
       :cleared => <span class="badge success">"No longer over"</span>
       :still_over => <Standing excess={ripple.excess}/>
       :was_within => <span class="badge">"Wasn't over"</span>
