@@ -17,10 +17,9 @@ pub data Account {
   levied: Int,
   rounding: Int,
   untaxed: Int,
+  lost_to_cuts: Int,
   losses: List<Loss>,
 }
-
-pub fn Account.lost_to_cuts(self) -> Int { @losses.sum(loss => loss.dollars) }
 
 // The loss is what its cut took from this district, and names the area that the cut was made for.
 pub spec fn is_true_loss(schedule: Schedule, at: Size, tax_base: Int, loss: Loss) -> Bool {
@@ -54,6 +53,7 @@ pub fn account(schedule: Schedule, at: Size, cuts_made: Size) -> Account {
   claim identical(result.district, schedule.county.districts[at])
   claim result.district.request
     == result.levied + result.rounding + result.untaxed + result.losses.sum(loss => loss.dollars)
+  claim result.lost_to_cuts == result.losses.sum(loss => loss.dollars) and result.lost_to_cuts >= 0
   claim 0 <= result.levied <= result.district.request
   claim result.rounding >= 0 and every loss in result.losses { loss.dollars >= 0 }
   claim every loss in result.losses { is_true_loss(schedule, at, result.tax_base, loss) }
@@ -98,11 +98,24 @@ pub fn account(schedule: Schedule, at: Size, cuts_made: Size) -> Account {
   }
 
   rate = schedule.stages[cuts_made][at]
-  Account { district, tax_base, requested_rate, rate, levied, rounding, untaxed, losses }
+  lost_to_cuts = district.request - untaxed - rounding - levied
+  Account {
+    district,
+    tax_base,
+    requested_rate,
+    rate,
+    levied,
+    rounding,
+    untaxed,
+    lost_to_cuts,
+    losses,
+  }
 }
 
 pub fn all(schedule: Schedule, cuts_made: Size) -> List<Account> {
   require cuts_made <= schedule.cut_count()
+  claim result.size == schedule.county.districts.size
+  claim every at in 0..result.size { identical(result[at], account(schedule, at, cuts_made)) }
 
   List.filled_by(schedule.county.districts.size, at => account(schedule, at, cuts_made))
 }

@@ -10,7 +10,7 @@ test "a district that's cut twice has both losses, and what rounding cost it" {
 
 test "a cut costs a district its revenue in areas that were never over their cap" {
   parks = account(cuts.schedule(small_county()), 1, 2)
-  expect (parks.levied, parks.lost_to_cuts(), parks.losses.size) == (333_500, 666_500, 1)
+  expect (parks.levied, parks.lost_to_cuts, parks.losses.size) == (333_500, 666_500, 1)
 }
 
 test "an account leaves out the cuts that haven't been made yet" {

@@ -1,6 +1,6 @@
 // The county's cap, and what it costs the districts.
 import icons { Icon }
-import ./accounts
+import ./books
 import ./county { Cap, County }
 import ./cuts { Schedule }
 import ./edits
@@ -14,7 +14,7 @@ const nudge = 250
 pub view CapPanel(schedule: Schedule) {
   var is_editing = false
   live county = schedule.county
-  live lost = accounts.all(schedule, schedule.cut_count()).sum(it => it.lost_to_cuts())
+  live lost = books.of(schedule).lost_to_cuts
 
   <section class="panel">
     <header>

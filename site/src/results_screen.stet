@@ -3,6 +3,7 @@ import fields
 import icons { Icon }
 import extra/data_table
 import ./accounts { Account }
+import ./books { Books }
 import ./chart { Standing }
 import ./colors { Swatch }
 import ./county { County }
@@ -19,10 +20,10 @@ data TotalRow { id: Int, name: Text, asked: Int, total: Int, cap: Int, excess: I
 TotalRow is fields.Fields
 
 pub view ResultsScreen(schedule: Schedule) {
-  live books = accounts.all(schedule, schedule.cut_count())
-  live hardest_hit = @books.max_by(it => it.lost_to_cuts())?.district.id
-  live explained = @books.find_where(it => navigation.explained_id == it.district.id)
-    else @books.find_where(it => @hardest_hit == it.district.id)
+  live final = books.of(schedule)
+  live hardest_hit = @final.accounts.max_by(it => it.lost_to_cuts)?.district.id
+  live explained = @final.accounts.find_where(it => navigation.explained_id == it.district.id)
+    else @final.accounts.find_where(it => @hardest_hit == it.district.id)
 
   <div class="beside">
     <section class="panel">
@@ -32,8 +33,8 @@ pub view ResultsScreen(schedule: Schedule) {
           <Icon name={icons.download}/>"Download as CSV"
         </button>
       </header>
-      <Totals books={@books}/>
-      <RateTable county={schedule.county} books={@books} explained={@explained}/>
+      <Totals final={@final}/>
+      <RateTable county={schedule.county} accounts={@final.accounts} explained={@explained}/>
     </section>
     if @explained is some(at) { <Explanation schedule={schedule} at={at}/> }
     <section class="panel">
@@ -43,19 +44,15 @@ pub view ResultsScreen(schedule: Schedule) {
   </div>
 }
 
-view Totals(books: [Account]) {
-  live untaxed = books.sum(it => it.untaxed)
-
+view Totals(final: Books) {
   <dl class="totals">
-    <div><dt>"Requested"</dt><dd>{dollars(books.sum(it => it.district.request))}</dd></div>
-    <div>
-      <dt>"Lost to cuts"</dt><dd class="danger">{dollars(books.sum(it => it.lost_to_cuts()))}</dd>
-    </div>
-    <div><dt>"Lost to rounding"</dt><dd>{dollars(books.sum(it => it.rounding))}</dd></div>
-    if @untaxed > 0 {
-      <div><dt>"No territory to tax"</dt><dd>{dollars(@untaxed)}</dd></div>
+    <div><dt>"Requested"</dt><dd>{dollars(final.requested)}</dd></div>
+    <div><dt>"Lost to cuts"</dt><dd class="danger">{dollars(final.lost_to_cuts)}</dd></div>
+    <div><dt>"Lost to rounding"</dt><dd>{dollars(final.rounding)}</dd></div>
+    if final.untaxed > 0 {
+      <div><dt>"No territory to tax"</dt><dd>{dollars(final.untaxed)}</dd></div>
     }
-    <div><dt>"Levied"</dt><dd>{dollars(books.sum(it => it.levied))}</dd></div>
+    <div><dt>"Levied"</dt><dd>{dollars(final.levied)}</dd></div>
   </dl>
 }
 
@@ -67,12 +64,12 @@ fn rate_row(at: Int, account: Account) -> RateRow {
     rate: account.rate,
     request: account.district.request,
     levied: account.levied,
-    lost: account.lost_to_cuts(),
+    lost: account.lost_to_cuts,
   }
 }
 
-view RateTable(county: County, books: [Account], explained: Size?) {
-  live rows = List.filled_by(books.size, at => rate_row(at, books[at]))
+view RateTable(county: County, accounts: [Account], explained: Size?) {
+  live rows = List.filled_by(accounts.size, at => rate_row(at, accounts[at]))
   live columns = [
     data_table.column("name", "District", cell_class: "wrap"),
     data_table.column("asked", "Requested mills"),

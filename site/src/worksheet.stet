@@ -1,6 +1,7 @@
 // The final rates as a spreadsheet, with a column for what each cut cost each district.
 import csv
 import ./accounts { Account }
+import ./books
 import ./cuts { Schedule }
 import ./figures { mills }
 
@@ -17,7 +18,7 @@ pub fn to_csv(schedule: Schedule) -> Text {
   }
 
   writer.end_row()
-  for account in accounts.all(schedule, schedule.cut_count()) {
+  for account in books.of(schedule).accounts {
     writer.write_row(cells_of(account, schedule.cut_count()))
   }
 
@@ -26,6 +27,8 @@ pub fn to_csv(schedule: Schedule) -> Text {
 }
 
 fn cells_of(account: Account, cut_count: Size) -> List<Text> {
+  proved require every loss in account.losses { 1 <= loss.cut <= cut_count }
+
   district = account.district
   var cells: List<Text> = [district.name, "{district.priority}", "{account.tax_base}"]
   for rate in [account.requested_rate, account.rate] { cells.push(mills(rate)) }
@@ -33,10 +36,6 @@ fn cells_of(account: Account, cut_count: Size) -> List<Text> {
     cells.push("{sum}")
   }
 
-  for cut in 1..=cut_count {
-    loss = account.losses.first_where(it => it.cut == cut)
-    cells.push("{loss?.dollars else 0}")
-  }
-
+  for sum in books.lost_by_cut(account, cut_count) { cells.push("{sum}") }
   cells
 }

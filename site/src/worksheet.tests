@@ -1,6 +1,7 @@
 import test_tabs
 import ./browsing { open_county }
-import ./fixtures { small_county }
+import ./county { County }
+import ./fixtures { Sketch, small_county }
 
 test "the worksheet has each district's rates, and what each cut cost it" with test_tabs {
   tab = open_county(small_county())
@@ -21,4 +22,42 @@ test "a name can't run as a formula" {
   var county = small_county()
   county.districts[0].name = "=SUM(A1)"
   expect to_csv(cuts.schedule(county)).contains("'=SUM(A1)")
+}
+
+fn rows_for(county: County) -> List<List<Text>> {
+  text = to_csv(cuts.schedule(county)).replace("\u{feff}", "").replace("\"", "")
+  text.lines().map(line => line.split(',').list().map(cell => "{cell}"))
+}
+
+test "each figure is under its own heading" {
+  var county = small_county()
+  county.districts[1].area_ids = Set()
+  rows = rows_for(county)
+  expect List.filled_by(rows[0].size, column => "{rows[0][column]}: {rows[2][column]}") == [
+    "District: Parks",
+    "Priority: 3",
+    "Tax base: 0",
+    "Requested mills: 0.000",
+    "Final mills: 0.000",
+    "Requested: 1000000",
+    "Levied: 0",
+    "Lost to rounding: 0",
+    "Lost for want of territory: 1000000",
+    "Lost to cut 1 in North: 0",
+  ]
+}
+
+test "every row fills the columns, and adds up to its request" (sketch: Sketch) {
+  rows = rows_for(sketch.county())
+  expect rows.size == sketch.districts.size + 1
+  for row in rows[1..] {
+    expect row.size == rows[0].size
+    expect row[5].to_int() == row[6..].sum(cell => cell.to_int() else panic("it's whole dollars"))
+  }
+}
+
+test "a comma or a quote in a name stays in its cell" {
+  var county = small_county()
+  county.districts[0].name = `Schools, "Old"`
+  expect to_csv(cuts.schedule(county)).contains(`"Schools, ""Old""",`)
 }

@@ -1,0 +1,52 @@
+// The whole county's accounts after the last cut. The totals, the table of rates and the
+// spreadsheet are all made from these.
+import ./accounts { Account }
+import ./cuts { Schedule }
+
+pub data Books {
+  accounts: List<Account>,
+  requested: Int,
+  levied: Int,
+  rounding: Int,
+  untaxed: Int,
+  lost_to_cuts: Int,
+}
+
+pub fn of(schedule: Schedule) -> Books {
+  claim result.accounts.size == schedule.county.districts.size
+  claim every at in 0..result.accounts.size {
+    identical(result.accounts[at], accounts.account(schedule, at, schedule.cut_count()))
+  }
+
+  claim result.requested == schedule.county.districts.sum(district => district.request)
+  claim result.levied == result.accounts.sum(it => it.levied)
+  claim result.rounding == result.accounts.sum(it => it.rounding)
+  claim result.untaxed == result.accounts.sum(it => it.untaxed)
+  claim result.lost_to_cuts == result.accounts.sum(it => it.lost_to_cuts)
+
+  // No dollar that was requested goes missing from the totals, or is counted twice.
+  claim result.requested == result.levied + result.rounding + result.untaxed + result.lost_to_cuts
+
+  all = accounts.all(schedule, schedule.cut_count())
+  Books {
+    accounts: all,
+    requested: all.sum(it => it.district.request),
+    levied: all.sum(it => it.levied),
+    rounding: all.sum(it => it.rounding),
+    untaxed: all.sum(it => it.untaxed),
+    lost_to_cuts: all.sum(it => it.lost_to_cuts),
+  }
+}
+
+// What each cut cost the district, with a zero for one that left it alone.
+pub fn lost_by_cut(account: Account, cut_count: Size) -> List<Int> {
+  proved require every loss in account.losses { 1 <= loss.cut <= cut_count }
+  claim result.size == cut_count and result.sum() == account.losses.sum(loss => loss.dollars)
+  claim every n in 0..cut_count {
+    result[n] == account.losses.sum(loss => if loss.cut == n + 1 { loss.dollars } else { 0 })
+  }
+
+  var dollars = List.filled(cut_count, 0)
+  for loss in account.losses { dollars[loss.cut - 1] += loss.dollars }
+  dollars
+}
