@@ -45,6 +45,7 @@ pub spec fn cuts_that_lowered(schedule: Schedule, at: Size, cuts_made: Int) -> [
 // The account of the district at this position, once `cuts_made` cuts have been made.
 pub fn account(schedule: Schedule, at: Size, cuts_made: Size) -> Account {
   require at < schedule.county.districts.size and cuts_made <= schedule.cut_count()
+  claim never panics
   claim result.requested_rate == schedule.stages[0][at]
   claim result.rate == schedule.stages[cuts_made][at]
   claim result.levied == result.rate * schedule.county.tax_base(result.district) / 1_000_000
@@ -114,6 +115,7 @@ pub fn account(schedule: Schedule, at: Size, cuts_made: Size) -> Account {
 
 pub fn all(schedule: Schedule, cuts_made: Size) -> List<Account> {
   require cuts_made <= schedule.cut_count()
+  claim never panics
   claim result.size == schedule.county.districts.size
   claim every at in 0..result.size { identical(result[at], account(schedule, at, cuts_made)) }
 
@@ -132,6 +134,7 @@ pub fn cause_of(schedule: Schedule, at: Size, cut: Size) -> Cause {
   spec cut_area = schedule.county.areas[schedule.cut_areas[cut - 1]]
   spec before = schedule.stages[cut - 1]
   spec after = schedule.stages[cut]
+  claim never panics
   claim result.excess == over_cap(schedule.county, cut_area, before) and result.excess > 0
 
   // A lower priority counts even if it had nothing left to give.
@@ -163,6 +166,7 @@ pub fn room_to_restore(schedule: Schedule, at: Size) -> Int {
   require at < schedule.county.districts.size
   spec final = schedule.stages[schedule.cut_count()]
   spec restored = final.with_item_at(at, final[at] + result)
+  claim never panics
 
   // Taking it would put no area over its cap, and wouldn't give the district more than it asked
   // for.

@@ -1,6 +1,7 @@
 import test_tabs { becomes_true, css, open_tab }
 import ./browsing { final_rates, open_county, open_editor }
-import ./county { County }
+import ./county { Area, County, max_districts, max_request }
+import ./examples
 import ./fixtures { largest_county, small_county }
 
 with test_tabs
@@ -130,4 +131,17 @@ test "a form says so if another tab has taken the last place for an area" {
   first.click("Save a copy")
   saved = first.downloads()[0].text()
   expect saved.contains("West") and not saved.contains("East")
+}
+
+test "the largest total that an area can have is shown exactly, and so is its cut" {
+  set_time_limit(120s)
+  districts =
+    List.filled_by(max_districts, id => examples.district(id, "D{id}", :fire, max_request, 1, [0]))
+  areas: List<Area> = [Area { id: 0, name: "Speck", value: 1 }]
+  tab = open_county(County { name: "Extreme", cap: 1_000, areas, districts })
+  expect tab.texts(css(".caption .total")) == ["5000000000000000.000"]
+  tab.click("Next cut")
+  expect tab.is_visible("Speck sheds 4999999999999999.000 mills")
+  tab.click("Final rates")
+  expect tab.texts(css(".totals dd")) == ["$5,000,000,000,000", "$5,000,000,000,000", "$0", "$0"]
 }

@@ -1,6 +1,7 @@
 // The whole county's accounts after the last cut. The totals, the table of rates and the
 // spreadsheet are all made from these.
 import ./accounts { Account }
+import ./county { max_areas, max_request }
 import ./cuts { Schedule }
 
 pub data Books {
@@ -13,6 +14,7 @@ pub data Books {
 }
 
 pub fn of(schedule: Schedule) -> Books {
+  claim never panics
   claim result.accounts.size == schedule.county.districts.size
   claim every at in 0..result.accounts.size {
     identical(result.accounts[at], accounts.account(schedule, at, schedule.cut_count()))
@@ -40,7 +42,9 @@ pub fn of(schedule: Schedule) -> Books {
 
 // What each cut cost the district, with a zero for one that left it alone.
 pub fn lost_by_cut(account: Account, cut_count: Size) -> List<Int> {
-  proved require every loss in account.losses { 1 <= loss.cut <= cut_count }
+  proved require every loss in account.losses { 1 <= loss.cut <= cut_count and loss.dollars >= 0 }
+  proved require account.losses.sum(loss => loss.dollars) <= max_request and cut_count <= max_areas
+  claim never panics
   claim result.size == cut_count and result.sum() == account.losses.sum(loss => loss.dollars)
   claim every n in 0..cut_count {
     result[n] == account.losses.sum(loss => if loss.cut == n + 1 { loss.dollars } else { 0 })

@@ -1,6 +1,7 @@
 // What an analyst enters, and how a request becomes a rate.
 import ./law
 import ./names
+import ./shares
 
 // A rate is a whole number of units. One unit raises $1 from this many dollars of assessed value,
 // so it's a thousandth of a mill.
@@ -12,6 +13,9 @@ pub const max_districts = 100
 pub const max_value = 1_000_000_000_000
 pub const max_request = 50_000_000_000
 pub const lowest_priority = 20
+
+// The rate that the largest request needs, on a territory that's worth $1.
+pub const max_rate = max_request * dollars_per_unit
 
 pub type Value = Int where 1 <= it <= max_value
 pub type Request = Int where 0 <= it <= max_request
@@ -113,6 +117,8 @@ pub fn revenue(rate: Int, tax_base: Int) -> Int { Int(i128(rate) * tax_base / do
 // Here and elsewhere, a list of rates has one for each district, in the county's order. There's
 // nowhere to keep a second rate for part of a district's territory.
 pub fn County.requested_rates(self) -> List<Int> {
+  claim never panics
+  claim law.are_within_requests(self, result)
   claim result.size == @districts.size
   claim every i in 0..result.size {
     result[i] == rate_for(@districts[i].request, @tax_base(@districts[i]))
@@ -130,15 +136,22 @@ pub fn County.charges(self, area: Area, rates: [Int]) -> List<Int> {
 }
 
 pub fn County.total_rate(self, area: Area, rates: [Int]) -> Int {
-  require rates.size == @districts.size
+  require rates.size == @districts.size and every rate in rates { 0 <= rate <= max_rate }
+  claim never panics
+  claim result == law.charged(self, area, rates).sum()
+  claim 0 <= result <= max_districts * max_rate
 
-  @charges(area, rates).sum()
+  charges = @charges(area, rates)
+  proof sum_bounds(charges, charge => charge, 0, max_rate)
+  shares.total(charges)
 }
 
 // How far an area is over its cap. This is negative if it has room to spare.
 pub fn County.excess(self, area: Area, rates: [Int]) -> Int {
-  require rates.size == @districts.size
+  require rates.size == @districts.size and every rate in rates { 0 <= rate <= max_rate }
+  claim never panics
   claim result == law.over_cap(self, area, rates)
+  claim -dollars_per_unit <= result <= max_districts * max_rate
 
   @total_rate(area, rates) - @cap_of(area)
 }

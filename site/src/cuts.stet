@@ -12,7 +12,9 @@ pub type Schedule {
   pub readonly cut_areas: List<Size>,
 }
   claim @stages.size == @cut_areas.size + 1
+  claim @cut_areas.size <= @county.areas.size
   claim every rates in @stages { are_rates(@county, rates) }
+  claim every rates in @stages { law.are_within_requests(@county, rates) }
   claim law.are_requested(@county, @stages[0])
   claim every n in 0..@cut_areas.size {
     is_lawful_cut(@county, @cut_areas[n], @stages[n], @stages[n + 1])
@@ -26,6 +28,7 @@ pub fn Schedule.cut_count(self) -> Size { @cut_areas.size }
 // Rates only fall, so an area that has been cut is never over its cap again.
 pub fn schedule(county: County) -> Schedule {
   claim terminates
+  claim never panics
   claim identical(result.county, county)
   claim result.cut_count() <= county.areas.size
 
@@ -34,6 +37,7 @@ pub fn schedule(county: County) -> Schedule {
   while furthest_over(county, rates) is some(at) {
     invariant stages.size == cut_areas.size + 1 and identical(stages[cut_areas.size], rates)
     invariant every stage in stages { are_rates(county, stage) }
+    invariant every stage in stages { law.are_within_requests(county, stage) }
     invariant every n in 0..cut_areas.size {
       is_lawful_cut(county, cut_areas[n], stages[n], stages[n + 1])
     }
@@ -55,6 +59,8 @@ pub fn schedule(county: County) -> Schedule {
 // Of areas that are equally far over, this is the first in the county's list.
 fn furthest_over(county: County, rates: [Int]) -> Size? {
   require rates.size == county.districts.size
+  proved require law.are_within_requests(county, rates)
+  claim never panics
   claim match result {
     some(at) => at < county.areas.size and is_furthest_over(county, county.areas[at], rates)
     none => every area in county.areas { over_cap(county, area, rates) <= 0 }
@@ -68,6 +74,9 @@ fn furthest_over(county: County, rates: [Int]) -> Size? {
 
 fn cut_to_cap(county: County, area: Area, rates: [Int]) -> List<Int> {
   proved require are_rates(county, rates) and over_cap(county, area, rates) > 0
+  proved require law.are_within_requests(county, rates)
+  claim never panics
+  claim law.are_within_requests(county, result)
   claim are_rates(county, result) and over_cap(county, area, result) == 0
   claim law.only_lowers(county, area, rates, result)
   claim law.respects_priority(county, area, rates, result)

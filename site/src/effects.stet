@@ -26,6 +26,7 @@ pub fn of_cut(schedule: Schedule, cut: Size) -> Effects {
   spec whole = schedule.county
   spec was = schedule.stages[cut - 1]
   spec now = schedule.stages[cut]
+  claim never panics
   claim identical(result.area, whole.areas[schedule.cut_areas[cut - 1]])
   claim result.excess == over_cap(whole, result.area, was)
 
@@ -68,6 +69,8 @@ pub fn of_cut(schedule: Schedule, cut: Size) -> Effects {
 fn tiers_reached(county: County, area: Area, before: [Int], after: [Int]) -> List<Tier> {
   require before.size == county.districts.size and after.size == before.size
   proved require law.only_lowers(county, area, before, after)
+  proved require law.are_within_requests(county, before) and law.are_within_requests(county, after)
+  claim never panics
   claim every tier in result { is_true_tier(county, area, before, after, tier) }
   claim every n in 1..result.size { result[n].priority < result[n - 1].priority }
   claim every priority in 1..=lowest_priority {
@@ -121,6 +124,8 @@ spec fn given_from(county: County, before: [Int], after: [Int], priority: Int) -
 fn tier_of(county: County, area: Area, before: [Int], after: [Int], priority: Int) -> Tier {
   require before.size == county.districts.size and after.size == before.size
   proved require law.only_lowers(county, area, before, after)
+  proved require law.are_within_requests(county, before) and law.are_within_requests(county, after)
+  claim never panics
   claim result.priority == priority and is_true_tier(county, area, before, after, result)
   claim result.gave
     == given_from(county, before, after, priority) - given_from(county, before, after, priority + 1)
@@ -150,6 +155,8 @@ fn tier_of(county: County, area: Area, before: [Int], after: [Int], priority: In
 fn ripples_from(county: County, origin: Area, before: [Int], after: [Int]) -> List<Ripple> {
   require before.size == county.districts.size and after.size == before.size
   proved require law.only_lowers(county, origin, before, after)
+  proved require law.are_within_requests(county, before) and law.are_within_requests(county, after)
+  claim never panics
   claim every ripple in result { is_true_ripple(county, before, after, ripple) }
   claim identical(
     result.map(ripple => ripple.area),

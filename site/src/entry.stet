@@ -37,6 +37,8 @@ fn has_commas_in_place(whole: Str) -> Bool {
 }
 
 pub fn read_cap(typed: Str) -> Cap {
+  claim never panics
+
   if not typed.has(',')
       and read_scaled(unicode.trim(typed), 3) is some(rate)
       and Cap.of(rate) is some(cap) {
@@ -74,6 +76,8 @@ pub fn of_area(area: Area) -> AreaEntry {
 
 // The county as it is once this entry is saved.
 pub fn AreaEntry.saved_in(self, county: County) -> County {
+  claim never panics
+
   // The county may have filled up since the form was opened, by an Undo or in another tab.
   if not edits.has_room_for_area(county, @id) {
     fail Problem { field: :name, message: "A county can have at most {max_areas} areas." }
@@ -103,6 +107,8 @@ pub fn of_district(take district: District) -> DistrictEntry {
 }
 
 pub fn DistrictEntry.saved_in(self, county: County) -> County {
+  claim never panics
+
   if not edits.has_room_for_district(county, @id) {
     fail Problem { field: :name, message: "A county can have at most {max_districts} districts." }
   }

@@ -14,7 +14,8 @@ pub spec fn rung(amounts: [Int], priorities: [Priority], priority: Int) -> [Int]
 pub fn trims(excess: Int, charges: [Int], priorities: [Priority]) -> List<Int> {
   require charges.size == priorities.size
   proved require every charge in charges { charge >= 0 }
-  proved require 0 < excess <= charges.sum()
+  proved require 0 < excess <= charges.sum() <= Int.max_value()
+  claim never panics
   claim result.size == charges.size and result.sum() == excess
   claim every i in 0..charges.size { 0 <= result[i] <= charges[i] }
   claim every high in 0..charges.size {
@@ -37,9 +38,9 @@ pub fn trims(excess: Int, charges: [Int], priorities: [Priority]) -> List<Int> {
 
     // The climb can't pass priority 1, since all the charges together cover the excess.
     prove if priority == 0 { given == charges }
-    owed = excess - given.sum()
+    owed = excess - shares.total(given)
     at_stake = charges_at(priority, charges, priorities)
-    if at_stake.sum() >= owed { return added(given, shares.split(owed, at_stake)) }
+    if shares.total(at_stake) >= owed { return added(given, shares.split(owed, at_stake)) }
     given = added(given, at_stake)
     priority -= 1
   }
@@ -54,6 +55,8 @@ fn charges_at(priority: Int, charges: [Int], priorities: [Priority]) -> List<Int
 
 fn added(first: [Int], second: [Int]) -> List<Int> {
   require first.size == second.size
+  proved require every i in 0..first.size { 0 <= first[i] + second[i] <= Int.max_value() }
+  claim never panics
   claim result.size == first.size and result.sum() == first.sum() + second.sum()
   claim every i in 0..result.size { result[i] == first[i] + second[i] }
 

@@ -1,12 +1,20 @@
 // The rules of SPEC.md, as the claims state them. Nothing here runs. It's kept apart from the code
 // that it judges, so that one slip can't change both.
-import ./county { Area, County, District, Priority }
+import ./county { Area, County, District, Priority, max_rate }
 import ./ladder { rung }
 import ./shares { is_proportional }
 
 // Each district has exactly one rate, and it isn't negative.
 pub spec fn are_rates(county: County, rates: [Int]) -> Bool {
   rates.size == county.districts.size and every rate in rates { rate >= 0 }
+}
+
+// No rate is above the one that its district asked for, which keeps every sum and product in range.
+pub spec fn are_within_requests(county: County, rates: [Int]) -> Bool {
+  rates.size == county.districts.size and every i in 0..rates.size {
+    0 <= rates[i] <= max_rate
+      and rates[i] * taxable(county, county.districts[i]) <= county.districts[i].request * 1_000_000
+  }
 }
 
 pub spec fn taxable(county: County, district: District) -> Int {

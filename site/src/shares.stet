@@ -12,12 +12,13 @@ pub spec fn is_proportional(shares: [Int], weights: [Int]) -> Bool {
 // furthest short of its exact part, and to the earliest if there's a tie.
 pub fn split(amount: Int, weights: [Int]) -> List<Int> {
   proved require every weight in weights { weight >= 0 }
-  proved require 0 < amount <= weights.sum()
+  proved require 0 < amount <= weights.sum() <= Int.max_value()
+  claim never panics
   claim result.size == weights.size and result.sum() == amount
   claim every i in 0..weights.size { 0 <= result[i] <= weights[i] }
   claim is_proportional(result, weights)
 
-  whole = weights.sum()
+  whole = total(weights)
 
   // A shortfall is counted in parts, of which a unit has `whole`.
   var shares = List<Int>(), shortfalls = List<Int>()
@@ -31,7 +32,7 @@ pub fn split(amount: Int, weights: [Int]) -> List<Int> {
   }
 
   prove shares.sum() <= amount
-  for shared in shares.sum()..amount {
+  for shared in total(shares)..amount {
     invariant shares.sum() == shared and shortfalls.sum() == (amount - shared) * whole
     invariant every i in 0..weights.size {
       shortfalls[i] == amount * weights[i] - shares[i] * whole and -whole < shortfalls[i] < whole
@@ -61,4 +62,15 @@ pub fn position_of_largest(numbers: [Int]) -> Size {
   }
 
   best
+}
+
+// Amounts that aren't negative can't overflow on the way to a sum that fits.
+pub fn total(amounts: [Int]) -> Int {
+  proved require every amount in amounts { amount >= 0 }
+  proved require amounts.sum() <= Int.max_value()
+  claim never panics
+  claim result == amounts.sum()
+
+  prove every n in 0..=amounts.size { 0 <= amounts[..n].sum() <= amounts.sum() }
+  amounts.sum()
 }

@@ -19,16 +19,14 @@ pub fn to_csv(schedule: Schedule) -> Text {
 
   writer.end_row()
   for account in books.of(schedule).accounts {
-    writer.write_row(cells_of(account, schedule.cut_count()))
+    writer.write_row(cells_of(account, books.lost_by_cut(account, schedule.cut_count())))
   }
 
   // Excel needs this mark to read the file as UTF-8.
   "\u{feff}{writer.take_text()}"
 }
 
-fn cells_of(account: Account, cut_count: Size) -> List<Text> {
-  proved require every loss in account.losses { 1 <= loss.cut <= cut_count }
-
+fn cells_of(account: Account, lost_by_cut: [Int]) -> List<Text> {
   district = account.district
   var cells: List<Text> = [district.name, "{district.priority}", "{account.tax_base}"]
   for rate in [account.requested_rate, account.rate] { cells.push(mills(rate)) }
@@ -36,6 +34,6 @@ fn cells_of(account: Account, cut_count: Size) -> List<Text> {
     cells.push("{sum}")
   }
 
-  for sum in books.lost_by_cut(account, cut_count) { cells.push("{sum}") }
+  for sum in lost_by_cut { cells.push("{sum}") }
   cells
 }
