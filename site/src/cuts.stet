@@ -62,7 +62,9 @@ fn furthest_over(county: County, rates: [Int]) -> Size? {
   proved require law.are_within_requests(county, rates)
   claim never panics
   claim match result {
-    some(at) => at < county.areas.size and is_furthest_over(county, county.areas[at], rates)
+    some(at) => at < county.areas.size
+      and is_furthest_over(county, county.areas[at], rates)
+      and law.wins_its_ties(county, at, rates)
     none => every area in county.areas { over_cap(county, area, rates) <= 0 }
   }
 
@@ -81,6 +83,7 @@ fn cut_to_cap(county: County, area: Area, rates: [Int]) -> List<Int> {
   claim law.only_lowers(county, area, rates, result)
   claim law.respects_priority(county, area, rates, result)
   claim law.shares_fairly(county, area, rates, result)
+  claim law.rounds_fairly(county, area, rates, result)
 
   priorities: List<Priority> = county.districts.map(district => district.priority)
   trims = ladder.trims(county.excess(area, rates), county.charges(area, rates), priorities)

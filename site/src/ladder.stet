@@ -28,6 +28,13 @@ pub fn trims(excess: Int, charges: [Int], priorities: [Priority]) -> List<Int> {
     shares.is_proportional(rung(result, priorities, priority), rung(charges, priorities, priority))
   }
 
+  claim every priority: Priority {
+    shares.favors_largest_remainders(
+      rung(result, priorities, priority),
+      rung(charges, priorities, priority),
+    )
+  }
+
   var given = List.filled(charges.size, 0), priority = lowest_priority
   loop {
     invariant every i in 0..charges.size {

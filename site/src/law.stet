@@ -2,7 +2,7 @@
 // that it judges, so that one slip can't change both.
 import ./county { Area, County, District, Priority, max_rate }
 import ./ladder { rung }
-import ./shares { is_proportional }
+import ./shares { favors_largest_remainders, is_proportional }
 
 // Each district has exactly one rate, and it isn't negative.
 pub spec fn are_rates(county: County, rates: [Int]) -> Bool {
@@ -55,6 +55,15 @@ pub spec fn is_furthest_over(county: County, area: Area, rates: [Int]) -> Bool {
   }
 }
 
+// Of areas that are equally far over, the one that was entered first goes first.
+pub spec fn wins_its_ties(county: County, at: Size, rates: [Int]) -> Bool {
+  require at < county.areas.size and rates.size == county.districts.size
+
+  every earlier in 0..at {
+    over_cap(county, county.areas[earlier], rates) < over_cap(county, county.areas[at], rates)
+  }
+}
+
 // No rate rises, and only the area's own districts are touched.
 pub spec fn only_lowers(county: County, area: Area, before: [Int], after: [Int]) -> Bool {
   require before.size == county.districts.size and after.size == before.size
@@ -91,6 +100,19 @@ pub spec fn shares_fairly(county: County, area: Area, before: [Int], after: [Int
   }
 }
 
+// When that doesn't come out even, those with the largest remainders give the spare units.
+pub spec fn rounds_fairly(county: County, area: Area, before: [Int], after: [Int]) -> Bool {
+  require before.size == county.districts.size and after.size == before.size
+
+  priorities = county.districts.map(district => district.priority)
+  every priority: Priority {
+    favors_largest_remainders(
+      rung(falls(before, after), priorities, priority),
+      rung(charged(county, area, before), priorities, priority),
+    )
+  }
+}
+
 pub spec fn falls(before: [Int], after: [Int]) -> [Int] {
   require after.size == before.size
 
@@ -103,8 +125,10 @@ pub spec fn is_lawful_cut(county: County, at: Size, before: [Int], after: [Int])
     and are_rates(county, before)
     and are_rates(county, after)
     and is_furthest_over(county, county.areas[at], before)
+    and wins_its_ties(county, at, before)
     and over_cap(county, county.areas[at], after) == 0
     and only_lowers(county, county.areas[at], before, after)
     and respects_priority(county, county.areas[at], before, after)
     and shares_fairly(county, county.areas[at], before, after)
+    and rounds_fairly(county, county.areas[at], before, after)
 }

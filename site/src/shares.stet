@@ -8,6 +8,23 @@ pub spec fn is_proportional(shares: [Int], weights: [Int]) -> Bool {
   }
 }
 
+// How far a share is below its exact part, in parts of which a unit has `weights.sum()`.
+pub spec fn shortfall(shares: [Int], weights: [Int], at: Int) -> Int {
+  require shares.size == weights.size and 0 <= at < weights.size
+
+  shares.sum() * weights[at] - shares[at] * weights.sum()
+}
+
+// No share has a spare unit that another, with a larger remainder, or an equal and earlier one,
+// lacks.
+pub spec fn favors_largest_remainders(shares: [Int], weights: [Int]) -> Bool {
+  shares.size == weights.size and every i in 0..weights.size, j in 0..weights.size {
+    remainder = shortfall(shares, weights, i) + weights.sum()
+    other = shortfall(shares, weights, j)
+    weights.sum() == 0 or other < remainder or (other == remainder and i < j)
+  }
+}
+
 // Each share is first rounded down. The units that are left go one at a time to whichever share is
 // furthest short of its exact part, and to the earliest if there's a tie.
 pub fn split(amount: Int, weights: [Int]) -> List<Int> {
@@ -17,6 +34,7 @@ pub fn split(amount: Int, weights: [Int]) -> List<Int> {
   claim result.size == weights.size and result.sum() == amount
   claim every i in 0..weights.size { 0 <= result[i] <= weights[i] }
   claim is_proportional(result, weights)
+  claim favors_largest_remainders(result, weights)
 
   whole = total(weights)
 
@@ -36,6 +54,10 @@ pub fn split(amount: Int, weights: [Int]) -> List<Int> {
     invariant shares.sum() == shared and shortfalls.sum() == (amount - shared) * whole
     invariant every i in 0..weights.size {
       shortfalls[i] == amount * weights[i] - shares[i] * whole and -whole < shortfalls[i] < whole
+    }
+
+    invariant every i in 0..weights.size, j in 0..weights.size {
+      shortfalls[j] < shortfalls[i] + whole or (shortfalls[j] == shortfalls[i] + whole and i < j)
     }
 
     neediest = position_of_largest(shortfalls)
