@@ -36,13 +36,12 @@ pub fn schedule(county: County) -> Schedule {
   var stages: List<List<Int>> = [rates], cut_areas = List<Size>()
   while furthest_over(county, rates) is some(at) {
     invariant stages.size == cut_areas.size + 1 and identical(stages[cut_areas.size], rates)
-    invariant every stage in stages { are_rates(county, stage) }
-    invariant every stage in stages { law.are_within_requests(county, stage) }
+
+    // Every cut so far is lawful, and has taken at least one more area to its cap for good.
     invariant every n in 0..cut_areas.size {
       is_lawful_cut(county, cut_areas[n], stages[n], stages[n + 1])
     }
 
-    invariant every i in 0..rates.size { rates[i] <= stages[0][i] }
     invariant cut_areas.size + count_over(county, rates) <= county.areas.size
     decreases count_over(county, rates)
 

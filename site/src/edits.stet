@@ -129,6 +129,8 @@ pub fn with_move(county: County, move: Move<Int>, priority: Priority) -> County 
   prove unmoved.all_distinct(it => it.id)
   prove unmoved.all_distinct(it => names.key_of(it.name))
   move.apply(edit districts, district => district.id)
+
+  // A move only reorders the districts, so their ids and names still differ.
   proof permutation_distinct(districts, unmoved, it => it.id)
   proof permutation_distinct(districts, unmoved, it => names.key_of(it.name))
   proof permutation_has_same_items(districts, unmoved)

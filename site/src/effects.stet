@@ -99,7 +99,6 @@ fn tiers_reached(county: County, area: Area, before: [Int], after: [Int]) -> Lis
       is_true_tier(county, area, before, after, tier) and tier.priority >= priority
     }
 
-    invariant every n in 1..tiers.size { tiers[n].priority < tiers[n - 1].priority }
     invariant every done in priority..lowest_priority + 1 {
       tiers.any(tier => tier.priority == done) == (members(county, area, done).size > 0)
     }
@@ -166,24 +165,31 @@ fn ripples_from(county: County, origin: Area, before: [Int], after: [Int]) -> Li
   )
 
   var ripples = List<Ripple>()
-  for n, area in county.areas {
-    invariant every ripple in ripples { is_true_ripple(county, before, after, ripple) }
-    invariant identical(
-      ripples.map(ripple => ripple.area),
-      county.areas[..n].filter(
-        other => other.id != origin.id and is_touched(county, other, before, after)
-      ),
-    )
-
+  for area in county.areas {
     excess = county.excess(area, after)
     fall = county.excess(area, before) - excess
-    prove (fall > 0) == is_touched(county, area, before, after)
+    proof falls_if_touched(county, area, before, after)
     if fall > 0 and area.id != origin.id {
       ripples.push(Ripple { area, fall, excess, outcome: outcome_of(excess, fall) })
     }
   }
 
   ripples
+}
+
+proof fn falls_if_touched(county: County, area: Area, before: [Int], after: [Int]) {
+  require before.size == county.districts.size and after.size == before.size
+  require every i in 0..before.size { after[i] <= before[i] }
+
+  spec fall = over_cap(county, area, before) - over_cap(county, area, after)
+  claim fall >= 0 and (fall > 0) == is_touched(county, area, before, after)
+
+  spec falls = law.charged(county, area, law.falls(before, after))
+  ladder.sums_add(law.charged(county, area, after), falls, law.charged(county, area, before))
+  prove every i in 0..falls.size { 0 <= falls[i] <= falls.sum() }
+  prove if not is_touched(county, area, before, after) {
+    every i in 0..falls.size { falls[i] == 0 }
+  }
 }
 
 fn outcome_of(excess: Int, fall: Int) -> Outcome {

@@ -93,6 +93,5 @@ pub fn total(amounts: [Int]) -> Int {
   claim never panics
   claim result == amounts.sum()
 
-  prove every n in 0..=amounts.size { 0 <= amounts[..n].sum() <= amounts.sum() }
   amounts.sum()
 }
