@@ -50,6 +50,21 @@ pub fn roomy_county() -> County {
   }
 }
 
+// Every cut, loss and rounding here is the smallest that there can be. Center and West are each one
+// unit over, and Marsh is exactly at its cap. Both districts start at 10 units.
+pub fn tiny_county() -> County {
+  County {
+    name: "Tiny County",
+    cap: 19,
+    areas: [
+      Area { id: 1, name: "Center", value: 1_000_000 },
+      Area { id: 2, name: "West", value: 1_000_000, own_cap: 9 },
+      Area { id: 3, name: "Marsh", value: 1_000_000, own_cap: 0 },
+    ],
+    districts: [district(1, "Parks", :park, 10, 2, [1]), district(2, "Fire", :fire, 21, 1, [1, 2])],
+  }
+}
+
 // A generated county, with numbers so small that overlaps, ties and exhausted districts are common.
 pub data Sketch { areas: [AreaSketch; 4], districts: [DistrictSketch; 6], cap: u8 }
 pub data AreaSketch { wealth: Few, own_cap: u8? }

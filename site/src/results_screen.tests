@@ -1,7 +1,7 @@
 import test_tabs { BrowserTab, css }
 import ./browsing { column, open_county }
 import ./examples
-import ./fixtures { roomy_county, small_county }
+import ./fixtures { roomy_county, small_county, tiny_county }
 
 with test_tabs
 
@@ -103,4 +103,17 @@ test "a district that's lowest in the cut's area is told so, though another area
   tab = open_results(county)
   tab.click("West Fire")
   expect tab.is_visible("West was 1.500 over its cap, and priority 1 is the lowest there.")
+}
+
+test "a single unit of room, and a single dollar of rounding or of loss elsewhere, are explained" {
+  tab = open_results(tiny_county())
+  expect tab.texts(css("#explanation b")) == ["$21", "−$1", "−$2", "$18"]
+  expect tab.texts(css("#explanation small")) == [
+    "Its rate was rounded down to 0.010 mills.",
+    "West was 0.001 over its cap, and priority 1 is the lowest there.",
+    "The rate fell from 0.010 to 0.009, and $1 of the loss was in other areas.",
+    "0.009 mills on $2,000,000",
+  ]
+  tab.click("Parks")
+  expect tab.has_text(css("#explanation .note"), "room for 0.001 mills")
 }

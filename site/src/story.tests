@@ -1,6 +1,6 @@
 import test_tabs { css }
 import ./browsing { open_county }
-import ./fixtures { small_county }
+import ./fixtures { small_county, tiny_county }
 
 with test_tabs
 
@@ -44,4 +44,16 @@ test "a priority that an earlier cut exhausted is said to have nothing left" {
   tab = open_county(County { ..small_county(), cap: 9_000 })
   tab.click("2. North")
   expect tab.texts(css(".tier h3"))[0] == "Priority 3 has nothing left to give"
+}
+
+test "a single unit and a single dollar are told, and an area at its cap isn't counted as over" {
+  tab = open_county(tiny_county())
+  expect tab.texts(css(".note")) == ["2 areas are over the cap. Center is next, at 0.001 over."]
+  expect tab.texts(css(".caption .badge")) == ["0.001 over", "0.001 over", "At cap"]
+  tab.click("Next cut")
+  expect tab.texts(css(".tier h3, .tier b")) == ["Priority 2 gives 0.001 of its 0.010", "−$1"]
+  expect tab.texts(css(".note")) == ["1 area is over the cap. West is next, at 0.001 over."]
+  tab.click("Next cut")
+  expect tab.texts(css(".ripples li > *")) == ["Center", "Wasn't over", "−0.001"]
+  expect tab.texts(css(".removed span")) == ["−0.001", "−0.001"]
 }
