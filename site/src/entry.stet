@@ -87,6 +87,17 @@ pub fn AreaEntry.saved_in(self, county: County) -> County {
 }
 
 fn AreaEntry.to_area(self, county: County) -> Area {
+  claim succeeds
+    == (names.is_free(unicode.trim(@name), edits.other_area_names(county, @id))
+      and (read_dollars(@value) is some(amount) and 1 <= amount <= max_value)
+      and (@cap.is_blank() or read_cap(@cap) succeeds))
+  claim if succeeds {
+    result.id == @id
+      and result.name == unicode.trim(@name)
+      and read_dollars(@value) == result.value
+      and if @cap.is_blank() { result.own_cap is none } else { result.own_cap == read_cap(@cap) }
+  }
+
   name = read_name(@name, edits.other_area_names(county, @id))
   value = read_amount(@value, 1, max_value)
   Area { id: @id, name, value, own_cap: if @cap.is_blank() { none } else { read_cap(@cap) } }
@@ -117,6 +128,17 @@ pub fn DistrictEntry.saved_in(self, county: County) -> County {
 }
 
 fn DistrictEntry.to_district(self, county: County) -> District {
+  claim succeeds
+    == (names.is_free(unicode.trim(@name), edits.other_district_names(county, @id))
+      and (read_dollars(@request) is some(amount) and 0 <= amount <= max_request)
+      and county.areas.any(area => @area_ids.has(area.id)))
+  claim if succeeds {
+    (result.id, result.kind, result.priority) == (@id, @kind, @priority)
+      and result.name == unicode.trim(@name)
+      and read_dollars(@request) == result.request
+      and every area in county.areas { result.covers(area) == @area_ids.has(area.id) }
+  }
+
   name = read_name(@name, edits.other_district_names(county, @id))
   request = read_amount(@request, 0, max_request)
 

@@ -84,3 +84,17 @@ test "a county that's full takes a change, but nothing new" {
     message: "A county can have at most 100 districts.",
   }
 }
+
+test "the smallest and largest amounts are taken, and so is the lowest priority" {
+  county = small_county()
+  (value, request, expected) =
+    each(("1", "0", (1, 0)), ("1000b", "50b", (1_000_000_000_000, 50_000_000_000)))
+  area = AreaEntry { id: 1, name: "East", value }.to_area(county)
+  entry = DistrictEntry { id: 1, name: "Port", request, priority: 20, area_ids: Set.of([11]) }
+  district = entry.to_district(county)
+  expect (Int(area.value), Int(district.request)) == expected and district.priority == 20
+  expect DistrictEntry { ..entry, request: "50,000,000,001" }.to_district(county) fails Problem {
+    field: :amount,
+    ..,
+  }
+}

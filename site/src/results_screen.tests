@@ -117,3 +117,12 @@ test "a single unit of room, and a single dollar of rounding or of loss elsewher
   tab.click("Parks")
   expect tab.has_text(css("#explanation .note"), "room for 0.001 mills")
 }
+
+test "a district whose cut cost less than a dollar isn't told that it had none" {
+  var county = County { ..tiny_county(), cap: 13_000 }
+  county.areas[0].value = 300
+  county.districts = [examples.district(1, "Parks", :park, 4, 1, [1])]
+  tab = open_results(county)
+  expect tab.is_visible("The rate fell from 13.333 to 13.000.")
+  expect tab.count(css("#explanation .note")) == 0
+}

@@ -57,3 +57,8 @@ test "a single unit and a single dollar are told, and an area at its cap isn't c
   expect tab.texts(css(".ripples li > *")) == ["Center", "Wasn't over", "−0.001"]
   expect tab.texts(css(".removed span")) == ["−0.001", "−0.001"]
 }
+
+test "a priority that has a single unit, or keeps one, isn't said to have nothing or to give all" {
+  expect fate_of(Tier { priority: 1, trims: [], had: 1, gave: 1 }) == "gives all of its 0.001"
+  expect fate_of(Tier { priority: 1, trims: [], had: 2, gave: 1 }) == "gives 0.001 of its 0.002"
+}
