@@ -28,32 +28,68 @@ units of 0.001 mill. Revenue is rounded down to a dollar.
 Each district has a single rate throughout its territory. That's so by construction: a step holds
 one integer for each district, and an area's total is added up from those.
 
-These are **proved** for every county. `law.stet` states the rules of a cut, `cuts.stet` claims
-them of every schedule, and `accounts.stet` has the claims about dollars.
+### Proved
+
+These hold for every county. `law.stet` states the rules of a cut, and `cuts.stet` claims them of
+every schedule.
 
 - A district starts at the highest whole rate that raises no more than its request, or at zero if
   it covers no area.
-- Each cut is made for an area that's furthest over its cap, and brings it exactly to that cap.
+- Each cut is made for the area that's furthest over its cap, or the first of those that tie, and
+  brings it exactly to that cap.
 - A cut lowers only that area's districts. No rate ever rises, or goes below zero.
 - A cut reaches a district only if all of the area's lower-priority districts are left at zero.
 - The area's districts of one priority give in proportion to their rates at that step, each to
-  within less than one unit.
+  within less than one unit. The largest remainders give the spare units, the earliest in a tie.
 - The cuts come to an end, there are no more of them than there are areas, and every area ends at
   or below its cap.
+
+The figures behind the explanations are proved in `accounts`, `books` and `effects`.
+
 - No district levies more than it requested. What it levies, what rounding cost it and what the
   cuts cost it add up exactly to its request, unless it has no territory and so loses all of it.
-  Each loss that's listed is what the cut that it names took.
+  The county's totals add up in the same way, and a district's losses by cut, as the spreadsheet
+  has them, add up to all that the cuts cost it.
+- Every cut that lowered a district's rate is listed once, with what it took. The part that fell in
+  other areas is the fall in the rate on their value, and is never more than the loss.
+- A district's priority is called the lowest in an area just when no district there has a lower
+  one. Otherwise the lower ones were all left at zero.
+- The room that later cuts left a district is the most that it could take back without passing its
+  requested rate or any area's cap.
+- The story of a cut lists each priority that it reached, with all of the area's districts that
+  have it. What they give adds up to what the area had to shed, and their dollars are those in
+  their accounts. It follows the cut into every other area that a trimmed district covers, and no
+  others, with the true fall and standing of each.
 
-These are **only tested**.
+A county is *sound* if it's within the limits below, no two of its areas or of its districts share
+an id or a name, no name is blank, and districts cover only areas that are listed. That's a
+condition on the type in `county.stet`, and these are proved in `edits`, `entry` and `county_file`.
 
-- That nothing overflows. The proofs cover calculations that finish, and an overflow would stop
-  one, not give a wrong figure. The largest allowed inputs are tested.
-- Who wins a tie, and who gives a spare unit. Whole schedules are compared with a slow, plain model
-  on generated counties.
-- All that the page draws and says, including the story of each cut, the part of a loss that fell
-  in other areas, and the room left by later cuts. Page tests read these back, and compare them with
-  a county that was worked by hand.
-- Reading what's typed, editing, undo, storage, files and the spreadsheet.
+- Every edit keeps a county sound, and changes nothing else, except that a deleted area leaves its
+  districts. The order of the areas and districts after an edit is only tested.
+- An area's or a district's entry is taken just when its name is free, its figures are read and in
+  range, and a district has an area. It then holds what was read.
+- A file is only taken if it's sound, and a saved copy of any county opens again unchanged.
+
+Nothing overflows or panics in working out any of that, from reading what's typed to the totals.
+
+### Checked as it runs
+
+- That a screen only asks for a cut, a district or a rate that's in range.
+- That a county which is made anywhere else is sound, as the examples are.
+
+### Only tested
+
+- All that the page draws and says. The proofs stop at the figures, and don't cover the words
+  around them, which cell they go in, or the chart's own arithmetic. Page tests read these back,
+  and compare them with counties that were worked by hand.
+- Which number a typed amount or cap is read as, and which names count as blank or the same. The
+  claims about forms and soundness use those same functions.
+- That the forms' buttons make the right edits. Undo, storage, opening and downloading files, the
+  spreadsheet's layout, and mending the names in an old save.
+
+Whole schedules are also compared with a slow, plain model on generated counties, and the largest
+figures are read back from the page, since no proof covers the JavaScript that it's built into.
 
 ## Where the brief was silent
 
@@ -66,6 +102,9 @@ These are this page's choices, and not any state's law. Check them against yours
 - "Furthest over" is measured in mills. Of areas that tie, the one entered first is cut first.
 - When a cut doesn't divide evenly, the districts with the largest remainders give the spare units.
   Of those that tie, the one that's first in its priority's row gives first.
+- Two names are the same if they differ only in case, in spaces at their ends, or in how an accent
+  was typed. **Open** refuses a file with a blank or repeated name, as the forms do. It once took
+  them, so a county that a browser already holds has such names numbered, as in "North 2".
 - A county has at most 200 areas, 100 districts and 20 priorities. An area is worth at most
   $1 trillion, a request is at most $50 billion, and a cap at most 1,000 mills. At the largest
   size the chart is slow to animate.
@@ -73,7 +112,8 @@ These are this page's choices, and not any state's law. Check them against yours
 ## The code
 
 It's all in `site/src`. The rules have no vars or views: read `county`, `law`, `cuts`, `ladder`,
-`shares` and `accounts`, in that order. `workspace`, `playback` and `navigation` hold the state, and
+`shares`, `accounts`, `books` and `effects`, in that order, and then `edits`, `entry` and
+`county_file` for how a county changes. `workspace`, `playback` and `navigation` hold the state, and
 `app` draws the three screens.
 
 The page uses Stet's look, data tables, sortable board, undo, dialogs, tabs, toasts, tooltips,
