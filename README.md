@@ -67,11 +67,12 @@ condition on the type in `county.stet`, and these are proved in `edits`, `entry`
 
 - Every edit keeps a county sound, and changes nothing else, except that a deleted area leaves its
   districts. The order of the areas and districts after an edit is only tested.
-- An area's or a district's entry is taken just when its name is free, its figures are read and in
-  range, and a district has an area. It then holds what was read.
+- An area's or a district's entry is taken just when there's room for it, its name is free, its
+  figures are read and in range, and a district has an area. The county then holds what was read.
 - A file is only taken if it's sound, and a saved copy of any county opens again unchanged.
 
-Nothing overflows or panics in working out any of that, from reading what's typed to the totals.
+Nothing overflows or panics in reading what's typed, making an edit, checking a file's county, or
+working out the cuts and the figures above. That doesn't cover drawing, or a file's text.
 
 ### Checked as it runs
 

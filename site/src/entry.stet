@@ -77,6 +77,8 @@ pub fn of_area(area: Area) -> AreaEntry {
 // The county as it is once this entry is saved.
 pub fn AreaEntry.saved_in(self, county: County) -> County {
   claim never panics
+  claim succeeds == (edits.has_room_for_area(county, @id) and @to_area(county) succeeds)
+  claim if succeeds { result == edits.with_area(county, @to_area(county)) }
 
   // The county may have filled up since the form was opened, by an Undo or in another tab.
   if not edits.has_room_for_area(county, @id) {
@@ -119,6 +121,8 @@ pub fn of_district(take district: District) -> DistrictEntry {
 
 pub fn DistrictEntry.saved_in(self, county: County) -> County {
   claim never panics
+  claim succeeds == (edits.has_room_for_district(county, @id) and @to_district(county) succeeds)
+  claim if succeeds { result == edits.with_district(county, @to_district(county)) }
 
   if not edits.has_room_for_district(county, @id) {
     fail Problem { field: :name, message: "A county can have at most {max_districts} districts." }
