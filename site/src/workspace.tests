@@ -1,0 +1,60 @@
+import json
+import test_tabs { BrowserTab, css, open_tab, role }
+import ./browsing { column, open_county, open_editor }
+import ./fixtures { small_county }
+
+with test_tabs
+
+// The tab hears of this as it would of a change that was made in another.
+fn save_elsewhere(tab: BrowserTab, county: County) {
+  tab.store(:local, "county", json.encode(county_file.of(county)))
+}
+
+test "a district's form doesn't put back a request that another tab has changed" {
+  set_time_limit(120s)
+  first = open_editor(small_county())
+  first.click("Edit Fire")
+  first.type("Name", "Rescue")
+  second = open_tab("/")
+  second.click("Districts and rules")
+  second.click("Edit Fire")
+  second.type("Requested revenue", "1.2m")
+  second.click("Save")
+  first.click("Save")
+  expect column(second, ".districts", 2)[2] == "$1,200,000"
+  expect first.has_text(role(:alert), "has changed") and first.value("Name") == "Rescue"
+  first.click("Delete")
+  expect second.is_visible("Edit Fire")
+}
+
+test "the county's form doesn't put back a cap that another tab has changed" {
+  set_time_limit(120s)
+  tab = open_editor(small_county())
+  tab.click("Name and cap")
+  tab.type("Name", "Renamed County")
+  save_elsewhere(tab, County { ..small_county(), cap: 10_250 })
+  tab.click("Save")
+  expect tab.texts(css(".dial b")) == ["10.250"] and tab.has_text(role(:alert), "has changed")
+}
+
+test "an area's form leaves alone the area that has its id in a county that another tab opened" {
+  set_time_limit(120s)
+  tab = open_editor(small_county())
+  tab.click("Edit North")
+  var other = County { ..small_county(), name: "Other County" }
+  other.areas[0].name = "Seaside"
+  save_elsewhere(tab, other)
+  tab.click(each("Save", "Delete"))
+  expect column(tab, ".areas", 1) == ["Seaside", "Middle", "South"]
+  expect tab.has_text(role(:alert), "has changed")
+}
+
+test "agreeing to replace one county doesn't replace another that was opened meanwhile" {
+  tab = open_county(small_county())
+  tab.click("Example")
+  save_elsewhere(tab, County { ..small_county(), name: "Other County" })
+  tab.click("Replace")
+  expect tab.texts(css("h1")) == ["Other County"] and tab.is_visible("Replace Other County?")
+  tab.click("Replace")
+  expect tab.texts(css("h1")) == ["Alder County"]
+}
