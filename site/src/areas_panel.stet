@@ -3,7 +3,6 @@ import fields
 import icons { Icon }
 import extra/data_table
 import ./county { Area, County, max_areas }
-import ./edits
 import ./entry { AreaEntry, Problem }
 import ./figures { dollars, mills }
 import ./forms { FormDialog, TextField }
@@ -76,7 +75,7 @@ view AreaForm(county: County, start: AreaEntry, on.close) {
   }
 
   fn delete() {
-    workspace.save(edits.without_area(county, start.id))
+    workspace.save(start.deleted_from(county))
     on.close()
   }
 

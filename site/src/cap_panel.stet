@@ -59,28 +59,27 @@ view Nudge(county: County, change: Int) {
 }
 
 view CountyForm(county: County, on.close) {
-  var name = county.name
-  var cap = mills(county.cap)
+  var typed = entry.of_county(county)
   var problem: Problem? = none
 
   fn save() {
-    (new_name, new_cap) = (entry.read_name(@name, []), entry.read_cap(@cap)) catch found {
+    changed = @typed.saved_in(county) catch found {
       @problem = found
       return forms.focus(found.field)
     }
 
-    workspace.save(edits.with_name_and_cap(county, new_name, new_cap))
+    workspace.save(changed)
     on.close()
   }
 
   <FormDialog title="The county" on.save={save()} on.close={on.close()}>
-    <TextField field={:name} label="Name" problem={@problem} text={edit @name}/>
+    <TextField field={:name} label="Name" problem={@problem} text={edit @typed.name}/>
     <TextField
       field={:cap}
       label="Cap"
       hint="In mills. It limits the total rate of every area that has no cap of its own."
       problem={@problem}
-      text={edit @cap}
+      text={edit @typed.cap}
     />
   </FormDialog>
 }

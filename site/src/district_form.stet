@@ -2,7 +2,6 @@
 import text_search
 import widgets/combobox { MultiSelect, Option }
 import ./county { Area, County, Kind, lowest_priority }
-import ./edits
 import ./entry { DistrictEntry, Problem }
 import ./forms { FormDialog, Hint, TextField }
 import ./workspace
@@ -23,7 +22,7 @@ pub view DistrictForm(county: County, start: DistrictEntry, on.close) {
   }
 
   fn delete() {
-    workspace.save(edits.without_district(county, start.id))
+    workspace.save(start.deleted_from(county))
     on.close()
   }
 

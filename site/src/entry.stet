@@ -67,11 +67,37 @@ fn read_amount(typed: Str, least: Int, most: Int) -> Int {
   fail Problem { field: :amount, message }
 }
 
-pub data AreaEntry { id: Int, name: Text = "", value: Text = "", cap: Text = "" }
+// In each entry, `shown` is what its form was filled in from. The county may have changed since, in
+// another tab.
+pub data CountyEntry { shown: (Text, Cap), name: Text, cap: Text }
+
+pub fn of_county(county: County) -> CountyEntry {
+  CountyEntry { shown: (county.name, county.cap), name: county.name, cap: mills(county.cap) }
+}
+
+pub fn CountyEntry.saved_in(self, county: County) -> County {
+  claim never panics
+  claim if succeeds {
+    result == edits.with_name_and_cap(county, read_name(@name, []), read_cap(@cap))
+  }
+
+  // No form replaces or deletes anything but what it showed.
+  claim if succeeds { @shown == (county.name, county.cap) }
+
+  edits.with_name_and_cap(county, read_name(@name, []), read_cap(@cap))
+}
+
+pub data AreaEntry {
+  id: Int,
+  shown: Area? = none,
+  name: Text = "",
+  value: Text = "",
+  cap: Text = "",
+}
 
 pub fn of_area(area: Area) -> AreaEntry {
   cap = area.own_cap.map(rate => mills(rate)) else ""
-  AreaEntry { id: area.id, name: area.name, value: area.value.with_commas(), cap }
+  AreaEntry { id: area.id, shown: area, name: area.name, value: area.value.with_commas(), cap }
 }
 
 // The county as it is once this entry is saved.
@@ -79,6 +105,9 @@ pub fn AreaEntry.saved_in(self, county: County) -> County {
   claim never panics
   claim succeeds == (edits.has_room_for_area(county, @id) and @to_area(county) succeeds)
   claim if succeeds { result == edits.with_area(county, @to_area(county)) }
+  claim if succeeds {
+    every area in county.areas { result.areas.has(area) or @shown == area }
+  }
 
   // The county may have filled up since the form was opened, by an Undo or in another tab.
   if not edits.has_room_for_area(county, @id) {
@@ -86,6 +115,16 @@ pub fn AreaEntry.saved_in(self, county: County) -> County {
   }
 
   edits.with_area(county, @to_area(county))
+}
+
+pub fn AreaEntry.deleted_from(self, county: County) -> County {
+  claim never panics
+  claim if succeeds { result == edits.without_area(county, @id) }
+  claim if succeeds {
+    every area in county.areas { result.areas.has(area) or @shown == area }
+  }
+
+  edits.without_area(county, @id)
 }
 
 fn AreaEntry.to_area(self, county: County) -> Area {
@@ -107,6 +146,7 @@ fn AreaEntry.to_area(self, county: County) -> Area {
 
 pub data DistrictEntry {
   id: Int,
+  shown: District? = none,
   name: Text = "",
   kind: Kind = :school,
   request: Text = "",
@@ -114,21 +154,34 @@ pub data DistrictEntry {
   area_ids: Set<Int> = Set(),
 }
 
-pub fn of_district(take district: District) -> DistrictEntry {
-  District { id, name, kind, request, priority, area_ids } = take district
-  DistrictEntry { id, name, kind, request: request.with_commas(), priority, area_ids }
+pub fn of_district(shown: District) -> DistrictEntry {
+  District { id, name, kind, request, priority, area_ids } = shown
+  DistrictEntry { id, shown, name, kind, request: request.with_commas(), priority, area_ids }
 }
 
 pub fn DistrictEntry.saved_in(self, county: County) -> County {
   claim never panics
   claim succeeds == (edits.has_room_for_district(county, @id) and @to_district(county) succeeds)
   claim if succeeds { result == edits.with_district(county, @to_district(county)) }
+  claim if succeeds {
+    every one in county.districts { result.districts.has(one) or @shown == one }
+  }
 
   if not edits.has_room_for_district(county, @id) {
     fail Problem { field: :name, message: "A county can have at most {max_districts} districts." }
   }
 
   edits.with_district(county, @to_district(county))
+}
+
+pub fn DistrictEntry.deleted_from(self, county: County) -> County {
+  claim never panics
+  claim if succeeds { result == edits.without_district(county, @id) }
+  claim if succeeds {
+    every one in county.districts { result.districts.has(one) or @shown == one }
+  }
+
+  edits.without_district(county, @id)
 }
 
 fn DistrictEntry.to_district(self, county: County) -> District {
