@@ -9,20 +9,22 @@ import ./workspace
 pub view DistrictForm(county: County, start: DistrictEntry, on.close) {
   var typed = start
   var problem: Problem? = none
-  live exists = county.districts.any(district => district.id == start.id)
+  live exists = start.shown is not none
+
+  fn point_out(found: Problem) {
+    @problem = found
+    forms.focus(found.field)
+  }
 
   fn save() {
-    changed = @typed.saved_in(county) catch found {
-      @problem = found
-      return forms.focus(found.field)
-    }
-
+    changed = @typed.saved_in(county) catch found { return point_out(found) }
     workspace.save(changed)
     on.close()
   }
 
   fn delete() {
-    workspace.save(start.deleted_from(county))
+    changed = @typed.deleted_from(county) catch found { return point_out(found) }
+    workspace.save(changed)
     on.close()
   }
 

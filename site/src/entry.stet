@@ -67,6 +67,10 @@ fn read_amount(typed: Str, least: Int, most: Int) -> Int {
   fail Problem { field: :amount, message }
 }
 
+fn out_of_date() -> Problem {
+  Problem { field: :name, message: "Another tab has changed this. Cancel, and open it again." }
+}
+
 // In each entry, `shown` is what its form was filled in from. The county may have changed since, in
 // another tab.
 pub data CountyEntry { shown: (Text, Cap), name: Text, cap: Text }
@@ -77,6 +81,10 @@ pub fn of_county(county: County) -> CountyEntry {
 
 pub fn CountyEntry.saved_in(self, county: County) -> County {
   claim never panics
+  claim if @shown == (county.name, county.cap) {
+    succeeds == (read_name(@name, []) succeeds and read_cap(@cap) succeeds)
+  }
+
   claim if succeeds {
     result == edits.with_name_and_cap(county, read_name(@name, []), read_cap(@cap))
   }
@@ -84,6 +92,7 @@ pub fn CountyEntry.saved_in(self, county: County) -> County {
   // No form replaces or deletes anything but what it showed.
   claim if succeeds { @shown == (county.name, county.cap) }
 
+  if @shown != (county.name, county.cap) { fail out_of_date() }
   edits.with_name_and_cap(county, read_name(@name, []), read_cap(@cap))
 }
 
@@ -100,14 +109,26 @@ pub fn of_area(area: Area) -> AreaEntry {
   AreaEntry { id: area.id, shown: area, name: area.name, value: area.value.with_commas(), cap }
 }
 
+fn AreaEntry.is_current(self, county: County) -> Bool {
+  claim result == match @shown {
+    some(area) => area.id == @id and county.areas.has(area)
+    none => every area in county.areas { area.id != @id }
+  }
+
+  county.areas.first_where(area => area.id == @id) == @shown
+}
+
 // The county as it is once this entry is saved.
 pub fn AreaEntry.saved_in(self, county: County) -> County {
   claim never panics
-  claim succeeds == (edits.has_room_for_area(county, @id) and @to_area(county) succeeds)
+  claim succeeds
+    == (@is_current(county) and edits.has_room_for_area(county, @id) and @to_area(county) succeeds)
   claim if succeeds { result == edits.with_area(county, @to_area(county)) }
   claim if succeeds {
     every area in county.areas { result.areas.has(area) or @shown == area }
   }
+
+  if not @is_current(county) { fail out_of_date() }
 
   // The county may have filled up since the form was opened, by an Undo or in another tab.
   if not edits.has_room_for_area(county, @id) {
@@ -119,11 +140,13 @@ pub fn AreaEntry.saved_in(self, county: County) -> County {
 
 pub fn AreaEntry.deleted_from(self, county: County) -> County {
   claim never panics
+  claim succeeds == @is_current(county)
   claim if succeeds { result == edits.without_area(county, @id) }
   claim if succeeds {
     every area in county.areas { result.areas.has(area) or @shown == area }
   }
 
+  if not @is_current(county) { fail out_of_date() }
   edits.without_area(county, @id)
 }
 
@@ -159,14 +182,27 @@ pub fn of_district(shown: District) -> DistrictEntry {
   DistrictEntry { id, shown, name, kind, request: request.with_commas(), priority, area_ids }
 }
 
+fn DistrictEntry.is_current(self, county: County) -> Bool {
+  claim result == match @shown {
+    some(district) => district.id == @id and county.districts.has(district)
+    none => every district in county.districts { district.id != @id }
+  }
+
+  county.districts.first_where(district => district.id == @id) == @shown
+}
+
 pub fn DistrictEntry.saved_in(self, county: County) -> County {
   claim never panics
-  claim succeeds == (edits.has_room_for_district(county, @id) and @to_district(county) succeeds)
+  claim succeeds
+    == (@is_current(county)
+      and edits.has_room_for_district(county, @id)
+      and @to_district(county) succeeds)
   claim if succeeds { result == edits.with_district(county, @to_district(county)) }
   claim if succeeds {
     every one in county.districts { result.districts.has(one) or @shown == one }
   }
 
+  if not @is_current(county) { fail out_of_date() }
   if not edits.has_room_for_district(county, @id) {
     fail Problem { field: :name, message: "A county can have at most {max_districts} districts." }
   }
@@ -176,11 +212,13 @@ pub fn DistrictEntry.saved_in(self, county: County) -> County {
 
 pub fn DistrictEntry.deleted_from(self, county: County) -> County {
   claim never panics
+  claim succeeds == @is_current(county)
   claim if succeeds { result == edits.without_district(county, @id) }
   claim if succeeds {
     every one in county.districts { result.districts.has(one) or @shown == one }
   }
 
+  if not @is_current(county) { fail out_of_date() }
   edits.without_district(county, @id)
 }
 

@@ -70,16 +70,16 @@ test "an area that has gone since it was chosen is left out of a district" {
 
 test "a county that's full takes a change, but nothing new" {
   county = largest_county()
-  area = AreaEntry { id: 0, name: "East", value: "1" }
+  area = AreaEntry { ..of_area(county.areas[0]), name: "East" }
   expect area.saved_in(county).areas[0].name == "East"
-  expect AreaEntry { ..area, id: -1 }.saved_in(county) fails Problem {
+  expect AreaEntry { ..area, id: -1, shown: none }.saved_in(county) fails Problem {
     field: :name,
     message: "A county can have at most 200 areas.",
   }
 
-  district = DistrictEntry { id: 0, name: "Port", request: "5", area_ids: Set.of([0]) }
+  district = DistrictEntry { ..of_district(county.districts[0]), name: "Port" }
   expect district.saved_in(county).districts[0].name == "Port"
-  expect DistrictEntry { ..district, id: -1 }.saved_in(county) fails Problem {
+  expect DistrictEntry { ..district, id: -1, shown: none }.saved_in(county) fails Problem {
     field: :name,
     message: "A county can have at most 100 districts.",
   }
@@ -97,4 +97,11 @@ test "the smallest and largest amounts are taken, and so is the lowest priority"
     field: :amount,
     ..,
   }
+}
+
+test "a form doesn't bring back what another tab has deleted" {
+  county = small_county()
+  expect of_area(county.areas[0]).saved_in(edits.without_area(county, 11)) fails Problem { .. }
+  without_schools = edits.without_district(county, 21)
+  expect of_district(county.districts[0]).saved_in(without_schools) fails Problem { .. }
 }

@@ -29,10 +29,12 @@ fn refuse(reason: Str) {
   toasts.show("That file couldn't be opened as a county: {reason}.", kind: :error, duration: 12s)
 }
 
-// Undo doesn't outlast a reload, so this asks before it replaces someone's own work.
+// Undo doesn't outlast a reload, so this asks before it replaces someone's own work. If another tab
+// changes that work while the question is open, it asks again.
 fn switch_to(county: County) {
-  is_own_work = workspace.county != examples.alder_county() and workspace.county != examples.blank()
-  if is_own_work {
+  var expendable: List<County> = [examples.alder_county(), examples.blank()]
+  while not expendable.has(workspace.county) {
+    expendable.push(workspace.county)
     detail = "This browser keeps one county at a time. To keep this one, save a copy first."
     question = "Replace {workspace.county.name}?"
     if not await dialog.confirm(question, detail: detail, accept: "Replace") { return }
