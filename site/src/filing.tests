@@ -87,3 +87,10 @@ test "saved work that has blank or repeated names is kept, with those names numb
   expect tab.is_visible("District 2")
   expect final_rates(tab) == ["6.000", "0.667", "2.500", "0.000"]
 }
+
+test "a file with a misspelled field is refused, and doesn't open without that area's cap" {
+  tab = open_tab("/")
+  open_file(tab, json.encode(county_file.of(small_county())).replace("own_cap", "cap"))
+  expect tab.texts(css("h1")) == ["Alder County"]
+  expect tab.has_text(css(".toast"), "couldn't be opened as a county")
+}
