@@ -16,6 +16,14 @@ pub fn of(take county: County) -> CountyFile {
   CountyFile { name, cap, areas, districts }
 }
 
+pub fn write_county(county: County) -> Text { json.encode(of(county)) }
+
+// A field that isn't known is refused, since it may be a misspelled cap.
+pub fn read_county(text: Str) -> County {
+  file = json.decode_strict<CountyFile>(text) catch error { fail Flaw { reason: "{error}" } }
+  file.to_county()
+}
+
 pub fn CountyFile.to_county(self) -> County {
   claim never panics
   claim if succeeds { identical(of(result), self) }
@@ -71,5 +79,23 @@ fn CountyFile.with_names_mended(take self) -> CountyFile {
 // No county is refused when it's opened again, and none comes back changed.
 pub proof fn opens_again(county: County) {
   claim identical(of(county).to_county(), county)
+  claim read_county(write_county(county)) == county
   claim json.try_decode<CountyFile>(json.encode(of(county))) == of(county)
+
+  if json.decode_strict<CountyFile>(json.encode(of(county))) returns file {
+    equal_file_opens(county, file)
+  }
+}
+
+// JSON gives back territories that are equal to the county's, but may not be identical.
+proof fn equal_file_opens(county: County, file: CountyFile) {
+  require file == of(county)
+  claim file.to_county() succeeds
+
+  prove file.areas == county.areas
+  prove file.districts.map(it => it.id) == county.districts.map(it => it.id)
+  prove file.districts.map(it => names.key_of(it.name))
+    == county.districts.map(it => names.key_of(it.name))
+  prove every it in file.districts { not names.is_blank(it.name) }
+  prove every it in file.districts { are_listed(it.area_ids, file.areas) }
 }

@@ -13,7 +13,7 @@ test "a file is refused for its flaw" {
     ("Fire", "PARKS", "two districts have the same name"),
   )
   text = json.encode(of(small_county())).replace(good, bad)
-  expect json.decode<CountyFile>(text).to_county() fails Flaw { reason: reason }
+  expect read_county(text) fails Flaw { reason: reason }
 }
 
 test "a file that the first version of the page saved still opens" {
@@ -21,7 +21,7 @@ test "a file that the first version of the page saved still opens" {
     \{"name":"Old","cap":9000,"areas":[\{"id":1,"name":"Town","value":500,"own_cap":70}],
     "districts":[\{"id":2,"name":"Fire","kind":"fire","request":6,"priority":3,"area_ids":[1]}]}
     """
-  expect json.decode<CountyFile>(text).to_county() == County {
+  expect read_county(text) == County {
     name: "Old",
     cap: 9_000,
     areas: [Area { id: 1, name: "Town", value: 500, own_cap: 70 }],
@@ -31,5 +31,15 @@ test "a file that the first version of the page saved still opens" {
 
 test "an area and a district may share a name" {
   text = json.encode(of(small_county())).replace("Parks", "North")
-  expect json.decode<CountyFile>(text).to_county() succeeds
+  expect read_county(text) succeeds
+}
+
+test "a file opens with the byte-order mark that Windows adds, or with null for no cap" {
+  text = write_county(small_county()).replace(`"Middle"`, `"Middle","own_cap":null`)
+  expect read_county("\u{feff}{text}\r\n") == small_county()
+}
+
+test "a whole number that's written with a point is refused, with the reason" {
+  text = write_county(small_county()).replace("10000,", "10000.0,")
+  expect (read_county(text).name catch flaw { flaw.reason }).contains("whole number")
 }

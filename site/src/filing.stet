@@ -1,10 +1,9 @@
 // Starts, opens and downloads whole counties.
 import browser
-import json
 import widgets/dialog
 import widgets/toasts
 import ./county { County }
-import ./county_file { CountyFile }
+import ./county_file
 import ./examples
 import ./navigation
 import ./worksheet
@@ -20,8 +19,7 @@ pub action open(file: File) {
   skip if running
 
   text = (await Files.read_text(file)) else return refuse("it isn't text")
-  written = json.decode<CountyFile>(text) catch error { return refuse("{error}") }
-  county = written.to_county() catch flaw { return refuse(flaw.reason) }
+  county = county_file.read_county(text) catch flaw { return refuse(flaw.reason) }
   await switch_to(county)
 }
 
@@ -45,7 +43,7 @@ fn switch_to(county: County) {
 }
 
 pub fn download_county() {
-  text = json.encode(county_file.of(workspace.county))
+  text = county_file.write_county(workspace.county)
   Files.download(File([text], "{workspace.county.name}.json"))
 }
 

@@ -1,3 +1,4 @@
+import json
 import test_tabs { BrowserTab, css, open_tab }
 import ./browsing { final_rates, open_county }
 import ./fixtures { small_county }
