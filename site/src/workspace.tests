@@ -58,3 +58,14 @@ test "agreeing to replace one county doesn't replace another that was opened mea
   tab.click("Replace")
   expect tab.texts(css("h1")) == ["Alder County"]
 }
+
+test "saved work that can't be read is set aside before a change takes its place" {
+  set_time_limit(120s)
+  unsound = county_file.write_county(small_county()).replace(`"id":13`, `"id":12`)
+  text = each("damaged", unsound)
+  tab = open_tab("/")
+  tab.store(:local, "county", text)
+  tab.reload()
+  tab.click("New")
+  expect tab.stored(:local, "county.unread") == text
+}
