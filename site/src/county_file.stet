@@ -57,9 +57,16 @@ pub fn CountyFile.to_county(self) -> County {
   County { name: @name, cap: @cap, areas: @areas, districts: @districts }
 }
 
+// The browser's save. It's none unless it gives a sound county.
+pub fn read_save(text: Str) -> CountyFile? {
+  claim if result is some(file) { file.to_county() succeeds }
+
+  of(try (try json.try_decode<CountyFile>(text)).recovered())
+}
+
 // Open used to accept blank and repeated names, so a browser may still hold a county that has them.
 // That's someone's work, so it's mended and not refused.
-pub fn CountyFile.recovered(self) -> County? {
+fn CountyFile.recovered(self) -> County? {
   claim if @to_county() returns county { identical(result, some(county)) }
 
   @to_county() catch _ {

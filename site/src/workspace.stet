@@ -8,18 +8,18 @@ import ./examples
 
 var history = History<County>.new(max_steps: 200)
 
-// Once another tab has saved, Undo here would erase its work.
+// Once another tab has saved, Undo here would erase its work. Text that `read_save` refuses is set
+// aside by the slot before it's saved over.
 live saved = storage.slot(
   "county",
   county_file.of(examples.alder_county()),
+  from_text: county_file.read_save,
   on.outside_change: @history.clear(),
 )
 
-live found = @saved.value.recovered()
-
-pub live county = @found else examples.alder_county()
+pub live county = @saved.value.to_county() catch _ { panic("only a sound county is read or saved") }
 pub live schedule = cuts.schedule(@county)
-pub live is_unreadable = @saved.is_unreadable or @found is none
+pub live is_unreadable = @saved.is_unreadable
 pub live can_undo = @history.can_undo()
 pub live can_redo = @history.can_redo()
 
