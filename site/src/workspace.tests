@@ -69,3 +69,12 @@ test "saved work that can't be read is set aside before a change takes its place
   tab.click("New")
   expect tab.stored(:local, "county.unread") == text
 }
+
+// A test can't kill its browser. Of a slot's areas, only `:unsent` outlasts that.
+test "a change is saved where a killed browser doesn't lose it" {
+  set_time_limit(120s)
+  tab = open_editor(small_county())
+  tab.click("Raise the cap by 0.250")
+  raised = County { ..small_county(), cap: 10_250 }
+  expect tab.stored(:unsent, "county") == county_file.write_county(raised)
+}
