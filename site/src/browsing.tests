@@ -1,13 +1,12 @@
-import json
-import test_tabs { BrowserTab, css, open_blank_tab }
+import test_tabs { BrowserTab, css, open_tab }
 import ./county { County }
 import ./county_file
 
 // Opens the page with this county already saved in the browser.
 pub fn open_county(county: County) -> BrowserTab {
-  tab = open_blank_tab()
-  tab.store(:local, "county", json.encode(county_file.of(county)))
-  tab.visit("/")
+  tab = open_tab("/")
+  tab.store(:unsent, "county", county_file.write_county(county))
+  tab.reload()
   tab
 }
 

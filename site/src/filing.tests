@@ -72,7 +72,7 @@ test "a county can be built from nothing" {
 test "saved work that can't be read is owned up to" {
   tab = open_tab("/")
   unsound = json.encode(county_file.of(small_county())).replace(`"id":13`, `"id":12`)
-  tab.store(:local, "county", each("damaged", unsound))
+  tab.store(each(:local, :unsent), "county", each("damaged", unsound))
   tab.reload()
   expect tab.has_text(css(".alert"), "couldn't be read")
 }
@@ -81,7 +81,7 @@ test "saved work that has blank or repeated names is kept, with those names numb
   tab = open_tab("/")
   sound = json.encode(county_file.of(small_county()))
   flawed = sound.replace("Small County", "").replace("South", "North").replace("Fire", " ")
-  tab.store(:local, "county", flawed)
+  tab.store(each(:local, :unsent), "county", flawed)
   tab.reload()
   expect tab.count(css(".alert")) == 0 and tab.texts(css("h1")) == ["County"]
   expect tab.texts(css(".caption strong")) == ["North", "Middle", "North 2"]

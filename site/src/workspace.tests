@@ -1,4 +1,3 @@
-import json
 import test_tabs { BrowserTab, css, open_tab, role }
 import ./browsing { column, open_county, open_editor }
 import ./fixtures { small_county }
@@ -7,7 +6,7 @@ with test_tabs
 
 // The tab hears of this as it would of a change that was made in another.
 fn save_elsewhere(tab: BrowserTab, county: County) {
-  tab.store(:local, "county", json.encode(county_file.of(county)))
+  tab.store(:unsent, "county", county_file.write_county(county))
 }
 
 test "a district's form doesn't put back a request that another tab has changed" {
@@ -64,10 +63,10 @@ test "saved work that can't be read is set aside before a change takes its place
   unsound = county_file.write_county(small_county()).replace(`"id":13`, `"id":12`)
   text = each("damaged", unsound)
   tab = open_tab("/")
-  tab.store(:local, "county", text)
+  tab.store(:unsent, "county", text)
   tab.reload()
   tab.click("New")
-  expect tab.stored(:local, "county.unread") == text
+  expect tab.stored(:unsent, "county.unread") == text
 }
 
 // A test can't kill its browser. Of a slot's areas, only `:unsent` outlasts that.
@@ -77,4 +76,26 @@ test "a change is saved where a killed browser doesn't lose it" {
   tab.click("Raise the cap by 0.250")
   raised = County { ..small_county(), cap: 10_250 }
   expect tab.stored(:unsent, "county") == county_file.write_county(raised)
+}
+
+test "a county that an earlier version of the page kept is carried on from" {
+  set_time_limit(120s)
+  text = county_file.write_county(small_county())
+  tab = open_tab("/")
+  tab.store(:local, "county", text)
+  tab.reload()
+  tab.click("Districts and rules")
+  tab.click("Raise the cap by 0.250")
+  tab.reload()
+  tab.click("Districts and rules")
+  expect tab.texts(css("h1, .dial b")) == ["Small County", "10.250"]
+  expect tab.stored(:local, "county") == text
+}
+
+test "an earlier version's county isn't passed off as a later one that can't be read" {
+  tab = open_tab("/")
+  tab.store(:local, "county", county_file.write_county(small_county()))
+  tab.store(:unsent, "county", "damaged")
+  tab.reload()
+  expect tab.texts(css("h1")) == ["Alder County"] and tab.has_text(css(".alert"), "be read")
 }
