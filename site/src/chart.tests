@@ -1,6 +1,6 @@
-import test_tabs { css }
+import test_tabs { BrowserTab, becomes_true, css }
 import ./browsing { open_county }
-import ./fixtures { small_county }
+import ./fixtures { dense_county, small_county }
 
 test "each area shows its districts' rates, their total and its cap" with test_tabs {
   tab = open_county(small_county())
@@ -52,4 +52,19 @@ test "a cut is drawn from its own area, along each line, to what it removed else
 
   mill = tab.bounding_box(css(".area:nth-child(4) .kind-school")).height / 6.0
   expect (tab.bounding_box(css(".area:nth-child(4) .removed")).height - 1.333 * mill).abs() < 1.0
+}
+
+fn shows_area(tab: BrowserTab, name: Str) -> Bool {
+  tab.bounding_box(css(".caption strong", text: name)).overlaps(tab.bounding_box(css("#chart")))
+}
+
+test "the arrow keys scroll a wide chart that has the focus" with test_tabs {
+  set_time_limit(120s)
+  tab = open_county(dense_county(14, 1))
+  tab.resize(1400, 1000)
+  expect not shows_area(tab, "Area 13")
+  tab.focus(css("#chart"))
+  for _ in 0..15 { tab.press("right") }
+  expect becomes_true(2s, () => shows_area(tab, "Area 13"))
+  expect tab.is_visible("Requests become rates")
 }

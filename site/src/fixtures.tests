@@ -102,3 +102,14 @@ pub fn largest_county() -> County {
 
   County { name: "Largest County", cap: 10_000, areas, districts }
 }
+
+// Every district covers every area, and the one cut halves them all, from 1.000 to 0.500.
+pub fn dense_county(area_count: Size, district_count: Size) -> County {
+  areas = List.filled_by(area_count, id => Area { id, name: "Area {id}", value: 1_000_000 })
+  everywhere = areas.map(area => area.id)
+  districts = List.filled_by(
+    district_count,
+    id => district(id, "District {id}", :fire, area_count * 1_000, 1, everywhere),
+  )
+  County { name: "Dense County", cap: district_count * 500, areas, districts }
+}
