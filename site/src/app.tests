@@ -1,8 +1,8 @@
-import test_tabs { becomes_true, css, open_tab }
+import test_tabs { BrowserTab, becomes_true, css, open_tab }
 import ./browsing { final_rates, open_county, open_editor }
 import ./county { Area, County, max_districts, max_request }
 import ./examples
-import ./fixtures { largest_county, small_county }
+import ./fixtures { dense_county, largest_county, small_county }
 
 with test_tabs
 
@@ -144,4 +144,29 @@ test "the largest total that an area can have is shown exactly, and so is its cu
   expect tab.is_visible("Speck sheds 4999999999999999.000 mills")
   tab.click("Final rates")
   expect tab.texts(css(".totals dd")) == ["$5,000,000,000,000", "$5,000,000,000,000", "$0", "$0"]
+}
+
+test "whatever scrolls can be scrolled there and back by the keyboard, on every screen" {
+  set_time_limit(300s)
+  (screen, frame, contents, there, back) = each(
+    ("Districts and rules", ".districts", "table", "down", "up"),
+    ("Districts and rules", ".areas", "table", "down", "up"),
+    ("Cut by cut", "#chart", ".chart", "right", "left"),
+    ("Final rates", ".rates", "table", "down", "up"),
+    ("Final rates", ".area-totals", "table", "down", "up"),
+  )
+  tab = open_county(dense_county(20, 20))
+  tab.resize(1400, 1000)
+  tab.click(screen)
+  tab.focus(css(frame))
+  start = scrolled(tab, frame, contents)
+  tab.press(there)
+  expect becomes_true(2s, () => scrolled(tab, frame, contents) > start + 10.0)
+  for _ in 0..2 { tab.press(back) }
+  expect becomes_true(2s, () => scrolled(tab, frame, contents) < start + 1.0)
+}
+
+fn scrolled(tab: BrowserTab, frame: Str, contents: Str) -> F64 {
+  (outer, inner) = (tab.bounding_box(css(frame)), tab.bounding_box(css("{frame} {contents}")))
+  (outer.x - inner.x) + (outer.y - inner.y)
 }
