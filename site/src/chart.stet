@@ -30,7 +30,15 @@ pub view Chart(schedule: Schedule, cuts_made: Size) {
     Window.scroll("chart", left.round().to_int() else 0, 0)
   }
 
-  <div id="chart" class="scroller" role="group" aria-label="Rates by area" tabindex="0">
+  <div
+    id="chart"
+    class="scroller"
+    role="group"
+    aria-label="Rates by area"
+    tabindex="0"
+    on.keydown.left={keep_for_scrolling(event)}
+    on.keydown.right={keep_for_scrolling(event)}
+  >
     <div class="chart" style.--areas={@county.areas.size}>
       <div class="band">
         <Key/>
@@ -52,6 +60,13 @@ pub view Chart(schedule: Schedule, cuts_made: Size) {
       }
     </div>
   </div>
+}
+
+// Elsewhere the arrows step through the cuts, but they're a keyboard's only way along a wide chart.
+fn keep_for_scrolling(arrow: KeyEvent) {
+  whole = page.rect("#chart .chart") else return
+  frame = page.rect("#chart") else return
+  if whole.width > frame.width { arrow.stop_propagation() }
 }
 
 // The scale holds still from cut to cut, unless an outsized request would flatten the later steps.

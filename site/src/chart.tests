@@ -68,3 +68,9 @@ test "the arrow keys scroll a wide chart that has the focus" with test_tabs {
   expect becomes_true(2s, () => shows_area(tab, "Area 13"))
   expect tab.is_visible("Requests become rates")
 }
+
+test "the arrow keys still step from a chart that fits" with test_tabs {
+  tab = open_county(small_county())
+  tab.press_in(css("#chart"), "right")
+  expect tab.is_visible("Cut 1 of 2")
+}
