@@ -74,3 +74,10 @@ test "the arrow keys still step from a chart that fits" with test_tabs {
   tab.press_in(css("#chart"), "right")
   expect tab.is_visible("Cut 1 of 2")
 }
+
+test "a large chart shows a cut at once, without animating thousands of pieces" with test_tabs {
+  set_time_limit(120s)
+  tab = open_county(dense_county(200, 6))
+  tab.click("Next cut")
+  expect tab.count(css(".pulse")) == 0
+}
