@@ -81,3 +81,12 @@ test "a large chart shows a cut at once, without animating thousands of pieces" 
   tab.click("Next cut")
   expect tab.count(css(".pulse")) == 0
 }
+
+test "only a chart of up to 1,000 pieces moves, whatever its shape" with test_tabs {
+  set_time_limit(300s)
+  (areas, districts) = each((3, 2), (100, 10), (143, 7), (11, 100))
+  tab = open_county(dense_county(areas, districts))
+  tab.click("Next cut")
+  pieces = areas * districts
+  expect tab.count(css(".pulse")) == if pieces <= 1_000 { pieces } else { 0 }
+}
