@@ -194,6 +194,8 @@
   .spotlight { grid-row: 1 / 3 }
 }
 
+.is-still .tower > div, .is-still .stop { transition: none }
+
 @media (prefers-reduced-motion: reduce) {
   .tower > div, .stop { transition: none }
   .pulse { animation: none }

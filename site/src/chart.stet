@@ -10,6 +10,9 @@ import ./navigation
 // A block that's shorter than this has no room for its rate.
 const least_labeled_percent = 6.0
 
+// A district has a piece in each area that it covers. Animating more than this stalls the page.
+const most_moving_pieces = 1_000
+
 // Shows the county once `cuts_made` cuts have been made, and marks what the last of them changed.
 pub view Chart(schedule: Schedule, cuts_made: Size) {
   live county = schedule.county
@@ -17,6 +20,7 @@ pub view Chart(schedule: Schedule, cuts_made: Size) {
   live before = schedule.stages[max(cuts_made - 1, 0)]
   live cut_area: Size? = if cuts_made > 0 { schedule.cut_areas[cuts_made - 1] } else { none }
   live top = top_of_scale(@county, schedule.stages[0], @before)
+  live is_still = @county.districts.sum(district => district.area_ids.size) > most_moving_pieces
 
   // A chart that's too wide to fit scrolls to the area that was cut.
   task follow_cut {
@@ -39,7 +43,7 @@ pub view Chart(schedule: Schedule, cuts_made: Size) {
     on.keydown.left={keep_for_scrolling(event)}
     on.keydown.right={keep_for_scrolling(event)}
   >
-    <div class="chart" style.--areas={@county.areas.size}>
+    <div class="chart" class.is-still={@is_still} style.--areas={@county.areas.size}>
       <div class="band">
         <Key/>
         for at, area in @county.areas {
@@ -56,6 +60,7 @@ pub view Chart(schedule: Schedule, cuts_made: Size) {
           rate={@rates[at]}
           before={@before[at]}
           cut_area={@cut_area}
+          is_still={@is_still}
         />
       }
     </div>
@@ -145,7 +150,7 @@ pub view Standing(excess: Int) {
 }
 
 // The line of the district at this position, with a stop under each area that it covers.
-view Territory(county: County, at: Size, rate: Int, before: Int, cut_area: Size?) {
+view Territory(county: County, at: Size, rate: Int, before: Int, cut_area: Size?, is_still: Bool) {
   live district = county.districts[at]
   live stops = county.territory(@district)
 
@@ -170,7 +175,7 @@ view Territory(county: County, at: Size, rate: Int, before: Int, cut_area: Size?
         style.--from={column}
         style.--distance={(column - (cut_area else column)).abs()}
       >
-        if rate < before { <span class="pulse" key={rate}></span> }
+        if rate < before and not is_still { <span class="pulse" key={rate}></span> }
       </div>
     }
   </div>
