@@ -19,6 +19,7 @@ test "an amount is refused if reading it would take a guess or a rounding" {
     "12.50",
     "1.2345k",
     "1,5m",
+    "0,500m",
     "1234,567",
     "-5",
     "1e6",
