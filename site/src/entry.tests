@@ -42,6 +42,13 @@ test "what the page writes reads back the same" (amount: Value, cap: Cap) {
   expect read_cap(mills(cap)) == cap
 }
 
+test "commas are taken just where the page itself would write them" {
+  first = each("", "0", "00", "012", "1", "10", "100", "1000")
+  typed = "{first},{each("", "5", "50", "000", "500", "5000", "500,0", "000,500")}"
+  number = typed.replace(",", "").to_int() else 0
+  expect read_dollars(typed) == if number.with_commas() == typed { some(number) } else { none }
+}
+
 test "no text makes reading panic" (typed: Text) { _ = read_dollars(typed) }
 
 test "an entry that's saved untouched changes nothing" {
