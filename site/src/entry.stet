@@ -33,7 +33,7 @@ fn read_scaled(number: Str, places: Size) -> Int? {
 // A comma only separates thousands, so that a decimal comma isn't taken for a far larger number.
 fn has_commas_in_place(whole: Str) -> Bool {
   (first, some(rest)) = whole.cut(',') else return true
-  1 <= first.size <= 3 and rest.split(',').all(group => group.size == 3)
+  1 <= first.size <= 3 and first[0] != '0' and rest.split(',').all(group => group.size == 3)
 }
 
 pub fn read_cap(typed: Str) -> Cap {
