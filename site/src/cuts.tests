@@ -1,4 +1,4 @@
-import ./county { max_areas, max_districts, max_request, max_value }
+import ./county { District, max_areas, max_districts, max_request, max_value }
 import ./examples { district }
 import ./fixtures { Sketch, small_county }
 
@@ -83,4 +83,16 @@ fn trim_plainly(county: County, area: Area, priority: Int, edit rates: List<Int>
     next = members.min_by(i => (before[i] - rates[i]) * whole - amount * before[i])
     rates[next else panic("somebody has a rate")] -= 1
   }
+}
+
+test "the order of two areas that tie can decide whether a district keeps its levy" {
+  a = Area { id: 1, name: "A", value: 1_000_000_000, own_cap: 5_000 }
+  b = Area { id: 2, name: "B", value: 1_000_000_000, own_cap: 4_000 }
+  districts: List<District> = [
+    district(1, "Fire", :fire, 10_000_000, 1, [1, 2]),
+    district(2, "Parks", :park, 1_000_000, 2, [1]),
+  ]
+  county = County { name: "Tied", cap: 10_000, areas: [a, b], districts }
+  expect schedule(county).stages.last() == [4_000, 0]
+  expect schedule(County { ..county, areas: [b, a] }).stages.last() == [4_000, 1_000]
 }

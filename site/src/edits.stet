@@ -39,6 +39,9 @@ pub fn with_area(county: County, area: Area) -> County {
   claim result.areas.filter(it => it.id != area.id) == county.areas.filter(it => it.id != area.id)
   claim (result.name, result.cap, result.districts) == (county.name, county.cap, county.districts)
 
+  // Their order settles ties, so none moves, and a new one comes last.
+  claim every at, was in county.areas { result.areas.get(at)?.id == was.id }
+
   prove every it in county.areas {
     it.id == area.id or names.key_of(it.name) != names.key_of(area.name)
   }
@@ -88,6 +91,7 @@ pub fn with_district(county: County, district: District) -> County {
   claim result.districts.filter(it => it.id != district.id)
     == county.districts.filter(it => it.id != district.id)
   claim (result.name, result.cap, result.areas) == (county.name, county.cap, county.areas)
+  claim every at, was in county.districts { result.districts.get(at)?.id == was.id }
 
   prove every it in county.districts {
     it.id == district.id or names.key_of(it.name) != names.key_of(district.name)
@@ -120,6 +124,20 @@ pub fn with_move(county: County, move: Move<Int>, priority: Priority) -> County 
   } else {
     it
   }))
+
+  claim result.districts.filter(it => it.id != move.id)
+    == county.districts.filter(it => it.id != move.id)
+
+  spec is_listed = county.districts.any(it => it.id == move.id)
+  claim if is_listed and move.before is none { result.districts.last()?.id == move.id }
+  claim if is_listed
+      and move.before is some(next)
+      and next != move.id
+      and county.districts.any(it => it.id == next) {
+    any at in 1..result.districts.size {
+      result.districts[at - 1].id == move.id and result.districts[at].id == next
+    }
+  }
 
   claim (result.name, result.cap, result.areas) == (county.name, county.cap, county.areas)
 
