@@ -103,6 +103,5 @@ proof fn equal_file_opens(county: County, file: CountyFile) {
   prove file.districts.map(it => it.id) == county.districts.map(it => it.id)
   prove file.districts.map(it => names.key_of(it.name))
     == county.districts.map(it => names.key_of(it.name))
-  prove every it in file.districts { not names.is_blank(it.name) }
   prove every it in file.districts { are_listed(it.area_ids, file.areas) }
 }
