@@ -8,15 +8,31 @@ been tried in Chromium.
     stet run --watch    # serves it at http://127.0.0.1:8080, with Node 22.15 or later
     stet release        # writes the site to site/dist
 
+## Questions for the owner
+
+The brief leaves these open, and each can change what a district levies.
+
+1. **Should a rate be restored when a later cut leaves room?** It never is. In the example, Lake
+   Parks levies nothing, though 0.375 mills, or $765,000, would fit under every cap. Only its
+   explanation says so, and not the table or the spreadsheet. If local law gives that room back,
+   the final rates are too low.
+2. **Which of two areas that tie is cut first?** Now it's the one that was entered first, and the
+   page doesn't point out the tie. That can decide whether a district keeps all of its levy or none,
+   as a test in `cuts.tests` shows.
+3. **Is 0.001 mill a fine enough unit?** On a tax base of $500 billion it's $500,000, so a request
+   for $400,000 there is all lost to rounding.
+
 ## Using it
 
 It opens on a made-up county. **New** starts your own, and **Save a copy** and **Open** keep one in
-a file. Changes can be undone until you reload, or edit in another tab.
+a file. Changes can be undone until you reload, or edit in another tab. A form won't save or delete
+something that another tab has changed since the form was opened.
 
 - **Districts and rules.** Enter each area's assessed value, and each district's request and
   territory. Set the county's cap, give an area its own, and drag districts between priorities.
 - **Cut by cut.** Step with **Next cut** or the arrow keys, or press Play. Each area is a tower of
-  rates, and the lines below show how a cut in one area reaches the others.
+  rates, and the lines below show how a cut in one area reaches the others. While a chart that's
+  too wide to fit has the focus, the arrow keys scroll it instead.
 - **Final rates.** Pick a district to see where each dollar of its request went, or download all
   of that as a spreadsheet.
 
@@ -66,9 +82,11 @@ an id or a name, no name is blank, and districts cover only areas that are liste
 condition on the type in `county.stet`, and these are proved in `edits`, `entry` and `county_file`.
 
 - Every edit keeps a county sound, and changes nothing else, except that a deleted area leaves its
-  districts. The order of the areas and districts after an edit is only tested.
-- An area's or a district's entry is taken just when there's room for it, its name is free, its
-  figures are read and in range, and a district has an area. The county then holds what was read.
+  districts. All keep their order, apart from a dragged district, which goes where it was dropped.
+- No form replaces or deletes an area, a district or the county's name and cap, unless that's still
+  as the form first showed it.
+- Otherwise an entry is taken just when there's room for it, its name is free, its figures are read
+  and in range, and a district has an area. The county then holds what was read.
 - A file is only taken if it's sound, and a saved copy of any county opens again unchanged.
 
 Nothing overflows or panics in reading what's typed, making an edit, checking a file's county, or
@@ -86,8 +104,9 @@ working out the cuts and the figures above. That doesn't cover drawing, or a fil
   and compare them with counties that were worked by hand.
 - Which number a typed amount or cap is read as, and which names count as blank or the same. The
   claims about forms and soundness use those same functions.
-- That the forms' buttons make the right edits. Undo, storage, opening and downloading files, the
-  spreadsheet's layout, and mending the names in an old save.
+- That the forms' buttons make the right edits. Undo, storage, opening and downloading files,
+  refusing a misspelled field, the spreadsheet's layout, and mending the names in an old save. That
+  a save outlasts a killed browser was only tried by hand.
 
 Whole schedules are also compared with a slow, plain model on generated counties, and the largest
 figures are read back from the page, since no proof covers the JavaScript that it's built into.
@@ -96,19 +115,21 @@ figures are read back from the page, since no proof covers the JavaScript that i
 
 These are this page's choices, and not any state's law. Check them against yours.
 
-- **A rate is never restored.** A later cut can leave room in an area that was cut earlier, so a
-  district may end lower than it had to. Its explanation says when that has happened, and by how
-  much. If local law gives that room back, the page's final rates are too low.
 - Priority 1 is cut last. A district has the same priority everywhere, and no protected minimum.
-- "Furthest over" is measured in mills. Of areas that tie, the one entered first is cut first.
+- "Furthest over" is measured in mills.
 - When a cut doesn't divide evenly, the districts with the largest remainders give the spare units.
   Of those that tie, the one that's first in its priority's row gives first.
 - Two names are the same if they differ only in case, in spaces at their ends, or in how an accent
   was typed. **Open** refuses a file with a blank or repeated name, as the forms do. It once took
   them, so a county that a browser already holds has such names numbered, as in "North 2".
+- **Open** also refuses a field that it doesn't know, and a number that's written with a point.
+- In a typed amount a comma only separates thousands, so 1,250m is $1,250,000,000.
+- If the browser's save can't be read, the page says so and shows the example. The text stays in the
+  browser's storage, but the page has no way to get it back.
 - A county has at most 200 areas, 100 districts and 20 priorities. An area is worth at most
-  $1 trillion, a request is at most $50 billion, and a cap at most 1,000 mills. At the largest
-  size the chart is slow to animate.
+  $1 trillion, a request is at most $50 billion, and a cap at most 1,000 mills.
+- A chart isn't animated if its towers have over 1,000 blocks. With the most there can be, 20,000,
+  a step takes a few seconds.
 
 ## The code
 

@@ -130,7 +130,7 @@ pub fn AreaEntry.saved_in(self, county: County) -> County {
 
   if not @is_current(county) { fail out_of_date() }
 
-  // The county may have filled up since the form was opened, by an Undo or in another tab.
+  // The county may have filled up in another tab since the form was opened.
   if not edits.has_room_for_area(county, @id) {
     fail Problem { field: :name, message: "A county can have at most {max_areas} areas." }
   }
