@@ -8,20 +8,6 @@ been tried in Chromium.
     stet run --watch    # serves it at http://127.0.0.1:8080, with Node 22.15 or later
     stet release        # writes the site to site/dist
 
-## Questions for the owner
-
-The brief leaves these open, and each can change what a district levies.
-
-1. **Should a rate be restored when a later cut leaves room?** It never is. In the example, Lake
-   Parks levies nothing, though 0.375 mills, or $765,000, would fit under every cap. Only its
-   explanation says so, and not the table or the spreadsheet. If local law gives that room back,
-   the final rates are too low.
-2. **Which of two areas that tie is cut first?** Now it's the one that was entered first, and the
-   page doesn't point out the tie. That can decide whether a district keeps all of its levy or none,
-   as a test in `cuts.tests` shows.
-3. **Is 0.001 mill a fine enough unit?** On a tax base of $500 billion it's $500,000, so a request
-   for $400,000 there is all lost to rounding.
-
 ## Using it
 
 It opens on a made-up county. **New** starts your own, and **Save a copy** and **Open** keep one in
@@ -43,6 +29,24 @@ units of 0.001 mill. Revenue is rounded down to a dollar.
 
 Each district has a single rate throughout its territory. That's so by construction: a step holds
 one integer for each district, and an area's total is added up from those.
+
+**Protected rates.** A district may have one, and it never lifts the district above its requested
+rate. A cut first takes what the area's districts have above their protected rates, lowest priority
+first, so a district counts as exhausted at its protected rate. Only when nothing unprotected is
+left in the area does the same cut go on into protected rates, again lowest priority first. The cap
+always wins. A district is marked if it ends below both its protected rate and its requested rate.
+
+**Giving back.** Room goes back only if the county's switch, **Give back unused room**, is on. Rates
+then rise after the last cut, first toward protected rates and then toward requested rates, each
+time from priority 1 down. Each district of a priority that's short, and has no area at its cap,
+asks for all that it's short. Asks that don't fit are trimmed as rates are cut, what's left is
+granted, and that repeats until none of them can ask.
+
+**Ties.** Of areas that are equally far over, the first entered is cut first, and the step names the
+others.
+
+**The accounts.** A district's request, less its losses, plus what was given back, is exactly what
+it levies. "Lost to cuts" is what the cuts took, whether or not any of it came back.
 
 ### Proved
 
@@ -115,7 +119,7 @@ figures are read back from the page, since no proof covers the JavaScript that i
 
 These are this page's choices, and not any state's law. Check them against yours.
 
-- Priority 1 is cut last. A district has the same priority everywhere, and no protected minimum.
+- Priority 1 is cut last. A district has the same priority everywhere.
 - "Furthest over" is measured in mills.
 - When a cut doesn't divide evenly, the districts with the largest remainders give the spare units.
   Of those that tie, the one that's first in its priority's row gives first.
