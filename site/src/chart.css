@@ -58,7 +58,7 @@
   color: var(--on-color);
   font-size: 0.7rem;
 }
-.block span { z-index: 2; padding-inline: 2px; background: var(--color); line-height: 1 }
+.block span { line-height: 1 }
 
 .removed { position: relative; outline: 1px dashed var(--muted-foreground); outline-offset: -1px }
 .removed.is-empty { outline: none }
@@ -83,7 +83,7 @@
 .cap { border-top: 2px solid var(--over) }
 .tower > .overflow { position: absolute; width: min(82%, 7.5rem) }
 .tower > .block { position: relative }
-.tower > .cap { position: absolute; z-index: 1; width: 100%; pointer-events: none }
+.tower > .cap { position: absolute; width: 100% }
 
 .caption {
   display: grid;
@@ -105,8 +105,8 @@
   display: flex;
   align-items: center;
   gap: 0.45rem;
-  height: 1.65rem;
-  padding-right: 0.5rem;
+  min-height: 1.65rem;
+  padding: 0.15rem 0.5rem 0.15rem 0;
   font-size: 0.8rem;
 }
 .name:hover { text-decoration: underline }
@@ -115,10 +115,10 @@
   flex: 1;
   min-height: 0;
   font: inherit;
+  line-height: 1.15;
   text-align: start;
-  overflow: hidden;
-  text-overflow: ellipsis;
-  white-space: nowrap;
+  overflow-wrap: anywhere;
+  white-space: normal;
 }
 .rate { color: var(--muted-foreground) }
 .is-trimmed .label { font-weight: 700 }
@@ -189,7 +189,7 @@
   }
   .total { font-size: 0.7rem; font-weight: 700 }
   .territory { grid-template-rows: auto 1.2rem }
-  .territory .label { height: 1.4rem; font-size: 0.75rem }
+  .territory .label { min-height: 1.4rem; font-size: 0.75rem }
   .line, .stop { grid-row: 2 }
   .spotlight { grid-row: 1 / 3 }
 }

@@ -113,6 +113,8 @@ view Tower(county: County, area: Area, rates: [Int], before: [Int], top: Int) {
       style.bottom="{percent_of(@cap, top)}%"
       style.height="{percent_of(max(@total - @cap, 0), top)}%"
     ></div>
+    // The line is drawn first, so that it passes behind the blocks and their rates.
+    <div class="cap" style.bottom="{percent_of(@cap, top)}%"></div>
     for at in @stacked key county.districts[at].id {
       district = county.districts[at]
       <div
@@ -126,7 +128,6 @@ view Tower(county: County, area: Area, rates: [Int], before: [Int], top: Int) {
     <div class="removed" class.is-empty={@fall == 0} style.height="{percent_of(@fall, top)}%">
       if @fall > 0 { <span>"−{mills(@fall)}"</span> }
     </div>
-    <div class="cap" style.bottom="{percent_of(@cap, top)}%"></div>
   </div>
 }
 

@@ -1,4 +1,4 @@
-import test_tabs { BrowserTab, becomes_true, css }
+import test_tabs { BrowserTab, becomes_true, css, open_tab }
 import ./browsing { open_county }
 import ./fixtures { dense_county, small_county }
 
@@ -89,4 +89,31 @@ test "only a chart of up to 1,000 pieces moves, whatever its shape" with test_ta
   tab.click("Next cut")
   pieces = areas * districts
   expect tab.count(css(".pulse")) == if pieces <= 1_000 { pieces } else { 0 }
+}
+
+test "a long name is shown whole, so two that end differently can be told apart" with test_tabs {
+  var county = small_county()
+  county.districts[1].name = "Fire Protection District No. 2"
+  county.districts[2].name = "Fire Protection District No. 4"
+  tab = open_county(county)
+  tab.resize(each(1400, 390), 900)
+  for kind in ["park", "fire"] {
+    expect not tab.overflows_horizontally(css(".kind-{kind} .name"))
+    row = tab.bounding_box(css(".kind-{kind} .label"))
+    expect tab.bounding_box(css(".kind-{kind} .name")).height <= row.height
+  }
+}
+
+test "the cap's line passes behind a block, and doesn't strike through its rate" with test_tabs {
+  tab = open_tab("/")
+  tab.resize(1400, 950)
+  tab.set_reduced_motion(true)
+  tab.click("2. Cedar Flat")
+  block = css(".area:nth-child(3) [data-tip='Shore Parks: 0.943']")
+  line = tab.bounding_box(css(".area:nth-child(3) .cap"))
+  expect line.overlaps(tab.bounding_box(css(".area:nth-child(3) .block span", text: "0.943")))
+
+  // The pointer finds whichever is in front where they cross.
+  tab.point_at(block, 4.0, line.y + 1.0 - tab.bounding_box(block).y)
+  expect becomes_true(2s, () => tab.is_visible("Shore Parks: 0.943"))
 }

@@ -13,8 +13,20 @@ section { outline: none }
 }
 .timeline li { display: flex; align-items: center; margin: 0; --track: var(--border) }
 .timeline .is-reached { --track: var(--primary-text) }
-.timeline li + li::before { content: ""; width: 0.8rem; border-top: 2px solid var(--track) }
-.timeline button { border: 1px solid var(--track); border-radius: 1rem; box-shadow: none }
+.timeline li + li::before {
+  content: "";
+  flex: none;
+  width: 0.8rem;
+  border-top: 2px solid var(--track);
+}
+.timeline button {
+  flex: 0 1 auto;
+  border: 1px solid var(--track);
+  border-radius: 1rem;
+  box-shadow: none;
+  overflow-wrap: anywhere;
+  white-space: normal;
+}
 .timeline [aria-current="step"] { background: var(--primary); color: var(--primary-foreground) }
 
 @media print { .buttons { display: none } }

@@ -41,3 +41,12 @@ test "pausing, choosing a step or leaving the screen stops the playing" {
   tab.click("Cut by cut")
   expect current(tab) == "1. Middle"
 }
+
+test "a very long area name stays inside the row of steps" {
+  var county = small_county()
+  county.areas[1].name = each("Middle Township ", "M").repeat(150)
+  tab = open_county(county)
+  tab.resize(each(1400, 390), 900)
+  expect not tab.overflows_horizontally(css(".timeline"))
+  expect not tab.overflows_horizontally(css("html"))
+}
