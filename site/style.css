@@ -81,6 +81,7 @@ html, body { background: var(--paper); font-variant-numeric: tabular-nums }
 .panel > *, .page h1, .page h2 { margin-block: 0 }
 .panel h3 { font-family: var(--font-sans); font-size: 0.88rem; letter-spacing: 0 }
 .panel > p, .panel header p { color: var(--muted-foreground); font-size: 0.88rem }
+.story > p { overflow-wrap: anywhere }
 .panel > h3 + p { margin-top: -0.6rem }
 .page .eyebrow {
   color: var(--primary-text);

@@ -17,8 +17,15 @@ pub data Tier { key priority: Int, trims: List<Trim>, had: Int, gave: Int }
 pub type Outcome = cleared | still_over | was_within
 pub data Ripple { area: Area, fall: Int, excess: Int, outcome: Outcome }
 
-// `tiers` runs from the area's lowest priority to the highest that the cut reached.
-pub data Effects { area: Area, excess: Int, tiers: List<Tier>, ripples: List<Ripple> }
+// `tied` has the other areas that were just as far over. `tiers` runs from the area's lowest
+// priority to the highest that the cut reached.
+pub data Effects {
+  area: Area,
+  excess: Int,
+  tied: List<Area>,
+  tiers: List<Tier>,
+  ripples: List<Ripple>,
+}
 
 // Cuts are numbered from 1.
 pub fn of_cut(schedule: Schedule, cut: Size) -> Effects {
@@ -29,6 +36,9 @@ pub fn of_cut(schedule: Schedule, cut: Size) -> Effects {
   claim never panics
   claim identical(result.area, whole.areas[schedule.cut_areas[cut - 1]])
   claim result.excess == over_cap(whole, result.area, was)
+  claim result.tied == whole.areas.filter(
+    other => other.id != result.area.id and over_cap(whole, other, was) == result.excess
+  )
 
   // The priorities that were reached are listed once each, from the lowest.
   claim every tier in result.tiers { is_true_tier(whole, result.area, was, now, tier) }
@@ -58,9 +68,13 @@ pub fn of_cut(schedule: Schedule, cut: Size) -> Effects {
     law.charged(county, area, before),
   )
   prove given_from(county, before, after, 1) == law.falls(before, after).sum()
+  excess = county.excess(area, before)
   Effects {
     area,
-    excess: county.excess(area, before),
+    excess,
+    tied: county.areas.filter(
+      other => other.id != area.id and county.excess(other, before) == excess
+    ),
     tiers: tiers_reached(county, area, before, after),
     ripples: ripples_from(county, area, before, after),
   }

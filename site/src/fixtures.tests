@@ -1,4 +1,4 @@
-import ./county { Area, Cap, County, Kind, max_areas, max_districts }
+import ./county { Area, Cap, County, District, Kind, max_areas, max_districts }
 import ./examples { district }
 
 // A county that's small enough to work by hand. These are its requested rates, in mills.
@@ -63,6 +63,27 @@ pub fn tiny_county() -> County {
     ],
     districts: [district(1, "Parks", :park, 10, 2, [1]), district(2, "Fire", :fire, 21, 1, [1, 2])],
   }
+}
+
+// Each area is worth $1 billion, so a district needs a mill for each $1 million that it asks of one.
+// The areas' ids count from 1.
+pub fn round_county(caps: [(Str, Cap)], districts: [District]) -> County {
+  areas = List.filled_by(caps.size, at => Area {
+    id: at + 1,
+    name: caps[at].0,
+    value: 1_000_000_000,
+    own_cap: caps[at].1,
+  })
+
+  County { name: "Round County", cap: 10_000, areas, districts }
+}
+
+// A and B are both 1.000 over. A's cut takes all that Parks has, and B's then lowers Fire by as much.
+pub fn tied_county() -> County {
+  round_county(
+    [("A", 5_000), ("B", 4_000)],
+    [district(1, "Fire", :fire, 10_000_000, 1, [1, 2]), district(2, "Parks", :park, 1_000_000, 2, [1])],
+  )
 }
 
 // A generated county, with numbers so small that overlaps, ties and exhausted districts are common.

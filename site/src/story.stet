@@ -1,7 +1,7 @@
 // Tells the current step in words, beside the chart.
 import ./chart { Standing }
 import ./colors { Swatch }
-import ./county { County }
+import ./county { Area, County }
 import ./cuts { Schedule }
 import ./effects { Ripple, Tier }
 import ./figures { dollars, mills }
@@ -48,6 +48,11 @@ view Cut(schedule: Schedule, cut: Size) {
     <h2>"{@made.area.name} sheds {mills(@made.excess)} mills"</h2>
   </hgroup>
   <p>"No area was further over its cap. Its lowest priority gives first."</p>
+  if not @made.tied.is_empty() {
+    <p class="tie">
+      "{listed(@made.tied)} tied with it. {@made.area.name} is cut first because it was entered first."
+    </p>
+  }
   for tier in @made.tiers { <TierTrims county={schedule.county} tier={tier}/> }
   <h3>"Where else it lands"</h3>
   if @made.ripples.is_empty() {
@@ -58,6 +63,12 @@ view Cut(schedule: Schedule, cut: Size) {
       for ripple in @made.ripples key ripple.area.id { <RippleRow ripple={ripple}/> }
     </ul>
   }
+}
+
+fn listed(areas: [Area]) -> Text {
+  last = areas.last() else return ""
+  others = areas[..areas.size - 1].map(area => area.name)
+  if others.is_empty() { last.name } else { "{others.join(", ")} and {last.name}" }
 }
 
 fn fate_of(tier: Tier) -> Text {

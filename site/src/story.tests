@@ -1,6 +1,6 @@
 import test_tabs { css }
 import ./browsing { open_county }
-import ./fixtures { small_county, tiny_county }
+import ./fixtures { dense_county, small_county, tied_county, tiny_county }
 
 with test_tabs
 
@@ -61,4 +61,18 @@ test "a single unit and a single dollar are told, and an area at its cap isn't c
 test "a priority that has a single unit, or keeps one, isn't said to have nothing or to give all" {
   expect fate_of(Tier { priority: 1, trims: [], had: 1, gave: 1 }) == "gives all of its 0.001"
   expect fate_of(Tier { priority: 1, trims: [], had: 2, gave: 1 }) == "gives 0.001 of its 0.002"
+}
+
+test "a cut names the areas that tied with its own, and no others" {
+  tab = open_county(tied_county())
+  tab.click("1. A")
+  expect tab.texts(css(".tie")) == ["B tied with it. A is cut first because it was entered first."]
+  tab.click("2. B")
+  expect tab.count(css(".tie")) == 0
+}
+
+test "several areas that tie are all named" {
+  tab = open_county(dense_county(4, 1))
+  tab.click("Next cut")
+  expect tab.has_text(css(".tie"), "Area 1, Area 2 and Area 3 tied with it. Area 0 is cut first")
 }
