@@ -38,6 +38,7 @@ pub table Kind | label: Str {
 // A neighborhood in which every property pays the same districts.
 pub data Area { key id: Int, name: Text, value: Value, own_cap: Cap? = none }
 
+// A protected rate is limited as a cap is, and is zero for a district that has none.
 pub data District {
   key id: Int,
   name: Text,
@@ -45,6 +46,7 @@ pub data District {
   request: Request,
   priority: Priority,
   area_ids: Set<Int>,
+  protected_rate: Cap = 0,
 }
 
 // Every county is sound. `edits` and `county_file` are proved to keep these conditions, and any
@@ -125,6 +127,14 @@ pub fn County.requested_rates(self) -> List<Int> {
   }
 
   @districts.map(district => rate_for(district.request, @tax_base(district)))
+}
+
+// The part of each rate that's within its district's protected rate.
+pub fn County.protected_parts(self, rates: [Int]) -> List<Int> {
+  require rates.size == @districts.size
+  claim result == law.protected(self, rates)
+
+  List.filled_by(rates.size, i => min(rates[i], @districts[i].protected_rate))
 }
 
 // What each district charges in an area.

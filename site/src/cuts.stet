@@ -1,5 +1,5 @@
 // The cuts that bring every area within its cap, in the order that they're made.
-import ./county { Area, County, Priority }
+import ./county { Area, County, Priority, max_rate }
 import ./ladder
 import ./law { are_rates, charged, is_furthest_over, is_lawful_cut, over_cap }
 import ./shares
@@ -80,16 +80,46 @@ fn cut_to_cap(county: County, area: Area, rates: [Int]) -> List<Int> {
   claim law.are_within_requests(county, result)
   claim are_rates(county, result) and over_cap(county, area, result) == 0
   claim law.only_lowers(county, area, rates, result)
-  claim law.respects_priority(county, area, rates, result)
-  claim law.shares_fairly(county, area, rates, result)
-  claim law.rounds_fairly(county, area, rates, result)
+  claim law.respects_protection(county, area, rates, result)
+  claim law.is_fairly_taken(
+    county,
+    area,
+    law.unprotected(county, rates),
+    law.unprotected(county, result),
+  )
+  claim law.is_fairly_taken(
+    county,
+    area,
+    law.protected(county, rates),
+    law.protected(county, result),
+  )
 
+  protected = county.protected_parts(rates)
+  unprotected = List.filled_by(rates.size, i => rates[i] - protected[i])
+  excess = county.excess(area, rates)
+  from_unprotected = min(excess, county.total_rate(area, unprotected))
+  unprotected_left = left_after(from_unprotected, county, area, unprotected)
+  protected_left = left_after(excess - from_unprotected, county, area, protected)
+  List.filled_by(rates.size, i => protected_left[i] + unprotected_left[i])
+}
+
+// What's left of each part once the area's districts have given up `amount` between them.
+fn left_after(amount: Int, county: County, area: Area, parts: [Int]) -> List<Int> {
+  proved require parts.size == county.districts.size
+    and every part in parts { 0 <= part <= max_rate }
+  proved require 0 <= amount <= charged(county, area, parts).sum()
+  claim never panics
+  claim are_rates(county, result) and law.only_lowers(county, area, parts, result)
+  claim charged(county, area, result).sum() == charged(county, area, parts).sum() - amount
+  claim law.is_fairly_taken(county, area, parts, result)
+
+  if amount == 0 { return parts }
   priorities: List<Priority> = county.districts.map(district => district.priority)
-  trims = ladder.trims(county.excess(area, rates), county.charges(area, rates), priorities)
-  after = List.filled_by(rates.size, i => rates[i] - trims[i])
-  prove identical(law.falls(rates, after), trims)
-  proof ladder.sums_add(charged(county, area, after), trims, charged(county, area, rates))
-  after
+  trims = ladder.trims(amount, county.charges(area, parts), priorities)
+  left = List.filled_by(parts.size, i => parts[i] - trims[i])
+  prove identical(law.falls(parts, left), trims)
+  proof ladder.sums_add(charged(county, area, left), trims, charged(county, area, parts))
+  left
 }
 
 spec fn count_over(county: County, rates: [Int]) -> Int {

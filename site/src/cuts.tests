@@ -1,6 +1,8 @@
 import ./county { District, max_areas, max_districts, max_request, max_value }
 import ./examples { district }
-import ./fixtures { Sketch, small_county }
+import ./fixtures {
+  Sketch, east_and_west, protected_example, sharing_county, small_county, squeezed_county,
+}
 
 test "the small county takes the two cuts that were worked by hand" {
   made = schedule(small_county())
@@ -53,7 +55,13 @@ test "every cut is the one that a slow, plain model makes" (sketch: Sketch) {
   var stages: List<List<Int>> = [rates]
   while county.areas.min_by(area => -plain_excess(county, area, rates)) is some(area)
       and plain_excess(county, area, rates) > 0 {
-    for priority in reverse 1..4 { trim_plainly(county, area, priority, edit rates) }
+    for floors in [
+      county.districts.map(it => Int(it.protected_rate)),
+      county.districts.map(_ => 0),
+    ] {
+      for priority in reverse 1..4 { trim_plainly(county, area, priority, floors, edit rates) }
+    }
+
     stages.push(rates)
   }
 
@@ -70,17 +78,20 @@ fn plain_excess(county: County, area: Area, rates: [Int]) -> Int {
 }
 
 // Takes a unit at a time from whichever district of this priority is furthest short of its part.
-fn trim_plainly(county: County, area: Area, priority: Int, edit rates: List<Int>) {
+// None goes below its floor.
+fn trim_plainly(county: County, area: Area, priority: Int, floors: [Int], edit rates: List<Int>) {
   var members = List<Int>()
   for i, one in county.districts {
-    if one.priority == priority and one.area_ids.has(area.id) { members.push(i) }
+    if one.priority == priority and one.area_ids.has(area.id) and rates[i] > floors[i] {
+      members.push(i)
+    }
   }
 
   before = copy rates
-  whole = members.sum(i => before[i])
+  whole = members.sum(i => before[i] - floors[i])
   amount = min(whole, plain_excess(county, area, before))
   for _ in 0..amount {
-    next = members.min_by(i => (before[i] - rates[i]) * whole - amount * before[i])
+    next = members.min_by(i => (before[i] - rates[i]) * whole - amount * (before[i] - floors[i]))
     rates[next else panic("somebody has a rate")] -= 1
   }
 }
@@ -95,4 +106,36 @@ test "the order of two areas that tie can decide whether a district keeps its le
   county = County { name: "Tied", cap: 10_000, areas: [a, b], districts }
   expect schedule(county).stages.last() == [4_000, 0]
   expect schedule(County { ..county, areas: [b, a] }).stages.last() == [4_000, 1_000]
+}
+
+test "protecting Lake Parks moves the example's cuts onto others, and saves one of them" {
+  made = schedule(protected_example())
+  expect made.cut_areas.map(at => made.county.areas[at].name)
+    == ["Millbrook", "Cedar Flat", "Old Town"]
+  expect made.stages[1][7..] == [743, 836]
+  expect made.stages[3][5..] == [403, 463, 500, 500]
+}
+
+test "a priority gives in proportion to what's unprotected, and a protection lifts no rate" {
+  expect schedule(sharing_county()).stages[1..] == [[4_000, 1_333, 667]]
+}
+
+test "one cut takes all that's unprotected, and then protected rates from the lowest priority" {
+  expect schedule(squeezed_county()).stages[1..] == [[4_000, 1_000, 0]]
+}
+
+test "even the highest priority's protection gives way to a cap" {
+  expect schedule(east_and_west()).stages[1..] == [[5_000, 1_500, 500], [4_500, 1_500, 500]]
+}
+
+test "protected rates of one priority give in proportion to what each still has" {
+  // Parks asks for only 1.000 of its 9.000, so it gives a quarter of the 2.000.
+  county = fixtures.round_county(
+    [("Town", 2_000)],
+    [
+      district(1, "Parks", :park, 1_000_000, 1, [1], protected_rate: 9_000),
+      district(2, "Fire", :fire, 5_000_000, 1, [1], protected_rate: 3_000),
+    ],
+  )
+  expect schedule(county).stages[1] == [500, 1_500]
 }

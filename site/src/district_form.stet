@@ -58,6 +58,13 @@ pub view DistrictForm(county: County, start: DistrictEntry, on.close) {
         </select>
       </label>
     </div>
+    <TextField
+      field={:cap}
+      label="Protected rate"
+      hint="In mills, or blank for none. It's only cut once nothing unprotected is left in an area."
+      problem={@problem}
+      text={edit @typed.protected_rate}
+    />
   </FormDialog>
 }
 

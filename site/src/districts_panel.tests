@@ -1,6 +1,6 @@
 import test_tabs { css, role }
 import ./browsing { column, final_rates, open_editor }
-import ./fixtures { small_county }
+import ./fixtures { sharing_county, small_county }
 
 with test_tabs
 
@@ -56,4 +56,35 @@ test "deleting a district after the last cut starts the shorter schedule from it
   tab.click("Cut by cut")
   expect tab.texts(css(".timeline button")) == ["Requests", "1. North"]
   expect tab.is_visible("Requests become rates")
+}
+
+test "a protected rate is kept by its form, can be cleared, and comes back with Undo" {
+  tab = open_editor(sharing_county())
+  tab.click("Edit Library")
+  expect tab.value("Protected rate") == ""
+  tab.type("Protected rate", "1")
+  tab.click("Save")
+  expect column(tab, ".districts", 4) == ["4.000", "1.000", "1.000"]
+  tab.click("Edit Library")
+  expect tab.value("Protected rate") == "1.000"
+  tab.type("Protected rate", "")
+  tab.click("Save")
+  expect column(tab, ".districts", 4) == ["4.000", "1.333", "0.667"]
+  tab.click("Undo")
+  tab.reload()
+  expect final_rates(tab) == ["4.000", "1.000", "1.000"]
+}
+
+test "a protected rate is refused if a cap would be" {
+  tab = open_editor(sharing_county())
+  tab.click("Edit Parks")
+  for typed in ["-1", "0.0005", "1000.001"] {
+    tab.type("Protected rate", typed)
+    tab.click("Save")
+    expect tab.texts(role(:alert)) == ["Enter 0 to 1000 mills, with up to three decimals."]
+    expect tab.is_focused("Protected rate")
+  }
+
+  tab.click("Cancel")
+  expect tab.is_disabled("Undo")
 }

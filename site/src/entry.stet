@@ -175,11 +175,21 @@ pub data DistrictEntry {
   request: Text = "",
   priority: Priority = 1,
   area_ids: Set<Int> = Set(),
+  protected_rate: Text = "",
 }
 
 pub fn of_district(shown: District) -> DistrictEntry {
-  District { id, name, kind, request, priority, area_ids } = shown
-  DistrictEntry { id, shown, name, kind, request: request.with_commas(), priority, area_ids }
+  District { id, name, kind, request, priority, area_ids, protected_rate } = shown
+  DistrictEntry {
+    id,
+    shown,
+    name,
+    kind,
+    request: request.with_commas(),
+    priority,
+    area_ids,
+    protected_rate: if protected_rate == 0 { "" } else { mills(protected_rate) },
+  }
 }
 
 fn DistrictEntry.is_current(self, county: County) -> Bool {
@@ -226,11 +236,14 @@ fn DistrictEntry.to_district(self, county: County) -> District {
   claim succeeds
     == (names.is_free(unicode.trim(@name), edits.other_district_names(county, @id))
       and (read_dollars(@request) is some(amount) and 0 <= amount <= max_request)
-      and county.areas.any(area => @area_ids.has(area.id)))
+      and county.areas.any(area => @area_ids.has(area.id))
+      and (@protected_rate.is_blank() or read_cap(@protected_rate) succeeds))
   claim if succeeds {
     (result.id, result.kind, result.priority) == (@id, @kind, @priority)
       and result.name == unicode.trim(@name)
       and read_dollars(@request) == result.request
+      and result.protected_rate
+        == (if @protected_rate.is_blank() { 0 } else { read_cap(@protected_rate) })
       and every area in county.areas { result.covers(area) == @area_ids.has(area.id) }
   }
 
@@ -243,5 +256,6 @@ fn DistrictEntry.to_district(self, county: County) -> District {
     fail Problem { field: :areas, message: "Choose at least one area." }
   }
 
-  District { id: @id, name, kind: @kind, request, priority: @priority, area_ids }
+  protected_rate: Cap = if @protected_rate.is_blank() { 0 } else { read_cap(@protected_rate) }
+  District { id: @id, name, kind: @kind, request, priority: @priority, area_ids, protected_rate }
 }

@@ -1,5 +1,5 @@
 // Made-up counties to start from.
-import ./county { Area, County, District, Kind, Priority, Request }
+import ./county { Area, Cap, County, District, Kind, Priority, Request }
 
 pub fn district(
   id: Int,
@@ -8,8 +8,9 @@ pub fn district(
   request: Request,
   priority: Priority,
   area_ids: [Int],
+  protected_rate: Cap = 0,
 ) -> District {
-  District { id, name, kind, request, priority, area_ids: Set.of(area_ids) }
+  District { id, name, kind, request, priority, area_ids: Set.of(area_ids), protected_rate }
 }
 
 // Seven areas start over the cap, but four cuts are enough. The second of them climbs a priority.

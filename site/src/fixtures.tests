@@ -86,10 +86,45 @@ pub fn tied_county() -> County {
   )
 }
 
+// The example, with Lake Parks protected at 0.500.
+pub fn protected_example() -> County {
+  var county = examples.alder_county()
+  county.districts[8].protected_rate = 500
+  county
+}
+
+// Town is 2.000 over. School asks for less than its protected rate, and the cut doesn't reach it.
+pub fn sharing_county() -> County {
+  round_county([("Town", 6_000)], [
+    district(1, "School", :school, 4_000_000, 1, [1], protected_rate: 5_000),
+    district(2, "Parks", :park, 2_000_000, 2, [1], protected_rate: 1_000),
+    district(3, "Library", :library, 2_000_000, 2, [1]),
+  ])
+}
+
+// Town is 3.000 over, and only 2.250 there is unprotected.
+pub fn squeezed_county() -> County {
+  round_county([("Town", 5_000)], [
+    district(1, "School", :school, 5_000_000, 1, [1], protected_rate: 4_000),
+    district(2, "Fire", :fire, 2_000_000, 2, [1], protected_rate: 1_500),
+    district(3, "Parks", :park, 1_000_000, 3, [1], protected_rate: 250),
+  ])
+}
+
+// East's cut takes Parks below its protected rate. West's then does that to School, which leaves
+// East 0.500 of room.
+pub fn east_and_west() -> County {
+  round_county([("East", 7_000), ("West", 4_500)], [
+    district(1, "School", :school, 10_000_000, 1, [1, 2], protected_rate: 5_000),
+    district(2, "Fire", :fire, 3_000_000, 2, [1], protected_rate: 1_500),
+    district(3, "Parks", :park, 1_000_000, 3, [1], protected_rate: 800),
+  ])
+}
+
 // A generated county, with numbers so small that overlaps, ties and exhausted districts are common.
 pub data Sketch { areas: [AreaSketch; 4], districts: [DistrictSketch; 6], cap: u8 }
 pub data AreaSketch { wealth: Few, own_cap: u8? }
-pub data DistrictSketch { request: u8, priority: Few, covers: [Bool; 4] }
+pub data DistrictSketch { request: u8, priority: Few, covers: [Bool; 4], protected_rate: u8? }
 pub type Few = Int where 1 <= it <= 3
 
 pub fn Sketch.county(self) -> County {
@@ -102,7 +137,8 @@ pub fn Sketch.county(self) -> County {
   for id, one in @districts {
     area_ids = [0, 1, 2, 3].filter(at => one.covers[at])
     request = Int(one.request) * 5
-    county.districts.push(district(id, "District {id}", :other, request, one.priority, area_ids))
+    protected_rate = Cap(one.protected_rate else 0)
+    county.districts.push(district(id, "District {id}", :other, request, one.priority, area_ids, protected_rate: protected_rate))
   }
 
   county

@@ -73,6 +73,40 @@ pub spec fn only_lowers(county: County, area: Area, before: [Int], after: [Int])
   }
 }
 
+// A rate has two parts, one up to its district's protected rate and one above it.
+pub spec fn protected(county: County, rates: [Int]) -> [Int] {
+  require rates.size == county.districts.size
+
+  range_list(0, rates.size).map(i => min(rates[i], county.districts[i].protected_rate))
+}
+
+pub spec fn unprotected(county: County, rates: [Int]) -> [Int] {
+  require rates.size == county.districts.size
+
+  range_list(0, rates.size).map(i => max(rates[i] - county.districts[i].protected_rate, 0))
+}
+
+// No district is taken below its protected rate while anything unprotected is left in the area.
+pub spec fn respects_protection(county: County, area: Area, before: [Int], after: [Int]) -> Bool {
+  require before.size == county.districts.size and after.size == before.size
+
+  every i in 0..before.size, other in 0..before.size {
+    gave_way = after[i] < before[i] and after[i] < county.districts[i].protected_rate
+    if gave_way and county.districts[other].area_ids.has(area.id) {
+      after[other] <= county.districts[other].protected_rate
+    }
+  }
+}
+
+// These rules apply to each of the two parts, so in them `before` and `after` are parts of rates.
+pub spec fn is_fairly_taken(county: County, area: Area, before: [Int], after: [Int]) -> Bool {
+  require before.size == county.districts.size and after.size == before.size
+
+  respects_priority(county, area, before, after)
+    and shares_fairly(county, area, before, after)
+    and rounds_fairly(county, area, before, after)
+}
+
 // A district is only cut if every one of lower priority in the area is left with nothing.
 pub spec fn respects_priority(county: County, area: Area, before: [Int], after: [Int]) -> Bool {
   require before.size == county.districts.size and after.size == before.size
@@ -87,7 +121,7 @@ pub spec fn respects_priority(county: County, area: Area, before: [Int], after: 
   }
 }
 
-// The area's districts of one priority give in proportion to their rates.
+// The area's districts of one priority give in proportion to what they have.
 pub spec fn shares_fairly(county: County, area: Area, before: [Int], after: [Int]) -> Bool {
   require before.size == county.districts.size and after.size == before.size
 
@@ -128,7 +162,7 @@ pub spec fn is_lawful_cut(county: County, at: Size, before: [Int], after: [Int])
     and wins_its_ties(county, at, before)
     and over_cap(county, county.areas[at], after) == 0
     and only_lowers(county, county.areas[at], before, after)
-    and respects_priority(county, county.areas[at], before, after)
-    and shares_fairly(county, county.areas[at], before, after)
-    and rounds_fairly(county, county.areas[at], before, after)
+    and respects_protection(county, county.areas[at], before, after)
+    and is_fairly_taken(county, county.areas[at], unprotected(county, before), unprotected(county, after))
+    and is_fairly_taken(county, county.areas[at], protected(county, before), protected(county, after))
 }
