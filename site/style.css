@@ -102,6 +102,8 @@ html, body { background: var(--paper); font-variant-numeric: tabular-nums }
 }
 .ledger > li > div { flex: 1; min-width: 0; overflow-wrap: anywhere }
 .ledger small { display: block; color: var(--muted-foreground); font-size: 0.76rem }
+.ledger small.success { color: var(--success) }
+.ledger small.danger { color: var(--destructive) }
 .ledger b { white-space: nowrap }
 h3 + .ledger { margin-top: 0.4rem }
 

@@ -3,7 +3,7 @@ import ./accounts
 import ./county { Area, County, District, lowest_priority, revenue }
 import ./cuts { Schedule }
 import ./effects_law {
-  is_touched, is_true_ripple, is_true_tier, is_true_trim, members, was_reached,
+  are_true_tiers, is_touched, is_true_ripple, is_true_tier, is_true_trim, members,
 }
 import ./ladder
 import ./law { over_cap }
@@ -12,18 +12,21 @@ import ./law { over_cap }
 pub data Trim { at: Size, district: District, before: Int, after: Int, dollars: Int }
 
 // The area's districts that have one priority, with the sums of the rates that they had and gave.
-pub data Tier { key priority: Int, trims: List<Trim>, had: Int, gave: Int }
+// `protected` is how much of what they had was within their protected rates.
+pub data Tier { key priority: Int, trims: List<Trim>, had: Int, protected: Int = 0, gave: Int }
 
 pub type Outcome = cleared | still_over | was_within
 pub data Ripple { area: Area, fall: Int, excess: Int, outcome: Outcome }
 
 // `tied` has the other areas that were just as far over. `tiers` runs from the area's lowest
-// priority to the highest that the cut reached.
+// priority to the highest that the cut reached, and has what was taken above protected rates.
+// `protected_tiers` does the same for what was then taken from those rates.
 pub data Effects {
   area: Area,
   excess: Int,
   tied: List<Area>,
   tiers: List<Tier>,
+  protected_tiers: List<Tier>,
   ripples: List<Ripple>,
 }
 
@@ -33,6 +36,7 @@ pub fn of_cut(schedule: Schedule, cut: Size) -> Effects {
   spec whole = schedule.county
   spec was = schedule.stages[cut - 1]
   spec now = schedule.stages[cut]
+  spec midway = effects_law.midway(whole, was, now)
   claim never panics
   claim identical(result.area, whole.areas[schedule.cut_areas[cut - 1]])
   claim result.excess == over_cap(whole, result.area, was)
@@ -40,16 +44,13 @@ pub fn of_cut(schedule: Schedule, cut: Size) -> Effects {
     other => other.id != result.area.id and over_cap(whole, other, was) == result.excess
   )
 
-  // The priorities that were reached are listed once each, from the lowest.
-  claim every tier in result.tiers { is_true_tier(whole, result.area, was, now, tier) }
-  claim every n in 1..result.tiers.size { result.tiers[n].priority < result.tiers[n - 1].priority }
-  claim every priority in 1..=lowest_priority {
-    result.tiers.any(tier => tier.priority == priority)
-      == was_reached(whole, result.area, was, now, priority)
-  }
+  // A cut that goes into protected rates has first been through every priority.
+  claim are_true_tiers(whole, result.area, was, midway, midway != now, result.tiers)
+  claim are_true_tiers(whole, result.area, midway, now, false, result.protected_tiers)
 
   // What they're shown to give is just what the area had to shed.
-  claim result.tiers.sum(tier => tier.gave) == result.excess
+  claim result.tiers.sum(tier => tier.gave) + result.protected_tiers.sum(tier => tier.gave)
+    == result.excess
 
   // The cut is followed into every other area that a trimmed district covers, and into no more.
   claim every ripple in result.ripples { is_true_ripple(whole, was, now, ripple) }
@@ -68,6 +69,8 @@ pub fn of_cut(schedule: Schedule, cut: Size) -> Effects {
     law.charged(county, area, before),
   )
   prove given_from(county, before, after, 1) == law.falls(before, after).sum()
+  protected = county.protected_parts(before)
+  between = List.filled_by(after.size, i => max(after[i], protected[i]))
   excess = county.excess(area, before)
   Effects {
     area,
@@ -75,23 +78,24 @@ pub fn of_cut(schedule: Schedule, cut: Size) -> Effects {
     tied: county.areas.filter(
       other => other.id != area.id and county.excess(other, before) == excess
     ),
-    tiers: tiers_reached(county, area, before, after),
+    tiers: tiers_reached(county, area, before, between, between != after),
+    protected_tiers: tiers_reached(county, area, between, after, false),
     ripples: ripples_from(county, area, before, after),
   }
 }
 
-fn tiers_reached(county: County, area: Area, before: [Int], after: [Int]) -> List<Tier> {
+fn tiers_reached(
+  county: County,
+  area: Area,
+  before: [Int],
+  after: [Int],
+  reaches_all: Bool,
+) -> List<Tier> {
   require before.size == county.districts.size and after.size == before.size
   proved require law.only_lowers(county, area, before, after)
   proved require law.are_within_requests(county, before) and law.are_within_requests(county, after)
   claim never panics
-  claim every tier in result { is_true_tier(county, area, before, after, tier) }
-  claim every n in 1..result.size { result[n].priority < result[n - 1].priority }
-  claim every priority in 1..=lowest_priority {
-    result.any(tier => tier.priority == priority)
-      == was_reached(county, area, before, after, priority)
-  }
-
+  claim are_true_tiers(county, area, before, after, reaches_all, result)
   claim result.sum(tier => tier.gave) == given_from(county, before, after, 1)
 
   var highest = lowest_priority + 1
@@ -107,6 +111,7 @@ fn tiers_reached(county: County, area: Area, before: [Int], after: [Int]) -> Lis
     if after[at] < before[at] { highest = min(highest, district.priority) }
   }
 
+  if reaches_all { highest = 1 }
   var tiers = List<Tier>()
   for priority in reverse highest..lowest_priority + 1 {
     invariant every tier in tiers {
@@ -143,7 +148,7 @@ fn tier_of(county: County, area: Area, before: [Int], after: [Int], priority: In
   claim result.gave
     == given_from(county, before, after, priority) - given_from(county, before, after, priority + 1)
 
-  var trims = List<Trim>(), had = 0, gave = 0
+  var trims = List<Trim>(), had = 0, protected = 0, gave = 0
   for at, district in county.districts {
     invariant trims.map(trim => Int(trim.at)) == range_list(0, at).filter(
       i => county.districts[i].area_ids.has(area.id) and county.districts[i].priority == priority
@@ -151,6 +156,7 @@ fn tier_of(county: County, area: Area, before: [Int], after: [Int], priority: In
     invariant every trim in trims { is_true_trim(county, before, after, trim) }
     invariant had == trims.sum(trim => trim.before)
       and gave == trims.sum(trim => trim.before - trim.after)
+    invariant protected == trims.sum(trim => min(trim.before, trim.district.protected_rate))
     invariant gave == range_list(0, at)
       .sum(i => if county.districts[i].priority == priority { before[i] - after[i] } else { 0 })
 
@@ -159,10 +165,11 @@ fn tier_of(county: County, area: Area, before: [Int], after: [Int], priority: In
     dollars = revenue(before[at], tax_base) - revenue(after[at], tax_base)
     trims.push(Trim { at, district, before: before[at], after: after[at], dollars })
     had += before[at]
+    protected += min(before[at], district.protected_rate)
     gave += before[at] - after[at]
   }
 
-  Tier { priority, trims, had, gave }
+  Tier { priority, trims, had, protected, gave }
 }
 
 fn ripples_from(county: County, origin: Area, before: [Int], after: [Int]) -> List<Ripple> {
@@ -217,7 +224,14 @@ pub proof fn agrees_with_accounts(schedule: Schedule, cut: Size) {
     every tier in made.tiers, trim in tier.trims {
       if accounts.account(schedule, trim.at, schedule.cut_count()) returns account {
         every loss in account.losses {
-          if loss.cut == cut { loss.dollars == trim.dollars }
+          if loss.cut == cut {
+            (if not made.protected_tiers.any(it => it.priority == tier.priority) {
+              loss.dollars == trim.dollars
+            })
+              and every deeper in made.protected_tiers, more in deeper.trims {
+                if more.at == trim.at { loss.dollars == trim.dollars + more.dollars }
+              }
+          }
         }
       }
     }

@@ -21,7 +21,8 @@ test "the stories of the cuts and the districts' accounts lose the same dollars"
   schedule = cuts.schedule(sketch.county())
   var told = List.filled(schedule.county.districts.size, 0)
   for cut in 1..=schedule.cut_count() {
-    for tier in of_cut(schedule, cut).tiers {
+    made = of_cut(schedule, cut)
+    for tier in made.tiers + made.protected_tiers {
       for trim in tier.trims { told[trim.at] += trim.dollars }
     }
   }

@@ -3,9 +3,10 @@ import ./chart { Standing }
 import ./colors { Swatch }
 import ./county { Area, County }
 import ./cuts { Schedule }
-import ./effects { Ripple, Tier }
+import ./effects { Ripple, Tier, Trim }
 import ./figures { dollars, mills }
 import ./navigation
+import ./protection
 
 pub view Story(schedule: Schedule, cuts_made: Size) {
   <aside class="panel story" aria-label="This step">
@@ -53,7 +54,16 @@ view Cut(schedule: Schedule, cut: Size) {
       "{listed(@made.tied)} tied with it. {@made.area.name} is cut first because it was entered first."
     </p>
   }
-  for tier in @made.tiers { <TierTrims county={schedule.county} tier={tier}/> }
+  for tier in @made.tiers { <TierTrims schedule={schedule} cut={cut} tier={tier}/> }
+  if not @made.protected_tiers.is_empty() {
+    <div class="note gives-way">
+      <strong>"Nothing unprotected is left in {@made.area.name}. "</strong>
+      "The cap always wins, so the cut goes on into protected rates, lowest priority first."
+    </div>
+  }
+  for tier in @made.protected_tiers {
+    if tier.had > 0 { <ProtectedTrims county={schedule.county} tier={tier}/> }
+  }
   <h3>"Where else it lands"</h3>
   if @made.ripples.is_empty() {
     <p>"Nowhere. The districts that were trimmed cover no other area."</p>
@@ -73,26 +83,61 @@ fn listed(areas: [Area]) -> Text {
 
 fn fate_of(tier: Tier) -> Text {
   if tier.had == 0 { return "has nothing left to give" }
-  if tier.gave == tier.had { return "gives all of its {mills(tier.had)}" }
-  manner = if tier.trims.size > 1 { ", in proportion" } else { "" }
-  "gives {mills(tier.gave)} of its {mills(tier.had)}{manner}"
+  if tier.had == tier.protected { return "has nothing unprotected to give" }
+  share_given(tier, tier.had - tier.protected, if tier.protected > 0 { "unprotected " } else { "" })
 }
 
-view TierTrims(county: County, tier: Tier) {
+fn share_given(tier: Tier, at_stake: Int, kind: Str) -> Text {
+  if tier.gave == at_stake { return "gives all of its {kind}{mills(at_stake)}" }
+  manner = if tier.trims.size > 1 { ", in proportion" } else { "" }
+  "gives {mills(tier.gave)} of its {kind}{mills(at_stake)}{manner}"
+}
+
+view TierTrims(schedule: Schedule, cut: Size, tier: Tier) {
   <div class="tier">
     <h3>"Priority {tier.priority} {fate_of(tier)}"</h3>
     <ul class="ledger">
       for trim in tier.trims key trim.district.id {
-        <li>
-          <div>
-            <Swatch county={county} district={trim.district}/>{trim.district.name}
-            <small>"{mills(trim.before)} → {mills(trim.after)}"</small>
-          </div>
-          if trim.dollars > 0 { <b class="danger">"−{dollars(trim.dollars)}"</b> }
-        </li>
+        <TrimRow county={schedule.county} trim={trim}>
+          if protection.in_cut(schedule, trim.at, cut) == :held {
+            <small class="protection success">"Its protection held at {mills(trim.after)}."</small>
+          } else if trim.district.protected_rate > 0 {
+            <small class="protection">
+              "It's protected at {mills(trim.district.protected_rate)}."
+            </small>
+          }
+        </TrimRow>
       }
     </ul>
   </div>
+}
+
+view ProtectedTrims(county: County, tier: Tier) {
+  shown = Tier { ..tier, trims: tier.trims.filter(trim => trim.before > 0) }
+
+  <div class="tier">
+    <h3>"Priority {tier.priority} {share_given(shown, tier.had, "protected ")}"</h3>
+    <ul class="ledger">
+      for trim in shown.trims key trim.district.id {
+        <TrimRow county={county} trim={trim}>
+          if trim.after < trim.before {
+            <small class="protection danger">"Its protection gave way."</small>
+          }
+        </TrimRow>
+      }
+    </ul>
+  </div>
+}
+
+view TrimRow(county: County, trim: Trim, children: view()) {
+  <li>
+    <div>
+      <Swatch county={county} district={trim.district}/>{trim.district.name}
+      <small>"{mills(trim.before)} → {mills(trim.after)}"</small>
+      children()
+    </div>
+    if trim.dollars > 0 { <b class="danger">"−{dollars(trim.dollars)}"</b> }
+  </li>
 }
 
 view RippleRow(ripple: Ripple) {

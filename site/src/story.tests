@@ -1,6 +1,9 @@
 import test_tabs { css }
 import ./browsing { open_county }
-import ./fixtures { dense_county, small_county, tied_county, tiny_county }
+import ./fixtures {
+  dense_county, east_and_west, protected_example, small_county, squeezed_county, tied_county,
+  tiny_county,
+}
 
 with test_tabs
 
@@ -75,4 +78,51 @@ test "several areas that tie are all named" {
   tab = open_county(dense_county(4, 1))
   tab.click("Next cut")
   expect tab.has_text(css(".tie"), "Area 1, Area 2 and Area 3 tied with it. Area 0 is cut first")
+}
+
+test "a cut says what was unprotected, and when a protection held" {
+  tab = open_county(protected_example())
+  tab.click("1. Millbrook")
+  expect tab.texts(css(".tier h3, .protection")) == [
+    "Priority 4 gives 2.191 of its unprotected 3.270, in proportion",
+    "It's protected at 0.500.",
+  ]
+  tab.click("2. Cedar Flat")
+  expect tab.texts(css(".tier h3, .tier small"))[..4] == [
+    "Priority 4 gives all of its unprotected 0.336",
+    "0.836 → 0.500",
+    "Its protection held at 0.500.",
+    "Priority 3 gives 1.111 of its 1.977, in proportion",
+  ]
+  expect tab.count(css(".gives-way")) == 0
+}
+
+test "a cut that goes on into protected rates tells both parts, in order" {
+  tab = open_county(squeezed_county())
+  tab.click("Next cut")
+  expect tab.texts(css(".tier h3, .protection, .tier b, .gives-way strong")) == [
+    "Priority 3 gives all of its unprotected 0.750",
+    "It's protected at 0.250.",
+    "−$750,000",
+    "Priority 2 gives all of its unprotected 0.500",
+    "It's protected at 1.500.",
+    "−$500,000",
+    "Priority 1 gives all of its unprotected 1.000",
+    "Its protection held at 4.000.",
+    "−$1,000,000",
+    "Nothing unprotected is left in Town.",
+    "Priority 3 gives all of its protected 0.250",
+    "Its protection gave way.",
+    "−$250,000",
+    "Priority 2 gives 0.500 of its protected 1.500",
+    "Its protection gave way.",
+    "−$500,000",
+  ]
+}
+
+test "a protection is said to hold though its district gave nothing" {
+  tab = open_county(east_and_west())
+  tab.click("1. East")
+  expect tab.texts(css(".tier h3, .protection"))[4..6]
+    == ["Priority 1 has nothing unprotected to give", "Its protection held at 5.000."]
 }

@@ -1,0 +1,35 @@
+// How a district's protected rate fared.
+import ./cuts { Schedule }
+
+pub type Protection = untested | held | gave_way
+
+// In one cut, a protection held if the cut got as far as its district and left it just that much.
+pub fn in_cut(schedule: Schedule, at: Size, cut: Size) -> Protection {
+  require at < schedule.county.districts.size and 1 <= cut <= schedule.cut_count()
+  spec all = schedule.county.districts
+  spec was = schedule.stages[cut - 1]
+  spec now = schedule.stages[cut]
+  claim never panics
+  claim (result == :gave_way) == (now[at] < was[at] and now[at] < all[at].protected_rate)
+  claim (result == :held)
+    == (all[at].area_ids.has(schedule.county.areas[schedule.cut_areas[cut - 1]].id)
+      and 0 < now[at]
+      and now[at] == min(was[at], all[at].protected_rate)
+      and any i in 0..all.size {
+        now[i] < was[i] and (all[i].priority <= all[at].priority or now[i] < all[i].protected_rate)
+      })
+
+  districts = schedule.county.districts
+  before = schedule.stages[cut - 1]
+  after = schedule.stages[cut]
+  protected = min(before[at], districts[at].protected_rate)
+  if after[at] < protected { return :gave_way }
+  area = schedule.county.areas[schedule.cut_areas[cut - 1]]
+  if protected == 0 or after[at] > protected or not districts[at].covers(area) { return :untested }
+  for i, other in districts {
+    is_as_far = other.priority <= districts[at].priority or after[i] < other.protected_rate
+    if after[i] < before[i] and is_as_far { return :held }
+  }
+
+  :untested
+}
