@@ -122,7 +122,7 @@ pub fn all(schedule: Schedule, cuts_made: Size) -> List<Account> {
   List.filled_by(schedule.county.districts.size, at => account(schedule, at, cuts_made))
 }
 
-pub type Reason = is_lowest | lower_are_exhausted
+pub type Reason = is_lowest | lower_are_exhausted | lower_are_protected
 
 // `excess` is how far the cut's area was over its cap.
 pub data Cause { excess: Int, reason: Reason }
@@ -150,14 +150,26 @@ pub fn cause_of(schedule: Schedule, at: Size, cut: Size) -> Cause {
     lower.size > 0 and every i in lower { after[i] == 0 }
   }
 
+  claim if result.reason == :lower_are_protected and after[at] < before[at] {
+    (any i in lower { after[i] > 0 })
+      and every i in lower { after[i] <= districts[i].protected_rate }
+  }
+
   county = schedule.county
   area = county.areas[schedule.cut_areas[cut - 1]]
   priority = county.districts[at].priority
-  has_lower = county.districts.any(other => other.covers(area) and other.priority > priority)
-  Cause {
-    excess: county.excess(area, schedule.stages[cut - 1]),
-    reason: if has_lower { :lower_are_exhausted } else { :is_lowest },
+  var reason = Reason.is_lowest
+  for i, other in county.districts {
+    if not other.covers(area) or other.priority <= priority { continue }
+    if schedule.stages[cut][i] > 0 {
+      reason = :lower_are_protected
+      break
+    }
+
+    reason = :lower_are_exhausted
   }
+
+  Cause { excess: county.excess(area, schedule.stages[cut - 1]), reason }
 }
 
 // A later cut can open up room in an area that was cut earlier. This is how much of its rate the

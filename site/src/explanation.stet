@@ -4,6 +4,7 @@ import ./colors { color_class }
 import ./cuts { Schedule }
 import ./figures { dollars, mills, percent_of }
 import ./navigation
+import ./protection
 
 pub view Explanation(schedule: Schedule, at: Size) {
   live account = accounts.account(schedule, at, schedule.cut_count())
@@ -54,17 +55,33 @@ view Ledger(schedule: Schedule, at: Size, account: Account) {
         <b>"−{dollars(account.rounding)}"</b>
       </li>
     }
-    for loss in account.losses {
-      <li>
-        <div>
-          <button class="link" on.click={navigation.show_cut(loss.cut)}>
-            "Cut {loss.cut}, in {loss.area.name}"
-          </button>
-          <small>{reason_for(schedule, at, loss)}</small>
-          <small>{reach_of(loss)}</small>
-        </div>
-        <b class="danger">"−{dollars(loss.dollars)}"</b>
-      </li>
+    for cut in 1..=schedule.cut_count() {
+      fared = protection.in_cut(schedule, at, cut)
+      if account.losses.first_where(it => it.cut == cut) is some(loss) {
+        <li>
+          <div>
+            <CutLink schedule={schedule} cut={cut}/>
+            <small>{reason_for(schedule, at, loss)}</small>
+            <small>{reach_of(loss)}</small>
+            if fared == :held {
+              <small class="protection success">"Its protection held at {mills(loss.after)}."</small>
+            } else if fared == :gave_way {
+              <small class="protection danger">
+                "Nothing unprotected was left in {loss.area.name}, so its protected rate of "
+                "{mills(account.district.protected_rate)} gave way."
+              </small>
+            }
+          </div>
+          <b class="danger">"−{dollars(loss.dollars)}"</b>
+        </li>
+      } else if fared == :held {
+        <li>
+          <div>
+            <CutLink schedule={schedule} cut={cut}/>
+            <small class="protection success">"Its protection held, so it gave nothing."</small>
+          </div>
+        </li>
+      }
     }
     <li class="sum">
       <div>"Levied"<small>"{mills(account.rate)} mills on {dollars(account.tax_base)}"</small></div>
@@ -73,11 +90,18 @@ view Ledger(schedule: Schedule, at: Size, account: Account) {
   </ul>
 }
 
+view CutLink(schedule: Schedule, cut: Size) {
+  <button class="link" on.click={navigation.show_cut(cut)}>
+    "Cut {cut}, in {schedule.county.areas[schedule.cut_areas[cut - 1]].name}"
+  </button>
+}
+
 fn reason_for(schedule: Schedule, at: Size, loss: Loss) -> Text {
   cause = accounts.cause_of(schedule, at, loss.cut)
   why = match cause.reason {
     :is_lowest => "priority {schedule.county.districts[at].priority} is the lowest there"
     :lower_are_exhausted => "its lower priorities were exhausted"
+    :lower_are_protected => "its lower priorities had nothing left above their protected rates"
   }
 
   "{loss.area.name} was {mills(cause.excess)} over its cap, and {why}."

@@ -1,7 +1,7 @@
 import test_tabs { BrowserTab, css }
 import ./browsing { column, open_county }
 import ./examples
-import ./fixtures { roomy_county, small_county, tiny_county }
+import ./fixtures { east_and_west, protected_example, roomy_county, small_county, tiny_county }
 
 with test_tabs
 
@@ -125,4 +125,26 @@ test "a district whose cut cost less than a dollar isn't told that it had none" 
   tab = open_results(county)
   expect tab.is_visible("The rate fell from 13.333 to 13.000.")
   expect tab.count(css("#explanation .note")) == 0
+}
+
+test "an explanation says in which cuts a protection held, and in which it gave way" {
+  tab = open_results(east_and_west())
+  tab.click("School")
+  expect tab.texts(css("#explanation .link, #explanation .protection")) == [
+    "Cut 1, in East",
+    "Its protection held, so it gave nothing.",
+    "Cut 2, in West",
+    "Nothing unprotected was left in West, so its protected rate of 5.000 gave way.",
+  ]
+  tab.click("Fire")
+  expect tab.texts(css("#explanation .link, #explanation .protection"))
+    == ["Cut 1, in East", "Its protection held at 1.500."]
+}
+
+test "a district that's cut while a lower priority keeps its protected rate is told why" {
+  tab = open_results(protected_example())
+  tab.click("Hill Hospital")
+  expect tab.is_visible(
+    "Cedar Flat was 1.447 over its cap, and its lower priorities had nothing left above their protected rates."
+  )
 }
