@@ -51,7 +51,7 @@ pub data District {
 
 // Every county is sound. `edits` and `county_file` are proved to keep these conditions, and any
 // other code that makes or changes a county is checked as it runs.
-pub data County { name: Text, cap: Cap, areas: List<Area>, districts: List<District> }
+pub data County { name: Text, cap: Cap, areas: List<Area>, districts: List<District>, gives_back: Bool = false }
   where areas.size <= max_areas and districts.size <= max_districts,
     all_differ(areas.map(area => area.id)),
     all_differ(districts.map(district => district.id)),

@@ -4,16 +4,21 @@ import ./county { Area, Cap, County, District, all_differ, are_listed, max_areas
 import ./names
 
 // Unlike a County, this may have flaws, since it may have been edited by hand.
-pub data CountyFile { name: Text, cap: Cap, areas: List<Area>, districts: List<District> }
-  where areas.size <= max_areas and districts.size <= max_districts
+pub data CountyFile {
+  name: Text,
+  cap: Cap,
+  areas: List<Area>,
+  districts: List<District>,
+  gives_back: Bool = false,
+} where areas.size <= max_areas and districts.size <= max_districts
 
 pub CountyFile is Json
 
 pub data Flaw { reason: Text }
 
 pub fn of(take county: County) -> CountyFile {
-  County { name, cap, areas, districts } = take county
-  CountyFile { name, cap, areas, districts }
+  County { name, cap, areas, districts, gives_back } = take county
+  CountyFile { name, cap, areas, districts, gives_back }
 }
 
 pub fn write_county(county: County) -> Text { json.encode(of(county)) }
@@ -54,7 +59,7 @@ pub fn CountyFile.to_county(self) -> County {
     fail Flaw { reason: "{district.name} covers an area that isn't listed" }
   }
 
-  County { name: @name, cap: @cap, areas: @areas, districts: @districts }
+  County { name: @name, cap: @cap, areas: @areas, districts: @districts, gives_back: @gives_back }
 }
 
 // The browser's save. It's none unless it gives a sound county.

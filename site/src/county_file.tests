@@ -43,3 +43,20 @@ test "a whole number that's written with a point is refused, with the reason" {
   text = write_county(small_county()).replace("10000,", "10000.0,")
   expect (read_county(text).name catch flaw { flaw.reason }).contains("whole number")
 }
+
+test "a file keeps protected rates and the switch, and one from before them has neither" {
+  county = fixtures.giving(fixtures.protected_example())
+  expect read_county(write_county(county)) == county
+  older = write_county(county)
+    .replace(`,"protected_rate":500`, "")
+    .replace(`,"protected_rate":0`, "")
+    .replace(`,"gives_back":true`, "")
+  expect not older.contains("protected") and not older.contains("gives")
+  expect read_county(older) == examples.alder_county()
+  expect read_save(older) == of(examples.alder_county())
+}
+
+test "a file with a protected rate that the form would refuse is refused too" {
+  text = write_county(fixtures.protected_example())
+  expect read_county(text.replace(":500}", each(":-1}", ":1000001}", ":0.5}"))) fails Flaw { .. }
+}

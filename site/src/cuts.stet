@@ -1,15 +1,19 @@
 // The cuts that bring every area within its cap, in the order that they're made.
 import ./county { Area, County, Priority, max_rate }
+import ./giving_back
 import ./ladder
 import ./law { are_rates, charged, is_furthest_over, is_lawful_cut, over_cap }
 import ./shares
 
 // `stages` has the requested rates, and then the rates after each cut. `cut_areas` has the position
-// of the area that each cut was made for.
+// of the area that each cut was made for. `final_rates` are what's levied, after any giving back,
+// and `stops` has the position of the area at which giving back stopped for each district.
 pub type Schedule {
   pub readonly county: County,
   pub readonly stages: List<List<Int>>,
   pub readonly cut_areas: List<Size>,
+  pub readonly final_rates: List<Int>,
+  pub readonly stops: List<Size?>,
 }
   claim @stages.size == @cut_areas.size + 1
   claim @cut_areas.size <= @county.areas.size
@@ -22,6 +26,14 @@ pub type Schedule {
   // Every area ends at or below its cap, and no district ends above the rate that it asked for.
   claim every area in @county.areas { over_cap(@county, area, @stages[@cut_areas.size]) <= 0 }
   claim every i in 0..@county.districts.size { @stages[@cut_areas.size][i] <= @stages[0][i] }
+  claim law.are_within_requests(@county, @final_rates)
+    and law.are_within_caps(@county, @final_rates)
+  // Room goes back only by the county's switch.
+  claim if @county.gives_back {
+    law.is_lawful_giving(@county, @stages[0], @stages[@cut_areas.size], @final_rates, @stops)
+  } else {
+    identical(@final_rates, @stages[@cut_areas.size]) and @stops.is_empty()
+  }
 
 pub fn Schedule.cut_count(self) -> Size { @cut_areas.size }
 
@@ -52,11 +64,16 @@ pub fn schedule(county: County) -> Schedule {
     cut_areas.push(at)
   }
 
-  Schedule { county, stages, cut_areas }
+  if not county.gives_back {
+    return Schedule { county, stages, cut_areas, final_rates: rates, stops: [] }
+  }
+
+  given = giving_back.give_back(county, stages[0], rates)
+  Schedule { county, stages, cut_areas, final_rates: given.rates, stops: given.stops }
 }
 
 // Of areas that are equally far over, this is the first in the county's list.
-fn furthest_over(county: County, rates: [Int]) -> Size? {
+pub fn furthest_over(county: County, rates: [Int]) -> Size? {
   require rates.size == county.districts.size
   proved require law.are_within_requests(county, rates)
   claim never panics

@@ -26,6 +26,7 @@ pub fn with_name_and_cap(county: County, name: Str, cap: Cap) -> County {
   claim never panics
   claim result.name == name and result.cap == cap
   claim (result.areas, result.districts) == (county.areas, county.districts)
+  claim result.gives_back == county.gives_back
 
   County { ..county, name, cap }
 }
@@ -38,6 +39,7 @@ pub fn with_area(county: County, area: Area) -> County {
   claim result.areas.has(area)
   claim result.areas.filter(it => it.id != area.id) == county.areas.filter(it => it.id != area.id)
   claim (result.name, result.cap, result.districts) == (county.name, county.cap, county.districts)
+  claim result.gives_back == county.gives_back
 
   // Their order settles ties, so none moves, and a new one comes last.
   claim every at, was in county.areas { result.areas.get(at)?.id == was.id }
@@ -62,6 +64,7 @@ pub fn without_area(county: County, id: Int) -> County {
   claim never panics
   claim result.areas == county.areas.filter(area => area.id != id)
   claim (result.name, result.cap) == (county.name, county.cap)
+  claim result.gives_back == county.gives_back
   claim result.districts.size == county.districts.size
   claim every i, was in county.districts {
     now = result.districts[i]
@@ -91,6 +94,7 @@ pub fn with_district(county: County, district: District) -> County {
   claim result.districts.filter(it => it.id != district.id)
     == county.districts.filter(it => it.id != district.id)
   claim (result.name, result.cap, result.areas) == (county.name, county.cap, county.areas)
+  claim result.gives_back == county.gives_back
   claim every at, was in county.districts { result.districts.get(at)?.id == was.id }
 
   prove every it in county.districts {
@@ -112,6 +116,7 @@ pub fn without_district(county: County, id: Int) -> County {
   claim never panics
   claim result.districts == county.districts.filter(district => district.id != id)
   claim (result.name, result.cap, result.areas) == (county.name, county.cap, county.areas)
+  claim result.gives_back == county.gives_back
 
   County { ..county, districts: county.districts.filter(district => district.id != id) }
 }
@@ -140,6 +145,7 @@ pub fn with_move(county: County, move: Move<Int>, priority: Priority) -> County 
   }
 
   claim (result.name, result.cap, result.areas) == (county.name, county.cap, county.areas)
+  claim result.gives_back == county.gives_back
 
   var districts =
     county.districts.map(it => if it.id == move.id { District { ..it, priority } } else { it })

@@ -121,6 +121,17 @@ pub fn east_and_west() -> County {
   ])
 }
 
+// North's cut takes all of Parks and Library. West's then lowers School by 3.000, to 4.000.
+pub fn three_areas() -> County {
+  round_county([("North", 6_000), ("South", 4_500), ("West", 4_000)], [
+    district(1, "School", :school, 21_000_000, 1, [1, 2, 3]),
+    district(2, "Parks", :park, 3_000_000, 2, [1]),
+    district(3, "Library", :library, 6_000_000, 2, [1, 2]),
+  ])
+}
+
+pub fn giving(county: County) -> County { County { ..county, gives_back: true } }
+
 // A generated county, with numbers so small that overlaps, ties and exhausted districts are common.
 pub data Sketch { areas: [AreaSketch; 4], districts: [DistrictSketch; 6], cap: u8 }
 pub data AreaSketch { wealth: Few, own_cap: u8? }

@@ -166,3 +166,55 @@ pub spec fn is_lawful_cut(county: County, at: Size, before: [Int], after: [Int])
     and is_fairly_taken(county, county.areas[at], unprotected(county, before), unprotected(county, after))
     and is_fairly_taken(county, county.areas[at], protected(county, before), protected(county, after))
 }
+
+pub spec fn none_above(rates: [Int], limits: [Int]) -> Bool {
+  rates.size == limits.size and every i in 0..rates.size { rates[i] <= limits[i] }
+}
+
+pub spec fn are_within_caps(county: County, rates: [Int]) -> Bool {
+  require rates.size == county.districts.size
+
+  every area in county.areas { over_cap(county, area, rates) <= 0 }
+}
+
+// The district covers the area at position `at`, which is exactly at its cap.
+pub spec fn is_stopped_by(county: County, district: District, at: Size, rates: [Int]) -> Bool {
+  require rates.size == county.districts.size
+
+  at < county.areas.size
+    and district.area_ids.has(county.areas[at].id)
+    and over_cap(county, county.areas[at], rates) == 0
+}
+
+// None of the area's room went to a district whose turn came after that of `short`. Every turn to
+// rise toward a protected rate comes before every turn to rise past one.
+pub spec fn was_not_passed_over(county: County, short: Int, area: Area, cut: [Int], final: [Int]) -> Bool {
+  require 0 <= short < cut.size and cut.size == county.districts.size and final.size == cut.size
+
+  is_below_protection = final[short] < county.districts[short].protected_rate
+  every i in 0..cut.size {
+    is_lower = county.districts[i].priority > county.districts[short].priority
+    if county.districts[i].area_ids.has(area.id) and final[i] > cut[i] {
+      if final[i] > county.districts[i].protected_rate {
+        not is_lower and not is_below_protection
+      } else {
+        not is_lower or not is_below_protection
+      }
+    }
+  }
+}
+
+// Giving back lowers no rate, and lifts none past its requested rate or a cap. A district that's
+// still short has an area exactly at its cap, whose position is in `stops`.
+pub spec fn is_lawful_giving(county: County, requested: [Int], cut: [Int], final: [Int], stops: [Size?]) -> Bool {
+  are_rates(county, final)
+    and stops.size == final.size
+    and none_above(cut, final)
+    and none_above(final, requested)
+    and are_within_caps(county, final)
+    and every i in 0..final.size {
+      final[i] == requested[i] or (stops[i] is some(at)
+        and is_stopped_by(county, county.districts[i], at, final)
+        and was_not_passed_over(county, i, county.areas[at], cut, final))
+    }
+}
