@@ -138,9 +138,22 @@ h3 + .ledger { margin-top: 0.4rem }
 /* A column is as wide as its figures, so that none is cut off. The table sets its own width inline. */
 .panel table { table-layout: auto; min-width: 0 !important }
 
+/* The final rates have many columns, so their headings wrap and their cells sit closer. */
+@media (min-width: 40rem) {
+  .rates :is(th, td) { font-size: clamp(0.78rem, 1.05vw, 0.875rem) }
+  .rates :is(th, td):not(:first-child) { padding-inline-start: 0.25rem }
+  .rates :is(th, td):not(:last-child) { padding-inline-end: 0.25rem }
+  .rates th { vertical-align: bottom }
+  .rates th, .rates th * { white-space: normal }
+  .rates th button { gap: 0; height: auto; line-height: 1.2; text-align: inherit }
+  .rates th svg { flex: none; width: 0.7rem }
+  .rates .row-link { font-size: inherit; white-space: normal }
+}
+
 .row-link svg { width: 0.8rem; margin-left: 0.45rem; color: var(--muted-foreground) }
 
-.covers { display: block; padding-left: 1.15rem; color: var(--muted-foreground); font-weight: 400 }
+.covers, .below { display: block; padding-left: 1.15rem }
+.covers { color: var(--muted-foreground); font-weight: 400 }
 
 .pair { display: grid; grid-template-columns: 1fr 1fr; align-items: end; gap: 1rem }
 .entry { display: grid; gap: 0.3rem }

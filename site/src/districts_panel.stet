@@ -8,9 +8,10 @@ import ./cuts { Schedule }
 import ./district_form { DistrictForm }
 import ./entry { DistrictEntry }
 import ./figures { dollars, mills }
+import ./protected_cells { BelowMark, ProtectedRate }
 import ./workspace
 
-data DistrictRow { id: Int, name: Text, request: Int, asked: Int, rate: Int }
+data DistrictRow { id: Int, name: Text, request: Int, asked: Int, rate: Int, protected: Int }
 pub DistrictRow is fields.Fields
 
 pub view DistrictsPanel(schedule: Schedule) {
@@ -49,8 +50,15 @@ pub view DistrictsPanel(schedule: Schedule) {
 fn rows_of(schedule: Schedule) -> List<DistrictRow> {
   List.filled_by(schedule.county.districts.size, at => {
     district = schedule.county.districts[at]
-    (asked, rate) = (schedule.stages[0][at], schedule.stages[schedule.cut_count()][at])
-    DistrictRow { id: district.id, name: district.name, request: district.request, asked, rate }
+    (asked, rate) = (schedule.stages[0][at], schedule.final_rates[at])
+    DistrictRow {
+      id: district.id,
+      name: district.name,
+      request: district.request,
+      asked,
+      rate,
+      protected: district.protected_rate,
+    }
   })
 }
 
@@ -67,12 +75,14 @@ view DistrictTable(schedule: Schedule, on.pick: District) {
     data_table.column("request", "Request"),
     data_table.column("asked", "Requested mills"),
     data_table.column("rate", "Final mills"),
+    data_table.column("protected", "Protected mills"),
   ]
   live table = data_table.table(rows_of(schedule), row => "{row.id}", @columns, is_paged: false)
 
   <data_table.Table table={@table} label="Districts" class="districts">
     view cell(row, field) {
-      district = schedule.county.districts.first_where(it => it.id == row.id) else return
+      at = schedule.county.districts.find_where(it => it.id == row.id) else return
+      district = schedule.county.districts[at]
       match field {
         "name" => {
           <button class="plain row-link" aria-label="Edit {row.name}" on.click={on.pick(district)}>
@@ -81,9 +91,11 @@ view DistrictTable(schedule: Schedule, on.pick: District) {
             <Icon name={icons.pencil}/>
           </button>
           <small class="covers">{territory_of(schedule.county, district)}</small>
+          <BelowMark schedule={schedule} at={at}/>
         }
         "request" => "{dollars(row.request)}"
         "asked" => "{mills(row.asked)}"
+        "protected" => <ProtectedRate rate={row.protected}/>
         else => <b class.danger={row.rate < row.asked}>{mills(row.rate)}</b>
       }
     }

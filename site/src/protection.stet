@@ -33,3 +33,14 @@ pub fn in_cut(schedule: Schedule, at: Size, cut: Size) -> Protection {
 
   :untested
 }
+
+// A district that asked for less than its protected rate is only below it once it has been cut.
+pub fn ends_below(schedule: Schedule, at: Size) -> Bool {
+  require at < schedule.county.districts.size
+  claim never panics
+  claim result
+    == (schedule.final_rates[at] < schedule.county.districts[at].protected_rate
+      and schedule.final_rates[at] != schedule.stages[0][at])
+
+  schedule.final_rates[at] < min(schedule.county.districts[at].protected_rate, schedule.stages[0][at])
+}

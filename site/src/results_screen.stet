@@ -6,14 +6,26 @@ import ./accounts { Account }
 import ./books { Books }
 import ./chart { Standing }
 import ./colors { Swatch }
-import ./county { County }
 import ./cuts { Schedule }
 import ./explanation { Explanation }
 import ./figures { dollars, mills }
 import ./filing
 import ./navigation
+import ./protected_cells { BelowMark, ProtectedRate }
 
-data RateRow { at: Int, name: Text, asked: Int, rate: Int, request: Int, levied: Int, lost: Int }
+data RateRow {
+  at: Int,
+  name: Text,
+  asked: Int,
+  rate: Int,
+  protected: Int,
+  request: Int,
+  rounding: Int,
+  untaxed: Int,
+  lost: Int,
+  levied: Int,
+}
+
 RateRow is fields.Fields
 
 data TotalRow { id: Int, name: Text, asked: Int, total: Int, cap: Int, excess: Int }
@@ -34,7 +46,7 @@ pub view ResultsScreen(schedule: Schedule) {
         </button>
       </header>
       <Totals final={@final}/>
-      <RateTable county={schedule.county} accounts={@final.accounts} explained={@explained}/>
+      <RateTable schedule={schedule} final={@final} explained={@explained}/>
     </section>
     if @explained is some(at) { <Explanation schedule={schedule} at={at}/> }
     <section class="panel">
@@ -62,38 +74,51 @@ fn rate_row(at: Int, account: Account) -> RateRow {
     name: account.district.name,
     asked: account.requested_rate,
     rate: account.rate,
+    protected: account.district.protected_rate,
     request: account.district.request,
-    levied: account.levied,
+    rounding: account.rounding,
+    untaxed: account.untaxed,
     lost: account.lost_to_cuts,
+    levied: account.levied,
   }
 }
 
-view RateTable(county: County, accounts: [Account], explained: Size?) {
-  live rows = List.filled_by(accounts.size, at => rate_row(at, accounts[at]))
+// Every loss has a column, so that a row adds up as it's shown.
+view RateTable(schedule: Schedule, final: Books, explained: Size?) {
+  live rows = List.filled_by(final.accounts.size, at => rate_row(at, final.accounts[at]))
   live columns = [
     data_table.column("name", "District", cell_class: "wrap"),
     data_table.column("asked", "Requested mills"),
     data_table.column("rate", "Final mills"),
+    data_table.column("protected", "Protected mills"),
     data_table.column("request", "Requested"),
+    data_table.column("rounding", "Lost to rounding"),
+    data_table.column("untaxed", "No territory to tax"),
     data_table.column("lost", "Lost to cuts"),
     data_table.column("levied", "Levied"),
-  ]
+  ].filter(column => column.field != "untaxed" or final.untaxed > 0)
   live table = data_table.table(@rows, row => "{row.at}", @columns, is_paged: false)
 
   <data_table.Table table={@table} label="Rates by district" class="rates">
     view cell(row, field) {
-      district = county.districts.get(row.at) else return
+      district = schedule.county.districts.get(row.at) else return
       match field {
-        "name" => <button
-          class="plain row-link"
-          aria-current={explained == row.at}
-          on.click={navigation.explain(district.id)}
-        >
-          <Swatch county={county} district={district}/>{row.name}
-        </button>
+        "name" => {
+          <button
+            class="plain row-link"
+            aria-current={explained == row.at}
+            on.click={navigation.explain(district.id)}
+          >
+            <Swatch county={schedule.county} district={district}/>{row.name}
+          </button>
+          <BelowMark schedule={schedule} at={row.at}/>
+        }
         "asked" => "{mills(row.asked)}"
         "rate" => <b>{mills(row.rate)}</b>
+        "protected" => <ProtectedRate rate={row.protected}/>
         "request" => "{dollars(row.request)}"
+        "rounding" => <span class.muted={row.rounding == 0}>{dollars(row.rounding)}</span>
+        "untaxed" => <span class.muted={row.untaxed == 0}>{dollars(row.untaxed)}</span>
         "lost" => <span class={if row.lost > 0 { "danger" } else { "muted" }}>
           {dollars(row.lost)}
         </span>

@@ -1,5 +1,6 @@
 import test_tabs { BrowserTab, css }
 import ./browsing { column, open_county }
+import ./county { County }
 import ./examples
 import ./fixtures { east_and_west, protected_example, roomy_county, small_county, tiny_county }
 
@@ -16,9 +17,10 @@ test "the final rates and sums are the ones worked by hand, whichever step was s
   expect tab.texts(css(".totals dd")) == ["$5,800,250", "$1,116,500", "$250", "$4,683,500"]
   expect column(tab, ".rates", 2) == ["6.000", "2.000", "3.000", "1.000"]
   expect column(tab, ".rates", 3) == ["6.000", "0.667", "2.500", "0.000"]
-  expect column(tab, ".rates", 4) == ["$3,600,000", "$1,000,000", "$900,000", "$300,250"]
-  expect column(tab, ".rates", 5) == ["$0", "$666,500", "$150,000", "$300,000"]
-  expect column(tab, ".rates", 6) == ["$3,600,000", "$333,500", "$750,000", "$0"]
+  expect column(tab, ".rates", 5) == ["$3,600,000", "$1,000,000", "$900,000", "$300,250"]
+  expect column(tab, ".rates", 6) == ["$0", "$0", "$0", "$250"]
+  expect column(tab, ".rates", 7) == ["$0", "$666,500", "$150,000", "$300,000"]
+  expect column(tab, ".rates", 8) == ["$3,600,000", "$333,500", "$750,000", "$0"]
   expect column(tab, ".area-totals", 2) == ["10.000", "12.000", "8.000"]
   expect column(tab, ".area-totals", 3) == ["8.500", "9.167", "6.667"]
   expect column(tab, ".area-totals", 4) == ["8.500", "10.000", "10.000"]
@@ -73,6 +75,8 @@ test "a district with no territory is told so" {
   tab.click("Parks")
   expect tab.is_visible("It covers no area, so it has nothing to tax.")
   expect tab.texts(css(".totals dd"))[2..4] == ["$250", "$1,000,000"]
+  expect tab.texts(css(".rates th"))[6] == "No territory to tax"
+  expect column(tab, ".rates", 7) == ["$0", "$1,000,000", "$0", "$0"]
 }
 
 test "a lower priority that an earlier cut emptied still counts as exhausted" {

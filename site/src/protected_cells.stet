@@ -1,0 +1,14 @@
+// What both tables of districts show of a protected rate.
+import ./cuts { Schedule }
+import ./figures { mills }
+import ./protection
+
+pub view ProtectedRate(rate: Int) {
+  if rate == 0 { <span class="muted">"None"</span> } else { "{mills(rate)}" }
+}
+
+pub view BelowMark(schedule: Schedule, at: Size) {
+  if protection.ends_below(schedule, at) {
+    <small class="below danger">"Cut below its protected rate"</small>
+  }
+}
