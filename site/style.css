@@ -77,6 +77,7 @@ html, body { background: var(--paper); font-variant-numeric: tabular-nums }
 @media (min-width: 68rem) {
   .beside { grid-template-columns: minmax(0, 1fr) clamp(20rem, 26vw, 24rem) }
 }
+@media (width < 80rem) { .beside.needs-room { grid-template-columns: minmax(0, 1fr) } }
 
 .panel > *, .page h1, .page h2 { margin-block: 0 }
 .panel h3 { font-family: var(--font-sans); font-size: 0.88rem; letter-spacing: 0 }
@@ -124,8 +125,14 @@ h3 + .ledger { margin-top: 0.4rem }
   gap: 0.5rem;
 }
 
-.totals { display: grid; grid-template-columns: repeat(auto-fit, minmax(9rem, 1fr)); gap: 0.5rem }
-.totals div { padding: 0.6rem 0.8rem; border-radius: 8px; background: var(--paper) }
+.totals { display: flex; flex-wrap: wrap; gap: 0.5rem }
+.totals div {
+  flex: 1 1 auto;
+  min-width: 9rem;
+  padding: 0.6rem 0.8rem;
+  border-radius: 8px;
+  background: var(--paper);
+}
 .totals dt { color: var(--muted-foreground); font-size: 0.8rem; font-weight: 400 }
 .totals dd { margin: 0; font-size: 1.25rem; font-weight: 700; overflow-wrap: anywhere }
 
@@ -140,14 +147,12 @@ h3 + .ledger { margin-top: 0.4rem }
 
 /* The final rates have many columns, so their headings wrap and their cells sit closer. */
 @media (min-width: 40rem) {
-  .rates :is(th, td) { font-size: clamp(0.78rem, 1.05vw, 0.875rem) }
-  .rates :is(th, td):not(:first-child) { padding-inline-start: 0.25rem }
-  .rates :is(th, td):not(:last-child) { padding-inline-end: 0.25rem }
-  .rates th { vertical-align: bottom }
+  .rates :is(th, td):not(:first-child) { padding-inline-start: 0.45rem }
+  .rates :is(th, td):not(:last-child) { padding-inline-end: 0.45rem }
+  .rates th { padding-bottom: 0.35rem; vertical-align: bottom }
   .rates th, .rates th * { white-space: normal }
   .rates th button { gap: 0; height: auto; line-height: 1.2; text-align: inherit }
   .rates th svg { flex: none; width: 0.7rem }
-  .rates .row-link { font-size: inherit; white-space: normal }
 }
 
 .row-link svg { width: 0.8rem; margin-left: 0.45rem; color: var(--muted-foreground) }

@@ -19,6 +19,8 @@ pub data Account {
   untaxed: Int,
   lost_to_cuts: Int,
   losses: List<Loss>,
+  rate_after_cuts: Int,
+  given_back: Int,
 }
 
 // The loss is what its cut took from this district, and names the area that the cut was made for.
@@ -42,26 +44,36 @@ pub spec fn cuts_that_lowered(schedule: Schedule, at: Size, cuts_made: Int) -> [
   if has_fallen { earlier + [cuts_made] } else { earlier }
 }
 
-// The account of the district at this position, once `cuts_made` cuts have been made.
-pub fn account(schedule: Schedule, at: Size, cuts_made: Size) -> Account {
-  require at < schedule.county.districts.size and cuts_made <= schedule.cut_count()
+// The account of the district at this position, once this many steps have been taken.
+pub fn account(schedule: Schedule, at: Size, steps: Size) -> Account {
+  require at < schedule.county.districts.size and steps <= schedule.step_count()
+  spec cuts_so_far = min(steps, schedule.cut_count())
   claim never panics
   claim result.requested_rate == schedule.stages[0][at]
-  claim result.rate == schedule.stages[cuts_made][at]
+  claim result.rate_after_cuts == schedule.stages[cuts_so_far][at]
+  claim result.rate
+    == if steps == schedule.step_count() {
+      schedule.final_rates[at]
+    } else {
+      schedule.stages[steps][at]
+    }
+
   claim result.levied == result.rate * schedule.county.tax_base(result.district) / 1_000_000
 
   // Every dollar is explained, and nobody levies more than they asked for.
   claim identical(result.district, schedule.county.districts[at])
-  claim result.district.request
+  claim result.district.request + result.given_back
     == result.levied + result.rounding + result.untaxed + result.losses.sum(loss => loss.dollars)
   claim result.lost_to_cuts == result.losses.sum(loss => loss.dollars) and result.lost_to_cuts >= 0
+  claim result.given_back == result.levied - result.rate_after_cuts * result.tax_base / 1_000_000
+  claim 0 <= result.given_back <= result.lost_to_cuts
   claim 0 <= result.levied <= result.district.request
   claim result.rounding >= 0 and every loss in result.losses { loss.dollars >= 0 }
   claim every loss in result.losses { is_true_loss(schedule, at, result.tax_base, loss) }
 
   // Each cut that lowered its rate is listed once, in order, even if it cost less than a dollar.
-  claim result.losses.map(loss => loss.cut) == cuts_that_lowered(schedule, at, cuts_made)
-  claim result.losses.is_empty() == (result.rate == result.requested_rate)
+  claim result.losses.map(loss => loss.cut) == cuts_that_lowered(schedule, at, cuts_so_far)
+  claim result.losses.is_empty() == (result.rate_after_cuts == result.requested_rate)
   claim every loss in result.losses { 0 <= loss.elsewhere <= loss.dollars }
 
   // Nothing else can hide in the rounding, which is at most what one unit raises, plus a dollar.
@@ -69,6 +81,7 @@ pub fn account(schedule: Schedule, at: Size, cuts_made: Size) -> Account {
   claim result.rounding <= result.tax_base / 1_000_000 + 1
   claim result.untaxed == if result.tax_base == 0 { result.district.request } else { 0 }
 
+  cuts_made = min(steps, schedule.cut_count())
   district = schedule.county.districts[at]
   tax_base = schedule.county.tax_base(district)
   requested_rate = schedule.stages[0][at]
@@ -98,28 +111,31 @@ pub fn account(schedule: Schedule, at: Size, cuts_made: Size) -> Account {
     levied -= dollars
   }
 
-  rate = schedule.stages[cuts_made][at]
   lost_to_cuts = district.request - untaxed - rounding - levied
+  rate = schedule.rates_after(steps)[at]
+  given_back = revenue(rate, tax_base) - levied
   Account {
     district,
     tax_base,
     requested_rate,
     rate,
-    levied,
+    levied: levied + given_back,
     rounding,
     untaxed,
     lost_to_cuts,
     losses,
+    rate_after_cuts: schedule.stages[cuts_made][at],
+    given_back,
   }
 }
 
-pub fn all(schedule: Schedule, cuts_made: Size) -> List<Account> {
-  require cuts_made <= schedule.cut_count()
+pub fn all(schedule: Schedule, steps: Size) -> List<Account> {
+  require steps <= schedule.step_count()
   claim never panics
   claim result.size == schedule.county.districts.size
-  claim every at in 0..result.size { identical(result[at], account(schedule, at, cuts_made)) }
+  claim every at in 0..result.size { identical(result[at], account(schedule, at, steps)) }
 
-  List.filled_by(schedule.county.districts.size, at => account(schedule, at, cuts_made))
+  List.filled_by(schedule.county.districts.size, at => account(schedule, at, steps))
 }
 
 pub type Reason = is_lowest | lower_are_exhausted | lower_are_protected
@@ -173,10 +189,10 @@ pub fn cause_of(schedule: Schedule, at: Size, cut: Size) -> Cause {
 }
 
 // A later cut can open up room in an area that was cut earlier. This is how much of its rate the
-// district could then have back, if no other district took any.
+// district could then have back, if no other district took any. Giving back leaves it none.
 pub fn room_to_restore(schedule: Schedule, at: Size) -> Int {
   require at < schedule.county.districts.size
-  spec final = schedule.stages[schedule.cut_count()]
+  spec final = schedule.final_rates
   spec restored = final.with_item_at(at, final[at] + result)
   claim never panics
 
@@ -192,7 +208,7 @@ pub fn room_to_restore(schedule: Schedule, at: Size) -> Int {
   }
 
   county = schedule.county
-  rates = schedule.stages[schedule.cut_count()]
+  rates = schedule.final_rates
   var room = schedule.stages[0][at] - rates[at]
   for n, area in county.areas {
     invariant 0 <= room <= schedule.stages[0][at] - rates[at]

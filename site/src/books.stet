@@ -1,8 +1,9 @@
-// The whole county's accounts after the last cut. The totals, the table of rates and the
+// The whole county's accounts after the last step. The totals, the table of rates and the
 // spreadsheet are all made from these.
 import ./accounts { Account }
 import ./county { max_areas, max_request }
 import ./cuts { Schedule }
+import ./edits
 
 pub data Books {
   accounts: List<Account>,
@@ -11,13 +12,14 @@ pub data Books {
   rounding: Int,
   untaxed: Int,
   lost_to_cuts: Int,
+  given_back: Int,
 }
 
 pub fn of(schedule: Schedule) -> Books {
   claim never panics
   claim result.accounts.size == schedule.county.districts.size
   claim every at in 0..result.accounts.size {
-    identical(result.accounts[at], accounts.account(schedule, at, schedule.cut_count()))
+    identical(result.accounts[at], accounts.account(schedule, at, schedule.step_count()))
   }
 
   claim result.requested == schedule.county.districts.sum(district => district.request)
@@ -25,11 +27,13 @@ pub fn of(schedule: Schedule) -> Books {
   claim result.rounding == result.accounts.sum(it => it.rounding)
   claim result.untaxed == result.accounts.sum(it => it.untaxed)
   claim result.lost_to_cuts == result.accounts.sum(it => it.lost_to_cuts)
+  claim result.given_back == result.accounts.sum(it => it.given_back)
 
   // No dollar that was requested goes missing from the totals, or is counted twice.
-  claim result.requested == result.levied + result.rounding + result.untaxed + result.lost_to_cuts
+  claim result.requested + result.given_back
+    == result.levied + result.rounding + result.untaxed + result.lost_to_cuts
 
-  all = accounts.all(schedule, schedule.cut_count())
+  all = accounts.all(schedule, schedule.step_count())
   Books {
     accounts: all,
     requested: all.sum(it => it.district.request),
@@ -37,7 +41,16 @@ pub fn of(schedule: Schedule) -> Books {
     rounding: all.sum(it => it.rounding),
     untaxed: all.sum(it => it.untaxed),
     lost_to_cuts: all.sum(it => it.lost_to_cuts),
+    given_back: all.sum(it => it.given_back),
   }
+}
+
+// The dollars that turning the county's switch on would add.
+pub fn unclaimed(schedule: Schedule) -> Int {
+  claim never panics
+
+  if schedule.county.gives_back { return 0 }
+  of(cuts.schedule(edits.with_giving_back(schedule.county, true))).given_back
 }
 
 // What each cut cost the district, with a zero for one that left it alone.

@@ -1,4 +1,4 @@
-// The county's cap, and what it costs the districts.
+// The county's cap, what it costs the districts, and whether unused room goes back to them.
 import icons { Icon }
 import ./books
 import ./county { Cap, County }
@@ -14,7 +14,7 @@ const nudge = 250
 pub view CapPanel(schedule: Schedule) {
   var is_editing = false
   live county = schedule.county
-  live lost = books.of(schedule).lost_to_cuts
+  live final = books.of(schedule)
 
   <section class="panel">
     <header>
@@ -30,9 +30,19 @@ pub view CapPanel(schedule: Schedule) {
       if schedule.cut_count() == 0 {
         "No cuts are needed."
       } else {
-        "Districts lose {dollars(@lost)} in {schedule.cut_count().with_noun("cut", "cuts")}."
+        "Districts lose {dollars(@final.lost_to_cuts)} in {schedule.cut_count().with_noun("cut", "cuts")}."
+        if @county.gives_back { " They get {dollars(@final.given_back)} of it back." }
       }
     </div>
+    <label>
+      <input
+        type="checkbox"
+        role="switch"
+        checked={@county.gives_back}
+        on.change={workspace.save(edits.with_giving_back(@county, checked))}
+      />
+      "Give back unused room"
+    </label>
   </section>
   if @is_editing {
     <CountyForm county={@county} on.close={@is_editing = false}/>

@@ -1,5 +1,5 @@
-import test_tabs { css, role }
-import ./browsing { open_editor }
+import test_tabs { css, open_tab, role }
+import ./browsing { column, open_editor }
 import ./fixtures { small_county }
 
 with test_tabs
@@ -25,4 +25,22 @@ test "the county's name and cap are saved together or not at all" {
   tab.click("Save")
   expect tab.texts(css("h1, .dial b")) == ["Tiny County", "0.100"]
   expect tab.is_disabled("Lower the cap by 0.250")
+}
+
+test "the switch starts off, gives back when it's on, and is undone and saved like any other change" {
+  set_time_limit(120s)
+  tab = open_tab("/")
+  tab.click("Districts and rules")
+  expect not tab.is_checked("Give back unused room")
+  tab.click("Give back unused room")
+  expect tab.texts(css(".note"))
+    == ["Districts lose $9,108,640 in 4 cuts. They get $765,000 of it back."]
+  expect column(tab, ".districts", 4)[8] == "0.375"
+  tab.click("Undo")
+  expect not tab.is_checked("Give back unused room") and column(tab, ".districts", 4)[8] == "0.000"
+  tab.click("Redo")
+  tab.click("Raise the cap by 0.250")
+  tab.reload()
+  tab.click("Districts and rules")
+  expect tab.is_checked("Give back unused room")
 }

@@ -37,6 +37,15 @@ pub type Schedule {
 
 pub fn Schedule.cut_count(self) -> Size { @cut_areas.size }
 
+// The cuts are numbered from 1, and giving back is one more step if it raises any rate.
+pub fn Schedule.step_count(self) -> Size {
+  if @final_rates == @stages[@cut_count()] { @cut_count() } else { @cut_count() + 1 }
+}
+
+pub fn Schedule.rates_after(self, steps: Size) -> List<Int> {
+  if steps > @cut_count() { @final_rates } else { @stages[steps] }
+}
+
 // Rates only fall, so an area that has been cut is never over its cap again.
 pub fn schedule(county: County) -> Schedule {
   claim terminates

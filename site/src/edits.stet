@@ -31,6 +31,15 @@ pub fn with_name_and_cap(county: County, name: Str, cap: Cap) -> County {
   County { ..county, name, cap }
 }
 
+pub fn with_giving_back(county: County, gives_back: Bool) -> County {
+  claim never panics
+  claim result.gives_back == gives_back
+  claim (result.name, result.cap) == (county.name, county.cap)
+  claim (result.areas, result.districts) == (county.areas, county.districts)
+
+  County { ..county, gives_back }
+}
+
 // Replaces the area that has this one's id, or else adds it.
 pub fn with_area(county: County, area: Area) -> County {
   proved require has_room_for_area(county, area.id)

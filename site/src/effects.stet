@@ -222,7 +222,7 @@ pub proof fn agrees_with_accounts(schedule: Schedule, cut: Size) {
   require 1 <= cut <= schedule.cut_count()
   claim if of_cut(schedule, cut) returns made {
     every tier in made.tiers, trim in tier.trims {
-      if accounts.account(schedule, trim.at, schedule.cut_count()) returns account {
+      if accounts.account(schedule, trim.at, schedule.step_count()) returns account {
         every loss in account.losses {
           if loss.cut == cut {
             (if not made.protected_tiers.any(it => it.priority == tier.priority) {

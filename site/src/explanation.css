@@ -1,5 +1,5 @@
 aside { outline: none }
-@media (min-width: 68rem) { aside { grid-row: span 2 } }
+@media (min-width: 80rem) { aside { grid-row: span 2 } }
 
 .bar {
   display: flex;

@@ -7,7 +7,7 @@ import ./navigation
 import ./protection
 
 pub view Explanation(schedule: Schedule, at: Size) {
-  live account = accounts.account(schedule, at, schedule.cut_count())
+  live account = accounts.account(schedule, at, schedule.step_count())
   live district = @account.district
   live room = accounts.room_to_restore(schedule, at)
 
@@ -31,7 +31,7 @@ pub view Explanation(schedule: Schedule, at: Size) {
       <div class="note">
         <strong>"Later cuts left room for {mills(@room)} mills of this rate. "</strong>
         "That much would now fit in all of its areas, if no other district took any back. "
-        "These rules never restore a rate."
+        "Room only goes back if “Give back unused room” is on."
       </div>
     }
   </aside>

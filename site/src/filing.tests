@@ -95,3 +95,14 @@ test "a file with a misspelled field is refused, and doesn't open without that a
   expect tab.texts(css("h1")) == ["Alder County"]
   expect tab.has_text(css(".toast"), "couldn't be opened as a county")
 }
+
+test "a saved copy opens with its protected rates and its switch" {
+  tab = open_county(fixtures.giving(fixtures.protected_example()))
+  tab.click("Save a copy")
+  other = open_tab("/", browser: "laptop")
+  open_file(other, tab.downloads()[0].body)
+  expect final_rates(other)[5..] == ["0.403", "0.463", "0.500", "0.500"]
+  expect other.texts(css(".totals dd")).last() == "$39,025,060"
+  other.click("Districts and rules")
+  expect other.is_checked("Give back unused room")
+}

@@ -23,6 +23,7 @@ data RateRow {
   rounding: Int,
   untaxed: Int,
   lost: Int,
+  given_back: Int,
   levied: Int,
 }
 
@@ -33,11 +34,12 @@ TotalRow is fields.Fields
 
 pub view ResultsScreen(schedule: Schedule) {
   live final = books.of(schedule)
+  live unclaimed = books.unclaimed(schedule)
   live hardest_hit = @final.accounts.max_by(it => it.lost_to_cuts)?.district.id
   live explained = @final.accounts.find_where(it => navigation.explained_id == it.district.id)
     else @final.accounts.find_where(it => @hardest_hit == it.district.id)
 
-  <div class="beside">
+  <div class="beside needs-room">
     <section class="panel">
       <header>
         <h2>"What each district levies"</h2>
@@ -46,6 +48,12 @@ pub view ResultsScreen(schedule: Schedule) {
         </button>
       </header>
       <Totals final={@final}/>
+      if @unclaimed > 0 {
+        <div class="note unclaimed">
+          <strong>"{dollars(@unclaimed)} could be given back. "</strong>
+          "To do that, turn on “Give back unused room” in Districts and rules."
+        </div>
+      }
       <RateTable schedule={schedule} final={@final} explained={@explained}/>
     </section>
     if @explained is some(at) { <Explanation schedule={schedule} at={at}/> }
@@ -60,6 +68,9 @@ view Totals(final: Books) {
   <dl class="totals">
     <div><dt>"Requested"</dt><dd>{dollars(final.requested)}</dd></div>
     <div><dt>"Lost to cuts"</dt><dd class="danger">{dollars(final.lost_to_cuts)}</dd></div>
+    <div>
+      <dt>"Given back"</dt><dd class.success={final.given_back > 0}>{dollars(final.given_back)}</dd>
+    </div>
     <div><dt>"Lost to rounding"</dt><dd>{dollars(final.rounding)}</dd></div>
     if final.untaxed > 0 {
       <div><dt>"No territory to tax"</dt><dd>{dollars(final.untaxed)}</dd></div>
@@ -79,6 +90,7 @@ fn rate_row(at: Int, account: Account) -> RateRow {
     rounding: account.rounding,
     untaxed: account.untaxed,
     lost: account.lost_to_cuts,
+    given_back: account.given_back,
     levied: account.levied,
   }
 }
@@ -95,6 +107,7 @@ view RateTable(schedule: Schedule, final: Books, explained: Size?) {
     data_table.column("rounding", "Lost to rounding"),
     data_table.column("untaxed", "No territory to tax"),
     data_table.column("lost", "Lost to cuts"),
+    data_table.column("given_back", "Given back"),
     data_table.column("levied", "Levied"),
   ].filter(column => column.field != "untaxed" or final.untaxed > 0)
   live table = data_table.table(@rows, row => "{row.at}", @columns, is_paged: false)
@@ -122,6 +135,9 @@ view RateTable(schedule: Schedule, final: Books, explained: Size?) {
         "lost" => <span class={if row.lost > 0 { "danger" } else { "muted" }}>
           {dollars(row.lost)}
         </span>
+        "given_back" => <span class={if row.given_back > 0 { "success" } else { "muted" }}>
+          {dollars(row.given_back)}
+        </span>
         else => "{dollars(row.levied)}"
       }
     }
@@ -130,7 +146,7 @@ view RateTable(schedule: Schedule, final: Books, explained: Size?) {
 
 fn total_rows(schedule: Schedule) -> List<TotalRow> {
   county = schedule.county
-  rates = schedule.stages[schedule.cut_count()]
+  rates = schedule.final_rates
   county.areas.map(area => TotalRow {
     id: area.id,
     name: area.name,
@@ -142,10 +158,11 @@ fn total_rows(schedule: Schedule) -> List<TotalRow> {
 }
 
 view TotalTable(schedule: Schedule) {
+  live last_step = if schedule.step_count() > schedule.cut_count() { "giving back" } else { "cuts" }
   live columns = [
     data_table.column("name", "Area", cell_class: "wrap"),
     data_table.column("asked", "Mills before cuts"),
-    data_table.column("total", "Mills after cuts"),
+    data_table.column("total", "Mills after {@last_step}"),
     data_table.column("cap", "Cap"),
     data_table.column("excess", "Standing"),
   ]

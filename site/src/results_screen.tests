@@ -2,7 +2,9 @@ import test_tabs { BrowserTab, css }
 import ./browsing { column, open_county }
 import ./county { County }
 import ./examples
-import ./fixtures { east_and_west, protected_example, roomy_county, small_county, tiny_county }
+import ./fixtures {
+  east_and_west, giving, protected_example, roomy_county, small_county, tiny_county,
+}
 
 with test_tabs
 
@@ -14,13 +16,13 @@ fn open_results(county: County) -> BrowserTab {
 
 test "the final rates and sums are the ones worked by hand, whichever step was showing" {
   tab = open_results(small_county())
-  expect tab.texts(css(".totals dd")) == ["$5,800,250", "$1,116,500", "$250", "$4,683,500"]
+  expect tab.texts(css(".totals dd")) == ["$5,800,250", "$1,116,500", "$0", "$250", "$4,683,500"]
   expect column(tab, ".rates", 2) == ["6.000", "2.000", "3.000", "1.000"]
   expect column(tab, ".rates", 3) == ["6.000", "0.667", "2.500", "0.000"]
   expect column(tab, ".rates", 5) == ["$3,600,000", "$1,000,000", "$900,000", "$300,250"]
   expect column(tab, ".rates", 6) == ["$0", "$0", "$0", "$250"]
   expect column(tab, ".rates", 7) == ["$0", "$666,500", "$150,000", "$300,000"]
-  expect column(tab, ".rates", 8) == ["$3,600,000", "$333,500", "$750,000", "$0"]
+  expect column(tab, ".rates", 9) == ["$3,600,000", "$333,500", "$750,000", "$0"]
   expect column(tab, ".area-totals", 2) == ["10.000", "12.000", "8.000"]
   expect column(tab, ".area-totals", 3) == ["8.500", "9.167", "6.667"]
   expect column(tab, ".area-totals", 4) == ["8.500", "10.000", "10.000"]
@@ -35,7 +37,7 @@ test "the district that lost most is explained first" {
     "The rate fell from 2.000 to 0.667, and $399,900 of the loss was in other areas.",
     "0.667 mills on $500,000,000",
   ]
-  expect tab.has_text(css(".note"), "room for 0.833 mills")
+  expect tab.has_text(css("#explanation .note"), "room for 0.833 mills")
   expect (tab.bounding_box(css(".kept")).width / tab.bounding_box(css(".bar")).width - 0.3335).abs()
     < 0.01
 }
@@ -63,8 +65,8 @@ test "the chart leads to a district's explanation, and that leads back to its cu
 }
 
 test "no figure is cut off where the table is narrowest beside the explanation" {
-  tab = open_results(examples.alder_county())
-  tab.resize(1100, 800)
+  tab = open_results(each(examples.alder_county(), giving(examples.alder_county())))
+  tab.resize(each(1100, 1280), 800)
   expect not tab.overflows_horizontally(css(".rates"))
 }
 
@@ -74,7 +76,7 @@ test "a district with no territory is told so" {
   tab = open_results(county)
   tab.click("Parks")
   expect tab.is_visible("It covers no area, so it has nothing to tax.")
-  expect tab.texts(css(".totals dd"))[2..4] == ["$250", "$1,000,000"]
+  expect tab.texts(css(".totals dd"))[3..5] == ["$250", "$1,000,000"]
   expect tab.texts(css(".rates th"))[6] == "No territory to tax"
   expect column(tab, ".rates", 7) == ["$0", "$1,000,000", "$0", "$0"]
 }
@@ -151,4 +153,28 @@ test "a district that's cut while a lower priority keeps its protected rate is t
   expect tab.is_visible(
     "Cedar Flat was 1.447 over its cap, and its lower priorities had nothing left above their protected rates."
   )
+}
+
+test "with the switch off, the dollars that it would give back are told, if there are any" {
+  (county, notes) = each((examples.alder_county(), 1), (protected_example(), 0))
+  tab = open_results(county)
+  expect tab.texts(css(".unclaimed strong"))
+    == List.filled(notes, Text("$765,000 could be given back."))
+}
+
+test "with the switch on, the rows and totals have what was given back, and add up as shown" {
+  tab = open_results(giving(examples.alder_county()))
+  expect tab.texts(css(".rates th"))[4..]
+    == ["Requested", "Lost to rounding", "Lost to cuts", "Given back", "Levied"]
+  expect tab.texts(css(".rates tbody tr > *"))[4..9]
+    == ["$17,500,000", "$30", "$0", "$0", "$17,499,970"]
+  expect tab.texts(css(".rates tbody tr > *"))[72..] == [
+    "Lake Parks", "1.519", "0.375", "None", "$3,100,000", "$1,240", "$3,098,760", "$765,000",
+    "$765,000",
+  ]
+  expect tab.texts(css(".totals dd"))
+    == ["$47,300,000", "$9,108,640", "$765,000", "$6,490", "$38,949,870"]
+  expect tab.texts(css(".area-totals th"))[2] == "Mills after giving back"
+  expect column(tab, ".area-totals", 3)[2..6] == ["8.836", "8.623", "9.470", "10.000"]
+  expect tab.count(css(".unclaimed")) == 0
 }

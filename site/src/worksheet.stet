@@ -17,6 +17,7 @@ pub fn to_csv(schedule: Schedule) -> Text {
     writer.write_cell("Lost to cut {n + 1} in {schedule.county.areas[at].name}")
   }
 
+  for heading in ["Given back", "Protected mills"] { writer.write_cell(heading) }
   writer.end_row()
   for account in books.of(schedule).accounts {
     writer.write_row(cells_of(account, books.lost_by_cut(account, schedule.cut_count())))
@@ -35,5 +36,7 @@ fn cells_of(account: Account, lost_by_cut: [Int]) -> List<Text> {
   }
 
   for sum in lost_by_cut { cells.push("{sum}") }
+  cells.push("{account.given_back}")
+  cells.push(mills(district.protected_rate))
   cells
 }

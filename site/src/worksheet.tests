@@ -9,12 +9,14 @@ test "the worksheet has each district's rates, and what each cut cost it" with t
   tab.click("Download as CSV")
   lines =
     tab.downloads()[0].text().replace("\"", "").replace("\r", "").lines().map(line => "{line}")
-  expect lines[0].ends_with("territory,Lost to cut 1 in Middle,Lost to cut 2 in North")
+  expect lines[0].ends_with(
+    "territory,Lost to cut 1 in Middle,Lost to cut 2 in North,Given back,Protected mills"
+  )
   expect lines[1..] == [
-    "Schools,1,600000000,6.000,6.000,3600000,3600000,0,0,0,0",
-    "Parks,3,500000000,2.000,0.667,1000000,333500,0,0,666500,0",
-    "Fire,2,300000000,3.000,2.500,900000,750000,0,0,0,150000",
-    "Library,3,300000000,1.000,0.000,300250,0,250,0,200100,99900",
+    "Schools,1,600000000,6.000,6.000,3600000,3600000,0,0,0,0,0,0.000",
+    "Parks,3,500000000,2.000,0.667,1000000,333500,0,0,666500,0,0,0.000",
+    "Fire,2,300000000,3.000,2.500,900000,750000,0,0,0,150000,0,0.000",
+    "Library,3,300000000,1.000,0.000,300250,0,250,0,200100,99900,0,0.000",
   ]
 }
 
@@ -32,6 +34,7 @@ fn rows_for(county: County) -> List<List<Text>> {
 test "each figure is under its own heading" {
   var county = small_county()
   county.districts[1].area_ids = Set()
+  county.districts[1].protected_rate = 1_250
   rows = rows_for(county)
   expect List.filled_by(rows[0].size, column => "{rows[0][column]}: {rows[2][column]}") == [
     "District: Parks",
@@ -44,15 +47,18 @@ test "each figure is under its own heading" {
     "Lost to rounding: 0",
     "Lost for want of territory: 1000000",
     "Lost to cut 1 in North: 0",
+    "Given back: 0",
+    "Protected mills: 1.250",
   ]
 }
 
-test "every row fills the columns, and adds up to its request" (sketch: Sketch) {
-  rows = rows_for(sketch.county())
+test "every row fills the columns, and adds up to its request" (sketch: Sketch, gives_back: Bool) {
+  rows = rows_for(County { ..sketch.county(), gives_back })
   expect rows.size == sketch.districts.size + 1
   for row in rows[1..] {
     expect row.size == rows[0].size
-    expect row[5].to_int() == row[6..].sum(cell => cell.to_int() else panic("it's whole dollars"))
+    sums = row[5..row.size - 1].map(cell => cell.to_int() else panic("it's whole dollars"))
+    expect sums[0] + sums[sums.size - 1] == sums[1..sums.size - 1].sum()
   }
 }
 
@@ -60,4 +66,10 @@ test "a comma or a quote in a name stays in its cell" {
   var county = small_county()
   county.districts[0].name = `Schools, "Old"`
   expect to_csv(cuts.schedule(county)).contains(`"Schools, ""Old""",`)
+}
+
+test "the worksheet has the rates after giving back, and what was given" {
+  rows = rows_for(fixtures.giving(fixtures.east_and_west()))
+  expect rows[2].join(",")
+    == "Fire,2,1000000000,3.000,1.700,3000000,1700000,0,0,1500000,0,200000,1.500"
 }
