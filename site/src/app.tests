@@ -86,9 +86,19 @@ test "the largest county's chart scrolls to the area that's cut" {
   expect not tab.bounding_box(css(".area:nth-child(2)")).overlaps(frame)
 }
 
+test "a wide chart scrolls to the first area that's given room back" {
+  set_time_limit(120s)
+  tied = fixtures.giving(fixtures.tied_county())
+  others = List.filled_by(30, n => Area { id: 10 + n, name: "Area {n}", value: 1 })
+  tab = open_county(County { ..tied, areas: others + tied.areas })
+  tab.click("Giving back")
+  frame = tab.bounding_box(css("#chart"))
+  expect becomes_true(1s, () => tab.bounding_box(css(".added span")).overlaps(frame))
+}
+
 test "nothing that's clicked or typed at random makes the page panic" {
   set_time_limit(300s)
-  tab = open_county(small_county())
+  tab = open_county(each(small_county(), fixtures.giving(fixtures.east_and_west())))
   tab.click(each("Districts and rules", "Cut by cut", "Final rates"))
   tab.run_random_steps(60)
 }
@@ -143,7 +153,8 @@ test "the largest total that an area can have is shown exactly, and so is its cu
   tab.click("Next cut")
   expect tab.is_visible("Speck sheds 4999999999999999.000 mills")
   tab.click("Final rates")
-  expect tab.texts(css(".totals dd")) == ["$5,000,000,000,000", "$5,000,000,000,000", "$0", "$0", "$0"]
+  expect tab.texts(css(".totals dd"))
+    == ["$5,000,000,000,000", "$5,000,000,000,000", "$0", "$0", "$0"]
 }
 
 test "whatever scrolls can be scrolled there and back by the keyboard, on every screen" {

@@ -58,11 +58,15 @@
   color: var(--on-color);
   font-size: 0.7rem;
 }
-.block span { line-height: 1 }
+.block span { position: relative; line-height: 1 }
+
+.given { border: 2px dotted var(--foreground) }
+.block .given { position: absolute; inset: 0 0 auto }
 
 .removed { position: relative; outline: 1px dashed var(--muted-foreground); outline-offset: -1px }
 .removed.is-empty { outline: none }
-.removed span {
+.added { position: relative }
+.removed span, .added span {
   position: absolute;
   bottom: 100%;
   left: 50%;
@@ -75,6 +79,7 @@
   font-size: 0.7rem;
   font-weight: 600;
 }
+.added span { background: var(--success) }
 
 .overflow {
   background: var(--hatching);
@@ -121,8 +126,9 @@
   white-space: normal;
 }
 .rate { color: var(--muted-foreground) }
-.is-trimmed .label { font-weight: 700 }
+.is-trimmed .label, .is-raised .label { font-weight: 700 }
 .is-trimmed .rate { color: var(--destructive) }
+.is-raised .rate { color: var(--success) }
 
 .rank {
   flex: none;
@@ -142,7 +148,7 @@
   margin-inline: calc(50% / var(--span));
   background: var(--color);
 }
-.is-trimmed .line { height: 5px }
+.is-trimmed .line, .is-raised .line { height: 5px }
 
 .stop {
   position: relative;
@@ -153,7 +159,7 @@
   background: var(--color);
   transition: scale 0.3s;
 }
-.is-trimmed .stop { scale: 1.5 }
+.is-trimmed .stop, .is-raised .stop { scale: 1.5 }
 .is-trimmed .is-origin { border: 2.5px solid var(--color); background: var(--card); scale: 1.9 }
 
 .pulse {
@@ -175,8 +181,8 @@
   .lines-key, .block span, .caption small { display: none }
   .key + .area { grid-column: 2 }
   .tower { height: 11rem }
-  .removed span { padding-inline: 2px }
-  .caption strong, .removed span { font-size: 0.58rem; letter-spacing: -0.03em }
+  .removed span, .added span { padding-inline: 2px }
+  .caption strong, .removed span, .added span { font-size: 0.58rem; letter-spacing: -0.03em }
   .caption strong { min-height: 2lh; align-content: center; font-weight: 400 }
   .caption :global(.badge) {
     display: block;

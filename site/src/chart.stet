@@ -13,21 +13,21 @@ const least_labeled_percent = 6.0
 // A district has a piece in each area that it covers. Animating more than this stalls the page.
 const most_moving_pieces = 1_000
 
-// Shows the county once `cuts_made` cuts have been made, and marks what the last of them changed.
-pub view Chart(schedule: Schedule, cuts_made: Size) {
+// Shows the county after this step, and marks what the step changed.
+pub view Chart(schedule: Schedule, step: Size) {
   live county = schedule.county
-  live rates = schedule.stages[cuts_made]
-  live before = schedule.stages[max(cuts_made - 1, 0)]
-  live cut_area: Size? = if cuts_made > 0 { schedule.cut_areas[cuts_made - 1] } else { none }
+  live rates = schedule.rates_after(step)
+  live before = schedule.stages[max(step - 1, 0)]
+  live cut_area: Size? = if step > 0 { schedule.cut_areas.get(step - 1) } else { none }
   live top = top_of_scale(@county, schedule.stages[0], @before)
   live is_still = @county.districts.sum(district => district.area_ids.size) > most_moving_pieces
 
-  // A chart that's too wide to fit scrolls to the area that was cut.
-  task follow_cut {
-    restart on @cut_area
+  // A chart that's too wide to fit scrolls to the area that was cut, or the first that rose.
+  task follow_step {
+    restart on step
 
     await next_draw()
-    column = page.rect("#chart .is-cut") else return
+    column = page.rect("#chart :is(.is-cut, .added)") else return
     whole = page.rect("#chart .chart") else return
     frame = page.rect("#chart") else return
     left = column.x - whole.x - frame.width / 2.0
@@ -45,7 +45,7 @@ pub view Chart(schedule: Schedule, cuts_made: Size) {
   >
     <div class="chart" class.is-still={@is_still} style.--areas={@county.areas.size}>
       <div class="band">
-        <Key/>
+        <Key is_giving_back={step > schedule.cut_count()}/>
         for at, area in @county.areas {
           <div class="area" class.is-cut={@cut_area == at}>
             <Tower county={@county} area={area} rates={@rates} before={@before} top={@top}/>
@@ -85,12 +85,16 @@ fn tallest(county: County, rates: [Int]) -> Int {
   county.areas.map(area => county.total_rate(area, rates)).max() else 0
 }
 
-view Key() {
+view Key(is_giving_back: Bool) {
   <div class="label key">
     <ul>
       <li><span class="sample cap"></span>"Cap"</li>
       <li><span class="sample overflow"></span>"Over the cap"</li>
-      <li><span class="sample removed"></span>"Just removed"</li>
+      if is_giving_back {
+        <li><span class="sample given"></span>"Given back"</li>
+      } else {
+        <li><span class="sample removed"></span>"Just removed"</li>
+      }
     </ul>
     <p>"Rates are in mills: dollars per $1,000 of assessed value."</p>
     <p class="lines-key">"Each line joins a district's areas. Priority 1 is cut last."</p>
@@ -122,12 +126,20 @@ view Tower(county: County, area: Area, rates: [Int], before: [Int], top: Int) {
         style.height="{percent_of(rates[at], top)}%"
         data-tip="{district.name}: {mills(rates[at])}"
       >
+        if rates[at] > before[at] {
+          <div class="given" style.height="{percent_of(rates[at] - before[at], rates[at])}%"></div>
+        }
         if percent_of(rates[at], top) >= least_labeled_percent { <span>{mills(rates[at])}</span> }
       </div>
     }
-    <div class="removed" class.is-empty={@fall == 0} style.height="{percent_of(@fall, top)}%">
+    <div
+      class="removed"
+      class.is-empty={@fall <= 0}
+      style.height="{percent_of(max(@fall, 0), top)}%"
+    >
       if @fall > 0 { <span>"−{mills(@fall)}"</span> }
     </div>
+    if @fall < 0 { <div class="added"><span>"+{mills(-@fall)}"</span></div> }
   </div>
 }
 
@@ -155,7 +167,11 @@ view Territory(county: County, at: Size, rate: Int, before: Int, cut_area: Size?
   live district = county.districts[at]
   live stops = county.territory(@district)
 
-  <div class="band territory {color_class(county, @district)}" class.is-trimmed={rate < before}>
+  <div
+    class="band territory {color_class(county, @district)}"
+    class.is-trimmed={rate < before}
+    class.is-raised={rate > before}
+  >
     <div class="label">
       <span class="rank" data-tip="Priority {@district.priority}">"{@district.priority}"</span>
       <button class="plain name" on.click={navigation.explain(@district.id)}>
@@ -176,7 +192,7 @@ view Territory(county: County, at: Size, rate: Int, before: Int, cut_area: Size?
         style.--from={column}
         style.--distance={(column - (cut_area else column)).abs()}
       >
-        if rate < before and not is_still { <span class="pulse" key={rate}></span> }
+        if rate != before and not is_still { <span class="pulse" key={rate}></span> }
       </div>
     }
   </div>

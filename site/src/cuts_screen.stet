@@ -12,27 +12,30 @@ pub view CutsScreen(schedule: Schedule) {
         <Timeline schedule={schedule}/>
         <Buttons has_cuts={schedule.cut_count() > 0}/>
       </div>
-      <Chart schedule={schedule} cuts_made={playback.cuts_made}/>
+      <Chart schedule={schedule} step={playback.step}/>
     </section>
-    <Story schedule={schedule} cuts_made={playback.cuts_made}/>
+    <Story schedule={schedule} step={playback.step}/>
   </div>
 }
 
 view Timeline(schedule: Schedule) {
   <ol class="timeline" aria-label="Steps">
-    <Milestone cut={0}>"Requests"</Milestone>
+    <Milestone step={0}>"Requests"</Milestone>
     for n, at in schedule.cut_areas key n {
-      <Milestone cut={n + 1}>"{n + 1}. {schedule.county.areas[at].name}"</Milestone>
+      <Milestone step={n + 1}>"{n + 1}. {schedule.county.areas[at].name}"</Milestone>
+    }
+    if schedule.step_count() > schedule.cut_count() {
+      <Milestone step={schedule.step_count()}>"Giving back"</Milestone>
     }
   </ol>
 }
 
-view Milestone(cut: Int, children: view()) {
-  <li class.is-reached={cut <= playback.cuts_made}>
+view Milestone(step: Int, children: view()) {
+  <li class.is-reached={step <= playback.step}>
     <button
       class="small"
-      aria-current={if cut == playback.cuts_made { "step" } else { "false" }}
-      on.click={playback.go_to(cut)}
+      aria-current={if step == playback.step { "step" } else { "false" }}
+      on.click={playback.go_to(step)}
     >
       children()
     </button>
@@ -48,7 +51,7 @@ view Buttons(has_cuts: Bool) {
       aria-label="Previous cut"
       data-tip="Previous cut"
       data-tip-keys="←"
-      disabled={playback.cuts_made == 0}
+      disabled={playback.step == 0}
       on.click={playback.back()}
     >
       <Icon name={icons.arrow_left}/>

@@ -91,7 +91,7 @@ view Ledger(schedule: Schedule, at: Size, account: Account) {
 }
 
 view CutLink(schedule: Schedule, cut: Size) {
-  <button class="link" on.click={navigation.show_cut(cut)}>
+  <button class="link" on.click={navigation.show_step(cut)}>
     "Cut {cut}, in {schedule.county.areas[schedule.cut_areas[cut - 1]].name}"
   </button>
 }

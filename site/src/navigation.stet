@@ -15,9 +15,9 @@ pub fn show(screen: Screen) {
   @screen = screen
 }
 
-pub fn show_cut(cut: Int) {
+pub fn show_step(step: Int) {
   show(:cuts)
-  playback.go_to(cut)
+  playback.go_to(step)
   Window.focus("cuts")
 }
 

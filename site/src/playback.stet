@@ -1,13 +1,13 @@
 // How far through the cuts the analyst has stepped.
 import ./workspace
 
-const time_per_cut = 3s
+const time_per_step = 3s
 
 var wanted: Size = 0
 
 // The county can change a moment before `start_over` hears of it.
-pub live cuts_made: Size = min(@wanted, workspace.schedule.cut_count())
-pub live is_at_end = @cuts_made == workspace.schedule.cut_count()
+pub live step: Size = min(@wanted, workspace.schedule.step_count())
+pub live is_at_end = @step == workspace.schedule.step_count()
 pub live is_playing = play.running
 
 // A changed county has different cuts, so the old place among them means nothing.
@@ -17,14 +17,14 @@ task start_over {
   go_to(0)
 }
 
-pub fn go_to(cut: Int) {
+pub fn go_to(step: Int) {
   pause()
-  @wanted = cut.clamp(0, workspace.schedule.cut_count())
+  @wanted = step.clamp(0, workspace.schedule.step_count())
 }
 
-pub fn forward() { go_to(@cuts_made + 1) }
+pub fn forward() { go_to(@step + 1) }
 
-pub fn back() { go_to(@cuts_made - 1) }
+pub fn back() { go_to(@step - 1) }
 
 pub fn pause() { play.stop() }
 
@@ -35,9 +35,9 @@ pub fn play_or_pause() {
 action play() {
   skip if running
 
-  @wanted = if @is_at_end { 0 } else { @cuts_made + 1 }
+  @wanted = if @is_at_end { 0 } else { @step + 1 }
   while not @is_at_end {
-    await sleep(time_per_cut)
+    await sleep(time_per_step)
     @wanted += 1
   }
 }

@@ -5,17 +5,20 @@ import ./county { Area, County }
 import ./cuts { Schedule }
 import ./effects { Ripple, Tier, Trim }
 import ./figures { dollars, mills }
+import ./giving_story { GivingBack }
 import ./navigation
 import ./protection
 
-pub view Story(schedule: Schedule, cuts_made: Size) {
+pub view Story(schedule: Schedule, step: Size) {
   <aside class="panel story" aria-label="This step">
-    if cuts_made == 0 {
+    if step == 0 {
       <Requests schedule={schedule}/>
+    } else if step <= schedule.cut_count() {
+      <Cut schedule={schedule} cut={step}/>
     } else {
-      <Cut schedule={schedule} cut={cuts_made}/>
+      <GivingBack schedule={schedule}/>
     }
-    <Outlook schedule={schedule} cuts_made={cuts_made}/>
+    <Outlook schedule={schedule} step={step}/>
   </aside>
 }
 
@@ -152,19 +155,23 @@ view RippleRow(ripple: Ripple) {
   </li>
 }
 
-view Outlook(schedule: Schedule, cuts_made: Size) {
+view Outlook(schedule: Schedule, step: Size) {
   county = schedule.county
-  rates = schedule.stages[cuts_made]
+  rates = schedule.rates_after(step)
 
-  <div class="note" class.is-good={cuts_made == schedule.cut_count()} role="status">
-    if schedule.cut_areas.get(cuts_made) is some(at) {
+  <div class="note" class.is-good={step >= schedule.cut_count()} role="status">
+    if schedule.cut_areas.get(step) is some(at) {
       next = county.areas[at]
       over = county.areas.count(area => county.excess(area, rates) > 0)
       <strong>"{over.with_noun("area is", "areas are")} over the cap. "</strong>
       "{next.name} is next, at {mills(county.excess(next, rates))} over."
     } else {
       <strong>"Every area is at or below its cap. "</strong>
-      <button class="link" on.click={navigation.show(:results)}>"See the final rates"</button>
+      if step < schedule.step_count() {
+        "Giving back is next."
+      } else {
+        <button class="link" on.click={navigation.show(:results)}>"See the final rates"</button>
+      }
     }
   </div>
 }

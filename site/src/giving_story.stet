@@ -1,0 +1,44 @@
+// Tells the step that gives back unused room.
+import ./accounts
+import ./chart { Standing }
+import ./colors { Swatch }
+import ./cuts { Schedule }
+import ./figures { dollars, mills }
+import ./rises
+
+pub view GivingBack(schedule: Schedule) {
+  <hgroup><p class="eyebrow">"After the last cut"</p><h2>"Giving back"</h2></hgroup>
+  <p>
+    "Later cuts left room under some caps. Rates rise into it, first toward protected rates and "
+    "then toward requested rates, each time from priority 1 down."
+  </p>
+  <ul class="ledger rises">
+    for at in rises.risen(schedule) {
+      account = accounts.account(schedule, at, schedule.step_count())
+      <li>
+        <div>
+          <Swatch county={schedule.county} district={account.district}/>{account.district.name}
+          <small>"{mills(account.rate_after_cuts)} → {mills(account.rate)}"</small>
+          <small>{what_stopped(schedule, at)}</small>
+        </div>
+        if account.given_back > 0 { <b class="success">"+{dollars(account.given_back)}"</b> }
+      </li>
+    }
+  </ul>
+  <h3>"Where it lands"</h3>
+  <p>"A district charges one rate everywhere, so these totals rise."</p>
+  <ul class="ledger ripples">
+    for lift in rises.lifts(schedule) key lift.area.id {
+      <li>
+        <div>{lift.area.name}</div><Standing excess={lift.excess}/><b>"+{mills(lift.rise)}"</b>
+      </li>
+    }
+  </ul>
+}
+
+pub fn what_stopped(schedule: Schedule, at: Size) -> Text {
+  match rises.stopped_by(schedule, at) {
+    some(area) => "It was stopped by {area.name}, which is at its cap."
+    none => "It stopped at its requested rate."
+  }
+}

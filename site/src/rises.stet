@@ -1,0 +1,59 @@
+// What giving back did, to the districts that rose and to the areas that they cover.
+import ./county { Area }
+import ./cuts { Schedule }
+import ./law { over_cap }
+
+// `excess` is zero for an area that ends at its cap, and otherwise negative.
+pub data Lift { area: Area, rise: Int, excess: Int }
+
+// The positions of the districts whose rates rose.
+pub fn risen(schedule: Schedule) -> List<Size> {
+  claim never panics
+  claim result.map(at => Int(at)) == range_list(0, schedule.county.districts.size)
+    .filter(i => schedule.final_rates[i] != schedule.stages[schedule.cut_count()][i])
+
+  var positions = List<Size>()
+  for at, rate in schedule.final_rates {
+    if rate > schedule.stages[schedule.cut_count()][at] { positions.push(at) }
+  }
+
+  positions
+}
+
+// The area that kept a district short, or none if it has its requested rate.
+pub fn stopped_by(schedule: Schedule, at: Size) -> Area? {
+  require schedule.county.gives_back and at < schedule.county.districts.size
+  claim never panics
+  claim (result is none) == (schedule.final_rates[at] == schedule.stages[0][at])
+  claim if result is some(area) {
+    schedule.county.areas.has(area)
+      and schedule.county.districts[at].area_ids.has(area.id)
+      and over_cap(schedule.county, area, schedule.final_rates) == 0
+  }
+
+  if schedule.final_rates[at] == schedule.stages[0][at] { return none }
+  schedule.county.areas[schedule.stops[at] else panic("a district that's short has a stop")]
+}
+
+// Every area whose total rose, and no others.
+pub fn lifts(schedule: Schedule) -> List<Lift> {
+  spec whole = schedule.county
+  spec was = schedule.stages[schedule.cut_count()]
+  spec now = schedule.final_rates
+  claim never panics
+  claim result.map(lift => lift.area)
+    == whole.areas.filter(area => over_cap(whole, area, now) > over_cap(whole, area, was))
+  claim every lift in result {
+    lift.excess == over_cap(whole, lift.area, now)
+      and lift.rise == lift.excess - over_cap(whole, lift.area, was)
+  }
+
+  var found = List<Lift>()
+  for area in schedule.county.areas {
+    excess = schedule.county.excess(area, schedule.final_rates)
+    rise = excess - schedule.county.excess(area, schedule.stages[schedule.cut_count()])
+    if rise > 0 { found.push(Lift { area, rise, excess }) }
+  }
+
+  found
+}
