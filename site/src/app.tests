@@ -181,3 +181,19 @@ fn scrolled(tab: BrowserTab, frame: Str, contents: Str) -> F64 {
   (outer, inner) = (tab.bounding_box(css(frame)), tab.bounding_box(css("{frame} {contents}")))
   (outer.x - inner.x) + (outer.y - inner.y)
 }
+
+test "Undo turns the switch off under the screens that show what it gave back" {
+  set_time_limit(120s)
+  tab = open_editor(fixtures.tied_county())
+  tab.click("Give back unused room")
+  tab.click("Cut by cut")
+  tab.click("Giving back")
+  tab.press("ctrl+z")
+  expect tab.texts(css(".timeline button")) == ["Requests", "1. A", "2. B"]
+  tab.click("Redo")
+  expect final_rates(tab) == ["4.000", "1.000"]
+  tab.click("Parks")
+  tab.click("Undo")
+  expect final_rates(tab) == ["4.000", "0.000"] and tab.is_visible("Mills after cuts")
+  expect tab.is_visible("$1,000,000 could be given back.")
+}

@@ -2,13 +2,15 @@ aside { outline: none }
 @media (min-width: 80rem) { aside { grid-row: span 2 } }
 
 .bar {
+  position: relative;
   display: flex;
   height: 1.4rem;
   overflow: hidden;
   border-radius: 5px;
   background: var(--secondary);
 }
-.kept { background: var(--color) }
+.kept, .regained { background: var(--color) }
+.regained { position: absolute; height: 100%; border: 2px dotted var(--foreground) }
 .lost { background: var(--hatching); box-shadow: inset 2px 0 var(--card) }
 
 .ledger > li { align-items: baseline; padding-block: 0.6rem }

@@ -3,6 +3,7 @@ import ./accounts { Account, Loss }
 import ./colors { color_class }
 import ./cuts { Schedule }
 import ./figures { dollars, mills, percent_of }
+import ./giving_story { what_stopped }
 import ./navigation
 import ./protection
 
@@ -19,14 +20,27 @@ pub view Explanation(schedule: Schedule, at: Size) {
   >
     <hgroup><p class="eyebrow">"Where the request went"</p><h2>{@district.name}</h2></hgroup>
     <div class="bar" aria-hidden="true">
-      <div class="kept" style.width="{percent_of(@account.levied, @district.request)}%"></div>
+      kept = percent_of(@account.levied - @account.given_back, @district.request)
+      <div class="kept" style.width="{kept}%"></div>
       for loss in @account.losses {
         <div class="lost" style.width="{percent_of(loss.dollars, @district.request)}%"></div>
+      }
+      // What was given back covers that much of the losses.
+      if @account.given_back > 0 {
+        <div
+          class="regained"
+          style.left="{kept}%"
+          style.width="{percent_of(@account.given_back, @district.request)}%"
+        ></div>
       }
     </div>
     <Ledger schedule={schedule} at={at} account={@account}/>
     if @account.losses.is_empty() {
       <div class="note is-good">"No cut took anything from this district."</div>
+    } else if schedule.county.gives_back and @account.rate == @account.rate_after_cuts {
+      <div class="note">
+        <strong>"Nothing could be given back. "</strong>{what_stopped(schedule, at)}
+      </div>
     } else if @room > 0 {
       <div class="note">
         <strong>"Later cuts left room for {mills(@room)} mills of this rate. "</strong>
@@ -82,6 +96,16 @@ view Ledger(schedule: Schedule, at: Size, account: Account) {
           </div>
         </li>
       }
+    }
+    if account.rate > account.rate_after_cuts {
+      <li>
+        <div>
+          <button class="link" on.click={navigation.show_step(schedule.step_count())}>"Given back"</button>
+          <small>"The rate rose from {mills(account.rate_after_cuts)} to {mills(account.rate)}."</small>
+          <small>{what_stopped(schedule, at)}</small>
+        </div>
+        <b class="success">"+{dollars(account.given_back)}"</b>
+      </li>
     }
     <li class="sum">
       <div>"Levied"<small>"{mills(account.rate)} mills on {dollars(account.tax_base)}"</small></div>

@@ -178,3 +178,27 @@ test "with the switch on, the rows and totals have what was given back, and add 
   expect column(tab, ".area-totals", 3)[2..6] == ["8.836", "8.623", "9.470", "10.000"]
   expect tab.count(css(".unclaimed")) == 0
 }
+
+test "an explanation ends with what was given back, and leads to that step" {
+  tab = open_results(giving(examples.alder_county()))
+  tab.click("Lake Parks")
+  expect tab.texts(css("#explanation b"))
+    == ["$3,100,000", "−$1,240", "−$1,801,320", "−$1,297,440", "+$765,000", "$765,000"]
+  expect tab.texts(css("#explanation small"))[5..] == [
+    "The rate rose from 0.000 to 0.375.",
+    "It was stopped by Cedar Flat, which is at its cap.",
+    "0.375 mills on $2,040,000,000",
+  ]
+  expect tab.count(css("#explanation .note")) == 0
+  whole = tab.bounding_box(css(".bar")).width
+  expect (tab.bounding_box(css(".regained")).width / whole).to_fixed(2) == "0.25"
+  tab.click(css("#explanation .link", text: "Given back"))
+  expect tab.texts(css("[aria-current=step]")) == ["Giving back"]
+}
+
+test "a district that's given nothing back is told which area stopped it" {
+  tab = open_results(giving(examples.alder_county()))
+  tab.click("Hill Hospital")
+  expect tab.texts(css("#explanation .note"))
+    == ["Nothing could be given back. It was stopped by Orchards, which is at its cap."]
+}
