@@ -13,12 +13,15 @@ pub view GivingBack(schedule: Schedule) {
     "then toward requested rates, each time from priority 1 down."
   </p>
   <ul class="ledger rises">
-    for at in rises.risen(schedule) {
+    for at in rises.risen(schedule).sorted_by(at => first_turn(schedule, at)) {
       account = accounts.account(schedule, at, schedule.step_count())
       <li>
         <div>
           <Swatch county={schedule.county} district={account.district}/>{account.district.name}
           <small>"{mills(account.rate_after_cuts)} → {mills(account.rate)}"</small>
+          if is_in_first_pass(schedule, at) {
+            <small>"It was below its protected rate, so it rose in the first pass."</small>
+          }
           <small>{what_stopped(schedule, at)}</small>
         </div>
         if account.given_back > 0 { <b class="success">"+{dollars(account.given_back)}"</b> }
@@ -34,6 +37,14 @@ pub view GivingBack(schedule: Schedule) {
       </li>
     }
   </ul>
+}
+
+fn is_in_first_pass(schedule: Schedule, at: Size) -> Bool {
+  schedule.stages[schedule.cut_count()][at] < schedule.county.districts[at].protected_rate
+}
+
+fn first_turn(schedule: Schedule, at: Size) -> (Int, Int) {
+  (if is_in_first_pass(schedule, at) { 1 } else { 2 }, schedule.county.districts[at].priority)
 }
 
 pub fn what_stopped(schedule: Schedule, at: Size) -> Text {

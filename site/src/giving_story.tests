@@ -62,3 +62,17 @@ test "the part of a block that was given back is drawn to scale" {
   mill = tab.bounding_box(css(".area:nth-child(2) .kind-school")).height / 4.5
   expect (tab.bounding_box(css(".kind-park .given")).height - 0.3 * mill).abs() < 1.0
 }
+
+test "rises are listed in the order that they began" {
+  tab = open_county(giving(fixtures.east_and_west()))
+  tab.click("Giving back")
+  expect tab.texts(css(".rises small, .rises b")) == [
+    "0.500 → 0.800",
+    "It was below its protected rate, so it rose in the first pass.",
+    "It was stopped by East, which is at its cap.",
+    "+$300,000",
+    "1.500 → 1.700",
+    "It was stopped by East, which is at its cap.",
+    "+$200,000",
+  ]
+}
