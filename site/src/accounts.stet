@@ -66,7 +66,7 @@ pub fn account(schedule: Schedule, at: Size, steps: Size) -> Account {
     == result.levied + result.rounding + result.untaxed + result.losses.sum(loss => loss.dollars)
   claim result.lost_to_cuts == result.losses.sum(loss => loss.dollars) and result.lost_to_cuts >= 0
   claim result.given_back == result.levied - result.rate_after_cuts * result.tax_base / 1_000_000
-  claim 0 <= result.given_back <= result.lost_to_cuts
+  claim 0 <= result.given_back <= result.lost_to_cuts <= result.district.request
   claim 0 <= result.levied <= result.district.request
   claim result.rounding >= 0 and every loss in result.losses { loss.dollars >= 0 }
   claim every loss in result.losses { is_true_loss(schedule, at, result.tax_base, loss) }
@@ -174,14 +174,31 @@ pub fn cause_of(schedule: Schedule, at: Size, cut: Size) -> Cause {
   county = schedule.county
   area = county.areas[schedule.cut_areas[cut - 1]]
   priority = county.districts[at].priority
+  proof law.lower_give_first(county, schedule.cut_areas[cut - 1], before, after)
+  prove every i in 0..districts.size {
+    if districts[i].covers(area) and districts[i].priority > priority { lower.has(i) }
+  }
+
   var reason = Reason.is_lowest
   for i, other in county.districts {
+    invariant reason != :lower_are_protected
+    invariant if reason == :lower_are_exhausted { lower.size > 0 }
+    invariant (reason == :lower_are_exhausted) == any done in 0..i {
+      districts[done].covers(area) and districts[done].priority > priority
+    }
+
+    invariant every done in 0..i {
+      if districts[done].covers(area) and districts[done].priority > priority { after[done] == 0 }
+    }
+
     if not other.covers(area) or other.priority <= priority { continue }
     if schedule.stages[cut][i] > 0 {
+      prove lower.has(i) and after[i] > 0
       reason = :lower_are_protected
       break
     }
 
+    prove lower.has(i)
     reason = :lower_are_exhausted
   }
 

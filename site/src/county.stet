@@ -51,7 +51,13 @@ pub data District {
 
 // Every county is sound. `edits` and `county_file` are proved to keep these conditions, and any
 // other code that makes or changes a county is checked as it runs.
-pub data County { name: Text, cap: Cap, areas: List<Area>, districts: List<District>, gives_back: Bool = false }
+pub data County {
+  name: Text,
+  cap: Cap,
+  areas: List<Area>,
+  districts: List<District>,
+  gives_back: Bool = false,
+}
   where areas.size <= max_areas and districts.size <= max_districts,
     all_differ(areas.map(area => area.id)),
     all_differ(districts.map(district => district.id)),
@@ -133,6 +139,7 @@ pub fn County.requested_rates(self) -> List<Int> {
 pub fn County.protected_parts(self, rates: [Int]) -> List<Int> {
   require rates.size == @districts.size
   claim result == law.protected(self, rates)
+  claim result.size == rates.size
 
   List.filled_by(rates.size, i => min(rates[i], @districts[i].protected_rate))
 }

@@ -123,10 +123,29 @@ fn cut_to_cap(county: County, area: Area, rates: [Int]) -> List<Int> {
   protected = county.protected_parts(rates)
   unprotected = List.filled_by(rates.size, i => rates[i] - protected[i])
   excess = county.excess(area, rates)
+  prove identical(unprotected, law.unprotected(county, rates))
+  proof charges_add(county, area, protected, unprotected, rates)
   from_unprotected = min(excess, county.total_rate(area, unprotected))
   unprotected_left = left_after(from_unprotected, county, area, unprotected)
   protected_left = left_after(excess - from_unprotected, county, area, protected)
-  List.filled_by(rates.size, i => protected_left[i] + unprotected_left[i])
+  after = List.filled_by(rates.size, i => protected_left[i] + unprotected_left[i])
+  proof charges_add(county, area, protected_left, unprotected_left, after)
+
+  // Either no protected part was touched, or nothing unprotected is left in the area.
+  if from_unprotected == excess {
+    prove identical(protected_left, protected)
+  } else {
+    proof nothing_is_charged(county, area, unprotected_left)
+  }
+
+  prove every i in 0..rates.size {
+    0 <= protected_left[i] <= county.districts[i].protected_rate
+      and (unprotected_left[i] == 0 or protected_left[i] == county.districts[i].protected_rate)
+  }
+
+  prove identical(law.protected(county, after), protected_left)
+  prove identical(law.unprotected(county, after), unprotected_left)
+  after
 }
 
 // What's left of each part once the area's districts have given up `amount` between them.
@@ -138,14 +157,57 @@ fn left_after(amount: Int, county: County, area: Area, parts: [Int]) -> List<Int
   claim are_rates(county, result) and law.only_lowers(county, area, parts, result)
   claim charged(county, area, result).sum() == charged(county, area, parts).sum() - amount
   claim law.is_fairly_taken(county, area, parts, result)
+  claim if amount == 0 { identical(result, parts) }
 
-  if amount == 0 { return parts }
+  if amount == 0 {
+    proof taking_nothing_is_fair(county, area, parts)
+    return parts
+  }
+
+  proof sum_bounds(charged(county, area, parts), charge => charge, 0, max_rate)
   priorities: List<Priority> = county.districts.map(district => district.priority)
   trims = ladder.trims(amount, county.charges(area, parts), priorities)
+  prove trims.size == parts.size and every i in 0..parts.size { 0 <= trims[i] <= parts[i] }
   left = List.filled_by(parts.size, i => parts[i] - trims[i])
   prove identical(law.falls(parts, left), trims)
   proof ladder.sums_add(charged(county, area, left), trims, charged(county, area, parts))
   left
+}
+
+proof fn charges_add(county: County, area: Area, first: [Int], second: [Int], both: [Int]) {
+  require both.size == county.districts.size
+    and first.size == both.size
+    and second.size == both.size
+  require every i in 0..both.size { both[i] == first[i] + second[i] }
+  claim charged(county, area, both).sum()
+    == charged(county, area, first).sum() + charged(county, area, second).sum()
+
+  ladder.sums_add(
+    charged(county, area, first),
+    charged(county, area, second),
+    charged(county, area, both),
+  )
+}
+
+proof fn nothing_is_charged(county: County, area: Area, parts: [Int]) {
+  require are_rates(county, parts) and charged(county, area, parts).sum() == 0
+  claim every i in 0..parts.size {
+    parts[i] == 0 or not county.districts[i].area_ids.has(area.id)
+  }
+
+  spec charges = charged(county, area, parts)
+  prove every i in 0..parts.size { 0 <= charges[i] <= charges.sum() }
+}
+
+proof fn taking_nothing_is_fair(county: County, area: Area, parts: [Int]) {
+  require are_rates(county, parts)
+  claim law.is_fairly_taken(county, area, parts, parts)
+
+  spec priorities = county.districts.map(district => district.priority)
+  prove every priority: Priority {
+    ladder.rung(law.falls(parts, parts), priorities, priority).sum() == 0
+      and ladder.rung(charged(county, area, parts), priorities, priority).sum() >= 0
+  }
 }
 
 spec fn count_over(county: County, rates: [Int]) -> Int {

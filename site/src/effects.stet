@@ -68,9 +68,16 @@ pub fn of_cut(schedule: Schedule, cut: Size) -> Effects {
     law.falls(before, after),
     law.charged(county, area, before),
   )
-  prove given_from(county, before, after, 1) == law.falls(before, after).sum()
   protected = county.protected_parts(before)
   between = List.filled_by(after.size, i => max(after[i], protected[i]))
+  prove identical(between, midway)
+  proof ladder.sums_add(
+    law.falls(before, between),
+    law.falls(between, after),
+    law.falls(before, after),
+  )
+  prove given_from(county, before, between, 1) == law.falls(before, between).sum()
+  prove given_from(county, between, after, 1) == law.falls(between, after).sum()
   excess = county.excess(area, before)
   Effects {
     area,
@@ -231,6 +238,37 @@ pub proof fn agrees_with_accounts(schedule: Schedule, cut: Size) {
               and every deeper in made.protected_tiers, more in deeper.trims {
                 if more.at == trim.at { loss.dollars == trim.dollars + more.dollars }
               }
+          }
+        }
+      }
+    }
+  }
+
+  // A district whose priority has no protected tier lost nothing after the first part of the cut.
+  if of_cut(schedule, cut) returns made {
+    spec was = schedule.stages[cut - 1]
+    spec now = schedule.stages[cut]
+    spec midway = effects_law.midway(schedule.county, was, now)
+    prove every tier in made.tiers, trim in tier.trims {
+      if not made.protected_tiers.any(it => it.priority == tier.priority) {
+        midway[trim.at] == now[trim.at]
+      }
+    } by {
+      prove members(schedule.county, made.area, tier.priority).has(trim.at)
+      prove schedule.county.districts[trim.at].priority == tier.priority
+    }
+
+    prove every tier in made.tiers, trim in tier.trims {
+      base = law.taxable(schedule.county, schedule.county.districts[trim.at])
+      trim.dollars == was[trim.at] * base / 1_000_000 - midway[trim.at] * base / 1_000_000
+    }
+
+    prove every tier in made.tiers, trim in tier.trims {
+      base = law.taxable(schedule.county, schedule.county.districts[trim.at])
+      if accounts.account(schedule, trim.at, schedule.step_count()) returns account {
+        every loss in account.losses {
+          if loss.cut == cut {
+            loss.dollars == was[trim.at] * base / 1_000_000 - now[trim.at] * base / 1_000_000
           }
         }
       }

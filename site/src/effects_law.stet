@@ -42,7 +42,8 @@ pub spec fn is_true_tier(
 pub spec fn midway(county: County, before: [Int], after: [Int]) -> [Int] {
   require before.size == county.districts.size and after.size == before.size
 
-  range_list(0, before.size).map(i => max(after[i], min(before[i], county.districts[i].protected_rate)))
+  range_list(0, before.size)
+    .map(i => max(after[i], min(before[i], county.districts[i].protected_rate)))
 }
 
 // The area's priorities are listed once each, from the lowest, as far as the cut got.
@@ -60,7 +61,8 @@ pub spec fn are_true_tiers(
     and (every n in 1..tiers.size { tiers[n].priority < tiers[n - 1].priority })
     and every priority in 1..=lowest_priority {
       tiers.any(tier => tier.priority == priority)
-        == (members(county, area, priority).size > 0 and (reaches_all or was_reached(county, before, after, priority)))
+        == (members(county, area, priority).size > 0
+          and (reaches_all or was_reached(county, before, after, priority)))
     }
 }
 

@@ -78,7 +78,9 @@ view Ledger(schedule: Schedule, at: Size, account: Account) {
             <small>{reason_for(schedule, at, loss)}</small>
             <small>{reach_of(loss)}</small>
             if fared == :held {
-              <small class="protection success">"Its protection held at {mills(loss.after)}."</small>
+              <small class="protection success">
+                "Its protection held at {mills(loss.after)}."
+              </small>
             } else if fared == :gave_way {
               <small class="protection danger">
                 "Nothing unprotected was left in {loss.area.name}, so its protected rate of "
@@ -100,8 +102,12 @@ view Ledger(schedule: Schedule, at: Size, account: Account) {
     if account.rate > account.rate_after_cuts {
       <li>
         <div>
-          <button class="link" on.click={navigation.show_step(schedule.step_count())}>"Given back"</button>
-          <small>"The rate rose from {mills(account.rate_after_cuts)} to {mills(account.rate)}."</small>
+          <button class="link" on.click={navigation.show_step(schedule.step_count())}>
+            "Given back"
+          </button>
+          <small>
+            "The rate rose from {mills(account.rate_after_cuts)} to {mills(account.rate)}."
+          </small>
           <small>{what_stopped(schedule, at)}</small>
         </div>
         <b class="success">"+{dollars(account.given_back)}"</b>

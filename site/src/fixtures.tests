@@ -65,8 +65,8 @@ pub fn tiny_county() -> County {
   }
 }
 
-// Each area is worth $1 billion, so a district needs a mill for each $1 million that it asks of one.
-// The areas' ids count from 1.
+// Each area is worth $1 billion, so a district needs a mill for each $1 million that it asks of
+// one. The areas' ids count from 1.
 pub fn round_county(caps: [(Str, Cap)], districts: [District]) -> County {
   areas = List.filled_by(caps.size, at => Area {
     id: at + 1,
@@ -78,11 +78,15 @@ pub fn round_county(caps: [(Str, Cap)], districts: [District]) -> County {
   County { name: "Round County", cap: 10_000, areas, districts }
 }
 
-// A and B are both 1.000 over. A's cut takes all that Parks has, and B's then lowers Fire by as much.
+// A and B are both 1.000 over. A's cut takes all that Parks has, and B's then lowers Fire by as
+// much.
 pub fn tied_county() -> County {
   round_county(
     [("A", 5_000), ("B", 4_000)],
-    [district(1, "Fire", :fire, 10_000_000, 1, [1, 2]), district(2, "Parks", :park, 1_000_000, 2, [1])],
+    [
+      district(1, "Fire", :fire, 10_000_000, 1, [1, 2]),
+      district(2, "Parks", :park, 1_000_000, 2, [1]),
+    ],
   )
 }
 
@@ -95,39 +99,51 @@ pub fn protected_example() -> County {
 
 // Town is 2.000 over. School asks for less than its protected rate, and the cut doesn't reach it.
 pub fn sharing_county() -> County {
-  round_county([("Town", 6_000)], [
-    district(1, "School", :school, 4_000_000, 1, [1], protected_rate: 5_000),
-    district(2, "Parks", :park, 2_000_000, 2, [1], protected_rate: 1_000),
-    district(3, "Library", :library, 2_000_000, 2, [1]),
-  ])
+  round_county(
+    [("Town", 6_000)],
+    [
+      district(1, "School", :school, 4_000_000, 1, [1], protected_rate: 5_000),
+      district(2, "Parks", :park, 2_000_000, 2, [1], protected_rate: 1_000),
+      district(3, "Library", :library, 2_000_000, 2, [1]),
+    ],
+  )
 }
 
 // Town is 3.000 over, and only 2.250 there is unprotected.
 pub fn squeezed_county() -> County {
-  round_county([("Town", 5_000)], [
-    district(1, "School", :school, 5_000_000, 1, [1], protected_rate: 4_000),
-    district(2, "Fire", :fire, 2_000_000, 2, [1], protected_rate: 1_500),
-    district(3, "Parks", :park, 1_000_000, 3, [1], protected_rate: 250),
-  ])
+  round_county(
+    [("Town", 5_000)],
+    [
+      district(1, "School", :school, 5_000_000, 1, [1], protected_rate: 4_000),
+      district(2, "Fire", :fire, 2_000_000, 2, [1], protected_rate: 1_500),
+      district(3, "Parks", :park, 1_000_000, 3, [1], protected_rate: 250),
+    ],
+  )
 }
 
 // East's cut takes Parks below its protected rate. West's then does that to School, which leaves
 // East 0.500 of room.
 pub fn east_and_west() -> County {
-  round_county([("East", 7_000), ("West", 4_500)], [
-    district(1, "School", :school, 10_000_000, 1, [1, 2], protected_rate: 5_000),
-    district(2, "Fire", :fire, 3_000_000, 2, [1], protected_rate: 1_500),
-    district(3, "Parks", :park, 1_000_000, 3, [1], protected_rate: 800),
-  ])
+  round_county(
+    [("East", 7_000), ("West", 4_500)],
+    [
+      district(1, "School", :school, 10_000_000, 1, [1, 2], protected_rate: 5_000),
+      district(2, "Fire", :fire, 3_000_000, 2, [1], protected_rate: 1_500),
+      district(3, "Parks", :park, 1_000_000, 3, [1], protected_rate: 800),
+    ],
+  )
 }
 
 // North's cut takes all of Parks and Library. West's then lowers School by 3.000, to 4.000.
 pub fn three_areas() -> County {
-  round_county([("North", 6_000), ("South", 4_500), ("West", 4_000)], [
-    district(1, "School", :school, 21_000_000, 1, [1, 2, 3]),
-    district(2, "Parks", :park, 3_000_000, 2, [1]),
-    district(3, "Library", :library, 6_000_000, 2, [1, 2]),
-  ])
+  round_county(
+    [("North", 6_000), ("South", 4_500), ("West", 4_000)],
+    [
+      district(1, "School", :school, 21_000_000, 1, [1, 2, 3]),
+      district(2, "Parks", :park, 3_000_000, 2, [1]),
+      district(3, "Library", :library, 6_000_000, 2, [1, 2]),
+    ],
+  )
 }
 
 pub fn giving(county: County) -> County { County { ..county, gives_back: true } }
@@ -149,7 +165,17 @@ pub fn Sketch.county(self) -> County {
     area_ids = [0, 1, 2, 3].filter(at => one.covers[at])
     request = Int(one.request) * 5
     protected_rate = Cap(one.protected_rate else 0)
-    county.districts.push(district(id, "District {id}", :other, request, one.priority, area_ids, protected_rate: protected_rate))
+    county.districts.push(
+      district(
+        id,
+        "District {id}",
+        :other,
+        request,
+        one.priority,
+        area_ids,
+        protected_rate: protected_rate,
+      )
+    )
   }
 
   county

@@ -163,8 +163,42 @@ pub spec fn is_lawful_cut(county: County, at: Size, before: [Int], after: [Int])
     and over_cap(county, county.areas[at], after) == 0
     and only_lowers(county, county.areas[at], before, after)
     and respects_protection(county, county.areas[at], before, after)
-    and is_fairly_taken(county, county.areas[at], unprotected(county, before), unprotected(county, after))
-    and is_fairly_taken(county, county.areas[at], protected(county, before), protected(county, after))
+    and is_fairly_taken(
+      county,
+      county.areas[at],
+      unprotected(county, before),
+      unprotected(county, after),
+    )
+    and is_fairly_taken(
+      county,
+      county.areas[at],
+      protected(county, before),
+      protected(county, after),
+    )
+}
+
+// A cut reaches a district only once the area's lower priorities are down to their protected rates,
+// and takes it below its own only once they have nothing.
+pub proof fn lower_give_first(county: County, at: Size, before: [Int], after: [Int]) {
+  require is_lawful_cut(county, at, before, after)
+
+  spec all = county.districts
+  claim every high in 0..all.size, low in 0..all.size {
+    if after[high] < before[high]
+        and all[low].priority > all[high].priority
+        and all[low].area_ids.has(county.areas[at].id) {
+      after[low] <= all[low].protected_rate
+        and (after[high] >= all[high].protected_rate or after[low] == 0)
+    }
+  } by {
+    if after[high] < all[high].protected_rate {
+      prove protected(county, after)[high] < protected(county, before)[high]
+      prove protected(county, after)[low] == 0
+    } else {
+      prove unprotected(county, after)[high] < unprotected(county, before)[high]
+      prove unprotected(county, after)[low] == 0
+    }
+  }
 }
 
 pub spec fn none_above(rates: [Int], limits: [Int]) -> Bool {
@@ -188,7 +222,13 @@ pub spec fn is_stopped_by(county: County, district: District, at: Size, rates: [
 
 // None of the area's room went to a district whose turn came after that of `short`. Every turn to
 // rise toward a protected rate comes before every turn to rise past one.
-pub spec fn was_not_passed_over(county: County, short: Int, area: Area, cut: [Int], final: [Int]) -> Bool {
+pub spec fn was_not_passed_over(
+  county: County,
+  short: Int,
+  area: Area,
+  cut: [Int],
+  final: [Int],
+) -> Bool {
   require 0 <= short < cut.size and cut.size == county.districts.size and final.size == cut.size
 
   is_below_protection = final[short] < county.districts[short].protected_rate
@@ -206,15 +246,22 @@ pub spec fn was_not_passed_over(county: County, short: Int, area: Area, cut: [In
 
 // Giving back lowers no rate, and lifts none past its requested rate or a cap. A district that's
 // still short has an area exactly at its cap, whose position is in `stops`.
-pub spec fn is_lawful_giving(county: County, requested: [Int], cut: [Int], final: [Int], stops: [Size?]) -> Bool {
+pub spec fn is_lawful_giving(
+  county: County,
+  requested: [Int],
+  cut: [Int],
+  final: [Int],
+  stops: [Size?],
+) -> Bool {
   are_rates(county, final)
     and stops.size == final.size
     and none_above(cut, final)
     and none_above(final, requested)
     and are_within_caps(county, final)
     and every i in 0..final.size {
-      final[i] == requested[i] or (stops[i] is some(at)
-        and is_stopped_by(county, county.districts[i], at, final)
-        and was_not_passed_over(county, i, county.areas[at], cut, final))
+      final[i] == requested[i]
+        or (stops[i] is some(at)
+          and is_stopped_by(county, county.districts[i], at, final)
+          and was_not_passed_over(county, i, county.areas[at], cut, final))
     }
 }

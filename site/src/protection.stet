@@ -42,5 +42,6 @@ pub fn ends_below(schedule: Schedule, at: Size) -> Bool {
     == (schedule.final_rates[at] < schedule.county.districts[at].protected_rate
       and schedule.final_rates[at] != schedule.stages[0][at])
 
-  schedule.final_rates[at] < min(schedule.county.districts[at].protected_rate, schedule.stages[0][at])
+  schedule.final_rates[at]
+    < min(schedule.county.districts[at].protected_rate, schedule.stages[0][at])
 }
