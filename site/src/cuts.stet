@@ -121,14 +121,14 @@ fn cut_to_cap(county: County, area: Area, rates: [Int]) -> List<Int> {
   )
 
   protected = county.protected_parts(rates)
-  unprotected = List.filled_by(rates.size, i => rates[i] - protected[i])
+  unprotected = ladder.less(rates, protected)
   excess = county.excess(area, rates)
   prove identical(unprotected, law.unprotected(county, rates))
   proof charges_add(county, area, protected, unprotected, rates)
   from_unprotected = min(excess, county.total_rate(area, unprotected))
   unprotected_left = left_after(from_unprotected, county, area, unprotected)
   protected_left = left_after(excess - from_unprotected, county, area, protected)
-  after = List.filled_by(rates.size, i => protected_left[i] + unprotected_left[i])
+  after = ladder.added(protected_left, unprotected_left)
   proof charges_add(county, area, protected_left, unprotected_left, after)
 
   // Either no protected part was touched, or nothing unprotected is left in the area.
@@ -168,7 +168,7 @@ fn left_after(amount: Int, county: County, area: Area, parts: [Int]) -> List<Int
   priorities: List<Priority> = county.districts.map(district => district.priority)
   trims = ladder.trims(amount, county.charges(area, parts), priorities)
   prove trims.size == parts.size and every i in 0..parts.size { 0 <= trims[i] <= parts[i] }
-  left = List.filled_by(parts.size, i => parts[i] - trims[i])
+  left = ladder.less(parts, trims)
   prove identical(law.falls(parts, left), trims)
   proof ladder.sums_add(charged(county, area, left), trims, charged(county, area, parts))
   left

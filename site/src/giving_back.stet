@@ -86,6 +86,7 @@ fn after_turn(priority: Int, targets: [Int], county: County, start: Given) -> Gi
     proof ladder.sums_add(given.rates, law.falls(rates, given.rates), rates)
     prove given.rates.sum() < rates.sum()
     proof sum_bounds(rates, rate => rate, 0, max_rate)
+    proof full_areas_stay_full(county, given.rates, rates)
     given = Given { rates, stops: stops_at(county, rates, given.stops) }
   }
 }
@@ -132,13 +133,12 @@ fn trimmed_in(area: Area, county: County, rates: [Int], raised: [Int]) -> List<I
   claim shares.is_proportional(law.falls(raised, result), asked)
   claim shares.favors_largest_remainders(law.falls(raised, result), asked)
 
-  asks = county.charges(area, List.filled_by(rates.size, i => raised[i] - rates[i]))
+  asks = county.charges(area, ladder.less(raised, rates))
   proof ladder.sums_add(charged(county, area, rates), asks, charged(county, area, raised))
   trims = shares.split(county.excess(area, raised), asks)
-  left = List.filled_by(rates.size, i => raised[i] - trims[i])
+  left = ladder.less(raised, trims)
   prove identical(law.falls(raised, left), trims)
   proof ladder.sums_add(charged(county, area, left), trims, charged(county, area, raised))
-  proof ladder.sums_add(left, trims, raised)
   left
 }
 
@@ -173,6 +173,19 @@ fn stops_at(county: County, rates: [Int], earlier: [Size?]) -> List<Size?> {
   }
 
   stops
+}
+
+proof fn full_areas_stay_full(county: County, before: [Int], after: [Int]) {
+  require before.size == county.districts.size
+    and none_above(before, after)
+    and are_within_caps(county, after)
+  claim every area in county.areas {
+    if over_cap(county, area, before) == 0 { over_cap(county, area, after) == 0 }
+  }
+
+  prove every area in county.areas {
+    over_cap(county, area, before) <= over_cap(county, area, after)
+  }
 }
 
 spec fn are_true_stops(county: County, rates: [Int], stops: [Size?]) -> Bool {

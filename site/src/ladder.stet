@@ -60,7 +60,7 @@ fn charges_at(priority: Int, charges: [Int], priorities: [Priority]) -> List<Int
   List.filled_by(charges.size, i => if priorities[i] == priority { charges[i] } else { 0 })
 }
 
-fn added(first: [Int], second: [Int]) -> List<Int> {
+pub fn added(first: [Int], second: [Int]) -> List<Int> {
   require first.size == second.size
   proved require every i in 0..first.size { 0 <= first[i] + second[i] <= Int.max_value() }
   claim never panics
@@ -68,6 +68,16 @@ fn added(first: [Int], second: [Int]) -> List<Int> {
   claim every i in 0..result.size { result[i] == first[i] + second[i] }
 
   List.filled_by(first.size, i => first[i] + second[i])
+}
+
+pub fn less(first: [Int], second: [Int]) -> List<Int> {
+  require first.size == second.size
+  proved require every i in 0..first.size { 0 <= second[i] <= first[i] }
+  claim never panics
+  claim result.size == first.size and result.sum() == first.sum() - second.sum()
+  claim every i in 0..result.size { result[i] == first[i] - second[i] }
+
+  List.filled_by(first.size, i => first[i] - second[i])
 }
 
 // If two lists add up to a third item by item, so do their sums.
