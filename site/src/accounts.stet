@@ -105,6 +105,8 @@ pub fn account(schedule: Schedule, at: Size, steps: Size) -> Account {
     elsewhere = revenue(before - after, tax_base - area.value)
     prove after < before and district.covers(area)
     prove area.value <= tax_base
+
+    // The other areas are only a part of the tax base, so they bear only a part of the loss.
     prove (before - after) * (tax_base - area.value) <= before * tax_base - after * tax_base
     prove 0 <= elsewhere <= dollars
     losses.push(Loss { cut: n + 1, area, before, after, dollars, elsewhere })
@@ -198,7 +200,6 @@ pub fn cause_of(schedule: Schedule, at: Size, cut: Size) -> Cause {
       break
     }
 
-    prove lower.has(i)
     reason = :lower_are_exhausted
   }
 

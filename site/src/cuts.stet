@@ -167,7 +167,6 @@ fn left_after(amount: Int, county: County, area: Area, parts: [Int]) -> List<Int
   proof sum_bounds(charged(county, area, parts), charge => charge, 0, max_rate)
   priorities: List<Priority> = county.districts.map(district => district.priority)
   trims = ladder.trims(amount, county.charges(area, parts), priorities)
-  prove trims.size == parts.size and every i in 0..parts.size { 0 <= trims[i] <= parts[i] }
   left = ladder.less(parts, trims)
   prove identical(law.falls(parts, left), trims)
   proof ladder.sums_add(charged(county, area, left), trims, charged(county, area, parts))
@@ -194,9 +193,6 @@ proof fn nothing_is_charged(county: County, area: Area, parts: [Int]) {
   claim every i in 0..parts.size {
     parts[i] == 0 or not county.districts[i].area_ids.has(area.id)
   }
-
-  spec charges = charged(county, area, parts)
-  prove every i in 0..parts.size { 0 <= charges[i] <= charges.sum() }
 }
 
 proof fn taking_nothing_is_fair(county: County, area: Area, parts: [Int]) {

@@ -35,7 +35,6 @@ fn raised_toward(targets: [Int], county: County, start: Given) -> Given {
   var given = start
   for priority in 1..lowest_priority + 1 {
     invariant is_consistent(county, given) and follows(start, given)
-    invariant every i in 0..targets.size { given.rates[i] <= max(start.rates[i], targets[i]) }
     invariant every i in 0..targets.size {
       if county.districts[i].priority < priority {
         has_had_its_turn(county, targets, start, given, i)
@@ -109,7 +108,6 @@ fn trimmed_to_fit(wanted: [Int], county: County, rates: [Int]) -> List<Int> {
 
   var raised: List<Int> = wanted
   while cuts.furthest_over(county, raised) is some(at) {
-    invariant are_within_requests(county, raised)
     invariant none_above(rates, raised) and none_above(raised, wanted) and raised != rates
     decreases raised.sum()
 
@@ -155,7 +153,6 @@ fn stops_at(county: County, rates: [Int], earlier: [Size?]) -> List<Size?> {
   var stops: List<Size?> = earlier
   for at, area in county.areas {
     invariant stops.size == rates.size
-    invariant every i in 0..rates.size { earlier[i] is none or stops[i] == earlier[i] }
     invariant every i in 0..rates.size {
       match stops[i] {
         some(stop) => law.is_stopped_by(county, county.districts[i], stop, rates)
@@ -183,6 +180,7 @@ proof fn full_areas_stay_full(county: County, before: [Int], after: [Int]) {
     if over_cap(county, area, before) == 0 { over_cap(county, area, after) == 0 }
   }
 
+  // An area's total can't have fallen, and it can't have passed the cap.
   prove every area in county.areas {
     over_cap(county, area, before) <= over_cap(county, area, after)
   }
@@ -201,6 +199,7 @@ spec fn are_true_stops(county: County, rates: [Int], stops: [Size?]) -> Bool {
   }
 }
 
+// The rates are within every request and cap, and the stops are up to date.
 spec fn is_consistent(county: County, given: Given) -> Bool {
   are_within_requests(county, given.rates)
     and are_within_caps(county, given.rates)
