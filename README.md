@@ -14,13 +14,15 @@ It opens on a made-up county. **New** starts your own, and **Save a copy** and *
 a file. Changes can be undone until you reload, or edit in another tab. A form won't save or delete
 something that another tab has changed since the form was opened.
 
-- **Districts and rules.** Enter each area's assessed value, and each district's request and
-  territory. Set the county's cap, give an area its own, and drag districts between priorities.
+- **Districts and rules.** Enter each area's assessed value, and each district's request,
+  territory and any protected rate. Set the county's cap, give an area its own, drag districts
+  between priorities, and choose whether to give back unused room.
 - **Cut by cut.** Step with **Next cut** or the arrow keys, or press Play. Each area is a tower of
   rates, and the lines below show how a cut in one area reaches the others. While a chart that's
-  too wide to fit has the focus, the arrow keys scroll it instead.
+  too wide to fit has the focus, the arrow keys scroll it instead. If anything is given back, that's
+  the last step.
 - **Final rates.** Pick a district to see where each dollar of its request went, or download all
-  of that as a spreadsheet.
+  of that as a spreadsheet. With the switch off, this says how much could be given back.
 
 Rates are shown in mills, which are dollars per $1,000 of assessed value. They're held as whole
 units of 0.001 mill. Revenue is rounded down to a dollar.
@@ -50,36 +52,54 @@ it levies. "Lost to cuts" is what the cuts took, whether or not any of it came b
 
 ### Proved
 
-These hold for every county. `law.stet` states the rules of a cut, and `cuts.stet` claims them of
-every schedule.
+These hold for every county. `law.stet` states the rules of a cut and of giving back, and
+`cuts.stet` claims them of every schedule.
 
 - A district starts at the highest whole rate that raises no more than its request, or at zero if
   it covers no area.
 - Each cut is made for the area that's furthest over its cap, or the first of those that tie, and
   brings it exactly to that cap.
-- A cut lowers only that area's districts. No rate ever rises, or goes below zero.
-- A cut reaches a district only if all of the area's lower-priority districts are left at zero.
-- The area's districts of one priority give in proportion to their rates at that step, each to
-  within less than one unit. The largest remainders give the spare units, the earliest in a tie.
-- The cuts come to an end, there are no more of them than there are areas, and every area ends at
-  or below its cap.
+- A cut lowers only that area's districts. It raises no rate, and takes none below zero.
+- No cut takes a district below its protected rate while anything unprotected is left in its area.
+- A cut reaches a district only if all of the area's lower-priority districts are left at or below
+  their protected rates. It takes it below its own only if they're left at zero.
+- The area's districts of one priority give in proportion to what they have above their protected
+  rates, and then to what they still have, each time to within less than one unit. The largest
+  remainders give the spare units, the earliest in a tie.
+- The cuts come to an end, and there are no more of them than there are areas. Giving back comes to
+  an end too. Every area is at or below its cap after each of the two.
+- With the switch off, the final rates are those after the last cut.
+- Giving back lowers no rate, and lifts none past its requested rate. Afterward, every district
+  that's still short has an area exactly at its cap.
+- None of that area's room went to a district whose turn came later, by pass and then by priority.
+  How districts of one priority share room is only tested, apart from the proportions in each trim.
 
-The figures behind the explanations are proved in `accounts`, `books` and `effects`.
+The figures behind the explanations are proved in `accounts`, `books`, `effects`, `protection` and
+`rises`.
 
-- No district levies more than it requested. What it levies, what rounding cost it and what the
-  cuts cost it add up exactly to its request, unless it has no territory and so loses all of it.
-  The county's totals add up in the same way, and a district's losses by cut, as the spreadsheet
-  has them, add up to all that the cuts cost it.
+- No district levies more than it requested. Its request, less what rounding and the cuts cost it,
+  plus what was given back, is exactly what it levies, unless it has no territory and so loses all
+  of it. It's never given back more than the cuts took. The county's totals add up in the same way,
+  and a district's losses by cut, as the spreadsheet has them, add up to all that the cuts cost it.
 - Every cut that lowered a district's rate is listed once, with what it took. The part that fell in
   other areas is the fall in the rate on their value, and is never more than the loss.
 - A district's priority is called the lowest in an area just when no district there has a lower
-  one. Otherwise the lower ones were all left at zero.
+  one. Otherwise the lower ones are called exhausted if they were all left at zero, and are said to
+  have nothing above their protected rates if that's so and one kept something.
+- A protection is said to give way in just the cuts that took some of it. It's said to hold in just
+  those that got as far as its district, and left it all that was protected and no more. A district
+  is marked just when it ends below both its protected rate and its requested rate.
 - The room that later cuts left a district is the most that it could take back without passing its
   requested rate or any area's cap.
-- The story of a cut lists each priority that it reached, with all of the area's districts that
-  have it. What they give adds up to what the area had to shed, and their dollars are those in
-  their accounts. It follows the cut into every other area that a trimmed district covers, and no
-  others, with the true fall and standing of each.
+- The story of a cut names just the areas that tied with its own. It lists each priority that it
+  reached, with all of the area's districts that have it, first for what was unprotected and then
+  for protected rates. What they give adds up to what the area had to shed, and their dollars add up
+  to those in their accounts. It follows the cut into every other area that a trimmed district
+  covers, and no others, with the true fall and standing of each.
+- The story of giving back lists just the districts and areas that rose, with their true rises. A
+  district is said to have stopped at its requested rate just when it has it. Otherwise the area
+  that's named is one of its own, and exactly at its cap. That it was the first to fill is only
+  tested.
 
 A county is *sound* if it's within the limits below, no two of its areas or of its districts share
 an id or a name, no name is blank, and districts cover only areas that are listed. That's a
@@ -106,14 +126,17 @@ working out the cuts and the figures above. That doesn't cover drawing, or a fil
 - All that the page draws and says. The proofs stop at the figures, and don't cover the words
   around them, which cell they go in, or the chart's own arithmetic. Page tests read these back,
   and compare them with counties that were worked by hand.
-- Which number a typed amount or cap is read as, and which names count as blank or the same. The
+- The dollars that are said to be on offer while the switch is off. They come from working out the
+  same county with it on.
+- Which number a typed amount or rate is read as, and which names count as blank or the same. The
   claims about forms and soundness use those same functions.
 - That the forms' buttons make the right edits. Undo, storage, opening and downloading files,
   refusing a misspelled field, the spreadsheet's layout, and mending the names in an old save. That
   a save outlasts a killed browser was only tried by hand.
 
-Whole schedules are also compared with a slow, plain model on generated counties, and the largest
-figures are read back from the page, since no proof covers the JavaScript that it's built into.
+The cuts and giving back are also compared with slow, plain models on generated counties, and the
+largest figures are read back from the page, since no proof covers the JavaScript that it's built
+into.
 
 ## Where the brief was silent
 
@@ -123,6 +146,11 @@ These are this page's choices, and not any state's law. Check them against yours
 - "Furthest over" is measured in mills.
 - When a cut doesn't divide evenly, the districts with the largest remainders give the spare units.
   Of those that tie, the one that's first in its priority's row gives first.
+- A protected rate of 0 is the same as none.
+- If several of a district's areas end at their caps, the one that's said to have stopped it is the
+  first to fill, and of those that filled together, the first entered.
+- A version of the page from before protected rates refuses a newer file. It does read a newer save
+  in the browser, but drops both settings if it's used to make a change.
 - Two names are the same if they differ only in case, in spaces at their ends, or in how an accent
   was typed. **Open** refuses a file with a blank or repeated name, as the forms do. It once took
   them, so a county that a browser already holds has such names numbered, as in "North 2".
@@ -131,16 +159,16 @@ These are this page's choices, and not any state's law. Check them against yours
 - If the browser's save can't be read, the page says so and shows the example. The text stays in the
   browser's storage, but the page has no way to get it back.
 - A county has at most 200 areas, 100 districts and 20 priorities. An area is worth at most
-  $1 trillion, a request is at most $50 billion, and a cap at most 1,000 mills.
+  $1 trillion, a request is at most $50 billion, and a cap or a protected rate at most 1,000 mills.
 - A chart isn't animated if its towers have over 1,000 blocks. With the most there can be, 20,000,
   a step takes a few seconds.
 
 ## The code
 
 It's all in `site/src`. The rules have no vars or views: read `county`, `law`, `cuts`, `ladder`,
-`shares`, `accounts`, `books` and `effects`, in that order, and then `edits`, `entry` and
-`county_file` for how a county changes. `workspace`, `playback` and `navigation` hold the state, and
-`app` draws the three screens.
+`shares`, `giving_back`, `accounts`, `books`, `effects`, `protection` and `rises`, in that order,
+and then `edits`, `entry` and `county_file` for how a county changes. `workspace`, `playback` and
+`navigation` hold the state, and `app` draws the three screens.
 
 The page uses Stet's look, data tables, sortable board, undo, dialogs, tabs, toasts, tooltips,
 shortcuts, multi-select, file button and icons. These parts were left:

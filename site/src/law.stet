@@ -1,5 +1,5 @@
-// The rules of SPEC.md, as the claims state them. Nothing here runs. It's kept apart from the code
-// that it judges, so that one slip can't change both.
+// The rules of README.md, as the claims state them. Nothing here runs. It's kept apart from the
+// code that it judges, so that one slip can't change both.
 import ./county { Area, County, District, Priority, max_rate }
 import ./ladder { rung }
 import ./shares { favors_largest_remainders, is_proportional }
