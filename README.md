@@ -44,11 +44,22 @@ time from priority 1 down. Each district of a priority that's short, and has no 
 asks for all that it's short. Asks that don't fit are trimmed as rates are cut, what's left is
 granted, and that repeats until none of them can ask.
 
+**Bill rounding.** If the county's second switch, **Round rates for the tax bill**, is on, each rate
+is rounded once, after the cuts and any giving back, to the nearest hundredth of a mill that it can
+have. A half goes up. A district can't have a rate that's above its requested rate, or that puts an
+area over its cap, so then it goes down instead, by at most 0.009. The room that other rates free by
+going down counts. If there's room for only some to go up, those that would otherwise end below
+their protected rates go first, and then the rest, each time from priority 1 down. Within a priority
+the one that's nearest goes first, and of those that tie, the first in the row is the first to give
+way, as in a cut. A protected rate doesn't stop a rate from going down to its nearest hundredth.
+
 **Ties.** Of areas that are equally far over, the first entered is cut first, and the step names the
 others.
 
-**The accounts.** A district's request, less its losses, plus what was given back, is exactly what
-it levies. "Lost to cuts" is what the cuts took, whether or not any of it came back.
+**The accounts.** A district's request, less its losses, plus what was given back and its bill
+rounding, is exactly what it levies. "Lost to cuts" is what the cuts took, whether or not any of it
+came back. "Bill rounding" is what rounding for the tax bill gained or lost it, and changes none of
+its other gains or losses.
 
 ### Proved
 
