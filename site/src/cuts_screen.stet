@@ -10,7 +10,7 @@ pub view CutsScreen(schedule: Schedule) {
     <section id="cuts" class="panel" aria-label="The cuts" tabindex="-1">
       <div class="controls">
         <Timeline schedule={schedule}/>
-        <Buttons has_cuts={schedule.cut_count() > 0}/>
+        <Buttons schedule={schedule}/>
       </div>
       <Chart schedule={schedule} step={playback.step}/>
     </section>
@@ -42,8 +42,9 @@ view Milestone(step: Int, children: view()) {
   </li>
 }
 
-view Buttons(has_cuts: Bool) {
+view Buttons(schedule: Schedule) {
   live play_label = if playback.is_playing { "Pause" } else { "Play" }
+  live is_giving_next = playback.step == schedule.cut_count() and not playback.is_at_end
 
   <div class="buttons">
     <button
@@ -60,13 +61,14 @@ view Buttons(has_cuts: Bool) {
       class="icon"
       aria-label={@play_label}
       data-tip={@play_label}
-      disabled={not has_cuts}
+      disabled={schedule.cut_count() == 0}
       on.click={playback.play_or_pause()}
     >
       <Icon name={if playback.is_playing { icons.pause } else { icons.play }}/>
     </button>
     <button class="primary" disabled={playback.is_at_end} on.click={playback.forward()}>
-      "Next cut" <Icon name={icons.arrow_right}/>
+      if @is_giving_next { "Give back" } else { "Next cut" }
+      <Icon name={icons.arrow_right}/>
     </button>
   </div>
 }

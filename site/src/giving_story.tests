@@ -12,7 +12,7 @@ test "giving back is one more step, which charts each rise and follows it into t
   tab.click("4. Orchards")
   expect tab.texts(css(".note")) == ["Every area is at or below its cap. Giving back is next."]
   expect tab.count(css(".added, .is-raised, .given")) == 0
-  tab.click("Next cut")
+  tab.click("Give back")
   expect tab.texts(css(".rises small, .rises b"))
     == ["0.000 → 0.375", "It was stopped by Cedar Flat, which is at its cap.", "+$765,000"]
   expect tab.texts(css(".ripples li > div")) == ["Millbrook", "Lakeside", "Fairview", "Cedar Flat"]
@@ -23,6 +23,15 @@ test "giving back is one more step, which charts each rise and follows it into t
   expect tab.texts(css(".caption .total"))[5] == "10.000"
   expect tab.count(css(".is-cut, .is-trimmed, .removed span")) == 0
   expect tab.is_disabled("Next cut") and tab.is_visible("See the final rates")
+}
+
+test "the button reads Give back just when that's the next step" {
+  tab = open_county(giving(examples.alder_county()))
+  tab.click("3. Old Town")
+  for label in ["Next cut", "Give back", "Next cut"] {
+    expect tab.texts(css(".buttons .primary")) == [label]
+    tab.press("right")
+  }
 }
 
 test "there's no such step if the switch is off, or nothing is given" {
