@@ -154,7 +154,7 @@ test "the largest total that an area can have is shown exactly, and so is its cu
   expect tab.is_visible("Speck sheds 4999999999999999.000 mills")
   tab.click("Final rates")
   expect tab.texts(css(".totals dd"))
-    == ["$5,000,000,000,000", "$5,000,000,000,000", "$0", "$0", "$0"]
+    == ["$5,000,000,000,000", "$0", "$5,000,000,000,000", "$0", "$0"]
 }
 
 test "whatever scrolls can be scrolled there and back by the keyboard, on every screen" {

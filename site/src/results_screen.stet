@@ -67,14 +67,14 @@ pub view ResultsScreen(schedule: Schedule) {
 view Totals(final: Books) {
   <dl class="totals">
     <div><dt>"Requested"</dt><dd>{dollars(final.requested)}</dd></div>
-    <div><dt>"Lost to cuts"</dt><dd class="danger">{dollars(final.lost_to_cuts)}</dd></div>
-    <div>
-      <dt>"Given back"</dt><dd class.success={final.given_back > 0}>{dollars(final.given_back)}</dd>
-    </div>
     <div><dt>"Lost to rounding"</dt><dd>{dollars(final.rounding)}</dd></div>
     if final.untaxed > 0 {
       <div><dt>"No territory to tax"</dt><dd>{dollars(final.untaxed)}</dd></div>
     }
+    <div><dt>"Lost to cuts"</dt><dd class="danger">{dollars(final.lost_to_cuts)}</dd></div>
+    <div>
+      <dt>"Given back"</dt><dd class.success={final.given_back > 0}>{dollars(final.given_back)}</dd>
+    </div>
     <div><dt>"Levied"</dt><dd>{dollars(final.levied)}</dd></div>
   </dl>
 }

@@ -16,7 +16,7 @@ fn open_results(county: County) -> BrowserTab {
 
 test "the final rates and sums are the ones worked by hand, whichever step was showing" {
   tab = open_results(small_county())
-  expect tab.texts(css(".totals dd")) == ["$5,800,250", "$1,116,500", "$0", "$250", "$4,683,500"]
+  expect tab.texts(css(".totals dd")) == ["$5,800,250", "$250", "$1,116,500", "$0", "$4,683,500"]
   expect column(tab, ".rates", 2) == ["6.000", "2.000", "3.000", "1.000"]
   expect column(tab, ".rates", 3) == ["6.000", "0.667", "2.500", "0.000"]
   expect column(tab, ".rates", 5) == ["$3,600,000", "$1,000,000", "$900,000", "$300,250"]
@@ -27,6 +27,14 @@ test "the final rates and sums are the ones worked by hand, whichever step was s
   expect column(tab, ".area-totals", 3) == ["8.500", "9.167", "6.667"]
   expect column(tab, ".area-totals", 4) == ["8.500", "10.000", "10.000"]
   expect column(tab, ".area-totals", 5) == ["At cap", "0.833 under", "3.333 under"]
+}
+
+test "the example's totals come in the order of the columns below them" {
+  tab = open_results(examples.alder_county())
+  expect tab.texts(css(".totals dt"))
+    == ["Requested", "Lost to rounding", "Lost to cuts", "Given back", "Levied"]
+  expect tab.texts(css(".totals dt")) == tab.texts(css(".rates th"))[4..]
+  expect tab.texts(css(".totals dd")).last() == "$38,184,870"
 }
 
 test "the district that lost most is explained first" {
@@ -76,9 +84,10 @@ test "a district with no territory is told so" {
   tab = open_results(county)
   tab.click("Parks")
   expect tab.is_visible("It covers no area, so it has nothing to tax.")
-  expect tab.texts(css(".totals dd"))[3..5] == ["$250", "$1,000,000"]
+  expect tab.texts(css(".totals dd"))[1..3] == ["$250", "$1,000,000"]
   expect tab.texts(css(".rates th"))[6] == "No territory to tax"
   expect column(tab, ".rates", 7) == ["$0", "$1,000,000", "$0", "$0"]
+  expect tab.texts(css(".totals dt")) == tab.texts(css(".rates th"))[4..]
 }
 
 test "a lower priority that an earlier cut emptied still counts as exhausted" {
@@ -173,7 +182,7 @@ test "with the switch on, the rows and totals have what was given back, and add 
     "$765,000",
   ]
   expect tab.texts(css(".totals dd"))
-    == ["$47,300,000", "$9,108,640", "$765,000", "$6,490", "$38,949,870"]
+    == ["$47,300,000", "$6,490", "$9,108,640", "$765,000", "$38,949,870"]
   expect tab.texts(css(".area-totals th"))[2] == "Mills after giving back"
   expect column(tab, ".area-totals", 3)[2..6] == ["8.836", "8.623", "9.470", "10.000"]
   expect tab.count(css(".unclaimed")) == 0
