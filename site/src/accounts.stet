@@ -8,7 +8,8 @@ import ./law { over_cap }
 pub data Loss { key cut: Int, area: Area, before: Int, after: Int, dollars: Int, elsewhere: Int }
 
 // `rounding` is what was lost when the request was rounded down to a whole rate. `untaxed` is the
-// request of a district that covers no area.
+// request of a district that covers no area. `bill_rounding` is what it gained, or lost if that's
+// negative, when `unrounded_rate` was rounded for the tax bill.
 pub data Account {
   district: District,
   tax_base: Int,
@@ -21,6 +22,8 @@ pub data Account {
   losses: List<Loss>,
   rate_after_cuts: Int,
   given_back: Int,
+  unrounded_rate: Int,
+  bill_rounding: Int,
 }
 
 // The loss is what its cut took from this district, and names the area that the cut was made for.
@@ -44,13 +47,21 @@ pub spec fn cuts_that_lowered(schedule: Schedule, at: Size, cuts_made: Int) -> [
   if has_fallen { earlier + [cuts_made] } else { earlier }
 }
 
-// The account of the district at this position, once this many steps have been taken.
+// The account of the district at this position, once this many steps have been taken. Any rounding
+// for the tax bill follows the last of them.
 pub fn account(schedule: Schedule, at: Size, steps: Size) -> Account {
   require at < schedule.county.districts.size and steps <= schedule.step_count()
   spec cuts_so_far = min(steps, schedule.cut_count())
   claim never panics
   claim result.requested_rate == schedule.stages[0][at]
   claim result.rate_after_cuts == schedule.stages[cuts_so_far][at]
+  claim result.unrounded_rate
+    == if steps == schedule.step_count() {
+      schedule.unrounded_rates[at]
+    } else {
+      schedule.stages[steps][at]
+    }
+
   claim result.rate
     == if steps == schedule.step_count() {
       schedule.final_rates[at]
@@ -62,10 +73,12 @@ pub fn account(schedule: Schedule, at: Size, steps: Size) -> Account {
 
   // Every dollar is explained, and nobody levies more than they asked for.
   claim identical(result.district, schedule.county.districts[at])
-  claim result.district.request + result.given_back
+  claim result.district.request + result.given_back + result.bill_rounding
     == result.levied + result.rounding + result.untaxed + result.losses.sum(loss => loss.dollars)
   claim result.lost_to_cuts == result.losses.sum(loss => loss.dollars) and result.lost_to_cuts >= 0
-  claim result.given_back == result.levied - result.rate_after_cuts * result.tax_base / 1_000_000
+  spec unrounded_levy = result.unrounded_rate * result.tax_base / 1_000_000
+  claim result.given_back == unrounded_levy - result.rate_after_cuts * result.tax_base / 1_000_000
+  claim result.bill_rounding == result.levied - unrounded_levy
   claim 0 <= result.given_back <= result.lost_to_cuts <= result.district.request
   claim 0 <= result.levied <= result.district.request
   claim result.rounding >= 0 and every loss in result.losses { loss.dollars >= 0 }
@@ -114,20 +127,24 @@ pub fn account(schedule: Schedule, at: Size, steps: Size) -> Account {
   }
 
   lost_to_cuts = district.request - untaxed - rounding - levied
-  rate = schedule.rates_after(steps)[at]
-  given_back = revenue(rate, tax_base) - levied
+  unrounded_rate = schedule.rates_after(steps)[at]
+  given_back = revenue(unrounded_rate, tax_base) - levied
+  rate = if steps == schedule.step_count() { schedule.final_rates[at] } else { unrounded_rate }
+  bill_rounding = revenue(rate, tax_base) - revenue(unrounded_rate, tax_base)
   Account {
     district,
     tax_base,
     requested_rate,
     rate,
-    levied: levied + given_back,
+    levied: levied + given_back + bill_rounding,
     rounding,
     untaxed,
     lost_to_cuts,
     losses,
     rate_after_cuts: schedule.stages[cuts_made][at],
     given_back,
+    unrounded_rate,
+    bill_rounding,
   }
 }
 
@@ -208,10 +225,11 @@ pub fn cause_of(schedule: Schedule, at: Size, cut: Size) -> Cause {
 
 // A later cut can open up room in an area that was cut earlier. This is how much of its rate the
 // district could then have back, if no other district took any. Giving back leaves it none.
+// It's measured before any rounding for the tax bill, since that's when room goes back.
 pub fn room_to_restore(schedule: Schedule, at: Size) -> Int {
   require at < schedule.county.districts.size
-  spec final = schedule.final_rates
-  spec restored = final.with_item_at(at, final[at] + result)
+  spec unrounded = schedule.unrounded_rates
+  spec restored = unrounded.with_item_at(at, unrounded[at] + result)
   claim never panics
 
   // Taking it would put no area over its cap, and wouldn't give the district more than it asked
@@ -226,7 +244,7 @@ pub fn room_to_restore(schedule: Schedule, at: Size) -> Int {
   }
 
   county = schedule.county
-  rates = schedule.final_rates
+  rates = schedule.unrounded_rates
   var room = schedule.stages[0][at] - rates[at]
   for n, area in county.areas {
     invariant 0 <= room <= schedule.stages[0][at] - rates[at]

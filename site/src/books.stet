@@ -13,6 +13,7 @@ pub data Books {
   untaxed: Int,
   lost_to_cuts: Int,
   given_back: Int,
+  bill_rounding: Int,
 }
 
 pub fn of(schedule: Schedule) -> Books {
@@ -28,9 +29,10 @@ pub fn of(schedule: Schedule) -> Books {
   claim result.untaxed == result.accounts.sum(it => it.untaxed)
   claim result.lost_to_cuts == result.accounts.sum(it => it.lost_to_cuts)
   claim result.given_back == result.accounts.sum(it => it.given_back)
+  claim result.bill_rounding == result.accounts.sum(it => it.bill_rounding)
 
   // No dollar that was requested goes missing from the totals, or is counted twice.
-  claim result.requested + result.given_back
+  claim result.requested + result.given_back + result.bill_rounding
     == result.levied + result.rounding + result.untaxed + result.lost_to_cuts
 
   all = accounts.all(schedule, schedule.step_count())
@@ -42,10 +44,11 @@ pub fn of(schedule: Schedule) -> Books {
     untaxed: all.sum(it => it.untaxed),
     lost_to_cuts: all.sum(it => it.lost_to_cuts),
     given_back: all.sum(it => it.given_back),
+    bill_rounding: all.sum(it => it.bill_rounding),
   }
 }
 
-// The dollars that turning the county's switch on would add.
+// The dollars that giving back would add, before any rounding for the tax bill.
 pub fn unclaimed(schedule: Schedule) -> Int {
   claim never panics
 

@@ -1,5 +1,6 @@
+import ./county { County }
 import ./examples
-import ./fixtures { small_county }
+import ./fixtures { Sketch, billed, school_and_parks, small_county }
 
 test "the totals are the ones worked by hand" {
   final = of(cuts.schedule(small_county()))
@@ -14,4 +15,27 @@ test "the example gives back $765,000 if its switch is on, and otherwise leaves 
   expect (of(off).given_back, unclaimed(off), of(off).levied) == (0, 765_000, 38_184_870)
   expect (of(on).given_back, unclaimed(on), of(on).levied) == (765_000, 0, 38_949_870)
   expect of(on).lost_to_cuts == of(off).lost_to_cuts
+}
+
+test "bill rounding is what the rounded rate gains or loses" {
+  (cap, unrounded, rate, gain) =
+    each((6_667, 1_667, 1_670, 3_000), (6_665, 1_665, 1_670, 5_000), (6_664, 1_664, 1_660, -4_000))
+  final = of(cuts.schedule(billed(school_and_parks(cap))))
+  expect final.accounts.map(it => (it.unrounded_rate, it.rate, it.bill_rounding))
+    == [(4_500, 4_500, 0), (unrounded, rate, gain)]
+  expect final.bill_rounding == gain
+}
+
+test "rounding changes no step and no other gain or loss" (sketch: Sketch, gives_back: Bool) {
+  off = cuts.schedule(County { ..sketch.county(), gives_back })
+  on = cuts.schedule(billed(off.county))
+  expect (on.stages, on.cut_areas, on.unrounded_rates, on.stops)
+    == (off.stages, off.cut_areas, off.final_rates, off.stops)
+  expect on.step_count() == off.step_count() and unclaimed(on) == unclaimed(off)
+  for at, account in of(on).accounts {
+    was = of(off).accounts[at]
+    expect account.rate % 10 == 0 and (account.rate - was.rate).abs() < 10
+    expect account.levied - account.bill_rounding == was.levied
+    expect Account { ..account, rate: was.rate, levied: was.levied, bill_rounding: 0 } == was
+  }
 }

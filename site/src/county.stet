@@ -57,6 +57,7 @@ pub data County {
   areas: List<Area>,
   districts: List<District>,
   gives_back: Bool = false,
+  rounds_rates: Bool = false,
 }
   where areas.size <= max_areas and districts.size <= max_districts,
     all_differ(areas.map(area => area.id)),

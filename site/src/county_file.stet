@@ -10,6 +10,7 @@ pub data CountyFile {
   areas: List<Area>,
   districts: List<District>,
   gives_back: Bool = false,
+  rounds_rates: Bool = false,
 } where areas.size <= max_areas and districts.size <= max_districts
 
 pub CountyFile is Json
@@ -17,8 +18,8 @@ pub CountyFile is Json
 pub data Flaw { reason: Text }
 
 pub fn of(take county: County) -> CountyFile {
-  County { name, cap, areas, districts, gives_back } = take county
-  CountyFile { name, cap, areas, districts, gives_back }
+  County { name, cap, areas, districts, gives_back, rounds_rates } = take county
+  CountyFile { name, cap, areas, districts, gives_back, rounds_rates }
 }
 
 pub fn write_county(county: County) -> Text { json.encode(of(county)) }
@@ -59,7 +60,14 @@ pub fn CountyFile.to_county(self) -> County {
     fail Flaw { reason: "{district.name} covers an area that isn't listed" }
   }
 
-  County { name: @name, cap: @cap, areas: @areas, districts: @districts, gives_back: @gives_back }
+  County {
+    name: @name,
+    cap: @cap,
+    areas: @areas,
+    districts: @districts,
+    gives_back: @gives_back,
+    rounds_rates: @rounds_rates,
+  }
 }
 
 // The browser's save. It's none unless it gives a sound county.

@@ -60,3 +60,12 @@ test "a file with a protected rate that the form would refuse is refused too" {
   text = write_county(fixtures.protected_example())
   expect read_county(text.replace(":500}", each(":-1}", ":1000001}", ":0.5}"))) fails Flaw { .. }
 }
+
+test "a file keeps the switch that rounds rates, and one from before it has it off" {
+  county = fixtures.billed(fixtures.giving(small_county()))
+  expect read_county(write_county(county)) == county
+  older = write_county(county).replace(`,"rounds_rates":true`, "")
+  expect not older.contains("rounds")
+  expect read_county(older) == fixtures.giving(small_county())
+  expect read_save(older) == of(fixtures.giving(small_county()))
+}

@@ -1,19 +1,22 @@
 // The cuts that bring every area within its cap, in the order that they're made.
 import ./county { Area, County, Priority, max_rate }
-import ./giving_back
+import ./giving_back { Given }
 import ./ladder
 import ./law { are_rates, charged, is_furthest_over, is_lawful_cut, over_cap }
+import ./rounding
 import ./shares
 
 // `stages` has the requested rates, and then the rates after each cut. `cut_areas` has the position
-// of the area that each cut was made for. `final_rates` are what's levied, after any giving back,
-// and `stops` has the position of the area at which giving back stopped for each district.
+// of the area that each cut was made for. `unrounded_rates` are those after any giving back, and
+// `stops` has the position of the area at which giving back stopped for each district.
+// `final_rates` are what's levied, after any rounding for the tax bill.
 pub type Schedule {
   pub readonly county: County,
   pub readonly stages: List<List<Int>>,
   pub readonly cut_areas: List<Size>,
-  pub readonly final_rates: List<Int>,
+  pub readonly unrounded_rates: List<Int>,
   pub readonly stops: List<Size?>,
+  pub readonly final_rates: List<Int>,
 }
   claim @stages.size == @cut_areas.size + 1
   claim @cut_areas.size <= @county.areas.size
@@ -26,24 +29,28 @@ pub type Schedule {
   // Every area ends at or below its cap, and no district ends above the rate that it asked for.
   claim every area in @county.areas { over_cap(@county, area, @stages[@cut_areas.size]) <= 0 }
   claim every i in 0..@county.districts.size { @stages[@cut_areas.size][i] <= @stages[0][i] }
+  claim law.are_within_requests(@county, @unrounded_rates)
+    and law.are_within_caps(@county, @unrounded_rates)
   claim law.are_within_requests(@county, @final_rates)
     and law.are_within_caps(@county, @final_rates)
   // Room goes back only by the county's switch.
   claim if @county.gives_back {
-    law.is_lawful_giving(@county, @stages[0], @stages[@cut_areas.size], @final_rates, @stops)
+    law.is_lawful_giving(@county, @stages[0], @stages[@cut_areas.size], @unrounded_rates, @stops)
   } else {
-    identical(@final_rates, @stages[@cut_areas.size]) and @stops.is_empty()
+    identical(@unrounded_rates, @stages[@cut_areas.size]) and @stops.is_empty()
   }
+  claim @county.rounds_rates or identical(@final_rates, @unrounded_rates)
 
 pub fn Schedule.cut_count(self) -> Size { @cut_areas.size }
 
 // The cuts are numbered from 1, and giving back is one more step if it raises any rate.
 pub fn Schedule.step_count(self) -> Size {
-  if @final_rates == @stages[@cut_count()] { @cut_count() } else { @cut_count() + 1 }
+  if @unrounded_rates == @stages[@cut_count()] { @cut_count() } else { @cut_count() + 1 }
 }
 
+// Rounding for the tax bill isn't a step, so these are never rounded.
 pub fn Schedule.rates_after(self, steps: Size) -> List<Int> {
-  if steps > @cut_count() { @final_rates } else { @stages[steps] }
+  if steps > @cut_count() { @unrounded_rates } else { @stages[steps] }
 }
 
 // Rates only fall, so an area that has been cut is never over its cap again.
@@ -73,12 +80,26 @@ pub fn schedule(county: County) -> Schedule {
     cut_areas.push(at)
   }
 
-  if not county.gives_back {
-    return Schedule { county, stages, cut_areas, final_rates: rates, stops: [] }
+  given = if county.gives_back {
+    giving_back.give_back(county, stages[0], rates)
+  } else {
+    Given { rates, stops: [] }
   }
 
-  given = giving_back.give_back(county, stages[0], rates)
-  Schedule { county, stages, cut_areas, final_rates: given.rates, stops: given.stops }
+  final_rates = if county.rounds_rates {
+    rounding.rounded(county, stages[0], given.rates)
+  } else {
+    given.rates
+  }
+
+  Schedule {
+    county,
+    stages,
+    cut_areas,
+    unrounded_rates: given.rates,
+    stops: given.stops,
+    final_rates,
+  }
 }
 
 // Of areas that are equally far over, this is the first in the county's list.

@@ -26,18 +26,27 @@ pub fn with_name_and_cap(county: County, name: Str, cap: Cap) -> County {
   claim never panics
   claim result.name == name and result.cap == cap
   claim (result.areas, result.districts) == (county.areas, county.districts)
-  claim result.gives_back == county.gives_back
+  claim (result.gives_back, result.rounds_rates) == (county.gives_back, county.rounds_rates)
 
   County { ..county, name, cap }
 }
 
 pub fn with_giving_back(county: County, gives_back: Bool) -> County {
   claim never panics
-  claim result.gives_back == gives_back
+  claim (result.gives_back, result.rounds_rates) == (gives_back, county.rounds_rates)
   claim (result.name, result.cap) == (county.name, county.cap)
   claim (result.areas, result.districts) == (county.areas, county.districts)
 
   County { ..county, gives_back }
+}
+
+pub fn with_rounding(county: County, rounds_rates: Bool) -> County {
+  claim never panics
+  claim (result.gives_back, result.rounds_rates) == (county.gives_back, rounds_rates)
+  claim (result.name, result.cap) == (county.name, county.cap)
+  claim (result.areas, result.districts) == (county.areas, county.districts)
+
+  County { ..county, rounds_rates }
 }
 
 // Replaces the area that has this one's id, or else adds it.
@@ -48,7 +57,7 @@ pub fn with_area(county: County, area: Area) -> County {
   claim result.areas.has(area)
   claim result.areas.filter(it => it.id != area.id) == county.areas.filter(it => it.id != area.id)
   claim (result.name, result.cap, result.districts) == (county.name, county.cap, county.districts)
-  claim result.gives_back == county.gives_back
+  claim (result.gives_back, result.rounds_rates) == (county.gives_back, county.rounds_rates)
 
   // Their order settles ties, so none moves, and a new one comes last.
   claim every at, was in county.areas { result.areas.get(at)?.id == was.id }
@@ -73,7 +82,7 @@ pub fn without_area(county: County, id: Int) -> County {
   claim never panics
   claim result.areas == county.areas.filter(area => area.id != id)
   claim (result.name, result.cap) == (county.name, county.cap)
-  claim result.gives_back == county.gives_back
+  claim (result.gives_back, result.rounds_rates) == (county.gives_back, county.rounds_rates)
   claim result.districts.size == county.districts.size
   claim every i, was in county.districts {
     now = result.districts[i]
@@ -103,7 +112,7 @@ pub fn with_district(county: County, district: District) -> County {
   claim result.districts.filter(it => it.id != district.id)
     == county.districts.filter(it => it.id != district.id)
   claim (result.name, result.cap, result.areas) == (county.name, county.cap, county.areas)
-  claim result.gives_back == county.gives_back
+  claim (result.gives_back, result.rounds_rates) == (county.gives_back, county.rounds_rates)
   claim every at, was in county.districts { result.districts.get(at)?.id == was.id }
 
   prove every it in county.districts {
@@ -125,7 +134,7 @@ pub fn without_district(county: County, id: Int) -> County {
   claim never panics
   claim result.districts == county.districts.filter(district => district.id != id)
   claim (result.name, result.cap, result.areas) == (county.name, county.cap, county.areas)
-  claim result.gives_back == county.gives_back
+  claim (result.gives_back, result.rounds_rates) == (county.gives_back, county.rounds_rates)
 
   County { ..county, districts: county.districts.filter(district => district.id != id) }
 }
@@ -154,7 +163,7 @@ pub fn with_move(county: County, move: Move<Int>, priority: Priority) -> County 
   }
 
   claim (result.name, result.cap, result.areas) == (county.name, county.cap, county.areas)
-  claim result.gives_back == county.gives_back
+  claim (result.gives_back, result.rounds_rates) == (county.gives_back, county.rounds_rates)
 
   var districts =
     county.districts.map(it => if it.id == move.id { District { ..it, priority } } else { it })

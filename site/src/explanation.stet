@@ -37,7 +37,7 @@ pub view Explanation(schedule: Schedule, at: Size) {
     <Ledger schedule={schedule} at={at} account={@account}/>
     if @account.losses.is_empty() {
       <div class="note is-good">"No cut took anything from this district."</div>
-    } else if schedule.county.gives_back and @account.rate == @account.rate_after_cuts {
+    } else if schedule.county.gives_back and @account.unrounded_rate == @account.rate_after_cuts {
       <div class="note">
         <strong>"Nothing could be given back. "</strong>{what_stopped(schedule, at)}
       </div>
@@ -99,14 +99,14 @@ view Ledger(schedule: Schedule, at: Size, account: Account) {
         </li>
       }
     }
-    if account.rate > account.rate_after_cuts {
+    if account.unrounded_rate > account.rate_after_cuts {
       <li>
         <div>
           <button class="link" on.click={navigation.show_step(schedule.step_count())}>
             "Given back"
           </button>
           <small>
-            "The rate rose from {mills(account.rate_after_cuts)} to {mills(account.rate)}."
+            "The rate rose from {mills(account.rate_after_cuts)} to {mills(account.unrounded_rate)}."
           </small>
           <small>{what_stopped(schedule, at)}</small>
         </div>

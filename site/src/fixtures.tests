@@ -146,6 +146,31 @@ pub fn three_areas() -> County {
   )
 }
 
+// One area with room to spare, and three rates that have nothing to do but round.
+pub fn uncut_county() -> County {
+  round_county(
+    [("Town", 10_000)],
+    [
+      district(1, "School", :school, 4_123_000, 1, [1]),
+      district(2, "Fire", :fire, 2_000_400, 1, [1]),
+      district(3, "Cemetery", :other, 4_000, 1, [1]),
+    ],
+  )
+}
+
+// East's cut leaves Parks 5.000 less than East's cap. West's then lowers School to 4.500.
+pub fn school_and_parks(east_cap: Cap) -> County {
+  round_county(
+    [("East", east_cap), ("West", 4_500)],
+    [
+      district(1, "School", :school, 10_000_000, 1, [1, 2]),
+      district(2, "Parks", :park, 3_000_000, 2, [1]),
+    ],
+  )
+}
+
+pub fn billed(county: County) -> County { County { ..county, rounds_rates: true } }
+
 pub fn giving(county: County) -> County { County { ..county, gives_back: true } }
 
 // A generated county, with numbers so small that overlaps, ties and exhausted districts are common.

@@ -18,7 +18,7 @@ pub view GivingBack(schedule: Schedule) {
       <li>
         <div>
           <Swatch county={schedule.county} district={account.district}/>{account.district.name}
-          <small>"{mills(account.rate_after_cuts)} → {mills(account.rate)}"</small>
+          <small>"{mills(account.rate_after_cuts)} → {mills(account.unrounded_rate)}"</small>
           if is_in_first_pass(schedule, at) {
             <small>"It was below its protected rate, so it rose in the first pass."</small>
           }
