@@ -1,4 +1,4 @@
-// The county's cap, what it costs the districts, and whether unused room goes back to them.
+// The county's cap, what it costs the districts, and the switches for what follows the cuts.
 import icons { Icon }
 import ./books
 import ./county { Cap, County }
@@ -42,6 +42,15 @@ pub view CapPanel(schedule: Schedule) {
         on.change={workspace.save(edits.with_giving_back(@county, checked))}
       />
       "Give back unused room"
+    </label>
+    <label>
+      <input
+        type="checkbox"
+        role="switch"
+        checked={@county.rounds_rates}
+        on.change={workspace.save(edits.with_rounding(@county, checked))}
+      />
+      "Round rates for the tax bill"
     </label>
   </section>
   if @is_editing {

@@ -44,3 +44,21 @@ test "the switch starts off, gives back when it's on, and is undone and saved li
   tab.click("Districts and rules")
   expect tab.is_checked("Give back unused room")
 }
+
+test "the switch that rounds rates starts off, and is undone and saved like the other" {
+  set_time_limit(120s)
+  tab = open_editor(fixtures.school_and_parks(6_667))
+  expect not tab.is_checked("Round rates for the tax bill")
+  tab.click("Round rates for the tax bill")
+  expect column(tab, ".districts", 4) == ["4.500", "1.670"]
+  expect not tab.is_checked("Give back unused room")
+  tab.click("Undo")
+  expect not tab.is_checked("Round rates for the tax bill")
+  expect column(tab, ".districts", 4) == ["4.500", "1.667"]
+  tab.click("Redo")
+  expect column(tab, ".districts", 4) == ["4.500", "1.670"]
+  tab.reload()
+  tab.click("Districts and rules")
+  expect tab.is_checked("Round rates for the tax bill")
+  expect column(tab, ".districts", 4) == ["4.500", "1.670"]
+}

@@ -106,3 +106,11 @@ test "a saved copy opens with its protected rates and its switch" {
   other.click("Districts and rules")
   expect other.is_checked("Give back unused room")
 }
+
+test "a saved copy opens in another browser with its rates still rounded" {
+  tab = open_county(fixtures.billed(fixtures.school_and_parks(6_667)))
+  tab.click("Save a copy")
+  other = open_tab("/", browser: "laptop")
+  open_file(other, tab.downloads()[0].body)
+  expect final_rates(other) == ["4.500", "1.670"]
+}

@@ -8,7 +8,7 @@ import ./chart { Standing }
 import ./colors { Swatch }
 import ./cuts { Schedule }
 import ./explanation { Explanation }
-import ./figures { dollars, mills }
+import ./figures { dollars, mills, signed_dollars }
 import ./filing
 import ./navigation
 import ./protected_cells { BelowMark, ProtectedRate }
@@ -24,6 +24,7 @@ data RateRow {
   untaxed: Int,
   lost: Int,
   given_back: Int,
+  bill_rounding: Int,
   levied: Int,
 }
 
@@ -39,7 +40,7 @@ pub view ResultsScreen(schedule: Schedule) {
   live explained = @final.accounts.find_where(it => navigation.explained_id == it.district.id)
     else @final.accounts.find_where(it => @hardest_hit == it.district.id)
 
-  <div class="beside needs-room">
+  <div class="beside needs-room" class.needs-more-room={schedule.county.rounds_rates}>
     <section class="panel">
       <header>
         <h2>"What each district levies"</h2>
@@ -47,7 +48,7 @@ pub view ResultsScreen(schedule: Schedule) {
           <Icon name={icons.download}/>"Download as CSV"
         </button>
       </header>
-      <Totals final={@final}/>
+      <Totals final={@final} is_rounded={schedule.county.rounds_rates}/>
       if @unclaimed > 0 {
         <div class="note unclaimed">
           <strong>"{dollars(@unclaimed)} could be given back. "</strong>
@@ -64,7 +65,7 @@ pub view ResultsScreen(schedule: Schedule) {
   </div>
 }
 
-view Totals(final: Books) {
+view Totals(final: Books, is_rounded: Bool) {
   <dl class="totals">
     <div><dt>"Requested"</dt><dd>{dollars(final.requested)}</dd></div>
     <div><dt>"Lost to rounding"</dt><dd>{dollars(final.rounding)}</dd></div>
@@ -75,6 +76,9 @@ view Totals(final: Books) {
     <div>
       <dt>"Given back"</dt><dd class.success={final.given_back > 0}>{dollars(final.given_back)}</dd>
     </div>
+    if is_rounded {
+      <div><dt>"Bill rounding"</dt><dd>{signed_dollars(final.bill_rounding)}</dd></div>
+    }
     <div><dt>"Levied"</dt><dd>{dollars(final.levied)}</dd></div>
   </dl>
 }
@@ -91,11 +95,12 @@ fn rate_row(at: Int, account: Account) -> RateRow {
     untaxed: account.untaxed,
     lost: account.lost_to_cuts,
     given_back: account.given_back,
+    bill_rounding: account.bill_rounding,
     levied: account.levied,
   }
 }
 
-// Every loss has a column, so that a row adds up as it's shown.
+// Every gain and loss has a column, so that a row adds up as it's shown.
 view RateTable(schedule: Schedule, final: Books, explained: Size?) {
   live rows = List.filled_by(final.accounts.size, at => rate_row(at, final.accounts[at]))
   live columns = [
@@ -108,8 +113,14 @@ view RateTable(schedule: Schedule, final: Books, explained: Size?) {
     data_table.column("untaxed", "No territory to tax"),
     data_table.column("lost", "Lost to cuts"),
     data_table.column("given_back", "Given back"),
+    data_table.column("bill_rounding", "Bill rounding"),
     data_table.column("levied", "Levied"),
-  ].filter(column => column.field != "untaxed" or final.untaxed > 0)
+  ].filter(column => match column.field {
+    "untaxed" => final.untaxed > 0
+    "bill_rounding" => schedule.county.rounds_rates
+    else => true
+  })
+
   live table = data_table.table(@rows, row => "{row.at}", @columns, is_paged: false)
 
   <data_table.Table table={@table} label="Rates by district" class="rates">
@@ -138,6 +149,9 @@ view RateTable(schedule: Schedule, final: Books, explained: Size?) {
         "given_back" => <span class={if row.given_back > 0 { "success" } else { "muted" }}>
           {dollars(row.given_back)}
         </span>
+        "bill_rounding" => <span class.muted={row.bill_rounding == 0}>
+          {signed_dollars(row.bill_rounding)}
+        </span>
         else => "{dollars(row.levied)}"
       }
     }
@@ -157,12 +171,16 @@ fn total_rows(schedule: Schedule) -> List<TotalRow> {
   })
 }
 
+fn last_stage(schedule: Schedule) -> Text {
+  if schedule.county.rounds_rates { return "rounding" }
+  if schedule.step_count() > schedule.cut_count() { "giving back" } else { "cuts" }
+}
+
 view TotalTable(schedule: Schedule) {
-  live last_step = if schedule.step_count() > schedule.cut_count() { "giving back" } else { "cuts" }
   live columns = [
     data_table.column("name", "Area", cell_class: "wrap"),
     data_table.column("asked", "Mills before cuts"),
-    data_table.column("total", "Mills after {@last_step}"),
+    data_table.column("total", "Mills after {last_stage(schedule)}"),
     data_table.column("cap", "Cap"),
     data_table.column("excess", "Standing"),
   ]

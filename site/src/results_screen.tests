@@ -3,7 +3,8 @@ import ./browsing { column, open_county }
 import ./county { County }
 import ./examples
 import ./fixtures {
-  east_and_west, giving, protected_example, roomy_county, small_county, tiny_county,
+  billed, east_and_west, giving, protected_example, roomy_county, school_and_parks, small_county,
+  tiny_county, uncut_county,
 }
 
 with test_tabs
@@ -73,8 +74,10 @@ test "the chart leads to a district's explanation, and that leads back to its cu
 }
 
 test "no figure is cut off where the table is narrowest beside the explanation" {
-  tab = open_results(each(examples.alder_county(), giving(examples.alder_county())))
-  tab.resize(each(1100, 1280), 800)
+  set_time_limit(120s)
+  example = examples.alder_county()
+  tab = open_results(each(example, giving(example), billed(giving(example))))
+  tab.resize(each(1100, 1280, 1344), 800)
   expect not tab.overflows_horizontally(css(".rates"))
 }
 
@@ -210,4 +213,39 @@ test "a district that's given nothing back is told which area stopped it" {
   tab.click("Hill Hospital")
   expect tab.texts(css("#explanation .note"))
     == ["Nothing could be given back. It was stopped by Orchards, which is at its cap."]
+}
+
+test "rates that round down have their bill rounding in a column and a total" {
+  tab = open_results(billed(uncut_county()))
+  expect column(tab, ".rates", 3) == ["4.120", "2.000", "0.000"]
+  expect column(tab, ".rates", 6) == ["$0", "$400", "$0"]
+  expect column(tab, ".rates", 9) == ["−$3,000", "$0", "−$4,000"]
+  expect tab.texts(css(".totals dt"))
+    == ["Requested", "Lost to rounding", "Lost to cuts", "Given back", "Bill rounding", "Levied"]
+  expect tab.texts(css(".totals dt")) == tab.texts(css(".rates th"))[4..]
+  expect tab.texts(css(".totals dd")) == ["$6,127,400", "$400", "$0", "$0", "−$7,000", "$6,120,000"]
+  expect tab.texts(css(".area-totals th"))[2] == "Mills after rounding"
+  expect column(tab, ".area-totals", 3) == ["6.120"]
+}
+
+test "a rate is rounded after the cuts and any giving back, and its row adds up as shown" {
+  set_time_limit(120s)
+  (cap, gives_back, rate, lost, given, rounding, levied, east) = each(
+    (6_667, false, "1.670", "$1,333,000", "$0", "+$3,000", "$1,670,000", "6.170"),
+    (6_665, false, "1.670", "$1,335,000", "$0", "+$5,000", "$1,670,000", "6.170"),
+    (6_664, false, "1.660", "$1,336,000", "$0", "−$4,000", "$1,660,000", "6.160"),
+    (6_662, true, "2.160", "$1,338,000", "$500,000", "−$2,000", "$2,160,000", "6.660"),
+  )
+  tab = open_results(billed(County { ..school_and_parks(cap), gives_back }))
+  expect column(tab, ".rates", 3) == ["4.500", rate]
+  expect tab.texts(css(".rates tbody tr > *"))[14..]
+    == ["$3,000,000", "$0", lost, given, rounding, levied]
+  expect column(tab, ".area-totals", 3) == [east, "4.500"]
+}
+
+test "a rate that's given back to its area's cap isn't rounded past it" {
+  tab = open_results(billed(giving(school_and_parks(6_667))))
+  expect column(tab, ".rates", 3) == ["4.500", "2.160"]
+  expect column(tab, ".rates", 9) == ["$0", "−$7,000"]
+  expect column(tab, ".area-totals", 5) == ["0.007 under", "At cap"]
 }

@@ -18,9 +18,12 @@ pub fn to_csv(schedule: Schedule) -> Text {
   }
 
   for heading in ["Given back", "Protected mills"] { writer.write_cell(heading) }
+  if schedule.county.rounds_rates { writer.write_cell("Bill rounding") }
   writer.end_row()
   for account in books.of(schedule).accounts {
-    writer.write_row(cells_of(account, books.lost_by_cut(account, schedule.cut_count())))
+    var cells = cells_of(account, books.lost_by_cut(account, schedule.cut_count()))
+    if schedule.county.rounds_rates { cells.push("{account.bill_rounding}") }
+    writer.write_row(cells)
   }
 
   // Excel needs this mark to read the file as UTF-8.

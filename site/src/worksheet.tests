@@ -1,7 +1,8 @@
 import test_tabs
 import ./browsing { open_county }
 import ./county { County }
-import ./fixtures { Sketch, small_county }
+import ./examples
+import ./fixtures { Sketch, billed, small_county }
 
 test "the worksheet has each district's rates, and what each cut cost it" with test_tabs {
   tab = open_county(small_county())
@@ -72,4 +73,28 @@ test "the worksheet has the rates after giving back, and what was given" {
   rows = rows_for(fixtures.giving(fixtures.east_and_west()))
   expect rows[2].join(",")
     == "Fire,2,1000000000,3.000,1.700,3000000,1700000,0,0,1500000,0,200000,1.500"
+}
+
+test "bill rounding is the last column while rates are rounded, and a gain has no plus sign" {
+  rows = rows_for(billed(fixtures.uncut_county()))
+  expect rows[0].last() == "Bill rounding"
+  expect rows[1..].map(row => row.join(",")) == [
+    "School,1,1000000000,4.123,4.120,4123000,4120000,0,0,0,0.000,-3000",
+    "Fire,1,1000000000,2.000,2.000,2000400,2000000,400,0,0,0.000,0",
+    "Cemetery,1,1000000000,0.004,0.000,4000,0,0,0,0,0.000,-4000",
+  ]
+  expect rows_for(billed(fixtures.school_and_parks(6_667)))[2].join(",")
+    == "Parks,2,1000000000,3.000,1.670,3000000,1670000,0,0,1333000,0,0,0.000,3000"
+  expect not rows_for(examples.alder_county())[0].has("Bill rounding")
+}
+
+test "every row still adds up when rates are rounded" (sketch: Sketch, gives_back: Bool) {
+  rows = rows_for(billed(County { ..sketch.county(), gives_back }))
+  for row in rows[1..] {
+    expect row.size == rows[0].size
+    sums = (row[5..row.size - 2] + row[row.size - 1..]).map(
+      cell => cell.to_int() else panic("it's whole dollars")
+    )
+    expect sums[0] + sums[sums.size - 2..].sum() == sums[1..sums.size - 2].sum()
+  }
 }
