@@ -2,15 +2,17 @@
 import ./accounts { Account, Loss }
 import ./colors { color_class }
 import ./cuts { Schedule }
-import ./figures { dollars, mills, percent_of }
+import ./figures { dollars, mills, percent_of, signed_dollars }
 import ./giving_story { what_stopped }
 import ./navigation
 import ./protection
+import ./rounding { hundredth }
 
 pub view Explanation(schedule: Schedule, at: Size) {
   live account = accounts.account(schedule, at, schedule.step_count())
   live district = @account.district
   live room = accounts.room_to_restore(schedule, at)
+  live regained = max(@account.given_back + @account.bill_rounding, 0)
 
   <aside
     id="explanation"
@@ -20,17 +22,17 @@ pub view Explanation(schedule: Schedule, at: Size) {
   >
     <hgroup><p class="eyebrow">"Where the request went"</p><h2>{@district.name}</h2></hgroup>
     <div class="bar" aria-hidden="true">
-      kept = percent_of(@account.levied - @account.given_back, @district.request)
+      kept = percent_of(@account.levied - @regained, @district.request)
       <div class="kept" style.width="{kept}%"></div>
       for loss in @account.losses {
         <div class="lost" style.width="{percent_of(loss.dollars, @district.request)}%"></div>
       }
-      // What was given back covers that much of the losses.
-      if @account.given_back > 0 {
+      // What it regained after the cuts covers that much of the losses.
+      if @regained > 0 {
         <div
           class="regained"
           style.left="{kept}%"
-          style.width="{percent_of(@account.given_back, @district.request)}%"
+          style.width="{percent_of(@regained, @district.request)}%"
         ></div>
       }
     </div>
@@ -39,12 +41,17 @@ pub view Explanation(schedule: Schedule, at: Size) {
       <div class="note is-good">"No cut took anything from this district."</div>
     } else if schedule.county.gives_back and @account.unrounded_rate == @account.rate_after_cuts {
       <div class="note">
-        <strong>"Nothing could be given back. "</strong>{what_stopped(schedule, at)}
+        <strong>"Nothing could be given back. "</strong>{what_stopped(schedule, at, is_rounded: schedule.county.rounds_rates)}
       </div>
     } else if @room > 0 {
       <div class="note">
         <strong>"Later cuts left room for {mills(@room)} mills of this rate. "</strong>
-        "That much would now fit in all of its areas, if no other district took any back. "
+        if schedule.county.rounds_rates {
+          "Before bill rounding, that much would fit "
+        } else {
+          "That much would now fit "
+        }
+        "in all of its areas, if no other district took any back. "
         "Room only goes back if “Give back unused room” is on."
       </div>
     }
@@ -108,9 +115,23 @@ view Ledger(schedule: Schedule, at: Size, account: Account) {
           <small>
             "The rate rose from {mills(account.rate_after_cuts)} to {mills(account.unrounded_rate)}."
           </small>
-          <small>{what_stopped(schedule, at)}</small>
+          <small>{what_stopped(schedule, at, is_rounded: schedule.county.rounds_rates)}</small>
         </div>
         <b class="success">"+{dollars(account.given_back)}"</b>
+      </li>
+    }
+    if account.rate != account.unrounded_rate {
+      <li class="bill-rounding">
+        <div>
+          "Bill rounding"
+          <small>
+            "The rate went from {mills(account.unrounded_rate)} to {mills(account.rate)}."
+          </small>
+          if account.unrounded_rate - account.rate >= hundredth / 2 {
+            <small>{why_not_up(schedule, at)}</small>
+          }
+        </div>
+        <b>{signed_dollars(account.bill_rounding)}</b>
       </li>
     }
     <li class="sum">
@@ -135,6 +156,16 @@ fn reason_for(schedule: Schedule, at: Size, loss: Loss) -> Text {
   }
 
   "{loss.area.name} was {mills(cause.excess)} over its cap, and {why}."
+}
+
+fn why_not_up(schedule: Schedule, at: Size) -> Text {
+  up = mills(schedule.final_rates[at] + hundredth)
+  obstacle = rounding.obstacle(schedule.county, schedule.stages[0], schedule.final_rates, at)
+    else panic("a half only goes down for an obstacle")
+  match obstacle {
+    :request => "It couldn't go up to {up}, which is above its requested rate."
+    :cap(area) => "It couldn't go up to {up}, which would put {area.name} over its cap."
+  }
 }
 
 fn reach_of(loss: Loss) -> Text {

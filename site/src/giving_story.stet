@@ -47,8 +47,11 @@ fn first_turn(schedule: Schedule, at: Size) -> (Int, Int) {
   (if is_in_first_pass(schedule, at) { 1 } else { 2 }, schedule.county.districts[at].priority)
 }
 
-pub fn what_stopped(schedule: Schedule, at: Size) -> Text {
+// Beside rounded rates, the area may no longer be at its cap.
+pub fn what_stopped(schedule: Schedule, at: Size, is_rounded: Bool = false) -> Text {
   match rises.stopped_by(schedule, at) {
+    some(area) if is_rounded =>
+      "It was stopped by {area.name}, which was at its cap before bill rounding."
     some(area) => "It was stopped by {area.name}, which is at its cap."
     none => "It stopped at its requested rate."
   }

@@ -249,3 +249,68 @@ test "a rate that's given back to its area's cap isn't rounded past it" {
   expect column(tab, ".rates", 9) == ["$0", "−$7,000"]
   expect column(tab, ".area-totals", 5) == ["0.007 under", "At cap"]
 }
+
+test "an explanation has a line for bill rounding just if the rate changed" {
+  tab = open_results(billed(uncut_county()))
+  tab.click("School")
+  expect tab.texts(css("#explanation b")) == ["$4,123,000", "−$3,000", "$4,120,000"]
+  expect tab.texts(css("#explanation small"))
+    == ["The rate went from 4.123 to 4.120.", "4.120 mills on $1,000,000,000"]
+  tab.click("Fire")
+  expect tab.texts(css("#explanation b")) == ["$2,000,400", "−$400", "$2,000,000"]
+  expect tab.count(css(".bill-rounding")) == 0
+}
+
+test "a rate that's rounded up isn't said to be given back, and the cuts' room is as they left it" {
+  tab = open_results(billed(school_and_parks(6_667)))
+  tab.click("Parks")
+  expect tab.texts(css("#explanation b")) == ["$3,000,000", "−$1,333,000", "+$3,000", "$1,670,000"]
+  expect tab.texts(css(".bill-rounding small")) == ["The rate went from 1.667 to 1.670."]
+  expect tab.has_text(
+    css("#explanation .note"),
+    "room for 0.500 mills of this rate. Before bill rounding, that much would fit in all",
+  )
+  expect tab.is_visible("$500,000 could be given back.")
+}
+
+test "an explanation tells giving back as it happened, and then why a half didn't go up" {
+  tab = open_results(billed(giving(school_and_parks(6_665))))
+  tab.click("Parks")
+  expect tab.texts(css("#explanation small"))[2..] == [
+    "The rate rose from 1.665 to 2.165.",
+    "It was stopped by East, which was at its cap before bill rounding.",
+    "The rate went from 2.165 to 2.160.",
+    "It couldn't go up to 2.170, which would put East over its cap.",
+    "2.160 mills on $1,000,000,000",
+  ]
+}
+
+test "no district is rounded up past its request, and it's told so" {
+  tab = open_results(billed(giving(examples.alder_county())))
+  tab.click("Bayview Schools")
+  expect tab.texts(css(".bill-rounding small, .bill-rounding b")) == [
+    "The rate went from 5.287 to 5.280.",
+    "It couldn't go up to 5.290, which is above its requested rate.",
+    "−$23,170",
+  ]
+  tab.click("Rural Library")
+  expect tab.texts(css("#explanation .note strong")) == ["Nothing could be given back."]
+}
+
+test "a rounded rate is explained even if that cost less than a dollar" {
+  var county = billed(County { ..tiny_county(), cap: 13_003 })
+  county.areas[0].value = 300
+  county.districts = [examples.district(1, "Parks", :park, 4, 1, [1])]
+  tab = open_results(county)
+  expect tab.texts(css(".bill-rounding small, .bill-rounding b"))
+    == ["The rate went from 13.003 to 13.000.", "$0"]
+}
+
+test "an explanation's bar shows nothing regained if rounding took all that was given back" {
+  var county = billed(giving(fixtures.tied_county()))
+  county.areas[1].own_cap = 4_996
+  tab = open_results(county)
+  tab.click("Parks")
+  expect tab.texts(css("#explanation b"))[2..] == ["+$4,000", "−$4,000", "$0"]
+  expect tab.count(css(".regained")) == 0
+}
