@@ -1,6 +1,7 @@
-import test_tabs { BrowserTab, css, wait }
+import test_tabs { BrowserTab, css, open_tab, wait }
 import ./browsing { open_county }
-import ./fixtures { small_county }
+import ./county_file
+import ./fixtures { billed, giving, school_and_parks, small_county }
 
 with test_tabs
 
@@ -49,4 +50,30 @@ test "a very long area name stays inside the row of steps" {
   tab.resize(each(1400, 390), 900)
   expect not tab.overflows_horizontally(css(".timeline"))
   expect not tab.overflows_horizontally(css("html"))
+}
+
+test "rounding keeps the steps and their figures, and only the last one tells of it" {
+  set_time_limit(120s)
+  (county, east, parks) = each(
+    (school_and_parks(6_667), "6.167", "1.667"),
+    (giving(school_and_parks(6_662)), "6.662", "2.162"),
+  )
+  (off, on) = (open_county(county), open_tab("/", browser: "laptop"))
+  on.store(:unsent, "county", county_file.write_county(billed(county)))
+  on.reload()
+  while not off.is_visible("See the final rates") {
+    expect on.screen() == off.screen()
+    for tab in [off, on] { tab.click(css(".buttons .primary")) }
+  }
+
+  expect on.texts(css(".caption .total")) == [east, "4.500"]
+  expect on.texts(css(".territory .rate")) == [parks, "4.500"]
+  told = "The rates are then rounded for the tax bill. "
+  expect on.screen().contains(told) and on.screen().replace(told, "") == off.screen()
+}
+
+test "a county that needs no cuts is told at its only step that its rates are then rounded" {
+  tab = open_county(billed(fixtures.uncut_county()))
+  expect tab.texts(css(".story b")) == ["4.123", "2.000", "0.004"]
+  expect tab.has_text(css(".note"), "The rates are then rounded for the tax bill.")
 }

@@ -170,6 +170,7 @@ view Outlook(schedule: Schedule, step: Size) {
       if step < schedule.step_count() {
         "Giving back is next."
       } else {
+        if county.rounds_rates { "The rates are then rounded for the tax bill. " }
         <button class="link" on.click={navigation.show(:results)}>"See the final rates"</button>
       }
     }
