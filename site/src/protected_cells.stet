@@ -9,6 +9,7 @@ pub view ProtectedRate(rate: Int) {
 
 pub view BelowMark(schedule: Schedule, at: Size) {
   if protection.ends_below(schedule, at) {
-    <small class="below danger">"Cut below its protected rate"</small>
+    cause = if protection.is_cut_below(schedule, at) { "Cut" } else { "Rounded" }
+    <small class="below danger">"{cause} below its protected rate"</small>
   }
 }

@@ -1,6 +1,8 @@
 import test_tabs { css }
 import ./browsing { column, open_county }
-import ./fixtures { east_and_west, giving, sharing_county, squeezed_county }
+import ./fixtures {
+  billed, east_and_west, giving, school_and_parks, sharing_county, squeezed_county,
+}
 
 with test_tabs
 
@@ -25,5 +27,25 @@ test "both tables mark just the districts that end cut below their protected rat
     tab.click(screen)
     expect column(tab, table, 1).map(cell => cell.contains("Cut below its protected rate"))
       == marked
+  }
+}
+
+test "a mark goes by the rounded rate, and doesn't blame a cut for what rounding did" {
+  set_time_limit(120s)
+  (cap, protected_rate, mark) = each(
+    (6_664, 1_664, "Rounded below its protected rate"),
+    (6_663, 1_664, "Cut below its protected rate"),
+    (6_665, 1_670, ""),
+  )
+
+  // School is protected in full, so East's cut takes Parks as far as it has to.
+  var county = billed(school_and_parks(cap))
+  county.districts[0].protected_rate = 5_000
+  county.districts[1].protected_rate = protected_rate
+  tab = open_county(county)
+  for (screen, table) in [("Districts and rules", ".districts"), ("Final rates", ".rates")] {
+    tab.click(screen)
+    parks = column(tab, table, 1)[1]
+    expect parks.ends_with(mark) and parks.contains("below") == (mark != "")
   }
 }

@@ -34,7 +34,8 @@ pub fn in_cut(schedule: Schedule, at: Size, cut: Size) -> Protection {
   :untested
 }
 
-// A district that asked for less than its protected rate is only below it once it has been cut.
+// A district that asked for less than its protected rate is only below it once it has been cut or
+// rounded down.
 pub fn ends_below(schedule: Schedule, at: Size) -> Bool {
   require at < schedule.county.districts.size
   claim never panics
@@ -43,5 +44,13 @@ pub fn ends_below(schedule: Schedule, at: Size) -> Bool {
       and schedule.final_rates[at] != schedule.stages[0][at])
 
   schedule.final_rates[at]
+    < min(schedule.county.districts[at].protected_rate, schedule.stages[0][at])
+}
+
+// Whether it was below already, before any rounding for the tax bill.
+pub fn is_cut_below(schedule: Schedule, at: Size) -> Bool {
+  require at < schedule.county.districts.size
+
+  schedule.unrounded_rates[at]
     < min(schedule.county.districts[at].protected_rate, schedule.stages[0][at])
 }
