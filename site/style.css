@@ -129,7 +129,7 @@ h3 + .ledger { margin-top: 0.4rem }
 .totals { display: flex; flex-wrap: wrap; gap: 0.5rem }
 .totals div {
   flex: 1 1 auto;
-  min-width: 9rem;
+  min-width: 8rem;
   padding: 0.6rem 0.8rem;
   border-radius: 8px;
   background: var(--paper);
