@@ -92,6 +92,7 @@ pub fn account(schedule: Schedule, at: Size, steps: Size) -> Account {
   // Nothing else can hide in the rounding, which is at most what one unit raises, plus a dollar.
   claim result.tax_base == schedule.county.tax_base(result.district)
   claim result.rounding <= result.tax_base / 1_000_000 + 1
+  claim result.bill_rounding.abs() <= result.tax_base / 100_000 + 1
   claim result.untaxed == if result.tax_base == 0 { result.district.request } else { 0 }
 
   cuts_made = min(steps, schedule.cut_count())
@@ -130,6 +131,7 @@ pub fn account(schedule: Schedule, at: Size, steps: Size) -> Account {
   unrounded_rate = schedule.rates_after(steps)[at]
   given_back = revenue(unrounded_rate, tax_base) - levied
   rate = if steps == schedule.step_count() { schedule.final_rates[at] } else { unrounded_rate }
+  prove -10 * tax_base <= rate * tax_base - unrounded_rate * tax_base <= 10 * tax_base
   bill_rounding = revenue(rate, tax_base) - revenue(unrounded_rate, tax_base)
   Account {
     district,
@@ -259,22 +261,6 @@ pub fn room_to_restore(schedule: Schedule, at: Size) -> Int {
     if county.districts[at].covers(area) { room = min(room, -county.excess(area, rates)) }
   }
 
-  proof raising_one_rate(county, rates, at, room)
+  proof law.raising_one_rate(county, rates, at, room)
   room
-}
-
-proof fn raising_one_rate(county: County, rates: [Int], at: Size, rise: Int) {
-  require at < rates.size and rates.size == county.districts.size
-
-  spec raised = rates.with_item_at(at, rates[at] + rise)
-  claim every area in county.areas {
-    over_cap(county, area, raised)
-      == over_cap(county, area, rates) + if county.districts[at].covers(area) { rise } else { 0 }
-  }
-
-  prove every area in county.areas {
-    was = law.charged(county, area, rates)
-    law.charged(county, area, raised)
-      == was.with_item_at(at, was[at] + if county.districts[at].covers(area) { rise } else { 0 })
-  }
 }

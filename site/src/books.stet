@@ -1,7 +1,7 @@
 // The whole county's accounts after the last step. The totals, the table of rates and the
 // spreadsheet are all made from these.
 import ./accounts { Account }
-import ./county { max_areas, max_request }
+import ./county { max_areas, max_districts, max_request }
 import ./cuts { Schedule }
 import ./edits
 
@@ -38,14 +38,31 @@ pub fn of(schedule: Schedule) -> Books {
   all = accounts.all(schedule, schedule.step_count())
   Books {
     accounts: all,
-    requested: all.sum(it => it.district.request),
-    levied: all.sum(it => it.levied),
-    rounding: all.sum(it => it.rounding),
-    untaxed: all.sum(it => it.untaxed),
-    lost_to_cuts: all.sum(it => it.lost_to_cuts),
-    given_back: all.sum(it => it.given_back),
-    bill_rounding: all.sum(it => it.bill_rounding),
+    requested: total(all, it => it.district.request),
+    levied: total(all, it => it.levied),
+    rounding: total(all, it => it.rounding),
+    untaxed: total(all, it => it.untaxed),
+    lost_to_cuts: total(all, it => it.lost_to_cuts),
+    given_back: total(all, it => it.given_back),
+    bill_rounding: total(all, it => it.bill_rounding),
   }
+}
+
+// No figure in an account is larger than a request, so a column of them can't overflow.
+fn total(all: [Account], figure: fn(Account) -> Int) -> Int {
+  proved require all.size <= max_districts
+  proved require every it in all { -max_request <= figure(it) <= max_request }
+  claim never panics
+  claim result == all.sum(figure)
+
+  var sum = 0
+  for n, it in all {
+    invariant sum == all[..n].sum(figure) and -n * max_request <= sum <= n * max_request
+
+    sum += figure(it)
+  }
+
+  sum
 }
 
 // The dollars that giving back would add, before any rounding for the tax bill.

@@ -39,7 +39,12 @@ pub type Schedule {
   } else {
     identical(@unrounded_rates, @stages[@cut_areas.size]) and @stops.is_empty()
   }
-  claim @county.rounds_rates or identical(@final_rates, @unrounded_rates)
+  // Rates are rounded only by its other switch.
+  claim if @county.rounds_rates {
+    law.is_lawful_rounding(@county, @stages[0], @unrounded_rates, @final_rates)
+  } else {
+    identical(@final_rates, @unrounded_rates)
+  }
 
 pub fn Schedule.cut_count(self) -> Size { @cut_areas.size }
 

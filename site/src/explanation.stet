@@ -41,7 +41,8 @@ pub view Explanation(schedule: Schedule, at: Size) {
       <div class="note is-good">"No cut took anything from this district."</div>
     } else if schedule.county.gives_back and @account.unrounded_rate == @account.rate_after_cuts {
       <div class="note">
-        <strong>"Nothing could be given back. "</strong>{what_stopped(schedule, at, is_rounded: schedule.county.rounds_rates)}
+        <strong>"Nothing could be given back. "</strong>
+        {what_stopped(schedule, at, is_rounded: schedule.county.rounds_rates)}
       </div>
     } else if @room > 0 {
       <div class="note">

@@ -265,3 +265,48 @@ pub spec fn is_lawful_giving(
           and was_not_passed_over(county, i, county.areas[at], cut, final))
     }
 }
+
+// The district at position `at` can't have a hundredth of a mill more, on top of these rates.
+pub spec fn cannot_go_up(county: County, requested: [Int], rates: [Int], at: Int) -> Bool {
+  require 0 <= at < rates.size and rates.size == county.districts.size
+  require requested.size == rates.size
+
+  rates[at] + 10 > requested[at] or any area in county.areas {
+    county.districts[at].area_ids.has(area.id) and over_cap(county, area, rates) + 10 > 0
+  }
+}
+
+// Each rate goes to its nearest hundredth of a mill, and a half goes up. One goes down instead only
+// if going up would pass its requested rate or a cap, and so none moves by as much as a hundredth.
+pub spec fn is_lawful_rounding(
+  county: County,
+  requested: [Int],
+  before: [Int],
+  after: [Int],
+) -> Bool {
+  are_rates(county, after)
+    and before.size == after.size
+    and none_above(after, requested)
+    and are_within_caps(county, after)
+    and every i in 0..after.size {
+      after[i] % 10 == 0
+        and -10 < after[i] - before[i] <= 5
+        and (before[i] - after[i] < 5 or cannot_go_up(county, requested, after, i))
+    }
+}
+
+pub proof fn raising_one_rate(county: County, rates: [Int], at: Size, rise: Int) {
+  require at < rates.size and rates.size == county.districts.size
+
+  spec raised = rates.with_item_at(at, rates[at] + rise)
+  claim every area in county.areas {
+    over_cap(county, area, raised)
+      == over_cap(county, area, rates) + if county.districts[at].covers(area) { rise } else { 0 }
+  }
+
+  prove every area in county.areas {
+    was = charged(county, area, rates)
+    charged(county, area, raised)
+      == was.with_item_at(at, was[at] + if county.districts[at].covers(area) { rise } else { 0 })
+  }
+}

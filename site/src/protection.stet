@@ -50,6 +50,10 @@ pub fn ends_below(schedule: Schedule, at: Size) -> Bool {
 // Whether it was below already, before any rounding for the tax bill.
 pub fn is_cut_below(schedule: Schedule, at: Size) -> Bool {
   require at < schedule.county.districts.size
+  claim never panics
+  claim result
+    == (schedule.unrounded_rates[at] < schedule.county.districts[at].protected_rate
+      and schedule.unrounded_rates[at] != schedule.stages[0][at])
 
   schedule.unrounded_rates[at]
     < min(schedule.county.districts[at].protected_rate, schedule.stages[0][at])
