@@ -1,6 +1,6 @@
 import test_tabs { BrowserTab, becomes_true, css, open_tab }
 import ./browsing { final_rates, open_county, open_editor }
-import ./county { Area, County, max_districts, max_request }
+import ./county { Area, County, District, max_districts, max_request }
 import ./examples
 import ./fixtures { dense_county, largest_county, small_county }
 
@@ -196,4 +196,27 @@ test "Undo turns the switch off under the screens that show what it gave back" {
   tab.click("Undo")
   expect final_rates(tab) == ["4.000", "0.000"] and tab.is_visible("Mills after cuts")
   expect tab.is_visible("$1,000,000 could be given back.")
+}
+
+test "Undo takes bill rounding out from under a table that's sorted by it" {
+  set_time_limit(120s)
+  tab = open_editor(fixtures.school_and_parks(6_664))
+  tab.click("Round rates for the tax bill")
+  tab.click("Final rates")
+  tab.click(css(".rates th button", text: "Bill rounding"))
+  expect final_rates(tab) == ["1.660", "4.500"]
+  tab.click("Undo")
+  expect final_rates(tab).sorted() == ["1.664", "4.500"]
+  expect not tab.screen().lower_ascii().contains("bill rounding")
+}
+
+test "the largest request's bill rounding is shown exactly" {
+  areas = List.filled_by(50, id => Area { id, name: "Area {id}", value: 999_999_999_999 })
+  districts: List<District> = [
+    examples.district(0, "Fire", :fire, max_request, 1, areas.map(area => area.id)),
+  ]
+  tab = open_county(County { name: "Rich", cap: 999, areas, districts, rounds_rates: true })
+  expect final_rates(tab) == ["0.990"]
+  expect tab.texts(css(".totals dd"))
+    == ["$50,000,000,000", "$1", "$50,000,000", "$0", "−$450,000,000", "$49,499,999,999"]
 }
