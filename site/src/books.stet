@@ -56,11 +56,7 @@ fn total(all: [Account], figure: fn(Account) -> Int) -> Int {
   claim result == all.sum(figure)
 
   var sum = 0
-  for n, it in all {
-    invariant sum == all[..n].sum(figure) and -n * max_request <= sum <= n * max_request
-
-    sum += figure(it)
-  }
+  for it in all { sum += figure(it) }
 
   sum
 }

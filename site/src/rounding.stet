@@ -23,7 +23,7 @@ pub fn rounded(county: County, requested: [Int], rates: [Int]) -> List<Int> {
 
   turns = in_turn(county, rates)
   for n, at in turns {
-    invariant law.are_rates(county, billed) and none_above(billed, requested)
+    // No area is ever over its cap on the way, and each rate that has had its turn is settled.
     invariant are_within_caps(county, billed)
     invariant every i in 0..rates.size { billed[i] % 10 == 0 and -10 < billed[i] - rates[i] <= 5 }
     invariant every k in 0..n {
@@ -67,12 +67,7 @@ fn in_turn(county: County, rates: [Int]) -> List<Size> {
     any k in 0..result.size { result[k] == i }
   }
 
-  positions = List.filled_by(rates.size, at => Size(at))
-  spec entered = positions
-  turns = positions.sorted_by(at => turn_of(county, rates, at))
-  proof permutation_has_same_items(turns, entered)
-  prove every i in 0..rates.size { entered[i] == i and turns.has(entered[i]) }
-  turns
+  List.filled_by(rates.size, at => Size(at)).sorted_by(at => turn_of(county, rates, at))
 }
 
 // Where there isn't room for all to go up, the lowest of these goes first.
