@@ -8,6 +8,15 @@ been tried in Chromium.
     stet run --watch    # serves it at http://127.0.0.1:8080, with Node 22.15 or later
     stet release        # writes the site to site/dist
 
+## Questions for the owner
+
+- **May bill rounding lift a district above its request?** It doesn't now, since no district levies
+  more than it requested. So a district that was never cut can only go down: the example's Bayview
+  Schools goes from 5.287 to 5.280, and not 5.290, which costs it $23,170.
+- **Should a protected rate stop a rate from being rounded down?** It doesn't now, since protection
+  is a rule about cuts. A district that's held at 1.234 is billed at 1.230, and marked, even if
+  1.240 would fit.
+
 ## Using it
 
 It opens on a made-up county. **New** starts your own, and **Save a copy** and **Open** keep one in
@@ -16,13 +25,13 @@ something that another tab has changed since the form was opened.
 
 - **Districts and rules.** Enter each area's assessed value, and each district's request,
   territory and any protected rate. Set the county's cap, give an area its own, drag districts
-  between priorities, and choose whether to give back unused room.
+  between priorities, and choose whether to give back unused room and to round the rates.
 - **Cut by cut.** Step with **Next cut** or the arrow keys, or press Play. Each area is a tower of
   rates, and the lines below show how a cut in one area reaches the others. While a chart that's
   too wide to fit has the focus, the arrow keys scroll it instead. If anything is given back, that's
-  the last step.
+  the last step, and the button before it reads **Give back**. No step shows rounded rates.
 - **Final rates.** Pick a district to see where each dollar of its request went, or download all
-  of that as a spreadsheet. With the switch off, this says how much could be given back.
+  of that as a spreadsheet. While giving back is off, this says how much could be given back.
 
 Rates are shown in mills, which are dollars per $1,000 of assessed value. They're held as whole
 units of 0.001 mill. Revenue is rounded down to a dollar.
@@ -37,6 +46,7 @@ rate. A cut first takes what the area's districts have above their protected rat
 first, so a district counts as exhausted at its protected rate. Only when nothing unprotected is
 left in the area does the same cut go on into protected rates, again lowest priority first. The cap
 always wins. A district is marked if it ends below both its protected rate and its requested rate.
+The mark says "Rounded below" if only bill rounding took it there, and otherwise "Cut below".
 
 **Giving back.** Room goes back only if the county's switch, **Give back unused room**, is on. Rates
 then rise after the last cut, first toward protected rates and then toward requested rates, each
@@ -63,8 +73,8 @@ its other gains or losses.
 
 ### Proved
 
-These hold for every county. `law.stet` states the rules of a cut and of giving back, and
-`cuts.stet` claims them of every schedule.
+These hold for every county. `law.stet` states the rules of a cut, of giving back and of bill
+rounding, and `cuts.stet` claims them of every schedule.
 
 - A district starts at the highest whole rate that raises no more than its request, or at zero if
   it covers no area.
@@ -79,19 +89,29 @@ These hold for every county. `law.stet` states the rules of a cut and of giving 
   remainders give the spare units, the earliest in a tie.
 - The cuts come to an end, and there are no more of them than there are areas. Giving back comes to
   an end too. Every area is at or below its cap after each of the two.
-- With the switch off, the final rates are those after the last cut.
-- Giving back lowers no rate, and lifts none past its requested rate. Afterward, every district
-  that's still short has an area exactly at its cap.
+- With giving back off, no rate rises after the last cut, except by bill rounding. With bill
+  rounding off, the final rates are those after the cuts and any giving back.
+- Giving back lowers no rate, and lifts none past its requested rate. Afterward, and before any
+  bill rounding, every district that's still short has an area exactly at its cap.
 - None of that area's room went to a district whose turn came later, by pass and then by priority.
   How districts of one priority share room is only tested, apart from the proportions in each trim.
+- With bill rounding on, every final rate is a whole number of hundredths, and less than 0.01 mill
+  from what it was before rounding. Every area is still at or below its cap, and no rate is above
+  its requested rate.
+- A rate goes to its nearest hundredth, and a half goes up, unless that would pass its requested
+  rate, or put one of its areas over its cap with the others' final rates. Who goes up when there's
+  room for only some is only tested.
 
-The figures behind the explanations are proved in `accounts`, `books`, `effects`, `protection` and
-`rises`.
+The figures behind the explanations are proved in `accounts`, `books`, `effects`, `protection`,
+`rises` and `rounding`.
 
 - No district levies more than it requested. Its request, less what rounding and the cuts cost it,
-  plus what was given back, is exactly what it levies, unless it has no territory and so loses all
-  of it. It's never given back more than the cuts took. The county's totals add up in the same way,
-  and a district's losses by cut, as the spreadsheet has them, add up to all that the cuts cost it.
+  plus what was given back and its bill rounding, is exactly what it levies, unless it has no
+  territory and so loses all of it. It's never given back more than the cuts took. The county's
+  totals add up in the same way, and a district's losses by cut, as the spreadsheet has them, add up
+  to all that the cuts cost it.
+- Bill rounding is what a district's final rate raises, less what its rate raised before rounding.
+  What's found to keep a rate from going up, its request or one of its areas, truly does.
 - Every cut that lowered a district's rate is listed once, with what it took. The part that fell in
   other areas is the fall in the rate on their value, and is never more than the loss.
 - A district's priority is called the lowest in an area just when no district there has a lower
@@ -101,7 +121,7 @@ The figures behind the explanations are proved in `accounts`, `books`, `effects`
   those that got as far as its district, and left it all that was protected and no more. A district
   is marked just when it ends below both its protected rate and its requested rate.
 - The room that later cuts left a district is the most that it could take back without passing its
-  requested rate or any area's cap.
+  requested rate or any area's cap, before any bill rounding.
 - The story of a cut names just the areas that tied with its own. It lists each priority that it
   reached, with all of the area's districts that have it, first for what was unprotected and then
   for protected rates. What they give adds up to what the area had to shed, and their dollars add up
@@ -109,8 +129,8 @@ The figures behind the explanations are proved in `accounts`, `books`, `effects`
   covers, and no others, with the true fall and standing of each.
 - The story of giving back lists just the districts and areas that rose, with their true rises. A
   district is said to have stopped at its requested rate just when it has it. Otherwise the area
-  that's named is one of its own, and exactly at its cap. That it was the first to fill is only
-  tested.
+  that's named is one of its own, and exactly at its cap. All of that is before any bill rounding.
+  That the area was the first to fill is only tested.
 
 A county is *sound* if it's within the limits below, no two of its areas or of its districts share
 an id or a name, no name is blank, and districts cover only areas that are listed. That's a
@@ -137,17 +157,19 @@ working out the cuts and the figures above. That doesn't cover drawing, or a fil
 - All that the page draws and says. The proofs stop at the figures, and don't cover the words
   around them, which cell they go in, or the chart's own arithmetic. Page tests read these back,
   and compare them with counties that were worked by hand.
-- The dollars that are said to be on offer while the switch is off. They come from working out the
+- The dollars that are said to be on offer while giving back is off. They come from working out the
   same county with it on.
+- That turning bill rounding on changes no cut, nothing that's given back, and no other gain or
+  loss. So it's tested, and not proved, that the rates before rounding are those with it off.
 - Which number a typed amount or rate is read as, and which names count as blank or the same. The
   claims about forms and soundness use those same functions.
 - That the forms' buttons make the right edits. Undo, storage, opening and downloading files,
   refusing a misspelled field, the spreadsheet's layout, and mending the names in an old save. That
   a save outlasts a killed browser was only tried by hand.
 
-The cuts and giving back are also compared with slow, plain models on generated counties, and the
-largest figures are read back from the page, since no proof covers the JavaScript that it's built
-into.
+The cuts, giving back and bill rounding are also compared with slow, plain models on generated
+counties, and the largest figures are read back from the page, since no proof covers the JavaScript
+that it's built into.
 
 ## Where the brief was silent
 
@@ -160,8 +182,11 @@ These are this page's choices, and not any state's law. Check them against yours
 - A protected rate of 0 is the same as none.
 - If several of a district's areas end at their caps, the one that's said to have stopped it is the
   first to fill, and of those that filled together, the first entered.
-- A version of the page from before protected rates refuses a newer file. It does read a newer save
-  in the browser, but drops both settings if it's used to make a change.
+- What could be given back, and the room that later cuts left a district, are told as they stand
+  before bill rounding, since that's when room goes back.
+- A version of the page from before protected rates or bill rounding refuses a newer file. It does
+  read a newer save in the browser, but drops the settings that it doesn't know if it's used to make
+  a change.
 - Two names are the same if they differ only in case, in spaces at their ends, or in how an accent
   was typed. **Open** refuses a file with a blank or repeated name, as the forms do. It once took
   them, so a county that a browser already holds has such names numbered, as in "North 2".
@@ -177,9 +202,9 @@ These are this page's choices, and not any state's law. Check them against yours
 ## The code
 
 It's all in `site/src`. The rules have no vars or views: read `county`, `law`, `cuts`, `ladder`,
-`shares`, `giving_back`, `accounts`, `books`, `effects`, `protection` and `rises`, in that order,
-and then `edits`, `entry` and `county_file` for how a county changes. `workspace`, `playback` and
-`navigation` hold the state, and `app` draws the three screens.
+`shares`, `giving_back`, `rounding`, `accounts`, `books`, `effects`, `protection` and `rises`, in
+that order, and then `edits`, `entry` and `county_file` for how a county changes. `workspace`,
+`playback` and `navigation` hold the state, and `app` draws the three screens.
 
 The page uses Stet's look, data tables, sortable board, undo, dialogs, tabs, toasts, tooltips,
 shortcuts, multi-select, file button and icons. These parts were left:
