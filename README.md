@@ -20,8 +20,8 @@ been tried in Chromium.
 ## Using it
 
 It opens on a made-up county. **New** starts your own, and **Save a copy** and **Open** keep one in
-a file. Changes can be undone until you reload, or edit in another tab. A form won't save or delete
-something that another tab has changed since the form was opened.
+a file. The last 200 changes can be undone until you reload, or edit in another tab. A form won't
+save or delete something that another tab has changed since the form was opened.
 
 - **Districts and rules.** Enter each area's assessed value, and each district's request,
   territory and any protected rate. Set the county's cap, give an area its own, drag districts
@@ -73,79 +73,93 @@ its other gains or losses.
 
 ### Proved
 
-These hold for every county. `law.stet` states the rules of a cut, of giving back and of bill
-rounding, and `cuts.stet` claims them of every schedule.
+These hold for every county. They're about the figures, and not how the page shows them.
+
+The rules of cuts and of giving back speak of the rates **before bill rounding**. Rounding can then
+take a rate below its protected rate, or leave room under a cap. With it on, turning on giving back
+can even lower a district's final rate, by using the room that it needed to round up.
+
+**Cuts** (stated in `law`, and proved in `cuts`, as are the next two lists)
 
 - A district starts at the highest whole rate that raises no more than its request, or at zero if
   it covers no area.
 - Each cut is made for the area that's furthest over its cap, or the first of those that tie, and
   brings it exactly to that cap.
 - A cut lowers only that area's districts. It raises no rate, and takes none below zero.
-- No cut takes a district below its protected rate while anything unprotected is left in its area.
-- A cut reaches a district only if all of the area's lower-priority districts are left at or below
-  their protected rates. It takes it below its own only if they're left at zero.
-- The area's districts of one priority give in proportion to what they have above their protected
-  rates, and then to what they still have, each time to within less than one unit. The largest
-  remainders give the spare units, the earliest in a tie.
-- The cuts come to an end, and there are no more of them than there are areas. Giving back comes to
-  an end too. Every area is at or below its cap after each of the two.
-- With giving back off, no rate rises after the last cut, except by bill rounding. With bill
-  rounding off, the final rates are those after the cuts and any giving back.
-- Giving back lowers no rate, and lifts none past its requested rate. Afterward, and before any
-  bill rounding, every district that's still short has an area exactly at its cap.
-- None of that area's room went to a district whose turn came later, by pass and then by priority.
-  How districts of one priority share room is only tested, apart from the proportions in each trim.
-- With bill rounding on, every final rate is a whole number of hundredths, and less than 0.01 mill
-  from what it was before rounding. Every area is still at or below its cap, and no rate is above
-  its requested rate.
-- A rate goes to its nearest hundredth, and a half goes up, unless that would pass its requested
-  rate, or put one of its areas over its cap with the others' final rates. Who goes up when there's
-  room for only some is only tested.
+- No cut takes a district below its protected rate while anything unprotected is left in that area.
+- A cut reaches a district only if it leaves the area's lower priorities with nothing above their
+  protected rates. It goes into the district's own protected rate only if it leaves them at zero.
+- The area's districts of one priority give in proportion, to within less than one unit: first to
+  what each has above its protected rate, and then to what each still has. Those with the largest
+  remainders give the spare units, and the earliest if they tie.
+- There are no more cuts than areas, and they leave every area at or below its cap.
 
-The figures behind the explanations are proved in `accounts`, `books`, `effects`, `protection`,
-`rises` and `rounding`.
+**Giving back**
 
-- No district levies more than it requested. Its request, less what rounding and the cuts cost it,
-  plus what was given back and its bill rounding, is exactly what it levies, unless it has no
-  territory and so loses all of it. It's never given back more than the cuts took. The county's
-  totals add up in the same way, and a district's losses by cut, as the spreadsheet has them, add up
-  to all that the cuts cost it.
-- Bill rounding is what a district's final rate raises, less what its rate raised before rounding.
-  What's found to keep a rate from going up, its request or one of its areas, truly does.
-- Every cut that lowered a district's rate is listed once, with what it took. The part that fell in
-  other areas is the fall in the rate on their value, and is never more than the loss.
-- A district's priority is called the lowest in an area just when no district there has a lower
-  one. Otherwise the lower ones are called exhausted if they were all left at zero, and are said to
-  have nothing above their protected rates if that's so and one kept something.
-- A protection is said to give way in just the cuts that took some of it. It's said to hold in just
-  those that got as far as its district, and left it all that was protected and no more. A district
-  is marked just when it ends below both its protected rate and its requested rate.
-- The room that later cuts left a district is the most that it could take back without passing its
-  requested rate or any area's cap, before any bill rounding.
-- The story of a cut names just the areas that tied with its own. It lists each priority that it
-  reached, with all of the area's districts that have it, first for what was unprotected and then
-  for protected rates. What they give adds up to what the area had to shed, and their dollars add up
-  to those in their accounts. It follows the cut into every other area that a trimmed district
-  covers, and no others, with the true fall and standing of each.
-- The story of giving back lists just the districts and areas that rose, with their true rises. A
-  district is said to have stopped at its requested rate just when it has it. Otherwise the area
-  that's named is one of its own, and exactly at its cap. All of that is before any bill rounding.
-  That the area was the first to fill is only tested.
+- With its switch off, no rate rises after the last cut.
+- With it on, giving back comes to an end. It lowers no rate, lifts none past its requested rate,
+  and puts no area over its cap.
+- A district that's still short afterward has an area exactly at its cap, and none of that area's
+  room went to a district whose turn came later. How districts of one priority share room is only
+  tested, except that each trim of their asks is proved to be in proportion.
+
+**Bill rounding**
+
+- With its switch off, the final rates are those after the cuts and any giving back.
+- With it on, every final rate is a whole number of hundredths, and less than 0.01 mill from what it
+  was before rounding. No area is over its cap, and no rate is above its requested rate.
+- A rate goes to its nearest hundredth, and a half goes up. It goes down instead only if going up
+  would pass its requested rate, or put one of its areas over its cap, given the others' final
+  rates. Who goes up when there's room for only some is only tested.
+
+**The accounts** (`accounts` and `books`)
+
+- No district levies more than it requested, or is given back more than the cuts took.
+- A district's request, less its losses, plus what was given back and its bill rounding, is exactly
+  what it levies. The county's totals add up in the same way. A district with no territory loses its
+  whole request.
+- Every cut that lowered a district's rate is listed once, with what it took, and those add up to
+  its "Lost to cuts". So do its losses by cut in the spreadsheet.
+- The part of a loss that fell in other areas is the fall in the rate times their value, and is
+  never more than the loss.
+- "Bill rounding" is what a district's final rate raises, less what its rate raised before rounding.
+
+**The explanations** (`accounts`, `effects`, `protection`, `rises` and `rounding`)
+
+- The reason for a loss is true: the area had no lower priority, or its lower priorities were all
+  left at zero, or they kept something but nothing above their protected rates.
+- A protection "gave way" in just the cuts that took some of it. It "held" in just those that got as
+  far as its district, and left it the protected part of its rate and no more.
+- A district is marked exactly when its final rate is below both its protected and requested rates.
+- The room that later cuts left a district is the most that it could take back, before rounding,
+  without passing its requested rate or a cap.
+- A cut's step names the areas that tied with its own, and no others. It lists each priority that
+  the cut reached, with the area's districts that have it. What they give adds up to what the area
+  had to shed, and their dollars agree with their accounts.
+- That step follows the cut into just the other areas that a trimmed district covers, with how far
+  each fell and whether it's still over its cap.
+- The Giving back step lists just the districts and areas that rose, and by how much. A district
+  that's said to have stopped at its requested rate has that rate. For any other, the area that's
+  named is one of its own, and exactly at its cap before rounding. That it was the first to fill is
+  only tested.
+- When a request or an area's cap is said to keep a rate from rounding up, it does.
+
+**Changing a county** (`edits`, `entry` and `county_file`)
 
 A county is *sound* if it's within the limits below, no two of its areas or of its districts share
-an id or a name, no name is blank, and districts cover only areas that are listed. That's a
-condition on the type in `county.stet`, and these are proved in `edits`, `entry` and `county_file`.
+an id or a name, no name is blank, and districts cover only areas that are listed.
 
-- Every edit keeps a county sound, and changes nothing else, except that a deleted area leaves its
-  districts. All keep their order, apart from a dragged district, which goes where it was dropped.
-- No form replaces or deletes an area, a district or the county's name and cap, unless that's still
+- Every edit keeps a county sound, and changes only what was edited. Deleting an area also takes it
+  out of its districts' territories. Nothing changes order but a dragged district, which goes where
+  it was dropped.
+- A form replaces or deletes an area, a district or the county's name and cap only if that's still
   as the form first showed it.
-- Otherwise an entry is taken just when there's room for it, its name is free, its figures are read
-  and in range, and a district has an area. The county then holds what was read.
-- A file is only taken if it's sound, and a saved copy of any county opens again unchanged.
+- A form that's up to date is saved exactly when the county has room, the name is free, the figures
+  can be read and are in range, and a district has an area. The county then holds what was read.
+- A file opens only if it's sound, and a saved copy of any county opens again unchanged.
 
 Nothing overflows or panics in reading what's typed, making an edit, checking a file's county, or
-working out the cuts and the figures above. That doesn't cover drawing, or a file's text.
+working out the cuts and the figures above. That doesn't cover drawing, or reading a file's text.
 
 ### Checked as it runs
 
@@ -161,8 +175,8 @@ working out the cuts and the figures above. That doesn't cover drawing, or a fil
   same county with it on.
 - That turning bill rounding on changes no cut, nothing that's given back, and no other gain or
   loss. So it's tested, and not proved, that the rates before rounding are those with it off.
-- Which number a typed amount or rate is read as, and which names count as blank or the same. The
-  claims about forms and soundness use those same functions.
+- Whether a typed amount or rate can be read, and as which number, and which names count as blank
+  or the same. The proofs about forms and files take those answers on trust.
 - That the forms' buttons make the right edits. Undo, storage, opening and downloading files,
   refusing a misspelled field, the spreadsheet's layout, and mending the names in an old save. That
   a save outlasts a killed browser was only tried by hand.
