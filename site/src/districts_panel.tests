@@ -1,5 +1,6 @@
 import test_tabs { css, role }
 import ./browsing { column, final_rates, open_editor }
+import ./examples
 import ./fixtures { sharing_county, small_county }
 
 with test_tabs
@@ -87,4 +88,47 @@ test "a protected rate is refused if a cap would be" {
 
   tab.click("Cancel")
   expect tab.is_disabled("Undo")
+}
+
+const pick_or_clear = "Pick the area from the list, or clear the text."
+
+test "a district isn't saved until an area that's been typed is picked" {
+  tab = open_editor(examples.alder_county())
+  tab.click("Edit City Fire")
+  tab.type("Areas it covers", "Fairview")
+  tab.click("Save")
+  expect tab.texts(css("#hint-areas[role=alert]")) == [pick_or_clear]
+  expect tab.value("Areas it covers") == "Fairview" and tab.is_focused("Areas it covers")
+  expect tab.is_disabled("Undo") and column(tab, ".districts", 3)[2] == "2.213"
+  tab.click("Areas it covers")
+  tab.click(role(:option, "Fairview"))
+  tab.click("Save")
+  expect tab.texts(css(".covers"))[2] == "Harbor, Old Town, Millbrook, Fairview"
+  expect column(tab, ".districts", 3)[2] == "1.870" and column(tab, ".districts", 4)[2] == "1.654"
+}
+
+test "Enter after a misspelled area saves nothing, but spaces don't count as a name" {
+  tab = open_editor(examples.alder_county())
+  tab.click("Add a district")
+  tab.type("Name", "Clinic")
+  tab.type("Requested revenue", "1m")
+  tab.type("Areas it covers", "Harbor")
+  tab.click(role(:option, "Harbor"))
+  tab.type("Areas it covers", "Fairveiw")
+  tab.press("enter")
+  expect tab.texts(css("#hint-areas[role=alert]")) == [pick_or_clear]
+  expect tab.count(css(".covers")) == 9
+  tab.type("Areas it covers", "  ")
+  tab.click("Save")
+  expect column(tab, ".districts", 1)[9..] == ["Clinic Harbor"]
+  expect column(tab, ".districts", 3)[9] == "1.219"
+}
+
+test "Cancel and Delete take no notice of an area that's typed but not picked" {
+  (button, districts_left) = each(("Cancel", 4), ("Delete", 3))
+  tab = open_editor(small_county())
+  tab.click("Edit Fire")
+  tab.type("Areas it covers", "South")
+  tab.click(button)
+  expect tab.count(role(:dialog)) == 0 and tab.count(css(".covers")) == districts_left
 }
