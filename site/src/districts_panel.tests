@@ -1,7 +1,8 @@
-import test_tabs { css, role }
+import test_tabs { BrowserTab, css, role }
 import ./browsing { column, final_rates, open_editor }
 import ./examples
 import ./fixtures { sharing_county, small_county }
+import ./names
 
 with test_tabs
 
@@ -131,4 +132,56 @@ test "Cancel and Delete take no notice of an area that's typed but not picked" {
   tab.type("Areas it covers", "South")
   tab.click(button)
   expect tab.count(role(:dialog)) == 0 and tab.count(css(".covers")) == districts_left
+}
+
+// What someone can do to a form's areas before they save it.
+type AreaStep =
+  | type_whole_name
+  | type_part_of_name
+  | type_misspelling
+  | paste_name
+  | type_spaces
+  | clear
+  | pick_first
+  | remove_first
+  | cover_all
+  | leave_field
+
+fn take_step(tab: BrowserTab, step: AreaStep) {
+  field = "Areas it covers"
+  match step {
+    :type_whole_name => tab.type(field, "South")
+    :type_part_of_name => tab.type(field, "th")
+    :type_misspelling => tab.type(field, "Suoth")
+    :paste_name => tab.paste(field, "North")
+    :type_spaces => tab.type(field, " \u{a0}")
+    :clear => tab.type(field, "")
+    :pick_first => {
+      tab.click(field)
+      if tab.texts(role(:option)).first() is some(name) { tab.click(role(:option, name)) }
+    }
+    :remove_first => if tab.count(css(".chip")) > 0 { tab.click(css(".chip:first-of-type button")) }
+    :cover_all => tab.click("Cover every area")
+    :leave_field => tab.focus("Name")
+  }
+}
+
+test "however its areas were entered, a form is either saved as it shows or left as it is" (
+  steps: [AreaStep; 4],
+) {
+  set_time_limit(300s)
+  tab = open_editor(small_county())
+  tab.click("Edit Fire")
+  for step in steps { take_step(tab, step) }
+  (typed, chosen) = (tab.value("Areas it covers"), tab.texts(css(".chip")))
+  tab.press_in("Name", "enter")
+  if names.is_blank(typed) and not chosen.is_empty() {
+    expect tab.count(role(:dialog)) == 0
+    tab.click("Edit Fire")
+  } else {
+    expect tab.count(css("#hint-areas[role=alert]")) == 1
+    expect tab.value("Areas it covers") == typed and tab.is_disabled("Undo")
+  }
+
+  expect tab.texts(css(".chip")) == chosen
 }
