@@ -25,7 +25,9 @@ save or delete something that another tab has changed since the form was opened.
 
 - **Districts and rules.** Enter each area's assessed value, and each district's request,
   territory and any protected rate. Set the county's cap, give an area its own, drag districts
-  between priorities, and choose whether to give back unused room and to round the rates.
+  between priorities, and choose whether to give back unused room and to round the rates. A
+  district isn't saved while "Areas it covers" holds any typed text but spaces. Its form stays
+  open, and says to pick the area or clear the text.
 - **Cut by cut.** Step with **Next cut** or the arrow keys, or press Play. Each area is a tower of
   rates, and the lines below show how a cut in one area reaches the others. While a chart that's
   too wide to fit has the focus, the arrow keys scroll it instead. If anything is given back, that's
@@ -155,7 +157,8 @@ an id or a name, no name is blank, and districts cover only areas that are liste
 - A form replaces or deletes an area, a district or the county's name and cap only if that's still
   as the form first showed it.
 - A form that's up to date is saved exactly when the county has room, the name is free, the figures
-  can be read and are in range, and a district has an area. The county then holds what was read.
+  can be read and are in range, and a district has an area, with none typed but not picked. The
+  county then holds what was read. That the form passes on what's been typed is only tested.
 - A file opens only if it's sound, and a saved copy of any county opens again unchanged.
 
 Nothing overflows or panics in reading what's typed, making an edit, checking a file's county, or

@@ -43,7 +43,12 @@ pub view DistrictForm(county: County, start: DistrictEntry, on.close) {
       problem={@problem}
       text={edit @typed.request}
     />
-    <AreaPicker areas={county.areas} problem={@problem} ids={edit @typed.area_ids}/>
+    <AreaPicker
+      areas={county.areas}
+      problem={@problem}
+      ids={edit @typed.area_ids}
+      search={edit @typed.area_text}
+    />
     <div class="pair">
       <label>
         "Kind"
@@ -70,8 +75,7 @@ pub view DistrictForm(county: County, start: DistrictEntry, on.close) {
 
 fn option_of(area: Area) -> Option { Option { value: "{area.id}", label: area.name } }
 
-view AreaPicker(areas: [Area], problem: Problem?, edit ids: Set<Int>) {
-  var search = ""
+view AreaPicker(areas: [Area], problem: Problem?, edit ids: Set<Int>, edit search: Text) {
   live chosen = areas.filter(area => @ids.has(area.id))
   live matches = areas.filter(area => text_search.contains(area.name, @search))
 

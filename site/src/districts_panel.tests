@@ -91,7 +91,7 @@ test "a protected rate is refused if a cap would be" {
   expect tab.is_disabled("Undo")
 }
 
-const pick_or_clear = "Pick the area from the list, or clear the text."
+const pick_or_clear = "Pick the area, or clear the text."
 
 test "a district isn't saved until an area that's been typed is picked" {
   tab = open_editor(examples.alder_county())
@@ -134,6 +134,9 @@ test "Cancel and Delete take no notice of an area that's typed but not picked" {
   expect tab.count(role(:dialog)) == 0 and tab.count(css(".covers")) == districts_left
 }
 
+// The areas in the open list. `role(:option)` would find those of the selects too.
+fn offered(tab: BrowserTab) -> List<Text> { tab.texts(css("[role=option]")) }
+
 // What someone can do to a form's areas before they save it.
 type AreaStep =
   | type_whole_name
@@ -143,7 +146,7 @@ type AreaStep =
   | type_spaces
   | clear
   | pick_first
-  | remove_first
+  | remove_north
   | cover_all
   | leave_field
 
@@ -158,9 +161,9 @@ fn take_step(tab: BrowserTab, step: AreaStep) {
     :clear => tab.type(field, "")
     :pick_first => {
       tab.click(field)
-      if tab.texts(role(:option)).first() is some(name) { tab.click(role(:option, name)) }
+      if offered(tab).first() is some(name) { tab.click(role(:option, name)) }
     }
-    :remove_first => if tab.count(css(".chip")) > 0 { tab.click(css(".chip:first-of-type button")) }
+    :remove_north => if tab.is_visible(role(:button, "Remove North")) { tab.click("Remove North") }
     :cover_all => tab.click("Cover every area")
     :leave_field => tab.focus("Name")
   }

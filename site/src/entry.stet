@@ -167,6 +167,7 @@ fn AreaEntry.to_area(self, county: County) -> Area {
   Area { id: @id, name, value, own_cap: if @cap.is_blank() { none } else { read_cap(@cap) } }
 }
 
+// `area_text` is what's been typed to find an area, and not yet picked.
 pub data DistrictEntry {
   id: Int,
   shown: District? = none,
@@ -175,6 +176,7 @@ pub data DistrictEntry {
   request: Text = "",
   priority: Priority = 1,
   area_ids: Set<Int> = Set(),
+  area_text: Text = "",
   protected_rate: Text = "",
 }
 
@@ -212,6 +214,9 @@ pub fn DistrictEntry.saved_in(self, county: County) -> County {
     every one in county.districts { result.districts.has(one) or @shown == one }
   }
 
+  // No area's name that was typed is dropped.
+  claim if succeeds { names.is_blank(@area_text) }
+
   if not @is_current(county) { fail out_of_date() }
   if not edits.has_room_for_district(county, @id) {
     fail Problem { field: :name, message: "A county can have at most {max_districts} districts." }
@@ -236,6 +241,7 @@ fn DistrictEntry.to_district(self, county: County) -> District {
   claim succeeds
     == (names.is_free(unicode.trim(@name), edits.other_district_names(county, @id))
       and (read_dollars(@request) is some(amount) and 0 <= amount <= max_request)
+      and names.is_blank(@area_text)
       and county.areas.any(area => @area_ids.has(area.id))
       and (@protected_rate.is_blank() or read_cap(@protected_rate) succeeds))
   claim if succeeds {
@@ -249,6 +255,9 @@ fn DistrictEntry.to_district(self, county: County) -> District {
 
   name = read_name(@name, edits.other_district_names(county, @id))
   request = read_amount(@request, 0, max_request)
+  if not names.is_blank(@area_text) {
+    fail Problem { field: :areas, message: "Pick the area, or clear the text." }
+  }
 
   // Another tab may have deleted an area since it was chosen.
   area_ids = Set.of(county.areas.map(area => area.id).filter(id => @area_ids.has(id)))
