@@ -169,6 +169,19 @@ pub fn school_and_parks(east_cap: Cap) -> County {
   )
 }
 
+// The cuts leave School 0.998, and B 0.002 of room. With bill rounding, School rounds up into that
+// room, unless giving back has handed it to Parks.
+pub fn contested_county() -> County {
+  round_county(
+    [("A", 5_990), ("B", 4_989)],
+    [
+      district(1, "School", :school, 2_000_000, 2, [1, 2]),
+      district(2, "Fire", :fire, 5_000_000, 2, [1]),
+      district(3, "Parks", :park, 4_000_000, 3, [2]),
+    ],
+  )
+}
+
 pub fn billed(county: County) -> County { County { ..county, rounds_rates: true } }
 
 pub fn giving(county: County) -> County { County { ..county, gives_back: true } }

@@ -3,8 +3,8 @@ import ./browsing { column, open_county }
 import ./county { County }
 import ./examples
 import ./fixtures {
-  billed, east_and_west, giving, protected_example, roomy_county, school_and_parks, small_county,
-  tiny_county, uncut_county,
+  billed, contested_county, east_and_west, giving, protected_example, roomy_county,
+  school_and_parks, small_county, tiny_county, uncut_county,
 }
 
 with test_tabs
@@ -172,6 +172,56 @@ test "with the switch off, the dollars that it would give back are told, if ther
   tab = open_results(county)
   expect tab.texts(css(".unclaimed strong"))
     == List.filled(notes, Text("$765,000 could be given back."))
+}
+
+const how_to_give_back = "To do that, turn on “Give back unused room” in Districts and rules."
+
+fn offer(tab: BrowserTab) -> List<Text> { tab.texts(css(".unclaimed")) }
+
+fn total_levied(tab: BrowserTab) -> Text? { tab.texts(css(".totals dd")).last() }
+
+fn turn_on_giving_back(tab: BrowserTab) {
+  tab.click("Districts and rules")
+  tab.click("Give back unused room")
+  tab.click("Final rates")
+}
+
+test "with bill rounding on, an offer that would cost money says so, and whose rate would fall" {
+  tab = open_results(billed(contested_county()))
+  expect total_levied(tab) == "$10,970,000"
+  expect offer(tab) == [
+    "$2,000 could be given back. After bill rounding, the county would levy $10,000 less. "
+      + "School would fall from 1.000 to 0.990. {how_to_give_back}",
+  ]
+  turn_on_giving_back(tab)
+  expect column(tab, ".rates", 3) == ["0.990", "4.990", "3.990"]
+  expect total_levied(tab) == "$10,960,000" and offer(tab).is_empty()
+}
+
+test "the example's offer says how much more would be levied, but only with bill rounding on" {
+  tab = open_results(examples.alder_county())
+  expect offer(tab) == ["$765,000 could be given back. {how_to_give_back}"]
+  tab.click("Districts and rules")
+  tab.click("Round rates for the tax bill")
+  tab.click("Final rates")
+  expect total_levied(tab) == "$38,144,800"
+  expect offer(tab) == [
+    "$765,000 could be given back. After bill rounding, the county would levy $775,200 more. "
+      + how_to_give_back,
+  ]
+}
+
+test "an offer that bill rounding would cancel says that the county would levy the same" {
+  var county = billed(school_and_parks(6_662))
+  county.areas[1].own_cap = 4_998
+  tab = open_results(county)
+  expect total_levied(tab) == "$11,640,000"
+  expect offer(tab) == [
+    "$2,000 could be given back. After bill rounding, the county would levy the same. "
+      + how_to_give_back,
+  ]
+  turn_on_giving_back(tab)
+  expect total_levied(tab) == "$11,640,000"
 }
 
 test "with the switch on, the rows and totals have what was given back, and add up as shown" {
