@@ -1,9 +1,10 @@
 import test_tabs { BrowserTab, css }
 import ./browsing { column, open_county }
-import ./county { County }
+import ./county { Cap, County }
 import ./examples
+import ./figures { dollars }
 import ./fixtures {
-  billed, contested_county, east_and_west, giving, protected_example, roomy_county,
+  billed, contested_county, east_and_west, giving, protected_example, roomy_county, round_county,
   school_and_parks, small_county, tiny_county, uncut_county,
 }
 
@@ -222,6 +223,49 @@ test "an offer that bill rounding would cancel says that the county would levy t
   ]
   turn_on_giving_back(tab)
   expect total_levied(tab) == "$11,640,000"
+}
+
+// Two copies of the contested county, side by side. The second has these caps.
+fn twin_county(c_cap: Cap, d_cap: Cap) -> County {
+  districts = contested_county().districts + [
+    examples.district(4, "College", :school, 2_000_000, 2, [3, 4]),
+    examples.district(5, "Clinic", :hospital, 5_000_000, 2, [3]),
+    examples.district(6, "Trails", :park, 4_000_000, 3, [4]),
+  ]
+  round_county([("A", 5_990), ("B", 4_989), ("C", c_cap), ("D", d_cap)], districts)
+}
+
+fn number_in(figure: Str?) -> Int {
+  digits = (figure else "").replace("$", "").replace(",", "").replace(".", "")
+  digits.to_int() else panic("that isn't a figure")
+}
+
+test "whatever the offer says is what the page shows once giving back is turned on" {
+  set_time_limit(300s)
+  county = twin_county(each(5_990, 5_880, 6_000), each(4_989, 4_984, 4_996))
+  rounds_rates = each(true, false)
+  tab = open_results(County { ..county, rounds_rates })
+  (said, rates, levy) = (offer(tab), column(tab, ".rates", 3), number_in(total_levied(tab)))
+  turn_on_giving_back(tab)
+  (given, gain) = (tab.texts(css(".totals dd"))[3], number_in(total_levied(tab)) - levy)
+
+  var happened = "{given} could be given back. "
+  if rounds_rates {
+    change = if gain > 0 { "{dollars(gain)} more" } else { "{dollars(-gain)} less" }
+    happened.add(
+      "After bill rounding, the county would levy {if gain == 0 { "the same" } else { change }}. "
+    )
+  } else {
+    expect gain == number_in(given)
+  }
+
+  for at, rate in column(tab, ".rates", 3) {
+    if number_in(rate) < number_in(rates[at]) {
+      happened.add("{county.districts[at].name} would fall from {rates[at]} to {rate}. ")
+    }
+  }
+
+  expect said == [happened + how_to_give_back]
 }
 
 test "with the switch on, the rows and totals have what was given back, and add up as shown" {
