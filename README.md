@@ -34,6 +34,8 @@ save or delete something that another tab has changed since the form was opened.
   the last step, and the button before it reads **Give back**. No step shows rounded rates.
 - **Final rates.** Pick a district to see where each dollar of its request went, or download all
   of that as a spreadsheet. While giving back is off, this says how much could be given back.
+  With bill rounding on, that offer also says how much more or less the county would levy, and names
+  each district whose final rate would fall, with that rate now and then.
 
 Rates are shown in mills, which are dollars per $1,000 of assessed value. They're held as whole
 units of 0.001 mill. Revenue is rounded down to a dollar.
@@ -125,6 +127,9 @@ can even lower a district's final rate, by using the room that it needed to roun
 - The part of a loss that fell in other areas is the fall in the rate times their value, and is
   never more than the loss.
 - "Bill rounding" is what a district's final rate raises, less what its rate raised before rounding.
+- Giving back is offered just when it's off and would give back a dollar or more. The offer's sum,
+  and its change in what the county levies, are those of the same county with the switch on. It
+  lists just the districts whose final rates would then be lower, with both rates.
 
 **The explanations** (`accounts`, `effects`, `protection`, `rises` and `rounding`)
 
@@ -174,8 +179,7 @@ working out the cuts and the figures above. That doesn't cover drawing, or readi
 - All that the page draws and says. The proofs stop at the figures, and don't cover the words
   around them, which cell they go in, or the chart's own arithmetic. Page tests read these back,
   and compare them with counties that were worked by hand.
-- The dollars that are said to be on offer while giving back is off. They come from working out the
-  same county with it on.
+- That with bill rounding off, giving back adds just the sum on offer, so there's no more to tell.
 - That turning bill rounding on changes no cut, nothing that's given back, and no other gain or
   loss. So it's tested, and not proved, that the rates before rounding are those with it off.
 - Whether a typed amount or rate can be read, and as which number, and which names count as blank
@@ -200,7 +204,7 @@ These are this page's choices, and not any state's law. Check them against yours
 - If several of a district's areas end at their caps, the one that's said to have stopped it is the
   first to fill, and of those that filled together, the first entered.
 - What could be given back, and the room that later cuts left a district, are told as they stand
-  before bill rounding, since that's when room goes back.
+  before bill rounding, since that's when room goes back. The rest of the offer is from after it.
 - A version of the page from before protected rates or bill rounding refuses a newer file. It does
   read a newer save in the browser, but drops the settings that it doesn't know if it's used to make
   a change.

@@ -3,9 +3,10 @@ import fields
 import icons { Icon }
 import extra/data_table
 import ./accounts { Account }
-import ./books { Books }
+import ./books { Books, Offer }
 import ./chart { Standing }
 import ./colors { Swatch }
+import ./county { County }
 import ./cuts { Schedule }
 import ./explanation { Explanation }
 import ./figures { dollars, mills, signed_dollars }
@@ -35,7 +36,7 @@ TotalRow is fields.Fields
 
 pub view ResultsScreen(schedule: Schedule) {
   live final = books.of(schedule)
-  live unclaimed = books.unclaimed(schedule)
+  live offer = books.offer(schedule)
   live hardest_hit = @final.accounts.max_by(it => it.lost_to_cuts)?.district.id
   live explained = @final.accounts.find_where(it => navigation.explained_id == it.district.id)
     else @final.accounts.find_where(it => @hardest_hit == it.district.id)
@@ -49,12 +50,7 @@ pub view ResultsScreen(schedule: Schedule) {
         </button>
       </header>
       <Totals final={@final} is_rounded={schedule.county.rounds_rates}/>
-      if @unclaimed > 0 {
-        <div class="note unclaimed">
-          <strong>"{dollars(@unclaimed)} could be given back. "</strong>
-          "To do that, turn on “Give back unused room” in Districts and rules."
-        </div>
-      }
+      if @offer is some(offer) { <OfferNote county={schedule.county} offer={offer}/> }
       <RateTable schedule={schedule} final={@final} explained={@explained}/>
     </section>
     if @explained is some(at) { <Explanation schedule={schedule} at={at}/> }
@@ -81,6 +77,25 @@ view Totals(final: Books, is_rounded: Bool) {
     }
     <div><dt>"Levied"</dt><dd>{dollars(final.levied)}</dd></div>
   </dl>
+}
+
+view OfferNote(county: County, offer: Offer) {
+  <div class="note unclaimed">
+    <strong>"{dollars(offer.given_back)} could be given back. "</strong>
+    if county.rounds_rates {
+      "After bill rounding, the county would levy {more_or_less(offer.gain)}. "
+      for fall in offer.falls {
+        name = county.districts[fall.at].name
+        "{name} would fall from {mills(fall.now)} to {mills(fall.then)}. "
+      }
+    }
+    "To do that, turn on “Give back unused room” in Districts and rules."
+  </div>
+}
+
+fn more_or_less(gain: Int) -> Text {
+  if gain == 0 { return "the same" }
+  if gain > 0 { "{dollars(gain)} more" } else { "{dollars(-gain)} less" }
 }
 
 fn rate_row(at: Int, account: Account) -> RateRow {
