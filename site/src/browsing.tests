@@ -15,6 +15,37 @@ pub fn column(tab: BrowserTab, table: Str, number: Int) -> List<Text> {
   tab.texts(css("{table} tbody tr > :nth-child({number})"))
 }
 
+// The figures in one row of a table, each after the heading that's over it or the label that's
+// beside it, as in "Levied: $500". One that has neither is given bare. Rows count from 1.
+pub fn labeled_figures(tab: BrowserTab, table: Str, row: Int) -> List<Text> {
+  cells = "{table} tr[aria-rowindex='{row + 1}'] > td"
+  (figures, boxes) = (tab.texts(css(cells)), tab.bounding_boxes(css(cells)))
+  headings = tab.texts(css("{table} th"))
+  heading_boxes = if headings.is_empty() { [] } else { tab.bounding_boxes(css("{table} th")) }
+  var read_out = List<Text>()
+  for at in 1..figures.size {
+    label = match heading_boxes.find_where(it => (it.x - boxes[at].x).abs() < 1.0) {
+      some(over) => some(headings[over])
+      none => card_label(tab, "{cells}:nth-child({at + 1})")
+    }
+
+    read_out.push(if label is some(words) { "{words}: {figures[at]}" } else { figures[at] })
+  }
+
+  read_out
+}
+
+// A card draws its label in the space before the figure, and off the card if there isn't any. A
+// test can't measure the label, or a figure that's bare text, so it measures that space if it can.
+fn card_label(tab: BrowserTab, cell: Str) -> Text? {
+  figure = css("{cell} > *")
+  if tab.count(figure) > 0 and tab.bounding_box(figure).x - tab.bounding_box(css(cell)).x < 100.0 {
+    return none
+  }
+
+  tab.attribute(css(cell), "data-label")
+}
+
 pub fn open_editor(county: County) -> BrowserTab {
   tab = open_county(county)
   tab.click("Districts and rules")

@@ -1,5 +1,5 @@
 import test_tabs { BrowserTab, css }
-import ./browsing { column, open_county }
+import ./browsing { column, labeled_figures, open_county }
 import ./county { Cap, County }
 import ./examples
 import ./figures { dollars }
@@ -80,6 +80,20 @@ test "no figure is cut off where the table is narrowest beside the explanation" 
   tab = open_results(each(example, giving(example), billed(giving(example))))
   tab.resize(each(1100, 1280, 1344), 800)
   expect not tab.overflows_horizontally(css(".rates"))
+}
+
+test "Hill Hospital's figures have their labels or headings, in a window of any width" {
+  set_time_limit(120s)
+  (rounds_rates, figures) = each(
+    (false, ["Lost to cuts: $373,460", "Levied: $376,300"]),
+    (true, ["Lost to cuts: $373,460", "Bill rounding: $0"]),
+  )
+  tab = open_results(County { ..examples.alder_county(), rounds_rates })
+  for width in [320, 639, 640, 700, 768, 769, 1_280] {
+    tab.resize(width, 800)
+    shown = labeled_figures(tab, ".rates", 7)
+    expect (width, figures.filter(figure => not shown.has(figure))) == (width, [])
+  }
 }
 
 test "a district with no territory is told so" {
