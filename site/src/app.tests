@@ -1,5 +1,5 @@
 import test_tabs { BrowserTab, becomes_true, css, open_tab }
-import ./browsing { final_rates, open_county, open_editor }
+import ./browsing { final_rates, labeled_figures, open_county, open_editor }
 import ./county { Area, County, District, max_districts, max_request }
 import ./examples
 import ./fixtures { dense_county, largest_county, small_county }
@@ -74,6 +74,29 @@ test "every screen fits a phone, and so does the example's whole chart" {
   for screen in Screen.all {
     tab.click(screen.label)
     expect not tab.overflows_horizontally(css("html"))
+  }
+}
+
+test "each figure in every table has its label or its heading, from 320 pixels up" {
+  set_time_limit(300s)
+  (screen, table) = each(
+    ("Districts and rules", ".districts"),
+    ("Districts and rules", ".areas"),
+    ("Final rates", ".rates"),
+    ("Final rates", ".area-totals"),
+  )
+
+  // With these, Final rates has every column that it can have.
+  var county = fixtures.billed(small_county())
+  county.districts[1].area_ids = Set()
+  tab = open_county(county)
+  tab.click(screen)
+  headings = tab.texts(css("{table} th"))
+  figures = tab.texts(css("{table} tr[aria-rowindex='2'] > td"))
+  expected = List.filled_by(figures.size, at => "{headings[at]}: {figures[at]}")[1..]
+  for width in 320..=1_408 by 32 {
+    tab.resize(width, 800)
+    expect (width, labeled_figures(tab, table, 1)) == (width, expected)
   }
 }
 

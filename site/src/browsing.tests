@@ -15,8 +15,8 @@ pub fn column(tab: BrowserTab, table: Str, number: Int) -> List<Text> {
   tab.texts(css("{table} tbody tr > :nth-child({number})"))
 }
 
-// The figures in one row of a table, each after the heading that's over it or the label that's
-// beside it, as in "Levied: $500". One that has neither is given bare. Rows count from 1.
+// The figures in one row of a table, each after its column's heading or its own label, as in
+// "Levied: $500". One that has neither is given bare. Rows count from 1.
 pub fn labeled_figures(tab: BrowserTab, table: Str, row: Int) -> List<Text> {
   cells = "{table} tr[aria-rowindex='{row + 1}'] > td"
   (figures, boxes) = (tab.texts(css(cells)), tab.bounding_boxes(css(cells)))
@@ -35,12 +35,12 @@ pub fn labeled_figures(tab: BrowserTab, table: Str, row: Int) -> List<Text> {
   read_out
 }
 
-// A card draws its label in the space before the figure, and off the card if there isn't any. A
-// test can't measure the label, or a figure that's bare text, so it measures that space if it can.
+// A card draws its label in the space beside or above the figure, and off the card if there's none.
+// A test can't measure the label, or a figure that's bare text, so it measures the space if it can.
 fn card_label(tab: BrowserTab, cell: Str) -> Text? {
-  figure = css("{cell} > *")
-  if tab.count(figure) > 0 and tab.bounding_box(figure).x - tab.bounding_box(css(cell)).x < 100.0 {
-    return none
+  if tab.count(css("{cell} > *")) > 0 {
+    (outer, figure) = (tab.bounding_box(css(cell)), tab.bounding_box(css("{cell} > *")))
+    if figure.x - outer.x < 100.0 and figure.y - outer.y < 15.0 { return none }
   }
 
   tab.attribute(css(cell), "data-label")
