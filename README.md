@@ -38,7 +38,8 @@ save or delete something that another tab has changed since the form was opened.
   each district whose final rate would fall, with that rate now and then.
 
 Rates are shown in mills, which are dollars per $1,000 of assessed value. They're held as whole
-units of 0.001 mill. Revenue is rounded down to a dollar.
+units of 0.001 mill. Revenue is rounded down to a dollar. In any window from 320 pixels wide, each
+figure in a table has its column's heading, or a label of its own.
 
 ## The rules it keeps
 

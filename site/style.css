@@ -146,8 +146,9 @@ h3 + .ledger { margin-top: 0.4rem }
 /* A column is as wide as its figures, so that none is cut off. The table sets its own width inline. */
 .panel table { table-layout: auto; min-width: 0 !important }
 
-/* The final rates have many columns, so their headings wrap and their cells sit closer. */
-@media (min-width: 40rem) {
+/* The final rates have many columns, so their headings wrap and their cells sit closer. On a
+   screen of up to 48rem the rows are cards, which need their padding to hold their labels. */
+@media print, (width > 48rem) {
   .rates :is(th, td):not(:first-child) { padding-inline-start: 0.45rem }
   .rates :is(th, td):not(:last-child) { padding-inline-end: 0.45rem }
   .rates th { padding-bottom: 0.35rem; vertical-align: bottom }
