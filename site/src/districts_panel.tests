@@ -1,7 +1,8 @@
 import test_tabs { BrowserTab, css, role }
 import ./browsing { column, final_rates, open_editor }
+import ./county { Cap }
 import ./examples
-import ./fixtures { sharing_county, small_county }
+import ./fixtures { round_county, sharing_county, small_county }
 import ./names
 
 with test_tabs
@@ -187,4 +188,25 @@ test "however its areas were entered, a form is either saved as it shows or left
   }
 
   expect tab.texts(css(".chip")) == chosen
+}
+
+// Opens the form of Fire, which covers only Town, in a county that has these areas before that.
+fn open_fire(others: [Str]) -> BrowserTab {
+  caps = (others + ["Town"]).map(name => (name, Cap(10_000)))
+  var county = round_county(caps, [examples.district(1, "Fire", :fire, 3_000_000, 1, [caps.size])])
+  county.areas[1].value = 2_000_000_000
+  tab = open_editor(county)
+  tab.click("Edit Fire")
+  tab
+}
+
+test "Enter picks Hill when that's typed, though North Hill was entered first" {
+  tab = open_fire(["North Hill", "Hill"])
+  tab.type("Areas it covers", "Hil")
+  expect offered(tab) == ["North Hill", "Hill"]
+  tab.type("Areas it covers", "hill")
+  expect offered(tab) == ["Hill", "North Hill"]
+  tab.press("enter")
+  tab.click("Save")
+  expect tab.texts(css(".covers")) == ["Hill, Town"] and column(tab, ".districts", 4) == ["1.000"]
 }
