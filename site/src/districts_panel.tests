@@ -1,4 +1,6 @@
 import test_tabs { BrowserTab, css, role }
+import text_search
+import unicode
 import ./browsing { column, final_rates, open_editor }
 import ./county { Cap }
 import ./examples
@@ -164,7 +166,7 @@ fn take_step(tab: BrowserTab, step: AreaStep) {
       tab.click(field)
       if offered(tab).first() is some(name) { tab.click(role(:option, name)) }
     }
-    :remove_north => if tab.is_visible(role(:button, "Remove North")) { tab.click("Remove North") }
+    :remove_north => if tab.texts(css(".chip")).has("North ×") { tab.click("Remove: North") }
     :cover_all => tab.click("Cover every area")
     :leave_field => tab.focus("Name")
   }
@@ -191,8 +193,8 @@ test "however its areas were entered, a form is either saved as it shows or left
 }
 
 // Opens the form of Fire, which covers only Town, in a county that has these areas before that.
-fn open_fire(others: [Str]) -> BrowserTab {
-  caps = (others + ["Town"]).map(name => (name, Cap(10_000)))
+fn open_fire(others: [Text]) -> BrowserTab {
+  caps = others.map(name => (name[..], Cap(10_000))) + [("Town", 10_000)]
   var county = round_county(caps, [examples.district(1, "Fire", :fire, 3_000_000, 1, [caps.size])])
   county.areas[1].value = 2_000_000_000
   tab = open_editor(county)
@@ -209,4 +211,25 @@ test "Enter picks Hill when that's typed, though North Hill was entered first" {
   tab.press("enter")
   tab.click("Save")
   expect tab.texts(css(".covers")) == ["Hill, Town"] and column(tab, ".districts", 4) == ["1.000"]
+}
+
+test "any area can be picked by its name and Enter, however the name is typed" {
+  set_time_limit(300s)
+  others: List<Text> = ["North Hill", "Hillside", "Hill", "Peña", "Pena", "Großdorf", "Dorf"]
+  tab = open_fire(others)
+
+  // A save that's refused leaves the name in the field, but closes the list.
+  tries_to_save_first = each(false, true)
+  for name in others {
+    for typed in [unicode.upper(name), " {name}\u{a0}", unicode.nfd(name)] {
+      tab.type("Areas it covers", typed)
+      rest = others.filter(other => other != name and text_search.contains(other, typed))
+      expect offered(tab) == [name] + rest
+      if tries_to_save_first { tab.click("Save") }
+      tab.press("enter")
+      expect tab.texts(css(".chip")) == ["{name} ×", "Town ×"]
+      expect tab.value("Areas it covers") == "" and tab.is_focused("Areas it covers")
+      tab.click("Remove: {name}")
+    }
+  }
 }
