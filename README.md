@@ -27,7 +27,8 @@ save or delete something that another tab has changed since the form was opened.
   territory and any protected rate. Set the county's cap, give an area its own, drag districts
   between priorities, and choose whether to give back unused room and to round the rates. A
   district isn't saved while "Areas it covers" holds any typed text but spaces. Its form stays
-  open, and says to pick the area or clear the text.
+  open, and says to pick the area or clear the text. If that text is the whole name of an area on
+  offer, the area comes first in the list, and Enter picks it.
 - **Cut by cut.** Step with **Next cut** or the arrow keys, or press Play. Each area is a tower of
   rates, and the lines below show how a cut in one area reaches the others. While a chart that's
   too wide to fit has the focus, the arrow keys scroll it instead. If anything is given back, that's

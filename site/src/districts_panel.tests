@@ -233,3 +233,15 @@ test "any area can be picked by its name and Enter, however the name is typed" {
     }
   }
 }
+
+test "an arrow still leads past the area that was named, and one that's chosen isn't offered" {
+  tab = open_fire(["North Hill", "Hill"])
+  tab.type("Areas it covers", "Hill")
+  tab.press("down")
+  tab.press("enter")
+  expect tab.texts(css(".chip")) == ["North Hill ×", "Town ×"]
+  tab.type("Areas it covers", "Town")
+  expect offered(tab).is_empty()
+  tab.press("enter")
+  expect tab.texts(css("#hint-areas[role=alert]")) == [pick_or_clear]
+}
