@@ -1,5 +1,6 @@
 import test_tabs { BrowserTab, becomes_true, css, open_tab }
 import ./browsing { open_county }
+import ./examples
 import ./fixtures { dense_county, small_county }
 
 test "each area shows its districts' rates, their total and its cap" with test_tabs {
@@ -116,4 +117,47 @@ test "the cap's line passes behind a block, and doesn't strike through its rate"
   // The pointer finds whichever is in front where they cross.
   tab.point_at(block, 4.0, line.y + 1.0 - tab.bounding_box(block).y)
   expect becomes_true(2s, () => tab.is_visible("Shore Parks: 0.943"))
+}
+
+// How much of upright Letter paper is printed on, in pixels.
+const letter = (711, 950)
+
+fn print_on(tab: BrowserTab, paper: (Int, Int)) {
+  tab.set_printing(true)
+  tab.resize(paper.0, paper.1)
+}
+
+// The names of the areas that lie wholly within the chart's panel.
+fn whole_areas(tab: BrowserTab) -> List<Text> {
+  panel = tab.bounding_box(css("#cuts"))
+  names = tab.texts(css(".caption strong"))
+  var whole = List<Text>()
+  for at, area in tab.bounding_boxes(css(".area")) {
+    if panel.x <= area.x and area.x + area.width <= panel.x + panel.width { whole.push(names[at]) }
+  }
+
+  whole
+}
+
+test "the example prints with all eight areas" with test_tabs {
+  tab = open_tab("/")
+  print_on(tab, letter)
+  expect whole_areas(tab) == examples.alder_county().areas.map(area => area.name)
+  expect tab.texts(css(".caption"))[6..]
+    == ["Orchards 10.986 cap 10.000 0.986 over", "Pinecrest 10.065 cap 10.000 0.065 over"]
+  expect tab.bounding_boxes(css(".stop[aria-label='Covers Pinecrest']")).size == 3
+}
+
+test "a chart that's scrolled to its end prints whole, and is there again afterward"
+    with test_tabs {
+  set_time_limit(120s)
+  county = dense_county(30, 2)
+  tab = open_county(county)
+  tab.scroll_by(css("#chart"), 5_000.0, 0.0)
+  expect becomes_true(2s, () => shows_area(tab, "Area 29"))
+  print_on(tab, letter)
+  expect whole_areas(tab) == county.areas.map(area => area.name)
+  tab.resize(1280, 800)
+  tab.set_printing(false)
+  expect shows_area(tab, "Area 29") and not shows_area(tab, "Area 0")
 }
