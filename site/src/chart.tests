@@ -1,5 +1,6 @@
-import test_tabs { BrowserTab, becomes_true, css, open_tab }
+import test_tabs { BoundingBox, BrowserTab, becomes_true, css, open_tab }
 import ./browsing { open_county }
+import ./county { County }
 import ./examples
 import ./fixtures { dense_county, small_county }
 
@@ -160,4 +161,59 @@ test "a chart that's scrolled to its end prints whole, and is there again afterw
   tab.resize(1280, 800)
   tab.set_printing(false)
   expect shows_area(tab, "Area 29") and not shows_area(tab, "Area 0")
+}
+
+// Schools covers every area, Fire every third, and Parks just the first and the last.
+fn patchy_county(area_count: Size) -> County {
+  var county = dense_county(area_count, 0)
+  ids = county.areas.map(area => area.id)
+  county.cap = 5_000
+  county.districts = [
+    examples.district(1, "Schools", :school, 4_000 * area_count, 1, ids),
+    examples.district(
+      2,
+      "Fire",
+      :fire,
+      2_000 * area_count.ceil_div(3),
+      2,
+      ids.filter(id => id % 3 == 0),
+    ),
+    examples.district(3, "Parks", :park, 2_000, 3, [0, area_count - 1]),
+  ]
+  county
+}
+
+// Reads each stop as a person would: by the name at its left, and the nearest area above it.
+fn stops_as_read(tab: BrowserTab) -> List<(Text, Text)> {
+  (areas, area_names) = (tab.bounding_boxes(css(".area")), tab.texts(css(".caption strong")))
+  (labels, districts) = (tab.bounding_boxes(css(".name")), tab.texts(css(".name")))
+  tab.bounding_boxes(css(".stop")).filter_map(stop => {
+    leftward = BoundingBox { ..stop, x: 0.0, width: stop.x }
+    upward = BoundingBox { ..stop, y: stop.y - 500.0, height: 500.0 }
+    district = try labels.find_where(label => label.overlaps(leftward))
+    area = try areas.find_last_where(area => area.overlaps(upward))
+    some((districts[district], area_names[area]))
+  })
+}
+
+test "on any paper, every area is printed once and to one scale, with its stops" with test_tabs {
+  set_time_limit(300s)
+  county = patchy_county(each(1, 6, 7, 10, 19))
+  tab = open_county(county)
+  tab.click("Next cut")
+  covered = county.districts.flat_map(district => {
+    county.areas.filter(area => district.covers(area)).map(area => (district.name, area.name))
+  })
+
+  // These are Letter and A4, upright and then on their sides.
+  for paper in [letter, (688, 1_017), (950, 711), (1_017, 688)] {
+    print_on(tab, paper)
+    expect whole_areas(tab) == county.areas.map(area => area.name)
+    expect stops_as_read(tab).sorted() == covered.sorted()
+    areas = tab.bounding_boxes(css(".area"))
+    expect areas.all(area => area.width > 75.0 and (area.width - areas[0].width).abs() < 1.0)
+    schools = tab.bounding_boxes(css(".block.kind-school"))
+    expect schools.size == areas.size and tab.bounding_boxes(css(".tower .cap")).size == areas.size
+    expect schools.all(block => (block.height - schools[0].height).abs() < 1.0)
+  }
 }
