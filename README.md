@@ -33,6 +33,8 @@ save or delete something that another tab has changed since the form was opened.
   rates, and the lines below show how a cut in one area reaches the others. While a chart that's
   too wide to fit has the focus, the arrow keys scroll it instead. If anything is given back, that's
   the last step, and the button before it reads **Give back**. No step shows rounded rates.
+  A printed chart has every area. Those that don't fit across the paper go on below or on further
+  sheets, at the same scale, with the districts' names again.
 - **Final rates.** Pick a district to see where each dollar of its request went, or download all
   of that as a spreadsheet. While giving back is off, this says how much could be given back.
   With bill rounding on, that offer also says how much more or less the county would levy, and names

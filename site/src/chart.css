@@ -1,5 +1,5 @@
-.scroller {
-  overflow-x: auto;
+.scroller { overflow-x: auto }
+.scroller, .printout {
   print-color-adjust: exact;
   --label-width: 11.5rem;
   --area-width: 5rem;
@@ -148,6 +148,8 @@
   margin-inline: calc(50% / var(--span));
   background: var(--color);
 }
+.line.comes-in { margin-inline-start: 0 }
+.line.goes-on { margin-inline-end: 0 }
 .is-trimmed .line, .is-raised .line { height: 5px }
 
 .stop {
@@ -173,7 +175,7 @@
 @keyframes pulse { from { opacity: 0.8 } to { scale: 3 } }
 
 /* A phone has no room for a column of labels, so each goes above its band. */
-@media (max-width: 40rem) {
+@media screen and (max-width: 40rem) {
   .scroller { --label-width: 0rem; --area-width: 2.6rem; container-type: inline-size }
   .label { grid-column: 1 / -1; width: 100cqw; background: none }
   .key { gap: 0.3rem; padding: 0 0 0.4rem; font-size: 0.72rem }
@@ -198,6 +200,21 @@
   .territory .label { min-height: 1.4rem; font-size: 0.75rem }
   .line, .stop { grid-row: 2 }
   .spotlight { grid-row: 1 / 3 }
+}
+
+/* On paper, the printout takes the place of the chart that scrolls. */
+.printout { display: none; container-type: inline-size }
+.printout > div { display: none }
+@container (width < 40rem) { .printout > .paper-narrow { display: block } }
+@container (40rem <= width < 55rem) { .printout > .paper-medium { display: block } }
+@container (55rem <= width) { .printout > .paper-wide { display: block } }
+@media print {
+  .printout { display: block }
+  .scroller:has(+ .printout), .pulse { display: none }
+  .printout .chart { min-width: 0 }
+
+  /* The first strip may break between its lines, so as not to leave the first sheet blank. */
+  .band, .chart + .chart { break-inside: avoid }
 }
 
 .is-still .tower > div, .is-still .stop { transition: none }

@@ -13,14 +13,28 @@ const least_labeled_percent = 6.0
 // A district has a piece in each area that it covers. Animating more than this stalls the page.
 const most_moving_pieces = 1_000
 
+// How many areas fit across, each about as wide as it's drawn on a screen. Letter and A4 are medium
+// when they're upright, and wide on their sides.
+table Paper | areas_across: Size {
+  narrow    | 3
+  medium    | 6
+  wide      | 9
+}
+
 // Shows the county after this step, and marks what the step changed.
 pub view Chart(schedule: Schedule, step: Size) {
-  live county = schedule.county
-  live rates = schedule.rates_after(step)
-  live before = schedule.stages[max(step - 1, 0)]
-  live cut_area: Size? = if step > 0 { schedule.cut_areas.get(step - 1) } else { none }
-  live top = top_of_scale(@county, schedule.stages[0], @before)
-  live is_still = @county.districts.sum(district => district.area_ids.size) > most_moving_pieces
+  var is_printing = false
+  live area_count = schedule.county.areas.size
+
+  // The printout is only drawn while it's needed, so that it doesn't slow the screen.
+  task follow_printing {
+    loop {
+      await Window.wait_for(["beforeprint"])
+      @is_printing = true
+      await Window.wait_for(["afterprint"])
+      @is_printing = false
+    }
+  }
 
   // A chart that's too wide to fit scrolls to the area that was cut, or the first that rose.
   task follow_step {
@@ -43,27 +57,60 @@ pub view Chart(schedule: Schedule, step: Size) {
     on.keydown.left={keep_for_scrolling(event)}
     on.keydown.right={keep_for_scrolling(event)}
   >
-    <div class="chart" class.is-still={@is_still} style.--areas={@county.areas.size}>
-      <div class="band">
-        <Key is_giving_back={step > schedule.cut_count()}/>
-        for at, area in @county.areas {
-          <div class="area" class.is-cut={@cut_area == at}>
-            <Tower county={@county} area={area} rates={@rates} before={@before} top={@top}/>
-            <Caption county={@county} area={area} rates={@rates}/>
-          </div>
+    <Strip schedule={schedule} step={step} from={0} across={@area_count}/>
+  </div>
+  if @is_printing { <Printout schedule={schedule} step={step}/> }
+}
+
+// Paper can't scroll, so the areas go on in strips below. Only the styles are told how wide the
+// paper is, so this draws the strips for each width, and they choose.
+view Printout(schedule: Schedule, step: Size) {
+  live area_count = schedule.county.areas.size
+
+  <div class="printout">
+    for paper in Paper.all {
+      across = min(paper.areas_across, @area_count)
+      <div class="paper-{paper.name}">
+        for n in 0..@area_count.ceil_div(paper.areas_across) {
+          <Strip schedule={schedule} step={step} from={n * across} across={across}/>
         }
       </div>
-      for at in @county.by_priority().reversed() key @county.districts[at].id {
-        <Territory
-          county={@county}
-          at={at}
-          rate={@rates[at]}
-          before={@before[at]}
-          cut_area={@cut_area}
-          is_still={@is_still}
-        />
+    }
+  </div>
+}
+
+// The areas from this position on, as many as go across, at the whole county's scale.
+view Strip(schedule: Schedule, step: Size, from: Size, across: Size) {
+  live county = schedule.county
+  live rates = schedule.rates_after(step)
+  live before = schedule.stages[max(step - 1, 0)]
+  live cut_area: Size? = if step > 0 { schedule.cut_areas.get(step - 1) } else { none }
+  live top = top_of_scale(@county, schedule.stages[0], @before)
+  live is_still = @county.districts.sum(district => district.area_ids.size) > most_moving_pieces
+  live end = min(from + across, @county.areas.size)
+
+  <div class="chart" class.is-still={@is_still} style.--areas={across}>
+    <div class="band">
+      <Key is_giving_back={step > schedule.cut_count()}/>
+      for column, area in @county.areas[from..@end] {
+        <div class="area" class.is-cut={@cut_area == from + column}>
+          <Tower county={@county} area={area} rates={@rates} before={@before} top={@top}/>
+          <Caption county={@county} area={area} rates={@rates}/>
+        </div>
       }
     </div>
+    for at in @county.by_priority().reversed() key @county.districts[at].id {
+      <Territory
+        county={@county}
+        at={at}
+        from={from}
+        end={@end}
+        rate={@rates[at]}
+        before={@before[at]}
+        cut_area={@cut_area}
+        is_still={@is_still}
+      />
+    }
   </div>
 }
 
@@ -162,8 +209,18 @@ pub view Standing(excess: Int) {
   }
 }
 
-// The line of the district at this position, with a stop under each area that it covers.
-view Territory(county: County, at: Size, rate: Int, before: Int, cut_area: Size?, is_still: Bool) {
+// The line of the district at this position, with a stop under each area that it covers. Only the
+// part under the areas in `from..end` is drawn.
+view Territory(
+  county: County,
+  at: Size,
+  from: Size,
+  end: Size,
+  rate: Int,
+  before: Int,
+  cut_area: Size?,
+  is_still: Bool,
+) {
   live district = county.districts[at]
   live stops = county.territory(@district)
 
@@ -179,17 +236,28 @@ view Territory(county: County, at: Size, rate: Int, before: Int, cut_area: Size?
       </button>
       <span class="rate">{mills(rate)}</span>
     </div>
-    if cut_area is some(column) { <div class="spotlight" style.--from={column}></div> }
-    if @stops.first() is some(from) and @stops.last() is some(to) {
-      <div class="line" style.--from={from} style.--span={to - from + 1}></div>
+    if cut_area is some(column) and from <= column < end {
+      <div class="spotlight" style.--from={column - from}></div>
     }
-    for column in @stops {
+    if @stops.first() is some(first)
+        and @stops.last() is some(last)
+        and first < end
+        and last >= from {
+      <div
+        class="line"
+        class.comes-in={first < from}
+        class.goes-on={last >= end}
+        style.--from={max(first, from) - from}
+        style.--span={min(last + 1, end) - max(first, from)}
+      ></div>
+    }
+    for column in @stops if from <= column < end {
       <div
         class="stop"
         class.is-origin={cut_area == column}
         role="img"
         aria-label="Covers {county.areas[column].name}"
-        style.--from={column}
+        style.--from={column - from}
         style.--distance={(column - (cut_area else column)).abs()}
       >
         if rate != before and not is_still { <span class="pulse" key={rate}></span> }

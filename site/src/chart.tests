@@ -120,8 +120,8 @@ test "the cap's line passes behind a block, and doesn't strike through its rate"
   expect becomes_true(2s, () => tab.is_visible("Shore Parks: 0.943"))
 }
 
-// How much of upright Letter paper is printed on, in pixels.
-const letter = (711, 950)
+// How much of upright Letter paper is printed on, in pixels, inside Chromium's margins of 0.4 inch.
+const letter = (739, 979)
 
 fn print_on(tab: BrowserTab, paper: (Int, Int)) {
   tab.set_printing(true)
@@ -205,8 +205,8 @@ test "on any paper, every area is printed once and to one scale, with its stops"
     county.areas.filter(area => district.covers(area)).map(area => (district.name, area.name))
   })
 
-  // These are Letter and A4, upright and then on their sides.
-  for paper in [letter, (688, 1_017), (950, 711), (1_017, 688)] {
+  // These are Letter and A4, upright and then on their sides, Legal on its side, and A5.
+  for paper in [letter, (717, 1_046), (979, 739), (1_046, 717), (1_267, 739), (483, 717)] {
     print_on(tab, paper)
     expect whole_areas(tab) == county.areas.map(area => area.name)
     expect stops_as_read(tab).sorted() == covered.sorted()
@@ -215,5 +215,33 @@ test "on any paper, every area is printed once and to one scale, with its stops"
     schools = tab.bounding_boxes(css(".block.kind-school"))
     expect schools.size == areas.size and tab.bounding_boxes(css(".tower .cap")).size == areas.size
     expect schools.all(block => (block.height - schools[0].height).abs() < 1.0)
+  }
+}
+
+test "a line runs to a printed strip's edge only if its district goes on beyond it" with test_tabs {
+  var county = patchy_county(19)
+  county.districts[2].area_ids = Set.of([4, 13])
+  tab = open_county(county)
+  print_on(tab, letter)
+  first = tab.bounding_boxes(css(".area"))[0]
+  columns = tab.bounding_boxes(css(".kind-park .line")).map(line => {
+    ((line.x - first.x) / first.width).to_fixed(1) + "+" + (line.width / first.width).to_fixed(1)
+  })
+
+  expect columns == ["4.5+1.5", "0.0+6.0", "0.0+1.5"]
+}
+
+test "a printed cut is marked in its own area alone, and no printout is left afterward"
+    with test_tabs {
+  tab = open_tab("/")
+  tab.click("4. Orchards")
+  for _ in 0..2 {
+    expect tab.count(css(".printout")) == 0
+    print_on(tab, letter)
+    expect tab.texts(css(".is-cut strong")) == ["Orchards"]
+    (cut, spotlights) = (tab.bounding_box(css(".is-cut")), tab.bounding_boxes(css(".spotlight")))
+    expect spotlights.size == 9
+      and spotlights.all(it => (it.x - cut.x).abs() < 1.0 and it.y > cut.y)
+    tab.set_printing(false)
   }
 }
