@@ -8,20 +8,11 @@ been tried in Chromium.
     stet run --watch    # serves it at http://127.0.0.1:8080, with Node 22.15 or later
     stet release        # writes the site to site/dist
 
-## Questions for the owner
-
-- **May bill rounding lift a district above its request?** It doesn't now, since no district levies
-  more than it requested. So a district that was never cut can only go down: the example's Bayview
-  Schools goes from 5.287 to 5.280, and not 5.290, which costs it $23,170.
-- **Should a protected rate stop a rate from being rounded down?** It doesn't now, since protection
-  is a rule about cuts. A district that's held at 1.234 is billed at 1.230, and marked, even if
-  1.240 would fit.
-
 ## Using it
 
 It opens on a made-up county. **New** starts your own, and **Save a copy** and **Open** keep one in
-a file. The last 200 changes can be undone until you reload, or edit in another tab. A form won't
-save or delete something that another tab has changed since the form was opened.
+a file. Changes can be undone. A form won't save or delete something that another tab has changed
+since the form was opened.
 
 - **Districts and rules.** Enter each area's assessed value, and each district's request,
   territory and any protected rate. Set the county's cap, give an area its own, drag districts
@@ -69,7 +60,12 @@ area over its cap, so then it goes down instead, by at most 0.009. The room that
 going down counts. If there's room for only some to go up, those that would otherwise end below
 their protected rates go first, and then the rest, each time from priority 1 down. Within a priority
 the one that's nearest goes first, and of those that tie, the first in the row is the first to give
-way, as in a cut. A protected rate doesn't stop a rate from going down to its nearest hundredth.
+way, as in a cut.
+
+- Bill rounding never lifts a district above its request, even if that leaves it nothing. So one
+  that was never cut can only go down, as from 5.287 to 5.280, or from 0.009 to 0.000.
+- A protected rate doesn't stop a rate from rounding down, and the district is marked. One that's
+  held at 1.234 is billed at 1.230, even if 1.240 would fit.
 
 **Ties.** Of areas that are equally far over, the first entered is cut first, and the step names the
 others.
@@ -182,15 +178,17 @@ working out the cuts and the figures above. That doesn't cover drawing, or readi
 
 - All that the page draws and says. The proofs stop at the figures, and don't cover the words
   around them, which cell they go in, or the chart's own arithmetic. Page tests read these back,
-  and compare them with counties that were worked by hand.
+  and compare them with counties that were worked by hand. They measure a printed chart, but how it
+  breaks into sheets was only tried by hand. Of a label in a narrow table, they check its words and
+  the room for it.
 - That with bill rounding off, giving back adds just the sum on offer, so there's no more to tell.
 - That turning bill rounding on changes no cut, nothing that's given back, and no other gain or
   loss. So it's tested, and not proved, that the rates before rounding are those with it off.
 - Whether a typed amount or rate can be read, and as which number, and which names count as blank
   or the same. The proofs about forms and files take those answers on trust.
-- That the forms' buttons make the right edits. Undo, storage, opening and downloading files,
-  refusing a misspelled field, the spreadsheet's layout, and mending the names in an old save. That
-  a save outlasts a killed browser was only tried by hand.
+- That the forms' buttons make the right edits, and which area Enter picks. Undo, storage, opening
+  and downloading files, refusing a misspelled field, the spreadsheet's layout, and mending the
+  names in an old save. That a save outlasts a killed browser was only tried by hand.
 
 The cuts, giving back and bill rounding are also compared with slow, plain models on generated
 counties, and the largest figures are read back from the page, since no proof covers the JavaScript
@@ -209,20 +207,30 @@ These are this page's choices, and not any state's law. Check them against yours
   first to fill, and of those that filled together, the first entered.
 - What could be given back, and the room that later cuts left a district, are told as they stand
   before bill rounding, since that's when room goes back. The rest of the offer is from after it.
-- A version of the page from before protected rates or bill rounding refuses a newer file. It does
-  read a newer save in the browser, but drops the settings that it doesn't know if it's used to make
-  a change.
 - Two names are the same if they differ only in case, in spaces at their ends, or in how an accent
   was typed. **Open** refuses a file with a blank or repeated name, as the forms do. It once took
   them, so a county that a browser already holds has such names numbered, as in "North 2".
 - **Open** also refuses a field that it doesn't know, and a number that's written with a point.
 - In a typed amount a comma only separates thousands, so 1,250m is $1,250,000,000.
-- If the browser's save can't be read, the page says so and shows the example. The text stays in the
-  browser's storage, but the page has no way to get it back.
+- A form points out one problem at a time, from the top.
+
+## Limits
+
 - A county has at most 200 areas, 100 districts and 20 priorities. An area is worth at most
   $1 trillion, a request is at most $50 billion, and a cap or a protected rate at most 1,000 mills.
 - A chart isn't animated if its towers have over 1,000 blocks. With the most there can be, 20,000,
-  a step takes a few seconds.
+  a step takes a few seconds, and printing takes about a minute and 140 sheets.
+- All the towers share one scale, so one very high cap flattens them all. Their totals still show.
+- If a printed chart has more districts than fit on a sheet, their lines run on to the next, which
+  doesn't repeat the areas' names.
+- Undo goes back only 200 changes, and only until you reload, or edit in another tab.
+- A new district's form outlives its county. If another tab opens a different one, Save adds the
+  district to that, covering whichever areas have the ids of those that were chosen.
+- A version of the page from before protected rates or bill rounding refuses a newer file. It does
+  read a newer save in the browser, but drops the settings that it doesn't know if it's used to make
+  a change. So a tab that's still on one can turn bill rounding off in the others, with no warning.
+- If the browser's save can't be read, as when it was cut short, the page says so and shows the
+  example. The text stays in the browser's storage, but the page has no way to get it back.
 
 ## The code
 
