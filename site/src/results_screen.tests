@@ -282,6 +282,24 @@ test "whatever the offer says is what the page shows once giving back is turned 
   expect said == [happened + how_to_give_back]
 }
 
+test "the offer follows the county when Undo and Redo take away a district that it names" {
+  tab = open_results(billed(twin_county(5_990, 4_989)))
+  whole = offer(tab)
+  tab.click("Districts and rules")
+  tab.click("Edit School")
+  tab.click("Delete")
+  tab.click("Final rates")
+  shorter = [
+    "$2,000 could be given back. After bill rounding, the county would levy $10,000 less. "
+      + "College would fall from 1.000 to 0.990. {how_to_give_back}",
+  ]
+  expect offer(tab) == shorter
+  tab.click("Undo")
+  expect offer(tab) == whole
+  tab.click("Redo")
+  expect offer(tab) == shorter
+}
+
 test "with the switch on, the rows and totals have what was given back, and add up as shown" {
   tab = open_results(giving(examples.alder_county()))
   expect tab.texts(css(".rates th"))[4..]
