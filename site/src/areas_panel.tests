@@ -1,5 +1,5 @@
 import test_tabs { role }
-import ./browsing { column, final_rates, open_editor }
+import ./browsing { column, final_rates, headings, open_editor }
 import ./fixtures { small_county }
 
 with test_tabs
@@ -13,8 +13,11 @@ test "a new area is listed, and is still there after a reload" {
   tab.click("Save")
   tab.reload()
   tab.click("Districts and rules")
-  expect column(tab, ".areas", 2) == ["$100,000,000", "$200,000,000", "$300,000,000", "$45,500,000"]
-  expect column(tab, ".areas", 3) == ["Its own 8.500", "10.000", "10.000", "Its own 7.250"]
+  expect headings(tab, ".areas") == ["Area", "Assessed value", "Cap in mills"]
+  expect column(tab, ".areas", "Assessed value")
+    == ["$100,000,000", "$200,000,000", "$300,000,000", "$45,500,000"]
+  expect column(tab, ".areas", "Cap in mills")
+    == ["Its own 8.500", "10.000", "10.000", "Its own 7.250"]
 }
 
 test "clearing an area's own cap gives it the county's, and changes the cuts" {
@@ -44,5 +47,5 @@ test "deleting an area spreads its districts' requests over what's left" {
   tab.click("Edit South")
   tab.click("Delete")
   tab.click("Final rates")
-  expect column(tab, ".rates", 2) == ["12.000", "5.000", "3.000", "1.000"]
+  expect column(tab, ".rates", "Requested mills") == ["12.000", "5.000", "3.000", "1.000"]
 }

@@ -10,23 +10,38 @@ pub fn open_county(county: County) -> BrowserTab {
   tab
 }
 
-// The cells in one column of a table. Columns count from 1.
-pub fn column(tab: BrowserTab, table: Str, number: Int) -> List<Text> {
-  tab.texts(css("{table} tbody tr > :nth-child({number})"))
+pub fn headings(tab: BrowserTab, table: Str) -> List<Text> { tab.texts(css("{table} th")) }
+
+// The cells under one of a table's headings.
+pub fn column(tab: BrowserTab, table: Str, heading: Str) -> List<Text> {
+  at = headings(tab, table).find(heading) else panic("the table has no such heading")
+  tab.texts(css("{table} tbody tr > :nth-child({at + 1})"))
+}
+
+// The cells that a district has under these headings.
+pub fn cells(tab: BrowserTab, table: Str, district: Str, under: [Text]) -> List<Text> {
+  row = column(tab, table, "District").find(district) else panic("the table has no such district")
+  under.map(heading => column(tab, table, heading)[row])
+}
+
+// One of the totals of Final rates.
+pub fn total(tab: BrowserTab, label: Str) -> Text {
+  at = tab.texts(css(".totals dt")).find(label) else panic("there's no such total")
+  tab.texts(css(".totals dd"))[at]
 }
 
 // The figures in one row of a table, each after its column's heading or its own label, as in
 // "Levied: $500". One that has neither is given bare. Rows count from 1.
 pub fn labeled_figures(tab: BrowserTab, table: Str, row: Int) -> List<Text> {
-  cells = "{table} tr[aria-rowindex='{row + 1}'] > td"
-  (figures, boxes) = (tab.texts(css(cells)), tab.bounding_boxes(css(cells)))
-  headings = tab.texts(css("{table} th"))
-  heading_boxes = if headings.is_empty() { [] } else { tab.bounding_boxes(css("{table} th")) }
+  in_row = "{table} tr[aria-rowindex='{row + 1}'] > td"
+  (figures, boxes) = (tab.texts(css(in_row)), tab.bounding_boxes(css(in_row)))
+  shown = headings(tab, table)
+  heading_boxes = if shown.is_empty() { [] } else { tab.bounding_boxes(css("{table} th")) }
   var read_out = List<Text>()
   for at in 1..figures.size {
     label = match heading_boxes.find_where(it => (it.x - boxes[at].x).abs() < 1.0) {
-      some(over) => some(headings[over])
-      none => card_label(tab, "{cells}:nth-child({at + 1})")
+      some(over) => some(shown[over])
+      none => card_label(tab, "{in_row}:nth-child({at + 1})")
     }
 
     read_out.push(if label is some(words) { "{words}: {figures[at]}" } else { figures[at] })
@@ -55,5 +70,5 @@ pub fn open_editor(county: County) -> BrowserTab {
 // Goes to the last screen, and reads each district's final rate.
 pub fn final_rates(tab: BrowserTab) -> List<Text> {
   tab.click("Final rates")
-  column(tab, ".rates", 3)
+  column(tab, ".rates", "Final mills")
 }

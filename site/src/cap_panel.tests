@@ -35,9 +35,10 @@ test "the switch starts off, gives back when it's on, and is undone and saved li
   tab.click("Give back unused room")
   expect tab.texts(css(".note"))
     == ["Districts lose $9,108,640 in 4 cuts. They get $765,000 of it back."]
-  expect column(tab, ".districts", 4)[8] == "0.375"
+  expect column(tab, ".districts", "Final mills")[8] == "0.375"
   tab.click("Undo")
-  expect not tab.is_checked("Give back unused room") and column(tab, ".districts", 4)[8] == "0.000"
+  expect not tab.is_checked("Give back unused room")
+    and column(tab, ".districts", "Final mills")[8] == "0.000"
   tab.click("Redo")
   tab.click("Raise the cap by 0.250")
   tab.reload()
@@ -50,15 +51,15 @@ test "the switch that rounds rates starts off, and is undone and saved like the 
   tab = open_editor(fixtures.school_and_parks(6_667))
   expect not tab.is_checked("Round rates for the tax bill")
   tab.click("Round rates for the tax bill")
-  expect column(tab, ".districts", 4) == ["4.500", "1.670"]
+  expect column(tab, ".districts", "Final mills") == ["4.500", "1.670"]
   expect not tab.is_checked("Give back unused room")
   tab.click("Undo")
   expect not tab.is_checked("Round rates for the tax bill")
-  expect column(tab, ".districts", 4) == ["4.500", "1.667"]
+  expect column(tab, ".districts", "Final mills") == ["4.500", "1.667"]
   tab.click("Redo")
-  expect column(tab, ".districts", 4) == ["4.500", "1.670"]
+  expect column(tab, ".districts", "Final mills") == ["4.500", "1.670"]
   tab.reload()
   tab.click("Districts and rules")
   expect tab.is_checked("Round rates for the tax bill")
-  expect column(tab, ".districts", 4) == ["4.500", "1.670"]
+  expect column(tab, ".districts", "Final mills") == ["4.500", "1.670"]
 }

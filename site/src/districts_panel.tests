@@ -1,7 +1,7 @@
 import test_tabs { BrowserTab, css, role }
 import text_search
 import unicode
-import ./browsing { column, final_rates, open_editor }
+import ./browsing { column, final_rates, headings, open_editor }
 import ./county { Cap }
 import ./examples
 import ./fixtures { round_county, sharing_county, small_county }
@@ -11,10 +11,13 @@ with test_tabs
 
 test "each district is listed with its territory, its request and both rates" {
   tab = open_editor(small_county())
+  expect headings(tab, ".districts")
+    == ["District", "Request", "Requested mills", "Final mills", "Protected mills"]
   expect tab.texts(css(".covers"))[..2] == ["The whole county", "Middle, South"]
-  expect column(tab, ".districts", 2) == ["$3,600,000", "$1,000,000", "$900,000", "$300,250"]
-  expect column(tab, ".districts", 3) == ["6.000", "2.000", "3.000", "1.000"]
-  expect column(tab, ".districts", 4) == ["6.000", "0.667", "2.500", "0.000"]
+  expect column(tab, ".districts", "Request")
+    == ["$3,600,000", "$1,000,000", "$900,000", "$300,250"]
+  expect column(tab, ".districts", "Requested mills") == ["6.000", "2.000", "3.000", "1.000"]
+  expect column(tab, ".districts", "Final mills") == ["6.000", "0.667", "2.500", "0.000"]
 }
 
 test "a new district has to cover an area, and then takes part in the cuts" {
@@ -40,7 +43,7 @@ test "a wider territory lowers the rate that a request needs" {
   tab.click("Edit Fire")
   tab.click("Cover every area")
   tab.click("Save")
-  expect column(tab, ".districts", 3) == ["6.000", "2.000", "1.500", "1.000"]
+  expect column(tab, ".districts", "Requested mills") == ["6.000", "2.000", "1.500", "1.000"]
 }
 
 test "two districts can't share a name" {
@@ -69,12 +72,12 @@ test "a protected rate is kept by its form, can be cleared, and comes back with 
   expect tab.value("Protected rate") == ""
   tab.type("Protected rate", "1")
   tab.click("Save")
-  expect column(tab, ".districts", 4) == ["4.000", "1.000", "1.000"]
+  expect column(tab, ".districts", "Final mills") == ["4.000", "1.000", "1.000"]
   tab.click("Edit Library")
   expect tab.value("Protected rate") == "1.000"
   tab.type("Protected rate", "")
   tab.click("Save")
-  expect column(tab, ".districts", 4) == ["4.000", "1.333", "0.667"]
+  expect column(tab, ".districts", "Final mills") == ["4.000", "1.333", "0.667"]
   tab.click("Undo")
   tab.reload()
   expect final_rates(tab) == ["4.000", "1.000", "1.000"]
@@ -103,12 +106,13 @@ test "a district isn't saved until an area that's been typed is picked" {
   tab.click("Save")
   expect tab.texts(css("#hint-areas[role=alert]")) == [pick_or_clear]
   expect tab.value("Areas it covers") == "Fairview" and tab.is_focused("Areas it covers")
-  expect tab.is_disabled("Undo") and column(tab, ".districts", 3)[2] == "2.213"
+  expect tab.is_disabled("Undo") and column(tab, ".districts", "Requested mills")[2] == "2.213"
   tab.click("Areas it covers")
   tab.click(role(:option, "Fairview"))
   tab.click("Save")
   expect tab.texts(css(".covers"))[2] == "Harbor, Old Town, Millbrook, Fairview"
-  expect column(tab, ".districts", 3)[2] == "1.870" and column(tab, ".districts", 4)[2] == "1.654"
+  expect column(tab, ".districts", "Requested mills")[2] == "1.870"
+    and column(tab, ".districts", "Final mills")[2] == "1.654"
 }
 
 test "Enter after a misspelled area saves nothing, but spaces don't count as a name" {
@@ -124,8 +128,8 @@ test "Enter after a misspelled area saves nothing, but spaces don't count as a n
   expect tab.count(css(".covers")) == 9
   tab.type("Areas it covers", "  ")
   tab.click("Save")
-  expect column(tab, ".districts", 1)[9..] == ["Clinic Harbor"]
-  expect column(tab, ".districts", 3)[9] == "1.219"
+  expect column(tab, ".districts", "District")[9..] == ["Clinic Harbor"]
+  expect column(tab, ".districts", "Requested mills")[9] == "1.219"
 }
 
 test "Cancel and Delete take no notice of an area that's typed but not picked" {
@@ -210,7 +214,8 @@ test "Enter picks Hill when that's typed, though North Hill was entered first" {
   expect offered(tab) == ["Hill", "North Hill"]
   tab.press("enter")
   tab.click("Save")
-  expect tab.texts(css(".covers")) == ["Hill, Town"] and column(tab, ".districts", 4) == ["1.000"]
+  expect tab.texts(css(".covers")) == ["Hill, Town"]
+    and column(tab, ".districts", "Final mills") == ["1.000"]
 }
 
 test "any area can be picked by its name and Enter, however the name is typed" {

@@ -1,6 +1,6 @@
 import json
 import test_tabs { BrowserTab, css, open_tab }
-import ./browsing { final_rates, open_county }
+import ./browsing { final_rates, open_county, total }
 import ./fixtures { small_county }
 
 with test_tabs
@@ -102,7 +102,7 @@ test "a saved copy opens with its protected rates and its switch" {
   other = open_tab("/", browser: "laptop")
   open_file(other, tab.downloads()[0].body)
   expect final_rates(other)[5..] == ["0.403", "0.463", "0.500", "0.500"]
-  expect other.texts(css(".totals dd")).last() == "$39,025,060"
+  expect total(other, "Levied") == "$39,025,060"
   other.click("Districts and rules")
   expect other.is_checked("Give back unused room")
 }

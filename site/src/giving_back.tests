@@ -3,7 +3,7 @@ import ./fixtures {
   Sketch, east_and_west, giving, protected_example, round_county, three_areas, tied_county,
 }
 
-fn final_rates(county: County) -> List<Int> { cuts.schedule(giving(county)).final_rates }
+fn rates_given_back(county: County) -> List<Int> { cuts.schedule(giving(county)).final_rates }
 
 test "in the example only Lake Parks rises, until Cedar Flat is at its cap" {
   off = cuts.schedule(examples.alder_county())
@@ -14,15 +14,15 @@ test "in the example only Lake Parks rises, until Cedar Flat is at its cap" {
 }
 
 test "there's nothing to give back in the example once Lake Parks is protected" {
-  expect final_rates(protected_example()) == cuts.schedule(protected_example()).final_rates
+  expect rates_given_back(protected_example()) == cuts.schedule(protected_example()).final_rates
 }
 
 test "a low priority gets its protected rate back before a high one gets more than its own" {
-  expect final_rates(east_and_west()) == [4_500, 1_700, 800]
+  expect rates_given_back(east_and_west()) == [4_500, 1_700, 800]
 }
 
 test "a district whose ask was trimmed asks again when another's is trimmed further" {
-  expect final_rates(three_areas()) == [4_000, 1_500, 500]
+  expect rates_given_back(three_areas()) == [4_000, 1_500, 500]
 }
 
 test "a district is stopped by the first of its areas to fill, and not by one that fills later" {
@@ -30,12 +30,12 @@ test "a district is stopped by the first of its areas to fill, and not by one th
 }
 
 test "a district gets back no more than it requested, even if it's protected at more" {
-  expect final_rates(tied_county()) == [4_000, 1_000]
+  expect rates_given_back(tied_county()) == [4_000, 1_000]
   var county = fixtures.roomy_county()
   county.districts[0].protected_rate = 9_000
   county.districts[1].protected_rate = 9_000
   county.districts[2].protected_rate = 9_000
-  expect final_rates(county) == [5_000, 1_500, 1_600]
+  expect rates_given_back(county) == [5_000, 1_500, 1_600]
 }
 
 test "of two equal asks, the first gives up the spare unit" {
@@ -47,7 +47,7 @@ test "of two equal asks, the first gives up the spare unit" {
       district(3, "Pools", :park, 1_000_000, 2, [1]),
     ],
   )
-  expect final_rates(county) == [4_999, 0, 1]
+  expect rates_given_back(county) == [4_999, 0, 1]
 }
 
 // Few of these counties have room to give after their cuts, so this starts from a part of each
@@ -58,7 +58,7 @@ test "what's given back is what a slow, plain model gives" (sketch: Sketch, kept
   requested = schedule.stages[0]
   lowered = List.filled_by(6, i => schedule.final_rates[i] * kept[i] / 255)
   expect give_back(county, requested, lowered).rates == give_plainly(county, requested, lowered)
-  expect final_rates(county) == give_plainly(county, requested, schedule.final_rates)
+  expect rates_given_back(county) == give_plainly(county, requested, schedule.final_rates)
 }
 
 fn give_plainly(county: County, requested: [Int], cut: [Int]) -> List<Int> {

@@ -7,11 +7,10 @@ import ./fixtures {
 with test_tabs
 
 test "both tables show protected rates, and don't mark a district that only asked for less" {
-  (screen, table, number) =
-    each(("Districts and rules", ".districts", 5), ("Final rates", ".rates", 4))
+  (screen, table) = each(("Districts and rules", ".districts"), ("Final rates", ".rates"))
   tab = open_county(sharing_county())
   tab.click(screen)
-  expect column(tab, table, number) == ["5.000", "1.000", "None"]
+  expect column(tab, table, "Protected mills") == ["5.000", "1.000", "None"]
   expect tab.count(css(".below")) == 0
 }
 
@@ -25,7 +24,7 @@ test "both tables mark just the districts that end cut below their protected rat
   tab = open_county(county)
   for (screen, table) in [("Districts and rules", ".districts"), ("Final rates", ".rates")] {
     tab.click(screen)
-    expect column(tab, table, 1).map(cell => cell.contains("Cut below its protected rate"))
+    expect column(tab, table, "District").map(cell => cell.contains("Cut below its protected rate"))
       == marked
   }
 }
@@ -45,7 +44,7 @@ test "a mark goes by the rounded rate, and doesn't blame a cut for what rounding
   tab = open_county(county)
   for (screen, table) in [("Districts and rules", ".districts"), ("Final rates", ".rates")] {
     tab.click(screen)
-    parks = column(tab, table, 1)[1]
+    parks = column(tab, table, "District")[1]
     expect parks.ends_with(mark) and parks.contains("below") == (mark != "")
   }
 }

@@ -1,5 +1,5 @@
 import test_tabs { BrowserTab, css }
-import ./browsing { column, labeled_figures, open_county }
+import ./browsing { cells, column, headings, labeled_figures, open_county, total }
 import ./county { Cap, County }
 import ./examples
 import ./figures { dollars }
@@ -19,24 +19,51 @@ fn open_results(county: County) -> BrowserTab {
 test "the final rates and sums are the ones worked by hand, whichever step was showing" {
   tab = open_results(small_county())
   expect tab.texts(css(".totals dd")) == ["$5,800,250", "$250", "$1,116,500", "$0", "$4,683,500"]
-  expect column(tab, ".rates", 2) == ["6.000", "2.000", "3.000", "1.000"]
-  expect column(tab, ".rates", 3) == ["6.000", "0.667", "2.500", "0.000"]
-  expect column(tab, ".rates", 5) == ["$3,600,000", "$1,000,000", "$900,000", "$300,250"]
-  expect column(tab, ".rates", 6) == ["$0", "$0", "$0", "$250"]
-  expect column(tab, ".rates", 7) == ["$0", "$666,500", "$150,000", "$300,000"]
-  expect column(tab, ".rates", 9) == ["$3,600,000", "$333,500", "$750,000", "$0"]
-  expect column(tab, ".area-totals", 2) == ["10.000", "12.000", "8.000"]
-  expect column(tab, ".area-totals", 3) == ["8.500", "9.167", "6.667"]
-  expect column(tab, ".area-totals", 4) == ["8.500", "10.000", "10.000"]
-  expect column(tab, ".area-totals", 5) == ["At cap", "0.833 under", "3.333 under"]
+  expect column(tab, ".rates", "Requested mills") == ["6.000", "2.000", "3.000", "1.000"]
+  expect column(tab, ".rates", "Final mills") == ["6.000", "0.667", "2.500", "0.000"]
+  expect column(tab, ".rates", "Requested") == ["$3,600,000", "$1,000,000", "$900,000", "$300,250"]
+  expect column(tab, ".rates", "Lost to rounding") == ["$0", "$0", "$0", "$250"]
+  expect column(tab, ".rates", "Lost to cuts") == ["$0", "$666,500", "$150,000", "$300,000"]
+  expect column(tab, ".rates", "Levied") == ["$3,600,000", "$333,500", "$750,000", "$0"]
+  expect column(tab, ".area-totals", "Mills before cuts") == ["10.000", "12.000", "8.000"]
+  expect column(tab, ".area-totals", "Mills after cuts") == ["8.500", "9.167", "6.667"]
+  expect column(tab, ".area-totals", "Cap") == ["8.500", "10.000", "10.000"]
+  expect column(tab, ".area-totals", "Standing") == ["At cap", "0.833 under", "3.333 under"]
+}
+
+test "the tables keep their columns in one order, whichever of them are shown" {
+  set_time_limit(120s)
+  (gives_back, rounds_rates, last_stage) = each(
+    (false, false, "cuts"),
+    (true, false, "giving back"),
+    (false, true, "rounding"),
+    (true, true, "rounding"),
+  )
+  is_untaxed = each(false, true)
+  var county = County { ..examples.alder_county(), gives_back, rounds_rates }
+  if is_untaxed {
+    county.districts.push(examples.district(10, "Port", :other, 1_000, 1, []))
+  }
+
+  tab = open_results(county)
+  var expected: List<Text> = [
+    "District", "Requested mills", "Final mills", "Protected mills", "Requested",
+    "Lost to rounding", "No territory to tax", "Lost to cuts", "Given back", "Bill rounding",
+    "Levied",
+  ]
+  expected.retain(heading => is_untaxed or heading != "No territory to tax")
+  expected.retain(heading => rounds_rates or heading != "Bill rounding")
+  expect headings(tab, ".rates") == expected
+  expect headings(tab, ".area-totals")
+    == ["Area", "Mills before cuts", "Mills after {last_stage}", "Cap", "Standing"]
 }
 
 test "the example's totals come in the order of the columns below them" {
   tab = open_results(examples.alder_county())
   expect tab.texts(css(".totals dt"))
     == ["Requested", "Lost to rounding", "Lost to cuts", "Given back", "Levied"]
-  expect tab.texts(css(".totals dt")) == tab.texts(css(".rates th"))[4..]
-  expect tab.texts(css(".totals dd")).last() == "$38,184,870"
+  expect tab.texts(css(".totals dt")) == headings(tab, ".rates")[4..]
+  expect total(tab, "Levied") == "$38,184,870"
 }
 
 test "the district that lost most is explained first" {
@@ -102,10 +129,10 @@ test "a district with no territory is told so" {
   tab = open_results(county)
   tab.click("Parks")
   expect tab.is_visible("It covers no area, so it has nothing to tax.")
-  expect tab.texts(css(".totals dd"))[1..3] == ["$250", "$1,000,000"]
-  expect tab.texts(css(".rates th"))[6] == "No territory to tax"
-  expect column(tab, ".rates", 7) == ["$0", "$1,000,000", "$0", "$0"]
-  expect tab.texts(css(".totals dt")) == tab.texts(css(".rates th"))[4..]
+  expect total(tab, "Lost to rounding") == "$250"
+  expect total(tab, "No territory to tax") == "$1,000,000"
+  expect column(tab, ".rates", "No territory to tax") == ["$0", "$1,000,000", "$0", "$0"]
+  expect tab.texts(css(".totals dt")) == headings(tab, ".rates")[4..]
 }
 
 test "a lower priority that an earlier cut emptied still counts as exhausted" {
@@ -193,8 +220,6 @@ const how_to_give_back = "To do that, turn on “Give back unused room” in Dis
 
 fn offer(tab: BrowserTab) -> List<Text> { tab.texts(css(".unclaimed")) }
 
-fn total_levied(tab: BrowserTab) -> Text? { tab.texts(css(".totals dd")).last() }
-
 fn turn_on_giving_back(tab: BrowserTab) {
   tab.click("Districts and rules")
   tab.click("Give back unused room")
@@ -203,14 +228,14 @@ fn turn_on_giving_back(tab: BrowserTab) {
 
 test "with bill rounding on, an offer that would cost money says so, and whose rate would fall" {
   tab = open_results(billed(contested_county()))
-  expect total_levied(tab) == "$10,970,000"
+  expect total(tab, "Levied") == "$10,970,000"
   expect offer(tab) == [
     "$2,000 could be given back. After bill rounding, the county would levy $10,000 less. "
       + "School would fall from 1.000 to 0.990. {how_to_give_back}",
   ]
   turn_on_giving_back(tab)
-  expect column(tab, ".rates", 3) == ["0.990", "4.990", "3.990"]
-  expect total_levied(tab) == "$10,960,000" and offer(tab).is_empty()
+  expect column(tab, ".rates", "Final mills") == ["0.990", "4.990", "3.990"]
+  expect total(tab, "Levied") == "$10,960,000" and offer(tab).is_empty()
 }
 
 test "the example's offer says how much more would be levied, but only with bill rounding on" {
@@ -219,7 +244,7 @@ test "the example's offer says how much more would be levied, but only with bill
   tab.click("Districts and rules")
   tab.click("Round rates for the tax bill")
   tab.click("Final rates")
-  expect total_levied(tab) == "$38,144,800"
+  expect total(tab, "Levied") == "$38,144,800"
   expect offer(tab) == [
     "$765,000 could be given back. After bill rounding, the county would levy $775,200 more. "
       + how_to_give_back,
@@ -230,13 +255,13 @@ test "an offer that bill rounding would cancel says that the county would levy t
   var county = billed(school_and_parks(6_662))
   county.areas[1].own_cap = 4_998
   tab = open_results(county)
-  expect total_levied(tab) == "$11,640,000"
+  expect total(tab, "Levied") == "$11,640,000"
   expect offer(tab) == [
     "$2,000 could be given back. After bill rounding, the county would levy the same. "
       + how_to_give_back,
   ]
   turn_on_giving_back(tab)
-  expect total_levied(tab) == "$11,640,000"
+  expect total(tab, "Levied") == "$11,640,000"
 }
 
 // Two copies of the contested county, side by side. The second has these caps.
@@ -249,8 +274,8 @@ fn twin_county(c_cap: Cap, d_cap: Cap) -> County {
   round_county([("A", 5_990), ("B", 4_989), ("C", c_cap), ("D", d_cap)], districts)
 }
 
-fn number_in(figure: Str?) -> Int {
-  digits = (figure else "").replace("$", "").replace(",", "").replace(".", "")
+fn number_in(figure: Str) -> Int {
+  digits = figure.replace("$", "").replace(",", "").replace(".", "")
   digits.to_int() else panic("that isn't a figure")
 }
 
@@ -259,9 +284,10 @@ test "whatever the offer says is what the page shows once giving back is turned 
   county = twin_county(each(5_990, 5_880, 6_000), each(4_989, 4_984, 4_996))
   rounds_rates = each(true, false)
   tab = open_results(County { ..county, rounds_rates })
-  (said, rates, levy) = (offer(tab), column(tab, ".rates", 3), number_in(total_levied(tab)))
+  (said, rates, levy) =
+    (offer(tab), column(tab, ".rates", "Final mills"), number_in(total(tab, "Levied")))
   turn_on_giving_back(tab)
-  (given, gain) = (tab.texts(css(".totals dd"))[3], number_in(total_levied(tab)) - levy)
+  (given, gain) = (total(tab, "Given back"), number_in(total(tab, "Levied")) - levy)
 
   var happened = "{given} could be given back. "
   if rounds_rates {
@@ -273,7 +299,7 @@ test "whatever the offer says is what the page shows once giving back is turned 
     expect gain == number_in(given)
   }
 
-  for at, rate in column(tab, ".rates", 3) {
+  for at, rate in column(tab, ".rates", "Final mills") {
     if number_in(rate) < number_in(rates[at]) {
       happened.add("{county.districts[at].name} would fall from {rates[at]} to {rate}. ")
     }
@@ -302,18 +328,17 @@ test "the offer follows the county when Undo and Redo take away a district that 
 
 test "with the switch on, the rows and totals have what was given back, and add up as shown" {
   tab = open_results(giving(examples.alder_county()))
-  expect tab.texts(css(".rates th"))[4..]
-    == ["Requested", "Lost to rounding", "Lost to cuts", "Given back", "Levied"]
-  expect tab.texts(css(".rates tbody tr > *"))[4..9]
-    == ["$17,500,000", "$30", "$0", "$0", "$17,499,970"]
-  expect tab.texts(css(".rates tbody tr > *"))[72..] == [
+  expect cells(tab, ".rates", "Bayview Schools", [
+    "Requested", "Lost to rounding", "Lost to cuts", "Given back", "Levied",
+  ]) == ["$17,500,000", "$30", "$0", "$0", "$17,499,970"]
+  expect cells(tab, ".rates", "Lake Parks", headings(tab, ".rates")) == [
     "Lake Parks", "1.519", "0.375", "None", "$3,100,000", "$1,240", "$3,098,760", "$765,000",
     "$765,000",
   ]
   expect tab.texts(css(".totals dd"))
     == ["$47,300,000", "$6,490", "$9,108,640", "$765,000", "$38,949,870"]
-  expect tab.texts(css(".area-totals th"))[2] == "Mills after giving back"
-  expect column(tab, ".area-totals", 3)[2..6] == ["8.836", "8.623", "9.470", "10.000"]
+  expect column(tab, ".area-totals", "Mills after giving back")[2..6]
+    == ["8.836", "8.623", "9.470", "10.000"]
   expect tab.count(css(".unclaimed")) == 0
 }
 
@@ -343,15 +368,14 @@ test "a district that's given nothing back is told which area stopped it" {
 
 test "rates that round down have their bill rounding in a column and a total" {
   tab = open_results(billed(uncut_county()))
-  expect column(tab, ".rates", 3) == ["4.120", "2.000", "0.000"]
-  expect column(tab, ".rates", 6) == ["$0", "$400", "$0"]
-  expect column(tab, ".rates", 9) == ["−$3,000", "$0", "−$4,000"]
+  expect column(tab, ".rates", "Final mills") == ["4.120", "2.000", "0.000"]
+  expect column(tab, ".rates", "Lost to rounding") == ["$0", "$400", "$0"]
+  expect column(tab, ".rates", "Bill rounding") == ["−$3,000", "$0", "−$4,000"]
   expect tab.texts(css(".totals dt"))
     == ["Requested", "Lost to rounding", "Lost to cuts", "Given back", "Bill rounding", "Levied"]
-  expect tab.texts(css(".totals dt")) == tab.texts(css(".rates th"))[4..]
+  expect tab.texts(css(".totals dt")) == headings(tab, ".rates")[4..]
   expect tab.texts(css(".totals dd")) == ["$6,127,400", "$400", "$0", "$0", "−$7,000", "$6,120,000"]
-  expect tab.texts(css(".area-totals th"))[2] == "Mills after rounding"
-  expect column(tab, ".area-totals", 3) == ["6.120"]
+  expect column(tab, ".area-totals", "Mills after rounding") == ["6.120"]
 }
 
 test "a rate is rounded after the cuts and any giving back, and its row adds up as shown" {
@@ -363,17 +387,17 @@ test "a rate is rounded after the cuts and any giving back, and its row adds up 
     (6_662, true, "2.160", "$1,338,000", "$500,000", "−$2,000", "$2,160,000", "6.660"),
   )
   tab = open_results(billed(County { ..school_and_parks(cap), gives_back }))
-  expect column(tab, ".rates", 3) == ["4.500", rate]
-  expect tab.texts(css(".rates tbody tr > *"))[14..]
+  expect column(tab, ".rates", "Final mills") == ["4.500", rate]
+  expect cells(tab, ".rates", "Parks", tab.texts(css(".totals dt")))
     == ["$3,000,000", "$0", lost, given, rounding, levied]
-  expect column(tab, ".area-totals", 3) == [east, "4.500"]
+  expect column(tab, ".area-totals", "Mills after rounding") == [east, "4.500"]
 }
 
 test "a rate that's given back to its area's cap isn't rounded past it" {
   tab = open_results(billed(giving(school_and_parks(6_667))))
-  expect column(tab, ".rates", 3) == ["4.500", "2.160"]
-  expect column(tab, ".rates", 9) == ["$0", "−$7,000"]
-  expect column(tab, ".area-totals", 5) == ["0.007 under", "At cap"]
+  expect column(tab, ".rates", "Final mills") == ["4.500", "2.160"]
+  expect column(tab, ".rates", "Bill rounding") == ["$0", "−$7,000"]
+  expect column(tab, ".area-totals", "Standing") == ["0.007 under", "At cap"]
 }
 
 test "an explanation has a line for bill rounding just if the rate changed" {

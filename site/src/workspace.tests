@@ -20,7 +20,7 @@ test "a district's form doesn't put back a request that another tab has changed"
   second.type("Requested revenue", "1.2m")
   second.click("Save")
   first.click("Save")
-  expect column(second, ".districts", 2)[2] == "$1,200,000"
+  expect column(second, ".districts", "Request")[2] == "$1,200,000"
   expect first.has_text(role(:alert), "has changed") and first.value("Name") == "Rescue"
   first.click("Delete")
   expect second.is_visible("Edit Fire")
@@ -44,7 +44,7 @@ test "an area's form leaves alone the area that has its id in a county that anot
   other.areas[0].name = "Seaside"
   save_elsewhere(tab, other)
   tab.click(each("Save", "Delete"))
-  expect column(tab, ".areas", 1) == ["Seaside", "Middle", "South"]
+  expect column(tab, ".areas", "Area") == ["Seaside", "Middle", "South"]
   expect tab.has_text(role(:alert), "has changed")
 }
 
