@@ -243,3 +243,44 @@ test "the largest request's bill rounding is shown exactly" {
   expect tab.texts(css(".totals dd"))
     == ["$50,000,000,000", "$1", "$50,000,000", "$0", "−$450,000,000", "$49,499,999,999"]
 }
+
+test "Undo and Redo have keys, and a new change leaves nothing to redo" {
+  tab = open_editor(examples.alder_county())
+  tab.click("Raise the cap by 0.250")
+  tab.press("ctrl+z")
+  expect tab.texts(css(".dial b")) == ["10.000"]
+  tab.press("ctrl+shift+z")
+  expect tab.texts(css(".dial b")) == ["10.250"]
+  tab.press("ctrl+z")
+  expect tab.is_enabled("Redo")
+  tab.click("Lower the cap by 0.250")
+  expect tab.texts(css(".dial b")) == ["9.750"] and tab.is_disabled("Redo")
+}
+
+test "Undo goes back 200 changes, and no further" {
+  set_time_limit(300s)
+  tab = open_editor(examples.alder_county())
+  for _ in 0..201 { tab.click("Raise the cap by 0.250") }
+  expect tab.texts(css(".dial b")) == ["60.250"]
+  for _ in 0..200 { tab.click("Undo") }
+  expect tab.texts(css(".dial b")) == ["10.250"] and tab.is_disabled("Undo")
+}
+
+test "the highest cap and the lowest priority leave nothing to raise, and no cut to step to" {
+  tab = open_editor(County {
+    name: "Edge County",
+    cap: 999_750,
+    areas: [Area { id: 1, name: "Town", value: 1_000_000_000 }],
+    districts: [
+      examples.district(1, "School", :school, 4_000_000, 1, [1]),
+      examples.district(2, "Parks", :park, 1_000_000, 20, [1]),
+    ],
+  })
+
+  tab.click("Raise the cap by 0.250")
+  expect tab.texts(css(".dial b")) == ["1000.000"] and tab.is_disabled("Raise the cap by 0.250")
+  expect tab.is_visible("No cuts are needed.") and tab.count(css(".rung")) == 20
+  tab.click("Cut by cut")
+  expect tab.texts(css(".timeline button")) == ["Requests"]
+  expect tab.is_disabled("Play") and tab.is_disabled("Next cut")
+}

@@ -1,5 +1,6 @@
-import test_tabs { role }
-import ./browsing { column, final_rates, headings, open_editor }
+import test_tabs { css, role }
+import ./browsing { cells, column, final_rates, headings, open_editor }
+import ./examples
 import ./fixtures { small_county }
 
 with test_tabs
@@ -48,4 +49,25 @@ test "deleting an area spreads its districts' requests over what's left" {
   tab.click("Delete")
   tab.click("Final rates")
   expect column(tab, ".rates", "Requested mills") == ["12.000", "5.000", "3.000", "1.000"]
+}
+
+test "deleting all of a district's areas leaves it no rate, and its request a total of its own" {
+  set_time_limit(120s)
+  tab = open_editor(examples.alder_county())
+  for area in ["Orchards", "Pinecrest"] {
+    tab.click("Edit {area}")
+    tab.click("Delete")
+  }
+
+  expect cells(tab, ".districts", "Ridge Fire Covers no area", ["Requested mills", "Final mills"])
+    == ["0.000", "0.000"]
+  tab.click("Final rates")
+  expect tab.texts(css(".totals div")) == [
+    "Requested $47,300,000",
+    "Lost to rounding $6,940",
+    "No territory to tax $1,150,000",
+    "Lost to cuts $13,110,630",
+    "Given back $0",
+    "Levied $33,032,430",
+  ]
 }

@@ -245,3 +245,15 @@ test "a printed cut is marked in its own area alone, and no printout is left aft
     tab.set_printing(false)
   }
 }
+
+test "the Giving back step prints with its rises, and with its own key on each strip"
+    with test_tabs {
+  tab = open_county(fixtures.giving(examples.alder_county()))
+  tab.click("Giving back")
+  print_on(tab, letter)
+  expect tab.texts(css(".caption .total"))
+    == ["8.000", "8.000", "8.836", "8.623", "9.470", "10.000", "10.000", "9.539"]
+  expect tab.texts(css(".added span")) == ["+0.375", "+0.375", "+0.375", "+0.375"]
+  expect tab.texts(css(".key li"))
+    == ["Cap", "Over the cap", "Given back", "Cap", "Over the cap", "Given back"]
+}

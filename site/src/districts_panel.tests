@@ -250,3 +250,24 @@ test "an arrow still leads past the area that was named, and one that's chosen i
   tab.press("enter")
   expect tab.texts(css("#hint-areas[role=alert]")) == [pick_or_clear]
 }
+
+test "a form's problems are pointed out one at a time, from the top" {
+  set_time_limit(120s)
+  tab = open_editor(examples.alder_county())
+  tab.click("Edit City Fire")
+  mistakes = [
+    ("Name", "", "Enter a name.", "City Fire"),
+    ("Requested revenue", "lots", "Enter whole dollars, from $0 to $50,000,000,000.", "5.8m"),
+    ("Areas it covers", "Fair", pick_or_clear, ""),
+    ("Protected rate", "x", "Enter 0 to 1000 mills, with up to three decimals.", ""),
+  ]
+  for (field, wrong, _, _) in mistakes { tab.type(field, wrong) }
+  for (field, _, message, mended) in mistakes {
+    tab.click("Save")
+    expect tab.texts(role(:alert)) == [message] and tab.is_focused(field)
+    tab.type(field, mended)
+  }
+
+  tab.click("Save")
+  expect tab.count(role(:dialog)) == 0
+}

@@ -37,6 +37,13 @@ test "a file that isn't a sound county is refused, and changes nothing" {
   expect tab.texts(css("h1")) == ["Alder County"]
 }
 
+test "a file that isn't text is refused, and changes nothing" {
+  tab = open_tab("/")
+  open_file(tab, [255, 254, 123, 0])
+  expect tab.is_visible("That file couldn't be opened as a county: it isn't text.")
+  expect tab.texts(css("h1")) == ["Alder County"]
+}
+
 test "someone's own county is only replaced if they agree" {
   tab = open_county(small_county())
   tab.click("Example")

@@ -1,5 +1,5 @@
 import test_tabs
-import ./browsing { open_county }
+import ./browsing { open_county, open_editor }
 import ./county { County }
 import ./examples
 import ./fixtures { Sketch, billed, small_county }
@@ -18,6 +18,21 @@ test "the worksheet has each district's rates, and what each cut cost it" with t
     "Parks,3,500000000,2.000,0.667,1000000,333500,0,0,666500,0,0,0.000",
     "Fire,2,300000000,3.000,2.500,900000,750000,0,0,0,150000,0,0.000",
     "Library,3,300000000,1.000,0.000,300250,0,250,0,200100,99900,0,0.000",
+  ]
+}
+
+test "the download is named for its county, and marked as UTF-8" with test_tabs {
+  set_time_limit(120s)
+  tab = open_editor(examples.alder_county())
+  tab.click("Give back unused room")
+  tab.click("Round rates for the tax bill")
+  tab.click("Final rates")
+  tab.click("Download as CSV")
+  file = tab.downloads()[0]
+  expect file.name == "Alder County rates.csv" and file.body.starts_with([0xef, 0xbb, 0xbf])
+  expect csv.rows(file.text(), ',').last() == [
+    "Lake Parks", "4", "2040000000", "1.519", "0.380", "3100000", "775200", "1240", "0", "1801320",
+    "1297440", "0", "0", "765000", "0.000", "10200",
   ]
 }
 
