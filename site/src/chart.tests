@@ -1,8 +1,8 @@
 import test_tabs { BoundingBox, BrowserTab, becomes_true, css, open_tab }
 import ./browsing { open_county }
-import ./county { County }
+import ./county { Area, County }
 import ./examples
-import ./fixtures { dense_county, small_county }
+import ./fixtures { dense_county, largest_county, small_county }
 
 test "each area shows its districts' rates, their total and its cap" with test_tabs {
   tab = open_county(small_county())
@@ -54,6 +54,25 @@ test "a cut is drawn from its own area, along each line, to what it removed else
 
   mill = tab.bounding_box(css(".area:nth-child(4) .kind-school")).height / 6.0
   expect (tab.bounding_box(css(".area:nth-child(4) .removed")).height - 1.333 * mill).abs() < 1.0
+}
+
+test "the largest county's chart scrolls to the area that's cut" with test_tabs {
+  set_time_limit(120s)
+  tab = open_county(largest_county())
+  tab.click("Next cut")
+  frame = tab.bounding_box(css("#chart"))
+  expect becomes_true(1s, () => tab.bounding_box(css(".is-cut")).overlaps(frame))
+  expect not tab.bounding_box(css(".area:nth-child(2)")).overlaps(frame)
+}
+
+test "a wide chart scrolls to the first area that's given room back" with test_tabs {
+  set_time_limit(120s)
+  tied = fixtures.giving(fixtures.tied_county())
+  others = List.filled_by(30, n => Area { id: 10 + n, name: "Area {n}", value: 1 })
+  tab = open_county(County { ..tied, areas: others + tied.areas })
+  tab.click("Giving back")
+  frame = tab.bounding_box(css("#chart"))
+  expect becomes_true(1s, () => tab.bounding_box(css(".added span")).overlaps(frame))
 }
 
 fn shows_area(tab: BrowserTab, name: Str) -> Bool {
