@@ -14,16 +14,16 @@ pub data Account {
   district: District,
   tax_base: Int,
   requested_rate: Int,
+  rate_after_cuts: Int,
+  unrounded_rate: Int,
   rate: Int,
-  levied: Int,
   rounding: Int,
   untaxed: Int,
   lost_to_cuts: Int,
   losses: List<Loss>,
-  rate_after_cuts: Int,
   given_back: Int,
-  unrounded_rate: Int,
   bill_rounding: Int,
+  levied: Int,
 }
 
 // The loss is what its cut took from this district, and names the area that the cut was made for.
@@ -47,28 +47,15 @@ pub spec fn cuts_that_lowered(schedule: Schedule, at: Size, cuts_made: Int) -> [
   if has_fallen { earlier + [cuts_made] } else { earlier }
 }
 
-// The account of the district at this position, once this many steps have been taken. Any rounding
-// for the tax bill follows the last of them.
-pub fn account(schedule: Schedule, at: Size, steps: Size) -> Account {
-  require at < schedule.county.districts.size and steps <= schedule.step_count()
-  spec cuts_so_far = min(steps, schedule.cut_count())
+// The account of the district at this position, after the cuts, any giving back and any bill
+// rounding.
+pub fn account(schedule: Schedule, at: Size) -> Account {
+  require at < schedule.county.districts.size
   claim never panics
   claim result.requested_rate == schedule.stages[0][at]
-  claim result.rate_after_cuts == schedule.stages[cuts_so_far][at]
-  claim result.unrounded_rate
-    == if steps == schedule.step_count() {
-      schedule.unrounded_rates[at]
-    } else {
-      schedule.stages[steps][at]
-    }
-
-  claim result.rate
-    == if steps == schedule.step_count() {
-      schedule.final_rates[at]
-    } else {
-      schedule.stages[steps][at]
-    }
-
+  claim result.rate_after_cuts == schedule.stages[schedule.cut_count()][at]
+  claim result.unrounded_rate == schedule.unrounded_rates[at]
+  claim result.rate == schedule.final_rates[at]
   claim result.levied == result.rate * schedule.county.tax_base(result.district) / 1_000_000
 
   // Every dollar is explained, and nobody levies more than they asked for.
@@ -85,7 +72,7 @@ pub fn account(schedule: Schedule, at: Size, steps: Size) -> Account {
   claim every loss in result.losses { is_true_loss(schedule, at, result.tax_base, loss) }
 
   // Each cut that lowered its rate is listed once, in order, even if it cost less than a dollar.
-  claim result.losses.map(loss => loss.cut) == cuts_that_lowered(schedule, at, cuts_so_far)
+  claim result.losses.map(loss => loss.cut) == cuts_that_lowered(schedule, at, schedule.cut_count())
   claim result.losses.is_empty() == (result.rate_after_cuts == result.requested_rate)
   claim every loss in result.losses { 0 <= loss.elsewhere <= loss.dollars }
 
@@ -95,68 +82,87 @@ pub fn account(schedule: Schedule, at: Size, steps: Size) -> Account {
   claim result.bill_rounding.abs() <= result.tax_base / 100_000 + 1
   claim result.untaxed == if result.tax_base == 0 { result.district.request } else { 0 }
 
-  cuts_made = min(steps, schedule.cut_count())
   district = schedule.county.districts[at]
   tax_base = schedule.county.tax_base(district)
   requested_rate = schedule.stages[0][at]
+  rate_after_cuts = schedule.stages[schedule.cut_count()][at]
+  unrounded_rate = schedule.unrounded_rates[at]
+  rate = schedule.final_rates[at]
 
   // This is why the rounding is never negative.
   prove requested_rate * tax_base <= district.request * 1_000_000
-  var levied = revenue(requested_rate, tax_base), losses = List<Loss>()
+  prove -10 * tax_base <= rate * tax_base - unrounded_rate * tax_base <= 10 * tax_base
+
+  // Each gain or loss is the difference between what two of those rates raise.
+  before_cuts = revenue(requested_rate, tax_base)
+  after_cuts = revenue(rate_after_cuts, tax_base)
+  before_bill_rounding = revenue(unrounded_rate, tax_base)
+  levied = revenue(rate, tax_base)
   untaxed = if tax_base == 0 { district.request } else { 0 }
-  rounding = district.request - untaxed - levied
-  for n in 0..cuts_made {
-    invariant levied == schedule.stages[n][at] * tax_base / 1_000_000
+  Account {
+    district,
+    tax_base,
+    requested_rate,
+    rate_after_cuts,
+    unrounded_rate,
+    rate,
+    rounding: district.request - untaxed - before_cuts,
+    untaxed,
+    lost_to_cuts: before_cuts - after_cuts,
+    losses: losses_of(schedule, at, tax_base),
+    given_back: before_bill_rounding - after_cuts,
+    bill_rounding: levied - before_bill_rounding,
+    levied,
+  }
+}
+
+fn losses_of(schedule: Schedule, at: Size, tax_base: Int) -> List<Loss> {
+  require at < schedule.county.districts.size
+  proved require tax_base == schedule.county.tax_base(schedule.county.districts[at])
+  spec requested = schedule.stages[0][at]
+  spec left = schedule.stages[schedule.cut_count()][at]
+  claim never panics
+  claim result.map(loss => loss.cut) == cuts_that_lowered(schedule, at, schedule.cut_count())
+  claim result.is_empty() == (left == requested)
+  claim result.sum(loss => loss.dollars)
+    == requested * tax_base / 1_000_000 - left * tax_base / 1_000_000
+  claim every loss in result {
+    is_true_loss(schedule, at, tax_base, loss) and 0 <= loss.elsewhere <= loss.dollars
+  }
+
+  var losses = List<Loss>()
+  for n in 0..schedule.cut_count() {
+    invariant losses.sum(loss => loss.dollars)
+      == requested * tax_base / 1_000_000 - schedule.stages[n][at] * tax_base / 1_000_000
     invariant losses.map(loss => loss.cut) == cuts_that_lowered(schedule, at, n)
-    invariant schedule.stages[n][at] <= requested_rate
-    invariant losses.is_empty() == (schedule.stages[n][at] == requested_rate)
+    invariant schedule.stages[n][at] <= requested
+    invariant losses.is_empty() == (schedule.stages[n][at] == requested)
     invariant every loss in losses { 0 <= loss.elsewhere <= loss.dollars }
 
-    (before, after) = (schedule.stages[n][at], schedule.stages[n + 1][at])
+    cut = n + 1
+    (before, after) = (schedule.stages[n][at], schedule.stages[cut][at])
     if after == before { continue }
     area = schedule.county.areas[schedule.cut_areas[n]]
-    dollars = levied - revenue(after, tax_base)
+    dollars = revenue(before, tax_base) - revenue(after, tax_base)
     elsewhere = revenue(before - after, tax_base - area.value)
-    prove after < before and district.covers(area)
+    prove after < before and schedule.county.districts[at].covers(area)
     prove area.value <= tax_base
 
     // The other areas are only a part of the tax base, so they bear only a part of the loss.
     prove (before - after) * (tax_base - area.value) <= before * tax_base - after * tax_base
     prove 0 <= elsewhere <= dollars
-    losses.push(Loss { cut: n + 1, area, before, after, dollars, elsewhere })
-    levied -= dollars
+    losses.push(Loss { cut, area, before, after, dollars, elsewhere })
   }
 
-  lost_to_cuts = district.request - untaxed - rounding - levied
-  unrounded_rate = schedule.rates_after(steps)[at]
-  given_back = revenue(unrounded_rate, tax_base) - levied
-  rate = if steps == schedule.step_count() { schedule.final_rates[at] } else { unrounded_rate }
-  prove -10 * tax_base <= rate * tax_base - unrounded_rate * tax_base <= 10 * tax_base
-  bill_rounding = revenue(rate, tax_base) - revenue(unrounded_rate, tax_base)
-  Account {
-    district,
-    tax_base,
-    requested_rate,
-    rate,
-    levied: levied + given_back + bill_rounding,
-    rounding,
-    untaxed,
-    lost_to_cuts,
-    losses,
-    rate_after_cuts: schedule.stages[cuts_made][at],
-    given_back,
-    unrounded_rate,
-    bill_rounding,
-  }
+  losses
 }
 
-pub fn all(schedule: Schedule, steps: Size) -> List<Account> {
-  require steps <= schedule.step_count()
+pub fn all(schedule: Schedule) -> List<Account> {
   claim never panics
   claim result.size == schedule.county.districts.size
-  claim every at in 0..result.size { identical(result[at], account(schedule, at, steps)) }
+  claim every at in 0..result.size { identical(result[at], account(schedule, at)) }
 
-  List.filled_by(schedule.county.districts.size, at => account(schedule, at, steps))
+  List.filled_by(schedule.county.districts.size, at => account(schedule, at))
 }
 
 pub type Reason = is_lowest | lower_are_exhausted | lower_are_protected

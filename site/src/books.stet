@@ -20,7 +20,7 @@ pub fn of(schedule: Schedule) -> Books {
   claim never panics
   claim result.accounts.size == schedule.county.districts.size
   claim every at in 0..result.accounts.size {
-    identical(result.accounts[at], accounts.account(schedule, at, schedule.step_count()))
+    identical(result.accounts[at], accounts.account(schedule, at))
   }
 
   claim result.requested == schedule.county.districts.sum(district => district.request)
@@ -35,7 +35,7 @@ pub fn of(schedule: Schedule) -> Books {
   claim result.requested + result.given_back + result.bill_rounding
     == result.levied + result.rounding + result.untaxed + result.lost_to_cuts
 
-  all = accounts.all(schedule, schedule.step_count())
+  all = accounts.all(schedule)
   Books {
     accounts: all,
     requested: total(all, it => it.district.request),

@@ -229,7 +229,7 @@ pub proof fn agrees_with_accounts(schedule: Schedule, cut: Size) {
   require 1 <= cut <= schedule.cut_count()
   claim if of_cut(schedule, cut) returns made {
     every tier in made.tiers, trim in tier.trims {
-      if accounts.account(schedule, trim.at, schedule.step_count()) returns account {
+      if accounts.account(schedule, trim.at) returns account {
         every loss in account.losses {
           if loss.cut == cut {
             (if not made.protected_tiers.any(it => it.priority == tier.priority) {
@@ -265,7 +265,7 @@ pub proof fn agrees_with_accounts(schedule: Schedule, cut: Size) {
 
     prove every tier in made.tiers, trim in tier.trims {
       base = law.taxable(schedule.county, schedule.county.districts[trim.at])
-      if accounts.account(schedule, trim.at, schedule.step_count()) returns account {
+      if accounts.account(schedule, trim.at) returns account {
         every loss in account.losses {
           if loss.cut == cut {
             loss.dollars == was[trim.at] * base / 1_000_000 - now[trim.at] * base / 1_000_000

@@ -27,5 +27,5 @@ test "the stories of the cuts and the districts' accounts lose the same dollars"
     }
   }
 
-  expect told == accounts.all(schedule, schedule.cut_count()).map(it => it.lost_to_cuts)
+  expect told == accounts.all(schedule).map(it => it.lost_to_cuts)
 }

@@ -9,7 +9,7 @@ import ./protection
 import ./rounding { hundredth }
 
 pub view Explanation(schedule: Schedule, at: Size) {
-  live account = accounts.account(schedule, at, schedule.step_count())
+  live account = accounts.account(schedule, at)
   live district = @account.district
   live room = accounts.room_to_restore(schedule, at)
   live regained = max(@account.given_back + @account.bill_rounding, 0)

@@ -14,7 +14,7 @@ pub view GivingBack(schedule: Schedule) {
   </p>
   <ul class="ledger rises">
     for at in rises.risen(schedule).sorted_by(at => first_turn(schedule, at)) {
-      account = accounts.account(schedule, at, schedule.step_count())
+      account = accounts.account(schedule, at)
       <li>
         <div>
           <Swatch county={schedule.county} district={account.district}/>{account.district.name}
