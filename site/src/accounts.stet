@@ -7,17 +7,17 @@ import ./law { over_cap }
 // `elsewhere` is the part of `dollars` that the district's other areas would have paid.
 pub data Loss { key cut: Int, area: Area, before: Int, after: Int, dollars: Int, elsewhere: Int }
 
-// `rounding` is what was lost when the request was rounded down to a whole rate. `untaxed` is the
-// request of a district that covers no area. `bill_rounding` is what it gained, or lost if that's
-// negative, when `unrounded_rate` was rounded for the tax bill.
+// `lost_to_rounding` is what was lost when the request was rounded down to a whole rate. `untaxed`
+// is the request of a district that covers no area. `bill_rounding` is what it gained, or lost if
+// that's negative, when `unrounded_rate` was rounded for the tax bill.
 pub data Account {
   district: District,
   tax_base: Int,
   requested_rate: Int,
   rate_after_cuts: Int,
   unrounded_rate: Int,
-  rate: Int,
-  rounding: Int,
+  final_rate: Int,
+  lost_to_rounding: Int,
   untaxed: Int,
   lost_to_cuts: Int,
   losses: List<Loss>,
@@ -55,20 +55,23 @@ pub fn account(schedule: Schedule, at: Size) -> Account {
   claim result.requested_rate == schedule.stages[0][at]
   claim result.rate_after_cuts == schedule.stages[schedule.cut_count()][at]
   claim result.unrounded_rate == schedule.unrounded_rates[at]
-  claim result.rate == schedule.final_rates[at]
-  claim result.levied == result.rate * schedule.county.tax_base(result.district) / 1_000_000
+  claim result.final_rate == schedule.final_rates[at]
+  claim result.levied == result.final_rate * schedule.county.tax_base(result.district) / 1_000_000
 
   // Every dollar is explained, and nobody levies more than they asked for.
   claim identical(result.district, schedule.county.districts[at])
   claim result.district.request + result.given_back + result.bill_rounding
-    == result.levied + result.rounding + result.untaxed + result.losses.sum(loss => loss.dollars)
+    == result.levied
+      + result.lost_to_rounding
+      + result.untaxed
+      + result.losses.sum(loss => loss.dollars)
   claim result.lost_to_cuts == result.losses.sum(loss => loss.dollars) and result.lost_to_cuts >= 0
   spec unrounded_levy = result.unrounded_rate * result.tax_base / 1_000_000
   claim result.given_back == unrounded_levy - result.rate_after_cuts * result.tax_base / 1_000_000
   claim result.bill_rounding == result.levied - unrounded_levy
   claim 0 <= result.given_back <= result.lost_to_cuts <= result.district.request
   claim 0 <= result.levied <= result.district.request
-  claim result.rounding >= 0 and every loss in result.losses { loss.dollars >= 0 }
+  claim result.lost_to_rounding >= 0 and every loss in result.losses { loss.dollars >= 0 }
   claim every loss in result.losses { is_true_loss(schedule, at, result.tax_base, loss) }
 
   // Each cut that lowered its rate is listed once, in order, even if it cost less than a dollar.
@@ -76,9 +79,9 @@ pub fn account(schedule: Schedule, at: Size) -> Account {
   claim result.losses.is_empty() == (result.rate_after_cuts == result.requested_rate)
   claim every loss in result.losses { 0 <= loss.elsewhere <= loss.dollars }
 
-  // Nothing else can hide in the rounding, which is at most what one unit raises, plus a dollar.
+  // Nothing else can hide in either rounding, since each moves a rate by so little.
   claim result.tax_base == schedule.county.tax_base(result.district)
-  claim result.rounding <= result.tax_base / 1_000_000 + 1
+  claim result.lost_to_rounding <= result.tax_base / 1_000_000 + 1
   claim result.bill_rounding.abs() <= result.tax_base / 100_000 + 1
   claim result.untaxed == if result.tax_base == 0 { result.district.request } else { 0 }
 
@@ -87,17 +90,17 @@ pub fn account(schedule: Schedule, at: Size) -> Account {
   requested_rate = schedule.stages[0][at]
   rate_after_cuts = schedule.stages[schedule.cut_count()][at]
   unrounded_rate = schedule.unrounded_rates[at]
-  rate = schedule.final_rates[at]
+  final_rate = schedule.final_rates[at]
 
-  // This is why the rounding is never negative.
+  // This is why `lost_to_rounding` is never negative.
   prove requested_rate * tax_base <= district.request * 1_000_000
-  prove -10 * tax_base <= rate * tax_base - unrounded_rate * tax_base <= 10 * tax_base
+  prove -10 * tax_base <= final_rate * tax_base - unrounded_rate * tax_base <= 10 * tax_base
 
-  // Each gain or loss is the difference between what two of those rates raise.
+  // From here on, a gain or a loss is the difference between what two of those rates raise.
   before_cuts = revenue(requested_rate, tax_base)
   after_cuts = revenue(rate_after_cuts, tax_base)
   before_bill_rounding = revenue(unrounded_rate, tax_base)
-  levied = revenue(rate, tax_base)
+  levied = revenue(final_rate, tax_base)
   untaxed = if tax_base == 0 { district.request } else { 0 }
   Account {
     district,
@@ -105,8 +108,8 @@ pub fn account(schedule: Schedule, at: Size) -> Account {
     requested_rate,
     rate_after_cuts,
     unrounded_rate,
-    rate,
-    rounding: district.request - untaxed - before_cuts,
+    final_rate,
+    lost_to_rounding: district.request - untaxed - before_cuts,
     untaxed,
     lost_to_cuts: before_cuts - after_cuts,
     losses: losses_of(schedule, at, tax_base),

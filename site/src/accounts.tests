@@ -2,7 +2,7 @@ import ./fixtures { roomy_county, small_county }
 
 test "a district that's cut twice has both losses, and what rounding cost it" {
   library = account(cuts.schedule(small_county()), 3)
-  expect (library.requested_rate, library.rate, library.rounding, library.levied)
+  expect (library.requested_rate, library.final_rate, library.lost_to_rounding, library.levied)
     == (1_000, 0, 250, 0)
   expect library.losses.map(loss => "{loss.cut} {loss.area.name} {loss.dollars}")
     == ["1 Middle 200100", "2 North 99900"]

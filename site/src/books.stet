@@ -9,7 +9,7 @@ pub data Books {
   accounts: List<Account>,
   requested: Int,
   levied: Int,
-  rounding: Int,
+  lost_to_rounding: Int,
   untaxed: Int,
   lost_to_cuts: Int,
   given_back: Int,
@@ -25,7 +25,7 @@ pub fn of(schedule: Schedule) -> Books {
 
   claim result.requested == schedule.county.districts.sum(district => district.request)
   claim result.levied == result.accounts.sum(it => it.levied)
-  claim result.rounding == result.accounts.sum(it => it.rounding)
+  claim result.lost_to_rounding == result.accounts.sum(it => it.lost_to_rounding)
   claim result.untaxed == result.accounts.sum(it => it.untaxed)
   claim result.lost_to_cuts == result.accounts.sum(it => it.lost_to_cuts)
   claim result.given_back == result.accounts.sum(it => it.given_back)
@@ -33,14 +33,14 @@ pub fn of(schedule: Schedule) -> Books {
 
   // No dollar that was requested goes missing from the totals, or is counted twice.
   claim result.requested + result.given_back + result.bill_rounding
-    == result.levied + result.rounding + result.untaxed + result.lost_to_cuts
+    == result.levied + result.lost_to_rounding + result.untaxed + result.lost_to_cuts
 
   all = accounts.all(schedule)
   Books {
     accounts: all,
     requested: total(all, it => it.district.request),
     levied: total(all, it => it.levied),
-    rounding: total(all, it => it.rounding),
+    lost_to_rounding: total(all, it => it.lost_to_rounding),
     untaxed: total(all, it => it.untaxed),
     lost_to_cuts: total(all, it => it.lost_to_cuts),
     given_back: total(all, it => it.given_back),

@@ -4,7 +4,7 @@ import ./fixtures { Sketch, billed, school_and_parks, small_county }
 
 test "the totals are the ones worked by hand" {
   final = of(cuts.schedule(small_county()))
-  expect (final.requested, final.levied, final.rounding, final.untaxed, final.lost_to_cuts)
+  expect (final.requested, final.levied, final.lost_to_rounding, final.untaxed, final.lost_to_cuts)
     == (5_800_250, 4_683_500, 250, 0, 1_116_500)
   expect lost_by_cut(final.accounts[2], 2) == [0, 150_000]
 }
@@ -23,12 +23,12 @@ test "bill rounding is what the rounded rate gains or loses" {
   (cap, unrounded, rate, gain) =
     each((6_667, 1_667, 1_670, 3_000), (6_665, 1_665, 1_670, 5_000), (6_664, 1_664, 1_660, -4_000))
   final = of(cuts.schedule(billed(school_and_parks(cap))))
-  expect final.accounts.map(it => (it.unrounded_rate, it.rate, it.bill_rounding))
+  expect final.accounts.map(it => (it.unrounded_rate, it.final_rate, it.bill_rounding))
     == [(4_500, 4_500, 0), (unrounded, rate, gain)]
   expect final.bill_rounding == gain
 }
 
-test "rounding changes no step and no other gain or loss" (sketch: Sketch, gives_back: Bool) {
+test "bill rounding changes no step and no other gain or loss" (sketch: Sketch, gives_back: Bool) {
   off = cuts.schedule(County { ..sketch.county(), gives_back })
   on = cuts.schedule(billed(off.county))
   expect (on.stages, on.cut_areas, on.unrounded_rates, on.stops)
@@ -36,9 +36,10 @@ test "rounding changes no step and no other gain or loss" (sketch: Sketch, gives
   expect on.step_count() == off.step_count() and offer(on)?.given_back == offer(off)?.given_back
   for at, account in of(on).accounts {
     was = of(off).accounts[at]
-    expect account.rate % 10 == 0 and (account.rate - was.rate).abs() < 10
+    expect account.final_rate % 10 == 0 and (account.final_rate - was.final_rate).abs() < 10
     expect account.levied - account.bill_rounding == was.levied
-    expect Account { ..account, rate: was.rate, levied: was.levied, bill_rounding: 0 } == was
+    expect Account { ..account, final_rate: was.final_rate, levied: was.levied, bill_rounding: 0 }
+      == was
   }
 }
 

@@ -48,7 +48,7 @@ pub view CapPanel(schedule: Schedule) {
         type="checkbox"
         role="switch"
         checked={@county.rounds_rates}
-        on.change={workspace.save(edits.with_rounding(@county, checked))}
+        on.change={workspace.save(edits.with_bill_rounding(@county, checked))}
       />
       "Round rates for the tax bill"
     </label>

@@ -1,9 +1,9 @@
 // The cuts that bring every area within its cap, in the order that they're made.
+import ./bill_rounding
 import ./county { Area, County, Priority, max_rate }
 import ./giving_back { Given }
 import ./ladder
 import ./law { are_rates, charged, is_furthest_over, is_lawful_cut, over_cap }
-import ./rounding
 import ./shares
 
 // `stages` has the requested rates, and then the rates after each cut. `cut_areas` has the position
@@ -92,7 +92,7 @@ pub fn schedule(county: County) -> Schedule {
   }
 
   final_rates = if county.rounds_rates {
-    rounding.rounded(county, stages[0], given.rates)
+    bill_rounding.rounded(county, stages[0], given.rates)
   } else {
     given.rates
   }

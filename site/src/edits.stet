@@ -40,7 +40,7 @@ pub fn with_giving_back(county: County, gives_back: Bool) -> County {
   County { ..county, gives_back }
 }
 
-pub fn with_rounding(county: County, rounds_rates: Bool) -> County {
+pub fn with_bill_rounding(county: County, rounds_rates: Bool) -> County {
   claim never panics
   claim (result.gives_back, result.rounds_rates) == (county.gives_back, rounds_rates)
   claim (result.name, result.cap) == (county.name, county.cap)

@@ -1,12 +1,12 @@
 // Explains one district's lost revenue, from its request down to what it levies.
 import ./accounts { Account, Loss }
+import ./bill_rounding { hundredth }
 import ./colors { color_class }
 import ./cuts { Schedule }
 import ./figures { dollars, mills, percent_of, signed_dollars }
 import ./giving_story { what_stopped }
 import ./navigation
 import ./protection
-import ./rounding { hundredth }
 
 pub view Explanation(schedule: Schedule, at: Size) {
   live account = accounts.account(schedule, at)
@@ -68,13 +68,13 @@ view Ledger(schedule: Schedule, at: Size, account: Account) {
         <b class="danger">"−{dollars(account.untaxed)}"</b>
       </li>
     }
-    if account.rounding > 0 {
+    if account.lost_to_rounding > 0 {
       <li>
         <div>
           "Rounding"
           <small>"Its rate was rounded down to {mills(account.requested_rate)} mills."</small>
         </div>
-        <b>"−{dollars(account.rounding)}"</b>
+        <b>"−{dollars(account.lost_to_rounding)}"</b>
       </li>
     }
     for cut in 1..=schedule.cut_count() {
@@ -121,14 +121,14 @@ view Ledger(schedule: Schedule, at: Size, account: Account) {
         <b class="success">"+{dollars(account.given_back)}"</b>
       </li>
     }
-    if account.rate != account.unrounded_rate {
+    if account.final_rate != account.unrounded_rate {
       <li class="bill-rounding">
         <div>
           "Bill rounding"
           <small>
-            "The rate went from {mills(account.unrounded_rate)} to {mills(account.rate)}."
+            "The rate went from {mills(account.unrounded_rate)} to {mills(account.final_rate)}."
           </small>
-          if account.unrounded_rate - account.rate >= hundredth / 2 {
+          if account.unrounded_rate - account.final_rate >= hundredth / 2 {
             <small>{why_not_up(schedule, at)}</small>
           }
         </div>
@@ -136,7 +136,9 @@ view Ledger(schedule: Schedule, at: Size, account: Account) {
       </li>
     }
     <li class="sum">
-      <div>"Levied"<small>"{mills(account.rate)} mills on {dollars(account.tax_base)}"</small></div>
+      <div>
+        "Levied"<small>"{mills(account.final_rate)} mills on {dollars(account.tax_base)}"</small>
+      </div>
       <b>{dollars(account.levied)}</b>
     </li>
   </ul>
@@ -161,7 +163,7 @@ fn reason_for(schedule: Schedule, at: Size, loss: Loss) -> Text {
 
 fn why_not_up(schedule: Schedule, at: Size) -> Text {
   up = mills(schedule.final_rates[at] + hundredth)
-  obstacle = rounding.obstacle(schedule.county, schedule.stages[0], schedule.final_rates, at)
+  obstacle = bill_rounding.obstacle(schedule.county, schedule.stages[0], schedule.final_rates, at)
     else panic("a half only goes down for an obstacle")
   match obstacle {
     :request => "It couldn't go up to {up}, which is above its requested rate."

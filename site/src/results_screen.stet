@@ -64,7 +64,7 @@ pub view ResultsScreen(schedule: Schedule) {
 view Totals(final: Books, is_rounded: Bool) {
   <dl class="totals">
     <div><dt>"Requested"</dt><dd>{dollars(final.requested)}</dd></div>
-    <div><dt>"Lost to rounding"</dt><dd>{dollars(final.rounding)}</dd></div>
+    <div><dt>"Lost to rounding"</dt><dd>{dollars(final.lost_to_rounding)}</dd></div>
     if final.untaxed > 0 {
       <div><dt>"No territory to tax"</dt><dd>{dollars(final.untaxed)}</dd></div>
     }
@@ -103,10 +103,10 @@ fn rate_row(at: Int, account: Account) -> RateRow {
     at,
     name: account.district.name,
     asked: account.requested_rate,
-    rate: account.rate,
+    rate: account.final_rate,
     protected: account.district.protected_rate,
     request: account.district.request,
-    rounding: account.rounding,
+    rounding: account.lost_to_rounding,
     untaxed: account.untaxed,
     lost: account.lost_to_cuts,
     given_back: account.given_back,

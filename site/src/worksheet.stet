@@ -33,8 +33,8 @@ pub fn to_csv(schedule: Schedule) -> Text {
 fn cells_of(account: Account, lost_by_cut: [Int]) -> List<Text> {
   district = account.district
   var cells: List<Text> = [district.name, "{district.priority}", "{account.tax_base}"]
-  for rate in [account.requested_rate, account.rate] { cells.push(mills(rate)) }
-  for sum in [district.request, account.levied, account.rounding, account.untaxed] {
+  for rate in [account.requested_rate, account.final_rate] { cells.push(mills(rate)) }
+  for sum in [district.request, account.levied, account.lost_to_rounding, account.untaxed] {
     cells.push("{sum}")
   }
 
