@@ -1,9 +1,8 @@
-// The whole county's accounts after the last step. The totals, the table of rates and the
-// spreadsheet are all made from these.
+// The whole county's accounts. The totals, the table of rates and the spreadsheet are all made
+// from these.
 import ./accounts { Account }
 import ./county { max_areas, max_districts, max_request }
 import ./cuts { Schedule }
-import ./edits
 
 pub data Books {
   accounts: List<Account>,
@@ -59,55 +58,6 @@ fn total(all: [Account], figure: fn(Account) -> Int) -> Int {
   for it in all { sum += figure(it) }
 
   sum
-}
-
-// What turning on giving back would do. `given_back` is from before any rounding for the tax bill.
-// `gain` is how much more the county would levy after it, and is negative if that's less.
-pub data Offer { given_back: Int, gain: Int, falls: List<Fall> }
-
-// The final rate of the district at this position, as it is and as it would be.
-pub data Fall { key at: Size, now: Int, then: Int }
-
-pub fn offer(schedule: Schedule) -> Offer? {
-  spec turned_on = cuts.schedule(edits.with_giving_back(schedule.county, true))
-  spec now = schedule.final_rates
-  spec then = turned_on.final_rates
-  claim never panics
-  claim (result is none) == (schedule.county.gives_back or of(turned_on).given_back == 0)
-  claim if result is some(told) {
-    told.given_back == of(turned_on).given_back
-      and of(schedule).levied + told.gain == of(turned_on).levied
-      and every fall in told.falls {
-        fall.at < now.size
-          and (fall.now, fall.then) == (now[fall.at], then[fall.at])
-          and fall.then < fall.now
-      }
-  }
-
-  // No district that would be worse off goes unnamed.
-  claim if result is some(told) {
-    every at in 0..now.size {
-      then[at] >= now[at] or any fall in told.falls { fall.at == at }
-    }
-  }
-
-  if schedule.county.gives_back { return none }
-  taken_up = cuts.schedule(edits.with_giving_back(schedule.county, true))
-  after = of(taken_up)
-  if after.given_back == 0 { return none }
-  falls = falls_between(schedule.final_rates, taken_up.final_rates)
-  Offer { given_back: after.given_back, gain: after.levied - of(schedule).levied, falls }
-}
-
-fn falls_between(now: [Int], then: [Int]) -> List<Fall> {
-  proved require now.size == then.size
-  claim never panics
-  claim every at in 0..now.size {
-    then[at] >= now[at] or any fall in result { fall.at == at }
-  }
-
-  all = List.filled_by(now.size, at => Fall { at, now: now[at], then: then[at] })
-  all.filter(fall => fall.then < fall.now)
 }
 
 // What each cut cost the district, with a zero for one that left it alone.

@@ -9,13 +9,11 @@ test "the totals are the ones worked by hand" {
   expect lost_by_cut(final.accounts[2], 2) == [0, 150_000]
 }
 
-test "the example gives back $765,000 if its switch is on, and otherwise leaves that unclaimed" {
+test "the example gives back $765,000 if giving back is on, and loses as much to cuts either way" {
   off = cuts.schedule(examples.alder_county())
   on = cuts.schedule(fixtures.giving(examples.alder_county()))
   expect (of(off).given_back, of(off).levied) == (0, 38_184_870)
   expect (of(on).given_back, of(on).levied) == (765_000, 38_949_870)
-  expect offer(off) == Offer { given_back: 765_000, gain: 765_000, falls: [] }
-  expect offer(on) is none
   expect of(on).lost_to_cuts == of(off).lost_to_cuts
 }
 
@@ -33,7 +31,7 @@ test "bill rounding changes no step and no other gain or loss" (sketch: Sketch, 
   on = cuts.schedule(billed(off.county))
   expect (on.stages, on.cut_areas, on.unrounded_rates, on.stops)
     == (off.stages, off.cut_areas, off.final_rates, off.stops)
-  expect on.step_count() == off.step_count() and offer(on)?.given_back == offer(off)?.given_back
+  expect on.step_count() == off.step_count()
   for at, account in of(on).accounts {
     was = of(off).accounts[at]
     expect account.final_rate % 10 == 0 and (account.final_rate - was.final_rate).abs() < 10
@@ -41,11 +39,4 @@ test "bill rounding changes no step and no other gain or loss" (sketch: Sketch, 
     expect Account { ..account, final_rate: was.final_rate, levied: was.levied, bill_rounding: 0 }
       == was
   }
-}
-
-test "without bill rounding, the county gains just what's offered, and no rate falls" (
-  sketch: Sketch,
-) {
-  told = offer(cuts.schedule(sketch.county())) else return
-  expect told.gain == told.given_back and told.falls.is_empty()
 }

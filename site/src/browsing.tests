@@ -67,6 +67,12 @@ pub fn open_editor(county: County) -> BrowserTab {
   tab
 }
 
+pub fn open_results(county: County) -> BrowserTab {
+  tab = open_county(county)
+  tab.click("Final rates")
+  tab
+}
+
 // Goes to the last screen, and reads each district's final rate.
 pub fn final_rates(tab: BrowserTab) -> List<Text> {
   tab.click("Final rates")

@@ -3,15 +3,16 @@ import fields
 import icons { Icon }
 import extra/data_table
 import ./accounts { Account }
-import ./books { Books, Offer }
+import ./books { Books }
 import ./chart { Standing }
 import ./colors { Swatch }
-import ./county { County }
 import ./cuts { Schedule }
 import ./explanation { Explanation }
 import ./figures { dollars, mills, signed_dollars }
 import ./filing
 import ./navigation
+import ./offer_note { OfferNote }
+import ./offers
 import ./protected_cells { BelowMark, ProtectedRate }
 
 data RateRow {
@@ -36,7 +37,7 @@ TotalRow is fields.Fields
 
 pub view ResultsScreen(schedule: Schedule) {
   live final = books.of(schedule)
-  live offer = books.offer(schedule)
+  live offer = offers.of(schedule)
   live hardest_hit = @final.accounts.max_by(it => it.lost_to_cuts)?.district.id
   live explained = @final.accounts.find_where(it => navigation.explained_id == it.district.id)
     else @final.accounts.find_where(it => @hardest_hit == it.district.id)
@@ -77,25 +78,6 @@ view Totals(final: Books, is_rounded: Bool) {
     }
     <div><dt>"Levied"</dt><dd>{dollars(final.levied)}</dd></div>
   </dl>
-}
-
-view OfferNote(county: County, offer: Offer) {
-  <div class="note unclaimed">
-    <strong>"{dollars(offer.given_back)} could be given back. "</strong>
-    if county.rounds_rates {
-      "After bill rounding, the county would levy {more_or_less(offer.gain)}. "
-      for fall in offer.falls {
-        name = county.districts[fall.at].name
-        "{name} would fall from {mills(fall.now)} to {mills(fall.then)}. "
-      }
-    }
-    "To do that, turn on “Give back unused room” in Districts and rules."
-  </div>
-}
-
-fn more_or_less(gain: Int) -> Text {
-  if gain == 0 { return "the same" }
-  if gain > 0 { "{dollars(gain)} more" } else { "{dollars(-gain)} less" }
 }
 
 fn rate_row(at: Int, account: Account) -> RateRow {

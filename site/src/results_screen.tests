@@ -1,20 +1,13 @@
-import test_tabs { BrowserTab, css }
-import ./browsing { cells, column, headings, labeled_figures, open_county, total }
-import ./county { Cap, County }
+import test_tabs { css }
+import ./browsing { cells, column, headings, labeled_figures, open_county, open_results, total }
+import ./county { County }
 import ./examples
-import ./figures { dollars }
 import ./fixtures {
-  billed, contested_county, east_and_west, giving, protected_example, roomy_county, round_county,
-  school_and_parks, small_county, tiny_county, uncut_county,
+  billed, east_and_west, giving, protected_example, roomy_county, school_and_parks, small_county,
+  tiny_county, uncut_county,
 }
 
 with test_tabs
-
-fn open_results(county: County) -> BrowserTab {
-  tab = open_county(county)
-  tab.click("Final rates")
-  tab
-}
 
 test "the final rates and sums are the ones worked by hand, whichever step was showing" {
   tab = open_results(small_county())
@@ -209,124 +202,7 @@ test "a district that's cut while a lower priority keeps its protected rate is t
   )
 }
 
-test "with the switch off, the dollars that it would give back are told, if there are any" {
-  (county, notes) = each((examples.alder_county(), 1), (protected_example(), 0))
-  tab = open_results(county)
-  expect tab.texts(css(".unclaimed strong"))
-    == List.filled(notes, Text("$765,000 could be given back."))
-}
-
-const how_to_give_back = "To do that, turn on “Give back unused room” in Districts and rules."
-
-fn offer(tab: BrowserTab) -> List<Text> { tab.texts(css(".unclaimed")) }
-
-fn turn_on_giving_back(tab: BrowserTab) {
-  tab.click("Districts and rules")
-  tab.click("Give back unused room")
-  tab.click("Final rates")
-}
-
-test "with bill rounding on, an offer that would cost money says so, and whose rate would fall" {
-  tab = open_results(billed(contested_county()))
-  expect total(tab, "Levied") == "$10,970,000"
-  expect offer(tab) == [
-    "$2,000 could be given back. After bill rounding, the county would levy $10,000 less. "
-      + "School would fall from 1.000 to 0.990. {how_to_give_back}",
-  ]
-  turn_on_giving_back(tab)
-  expect column(tab, ".rates", "Final mills") == ["0.990", "4.990", "3.990"]
-  expect total(tab, "Levied") == "$10,960,000" and offer(tab).is_empty()
-}
-
-test "the example's offer says how much more would be levied, but only with bill rounding on" {
-  tab = open_results(examples.alder_county())
-  expect offer(tab) == ["$765,000 could be given back. {how_to_give_back}"]
-  tab.click("Districts and rules")
-  tab.click("Round rates for the tax bill")
-  tab.click("Final rates")
-  expect total(tab, "Levied") == "$38,144,800"
-  expect offer(tab) == [
-    "$765,000 could be given back. After bill rounding, the county would levy $775,200 more. "
-      + how_to_give_back,
-  ]
-}
-
-test "an offer that bill rounding would cancel says that the county would levy the same" {
-  var county = billed(school_and_parks(6_662))
-  county.areas[1].own_cap = 4_998
-  tab = open_results(county)
-  expect total(tab, "Levied") == "$11,640,000"
-  expect offer(tab) == [
-    "$2,000 could be given back. After bill rounding, the county would levy the same. "
-      + how_to_give_back,
-  ]
-  turn_on_giving_back(tab)
-  expect total(tab, "Levied") == "$11,640,000"
-}
-
-// Two copies of the contested county, side by side. The second has these caps.
-fn twin_county(c_cap: Cap, d_cap: Cap) -> County {
-  districts = contested_county().districts + [
-    examples.district(4, "College", :school, 2_000_000, 2, [3, 4]),
-    examples.district(5, "Clinic", :hospital, 5_000_000, 2, [3]),
-    examples.district(6, "Trails", :park, 4_000_000, 3, [4]),
-  ]
-  round_county([("A", 5_990), ("B", 4_989), ("C", c_cap), ("D", d_cap)], districts)
-}
-
-fn number_in(figure: Str) -> Int {
-  digits = figure.replace("$", "").replace(",", "").replace(".", "")
-  digits.to_int() else panic("that isn't a figure")
-}
-
-test "whatever the offer says is what the page shows once giving back is turned on" {
-  set_time_limit(300s)
-  county = twin_county(each(5_990, 5_880, 6_000), each(4_989, 4_984, 4_996))
-  rounds_rates = each(true, false)
-  tab = open_results(County { ..county, rounds_rates })
-  (said, rates, levy) =
-    (offer(tab), column(tab, ".rates", "Final mills"), number_in(total(tab, "Levied")))
-  turn_on_giving_back(tab)
-  (given, gain) = (total(tab, "Given back"), number_in(total(tab, "Levied")) - levy)
-
-  var happened = "{given} could be given back. "
-  if rounds_rates {
-    change = if gain > 0 { "{dollars(gain)} more" } else { "{dollars(-gain)} less" }
-    happened.add(
-      "After bill rounding, the county would levy {if gain == 0 { "the same" } else { change }}. "
-    )
-  } else {
-    expect gain == number_in(given)
-  }
-
-  for at, rate in column(tab, ".rates", "Final mills") {
-    if number_in(rate) < number_in(rates[at]) {
-      happened.add("{county.districts[at].name} would fall from {rates[at]} to {rate}. ")
-    }
-  }
-
-  expect said == [happened + how_to_give_back]
-}
-
-test "the offer follows the county when Undo and Redo take away a district that it names" {
-  tab = open_results(billed(twin_county(5_990, 4_989)))
-  whole = offer(tab)
-  tab.click("Districts and rules")
-  tab.click("Edit School")
-  tab.click("Delete")
-  tab.click("Final rates")
-  shorter = [
-    "$2,000 could be given back. After bill rounding, the county would levy $10,000 less. "
-      + "College would fall from 1.000 to 0.990. {how_to_give_back}",
-  ]
-  expect offer(tab) == shorter
-  tab.click("Undo")
-  expect offer(tab) == whole
-  tab.click("Redo")
-  expect offer(tab) == shorter
-}
-
-test "with the switch on, the rows and totals have what was given back, and add up as shown" {
+test "with giving back on, the rows and totals have what was given back, and add up as shown" {
   tab = open_results(giving(examples.alder_county()))
   expect cells(tab, ".rates", "Bayview Schools", [
     "Requested", "Lost to rounding", "Lost to cuts", "Given back", "Levied",
@@ -339,7 +215,7 @@ test "with the switch on, the rows and totals have what was given back, and add 
     == ["$47,300,000", "$6,490", "$9,108,640", "$765,000", "$38,949,870"]
   expect column(tab, ".area-totals", "Mills after giving back")[2..6]
     == ["8.836", "8.623", "9.470", "10.000"]
-  expect tab.count(css(".unclaimed")) == 0
+  expect tab.count(css(".offer")) == 0
 }
 
 test "an explanation ends with what was given back, and leads to that step" {
