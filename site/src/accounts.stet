@@ -30,9 +30,9 @@ pub data Account {
 pub spec fn is_true_loss(schedule: Schedule, at: Size, tax_base: Int, loss: Loss) -> Bool {
   at < schedule.county.districts.size
     and 1 <= loss.cut <= schedule.cut_count()
-    and identical(loss.area, schedule.county.areas[schedule.cut_areas[loss.cut - 1]])
-    and loss.before == schedule.stages[loss.cut - 1][at]
-    and loss.after == schedule.stages[loss.cut][at]
+    and identical(loss.area, schedule.cut_area(loss.cut))
+    and loss.before == schedule.rates_before(loss.cut)[at]
+    and loss.after == schedule.rates_after(loss.cut)[at]
     and loss.dollars == loss.before * tax_base / 1_000_000 - loss.after * tax_base / 1_000_000
     and schedule.county.districts[at].area_ids.has(loss.area.id)
     and loss.elsewhere == (loss.before - loss.after) * (tax_base - loss.area.value) / 1_000_000
@@ -43,7 +43,7 @@ pub spec fn cuts_that_lowered(schedule: Schedule, at: Size, cuts_made: Int) -> [
 
   if cuts_made == 0 { return [] }
   earlier = cuts_that_lowered(schedule, at, cuts_made - 1)
-  has_fallen = schedule.stages[cuts_made][at] < schedule.stages[cuts_made - 1][at]
+  has_fallen = schedule.rates_after(cuts_made)[at] < schedule.rates_before(cuts_made)[at]
   if has_fallen { earlier + [cuts_made] } else { earlier }
 }
 
@@ -52,8 +52,8 @@ pub spec fn cuts_that_lowered(schedule: Schedule, at: Size, cuts_made: Int) -> [
 pub fn account(schedule: Schedule, at: Size) -> Account {
   require at < schedule.county.districts.size
   claim never panics
-  claim result.requested_rate == schedule.stages[0][at]
-  claim result.rate_after_cuts == schedule.stages[schedule.cut_count()][at]
+  claim result.requested_rate == schedule.requested_rates()[at]
+  claim result.rate_after_cuts == schedule.rates_after_cuts()[at]
   claim result.unrounded_rate == schedule.unrounded_rates[at]
   claim result.final_rate == schedule.final_rates[at]
   claim result.levied == result.final_rate * schedule.county.tax_base(result.district) / 1_000_000
@@ -87,8 +87,8 @@ pub fn account(schedule: Schedule, at: Size) -> Account {
 
   district = schedule.county.districts[at]
   tax_base = schedule.county.tax_base(district)
-  requested_rate = schedule.stages[0][at]
-  rate_after_cuts = schedule.stages[schedule.cut_count()][at]
+  requested_rate = schedule.requested_rates()[at]
+  rate_after_cuts = schedule.rates_after_cuts()[at]
   unrounded_rate = schedule.unrounded_rates[at]
   final_rate = schedule.final_rates[at]
 
@@ -122,8 +122,8 @@ pub fn account(schedule: Schedule, at: Size) -> Account {
 fn losses_of(schedule: Schedule, at: Size, tax_base: Int) -> List<Loss> {
   require at < schedule.county.districts.size
   proved require tax_base == schedule.county.tax_base(schedule.county.districts[at])
-  spec requested = schedule.stages[0][at]
-  spec left = schedule.stages[schedule.cut_count()][at]
+  spec requested = schedule.requested_rates()[at]
+  spec left = schedule.rates_after_cuts()[at]
   claim never panics
   claim result.map(loss => loss.cut) == cuts_that_lowered(schedule, at, schedule.cut_count())
   claim result.is_empty() == (left == requested)
@@ -136,16 +136,16 @@ fn losses_of(schedule: Schedule, at: Size, tax_base: Int) -> List<Loss> {
   var losses = List<Loss>()
   for n in 0..schedule.cut_count() {
     invariant losses.sum(loss => loss.dollars)
-      == requested * tax_base / 1_000_000 - schedule.stages[n][at] * tax_base / 1_000_000
+      == requested * tax_base / 1_000_000 - schedule.rates_after(n)[at] * tax_base / 1_000_000
     invariant losses.map(loss => loss.cut) == cuts_that_lowered(schedule, at, n)
-    invariant schedule.stages[n][at] <= requested
-    invariant losses.is_empty() == (schedule.stages[n][at] == requested)
+    invariant schedule.rates_after(n)[at] <= requested
+    invariant losses.is_empty() == (schedule.rates_after(n)[at] == requested)
     invariant every loss in losses { 0 <= loss.elsewhere <= loss.dollars }
 
     cut = n + 1
-    (before, after) = (schedule.stages[n][at], schedule.stages[cut][at])
+    (before, after) = (schedule.rates_before(cut)[at], schedule.rates_after(cut)[at])
     if after == before { continue }
-    area = schedule.county.areas[schedule.cut_areas[n]]
+    area = schedule.cut_area(cut)
     dollars = revenue(before, tax_base) - revenue(after, tax_base)
     elsewhere = revenue(before - after, tax_base - area.value)
     prove after < before and schedule.county.districts[at].covers(area)
@@ -177,9 +177,9 @@ pub data Cause { excess: Int, reason: Reason }
 pub fn cause_of(schedule: Schedule, at: Size, cut: Size) -> Cause {
   require at < schedule.county.districts.size and 1 <= cut <= schedule.cut_count()
   spec districts = schedule.county.districts
-  spec cut_area = schedule.county.areas[schedule.cut_areas[cut - 1]]
-  spec before = schedule.stages[cut - 1]
-  spec after = schedule.stages[cut]
+  spec cut_area = schedule.cut_area(cut)
+  spec before = schedule.rates_before(cut)
+  spec after = schedule.rates_after(cut)
   claim never panics
   claim result.excess == over_cap(schedule.county, cut_area, before) and result.excess > 0
 
@@ -202,9 +202,9 @@ pub fn cause_of(schedule: Schedule, at: Size, cut: Size) -> Cause {
   }
 
   county = schedule.county
-  area = county.areas[schedule.cut_areas[cut - 1]]
+  area = schedule.cut_area(cut)
   priority = county.districts[at].priority
-  proof law.lower_give_first(county, schedule.cut_areas[cut - 1], before, after)
+  proof law.lower_give_first(county, schedule.cut_area_at(cut), before, after)
   prove every i in 0..districts.size {
     if districts[i].covers(area) and districts[i].priority > priority { lower.has(i) }
   }
@@ -222,7 +222,7 @@ pub fn cause_of(schedule: Schedule, at: Size, cut: Size) -> Cause {
     }
 
     if not other.covers(area) or other.priority <= priority { continue }
-    if schedule.stages[cut][i] > 0 {
+    if schedule.rates_after(cut)[i] > 0 {
       prove lower.has(i) and after[i] > 0
       reason = :lower_are_protected
       break
@@ -231,7 +231,7 @@ pub fn cause_of(schedule: Schedule, at: Size, cut: Size) -> Cause {
     reason = :lower_are_exhausted
   }
 
-  Cause { excess: county.excess(area, schedule.stages[cut - 1]), reason }
+  Cause { excess: county.excess(area, schedule.rates_before(cut)), reason }
 }
 
 // A later cut can open up room in an area that was cut earlier. This is how much of its rate the
@@ -245,25 +245,25 @@ pub fn room_to_restore(schedule: Schedule, at: Size) -> Int {
 
   // Taking it would put no area over its cap, and wouldn't give the district more than it asked
   // for.
-  claim result >= 0 and restored[at] <= schedule.stages[0][at]
+  claim result >= 0 and restored[at] <= schedule.requested_rates()[at]
   claim every area in schedule.county.areas { over_cap(schedule.county, area, restored) <= 0 }
 
   // One unit more would do one or the other.
-  claim restored[at] == schedule.stages[0][at] or any area in schedule.county.areas {
+  claim restored[at] == schedule.requested_rates()[at] or any area in schedule.county.areas {
     schedule.county.districts[at].area_ids.has(area.id)
       and over_cap(schedule.county, area, restored) == 0
   }
 
   county = schedule.county
   rates = schedule.unrounded_rates
-  var room = schedule.stages[0][at] - rates[at]
+  var room = schedule.requested_rates()[at] - rates[at]
   for n, area in county.areas {
-    invariant 0 <= room <= schedule.stages[0][at] - rates[at]
+    invariant 0 <= room <= schedule.requested_rates()[at] - rates[at]
     invariant every done in county.areas[..n] {
       if county.districts[at].covers(done) { over_cap(county, done, rates) + room <= 0 }
     }
 
-    invariant room == schedule.stages[0][at] - rates[at] or any done in county.areas {
+    invariant room == schedule.requested_rates()[at] - rates[at] or any done in county.areas {
       county.districts[at].covers(done) and over_cap(county, done, rates) + room == 0
     }
 

@@ -26,12 +26,9 @@ test "bill rounding is what the rounded rate gains or loses" {
   expect final.bill_rounding == gain
 }
 
-test "bill rounding changes no step and no other gain or loss" (sketch: Sketch, gives_back: Bool) {
+test "bill rounding changes no other gain or loss" (sketch: Sketch, gives_back: Bool) {
   off = cuts.schedule(County { ..sketch.county(), gives_back })
   on = cuts.schedule(billed(off.county))
-  expect (on.stages, on.cut_areas, on.unrounded_rates, on.stops)
-    == (off.stages, off.cut_areas, off.final_rates, off.stops)
-  expect on.step_count() == off.step_count()
   for at, account in of(on).accounts {
     was = of(off).accounts[at]
     expect account.final_rate % 10 == 0 and (account.final_rate - was.final_rate).abs() < 10

@@ -82,16 +82,21 @@ view Printout(schedule: Schedule, step: Size) {
 // The areas from this position on, as many as go across, at the whole county's scale.
 view Strip(schedule: Schedule, step: Size, from: Size, across: Size) {
   live county = schedule.county
-  live rates = schedule.rates_after(step)
-  live before = schedule.stages[max(step - 1, 0)]
-  live cut_area: Size? = if step > 0 { schedule.cut_areas.get(step - 1) } else { none }
-  live top = top_of_scale(@county, schedule.stages[0], @before)
+  live rates: List<Int> = schedule.rates_after(step)
+  live before: List<Int> = schedule.rates_before(step)
+  live cut_area: Size? = if schedule.step(step) is :cut(cut) {
+    schedule.cut_area_at(cut)
+  } else {
+    none
+  }
+
+  live top = top_of_scale(@county, schedule.requested_rates(), @before)
   live is_still = @county.districts.sum(district => district.area_ids.size) > most_moving_pieces
   live end = min(from + across, @county.areas.size)
 
   <div class="chart" class.is-still={@is_still} style.--areas={across}>
     <div class="band">
-      <Key is_giving_back={step > schedule.cut_count()}/>
+      <Key is_giving_back={schedule.step(step) == :giving_back}/>
       for column, area in @county.areas[from..@end] {
         <div class="area" class.is-cut={@cut_area == from + column}>
           <Tower county={@county} area={area} rates={@rates} before={@before} top={@top}/>

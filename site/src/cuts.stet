@@ -6,14 +6,16 @@ import ./ladder
 import ./law { are_rates, charged, is_furthest_over, is_lawful_cut, over_cap }
 import ./shares
 
+// How a county's requests become its final rates. `unrounded_rates` are those after any giving
+// back, and `stops` has the position of the area at which giving back stopped for each district.
+// `final_rates` are what's levied, after any bill rounding.
+//
 // `stages` has the requested rates, and then the rates after each cut. `cut_areas` has the position
-// of the area that each cut was made for. `unrounded_rates` are those after any giving back, and
-// `stops` has the position of the area at which giving back stopped for each district.
-// `final_rates` are what's levied, after any rounding for the tax bill.
+// of the area that each cut was made for. Other modules read these two by the methods below.
 pub type Schedule {
   pub readonly county: County,
-  pub readonly stages: List<List<Int>>,
-  pub readonly cut_areas: List<Size>,
+  stages: List<List<Int>>,
+  cut_areas: List<Size>,
   pub readonly unrounded_rates: List<Int>,
   pub readonly stops: List<Size?>,
   pub readonly final_rates: List<Int>,
@@ -46,16 +48,60 @@ pub type Schedule {
     identical(@final_rates, @unrounded_rates)
   }
 
+pub fn Schedule.requested_rates(self) -> [Int] { @stages[0] }
+
+// The rates after the last cut, before anything is given back.
+pub fn Schedule.rates_after_cuts(self) -> [Int] { @stages[@cut_count()] }
+
 pub fn Schedule.cut_count(self) -> Size { @cut_areas.size }
 
-// The cuts are numbered from 1, and giving back is one more step if it raises any rate.
-pub fn Schedule.step_count(self) -> Size {
-  if @unrounded_rates == @stages[@cut_count()] { @cut_count() } else { @cut_count() + 1 }
+// The area that a cut was made for. Cuts are numbered from 1, as they are on the page.
+pub fn Schedule.cut_area(self, cut: Size) -> read Area { @county.areas[@cut_area_at(cut)] }
+
+// That area's position in the county.
+pub fn Schedule.cut_area_at(self, cut: Size) -> Size { @cut_areas[cut - 1] }
+
+// Step 0 is the requests, and each cut is the step that has its number. Giving back is one more, if
+// it raises any rate. Bill rounding isn't a step, so no step's rates are rounded.
+pub type Step = requests | cut(Size) | giving_back
+
+pub fn Schedule.has_giving_back_step(self) -> Bool { @unrounded_rates != @rates_after_cuts() }
+
+pub fn Schedule.last_step(self) -> Size {
+  if @has_giving_back_step() { @cut_count() + 1 } else { @cut_count() }
 }
 
-// Rounding for the tax bill isn't a step, so these are never rounded.
-pub fn Schedule.rates_after(self, steps: Size) -> List<Int> {
-  if steps > @cut_count() { @unrounded_rates } else { @stages[steps] }
+pub fn Schedule.step(self, number: Size) -> Step {
+  require number <= @last_step()
+
+  if number == 0 { :requests } else if number <= @cut_count() { :cut(number) } else { :giving_back }
+}
+
+pub fn Schedule.step_after(self, number: Size) -> Step? {
+  if number < @last_step() { @step(number + 1) } else { none }
+}
+
+// Nothing comes before the requests, so step 0 begins and ends with them.
+pub fn Schedule.rates_before(self, step: Size) -> [Int] { @stages[max(step - 1, 0)] }
+
+pub fn Schedule.rates_after(self, step: Size) -> [Int] {
+  if step > @cut_count() { @unrounded_rates } else { @stages[step] }
+}
+
+// Other modules' claims use those methods, as their code does, so this holds them to the law.
+pub proof fn steps_lead_from_the_requests(made: Schedule) {
+  claim law.are_requested(made.county, made.requested_rates())
+  claim made.rates_before(0) == made.requested_rates()
+  claim made.rates_after(0) == made.requested_rates()
+  claim every step in 1..=made.last_step() { made.rates_before(step) == made.rates_after(step - 1) }
+  claim every cut in 1..=made.cut_count() {
+    is_lawful_cut(made.county, made.cut_area_at(cut), made.rates_before(cut), made.rates_after(cut))
+      and identical(made.cut_area(cut), made.county.areas[made.cut_area_at(cut)])
+  }
+
+  claim made.rates_after(made.cut_count()) == made.rates_after_cuts()
+  claim law.are_within_caps(made.county, made.rates_after_cuts())
+  claim made.rates_after(made.last_step()) == made.unrounded_rates
 }
 
 // Rates only fall, so an area that has been cut is never over its cap again.

@@ -21,11 +21,11 @@ pub view CutsScreen(schedule: Schedule) {
 view Timeline(schedule: Schedule) {
   <ol class="timeline" aria-label="Steps">
     <Milestone step={0}>"Requests"</Milestone>
-    for n, at in schedule.cut_areas key n {
-      <Milestone step={n + 1}>"{n + 1}. {schedule.county.areas[at].name}"</Milestone>
+    for cut in 1..=schedule.cut_count() {
+      <Milestone step={cut}>"{cut}. {schedule.cut_area(cut).name}"</Milestone>
     }
-    if schedule.step_count() > schedule.cut_count() {
-      <Milestone step={schedule.step_count()}>"Giving back"</Milestone>
+    if schedule.has_giving_back_step() {
+      <Milestone step={schedule.last_step()}>"Giving back"</Milestone>
     }
   </ol>
 }
@@ -44,7 +44,7 @@ view Milestone(step: Int, children: view()) {
 
 view Buttons(schedule: Schedule) {
   live play_label = if playback.is_playing { "Pause" } else { "Play" }
-  live is_giving_next = playback.step == schedule.cut_count() and not playback.is_at_end
+  live is_giving_next = schedule.step_after(playback.step) is some(:giving_back)
 
   <div class="buttons">
     <button

@@ -50,7 +50,7 @@ pub view DistrictsPanel(schedule: Schedule) {
 fn rows_of(schedule: Schedule) -> List<DistrictRow> {
   List.filled_by(schedule.county.districts.size, at => {
     district = schedule.county.districts[at]
-    (asked, rate) = (schedule.stages[0][at], schedule.final_rates[at])
+    (asked, rate) = (schedule.requested_rates()[at], schedule.final_rates[at])
     DistrictRow {
       id: district.id,
       name: district.name,

@@ -34,11 +34,11 @@ pub data Effects {
 pub fn of_cut(schedule: Schedule, cut: Size) -> Effects {
   require 1 <= cut <= schedule.cut_count()
   spec whole = schedule.county
-  spec was = schedule.stages[cut - 1]
-  spec now = schedule.stages[cut]
+  spec was = schedule.rates_before(cut)
+  spec now = schedule.rates_after(cut)
   spec midway = effects_law.midway(whole, was, now)
   claim never panics
-  claim identical(result.area, whole.areas[schedule.cut_areas[cut - 1]])
+  claim identical(result.area, schedule.cut_area(cut))
   claim result.excess == over_cap(whole, result.area, was)
   claim result.tied == whole.areas.filter(
     other => other.id != result.area.id and over_cap(whole, other, was) == result.excess
@@ -60,9 +60,9 @@ pub fn of_cut(schedule: Schedule, cut: Size) -> Effects {
   )
 
   county = schedule.county
-  before = schedule.stages[cut - 1]
-  after = schedule.stages[cut]
-  area = county.areas[schedule.cut_areas[cut - 1]]
+  before = schedule.rates_before(cut)
+  after = schedule.rates_after(cut)
+  area = schedule.cut_area(cut)
   proof ladder.sums_add(
     law.charged(county, area, after),
     law.falls(before, after),
@@ -246,8 +246,8 @@ pub proof fn agrees_with_accounts(schedule: Schedule, cut: Size) {
 
   // A district whose priority has no protected tier lost nothing after the first part of the cut.
   if of_cut(schedule, cut) returns made {
-    spec was = schedule.stages[cut - 1]
-    spec now = schedule.stages[cut]
+    spec was = schedule.rates_before(cut)
+    spec now = schedule.rates_after(cut)
     spec midway = effects_law.midway(schedule.county, was, now)
     prove every tier in made.tiers, trim in tier.trims {
       if not made.protected_tiers.any(it => it.priority == tier.priority) {

@@ -110,7 +110,7 @@ view Ledger(schedule: Schedule, at: Size, account: Account) {
     if account.unrounded_rate > account.rate_after_cuts {
       <li>
         <div>
-          <button class="link" on.click={navigation.show_step(schedule.step_count())}>
+          <button class="link" on.click={navigation.show_step(schedule.last_step())}>
             "Given back"
           </button>
           <small>
@@ -146,7 +146,7 @@ view Ledger(schedule: Schedule, at: Size, account: Account) {
 
 view CutLink(schedule: Schedule, cut: Size) {
   <button class="link" on.click={navigation.show_step(cut)}>
-    "Cut {cut}, in {schedule.county.areas[schedule.cut_areas[cut - 1]].name}"
+    "Cut {cut}, in {schedule.cut_area(cut).name}"
   </button>
 }
 
@@ -163,8 +163,12 @@ fn reason_for(schedule: Schedule, at: Size, loss: Loss) -> Text {
 
 fn why_not_up(schedule: Schedule, at: Size) -> Text {
   up = mills(schedule.final_rates[at] + hundredth)
-  obstacle = bill_rounding.obstacle(schedule.county, schedule.stages[0], schedule.final_rates, at)
-    else panic("a half only goes down for an obstacle")
+  obstacle = bill_rounding.obstacle(
+    schedule.county,
+    schedule.requested_rates(),
+    schedule.final_rates,
+    at,
+  ) else panic("a half only goes down for an obstacle")
   match obstacle {
     :request => "It couldn't go up to {up}, which is above its requested rate."
     :cap(area) => "It couldn't go up to {up}, which would put {area.name} over its cap."

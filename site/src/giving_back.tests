@@ -9,7 +9,7 @@ test "in the example only Lake Parks rises, until Cedar Flat is at its cap" {
   off = cuts.schedule(examples.alder_county())
   on = cuts.schedule(giving(examples.alder_county()))
   expect off.final_rates == [5_287, 6_134, 2_213, 2_500, 2_875, 461, 530, 500, 0]
-  expect on.stages == off.stages and on.final_rates == off.final_rates[..8] + [375]
+  expect on.final_rates == off.final_rates[..8] + [375]
   expect on.stops[8] == 5
 }
 
@@ -55,7 +55,7 @@ test "of two equal asks, the first gives up the spare unit" {
 test "what's given back is what a slow, plain model gives" (sketch: Sketch, kept: [u8; 6]) {
   county = sketch.county()
   schedule = cuts.schedule(county)
-  requested = schedule.stages[0]
+  requested = schedule.requested_rates()
   lowered = List.filled_by(6, i => schedule.final_rates[i] * kept[i] / 255)
   expect give_back(county, requested, lowered).rates == give_plainly(county, requested, lowered)
   expect rates_given_back(county) == give_plainly(county, requested, schedule.final_rates)

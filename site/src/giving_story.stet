@@ -40,7 +40,7 @@ pub view GivingBack(schedule: Schedule) {
 }
 
 fn is_in_first_pass(schedule: Schedule, at: Size) -> Bool {
-  schedule.stages[schedule.cut_count()][at] < schedule.county.districts[at].protected_rate
+  schedule.rates_after_cuts()[at] < schedule.county.districts[at].protected_rate
 }
 
 fn first_turn(schedule: Schedule, at: Size) -> (Int, Int) {

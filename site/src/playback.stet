@@ -6,8 +6,8 @@ const time_per_step = 3s
 var wanted: Size = 0
 
 // The county can change a moment before `start_over` hears of it.
-pub live step: Size = min(@wanted, workspace.schedule.step_count())
-pub live is_at_end = @step == workspace.schedule.step_count()
+pub live step: Size = min(@wanted, workspace.schedule.last_step())
+pub live is_at_end = @step == workspace.schedule.last_step()
 pub live is_playing = play.running
 
 // A changed county has different cuts, so the old place among them means nothing.
@@ -19,7 +19,7 @@ task start_over {
 
 pub fn go_to(step: Int) {
   pause()
-  @wanted = step.clamp(0, workspace.schedule.step_count())
+  @wanted = step.clamp(0, workspace.schedule.last_step())
 }
 
 pub fn forward() { go_to(@step + 1) }

@@ -7,12 +7,12 @@ pub type Protection = untested | held | gave_way
 pub fn in_cut(schedule: Schedule, at: Size, cut: Size) -> Protection {
   require at < schedule.county.districts.size and 1 <= cut <= schedule.cut_count()
   spec all = schedule.county.districts
-  spec was = schedule.stages[cut - 1]
-  spec now = schedule.stages[cut]
+  spec was = schedule.rates_before(cut)
+  spec now = schedule.rates_after(cut)
   claim never panics
   claim (result == :gave_way) == (now[at] < was[at] and now[at] < all[at].protected_rate)
   claim (result == :held)
-    == (all[at].area_ids.has(schedule.county.areas[schedule.cut_areas[cut - 1]].id)
+    == (all[at].area_ids.has(schedule.cut_area(cut).id)
       and 0 < now[at]
       and now[at] == min(was[at], all[at].protected_rate)
       and any i in 0..all.size {
@@ -20,11 +20,11 @@ pub fn in_cut(schedule: Schedule, at: Size, cut: Size) -> Protection {
       })
 
   districts = schedule.county.districts
-  before = schedule.stages[cut - 1]
-  after = schedule.stages[cut]
+  before = schedule.rates_before(cut)
+  after = schedule.rates_after(cut)
   protected = min(before[at], districts[at].protected_rate)
   if after[at] < protected { return :gave_way }
-  area = schedule.county.areas[schedule.cut_areas[cut - 1]]
+  area = schedule.cut_area(cut)
   if protected == 0 or after[at] > protected or not districts[at].covers(area) { return :untested }
   for i, other in districts {
     is_as_far = other.priority <= districts[at].priority or after[i] < other.protected_rate
@@ -41,10 +41,10 @@ pub fn ends_below(schedule: Schedule, at: Size) -> Bool {
   claim never panics
   claim result
     == (schedule.final_rates[at] < schedule.county.districts[at].protected_rate
-      and schedule.final_rates[at] != schedule.stages[0][at])
+      and schedule.final_rates[at] != schedule.requested_rates()[at])
 
   schedule.final_rates[at]
-    < min(schedule.county.districts[at].protected_rate, schedule.stages[0][at])
+    < min(schedule.county.districts[at].protected_rate, schedule.requested_rates()[at])
 }
 
 // Whether it was below already, before any rounding for the tax bill.
@@ -53,8 +53,8 @@ pub fn is_cut_below(schedule: Schedule, at: Size) -> Bool {
   claim never panics
   claim result
     == (schedule.unrounded_rates[at] < schedule.county.districts[at].protected_rate
-      and schedule.unrounded_rates[at] != schedule.stages[0][at])
+      and schedule.unrounded_rates[at] != schedule.requested_rates()[at])
 
   schedule.unrounded_rates[at]
-    < min(schedule.county.districts[at].protected_rate, schedule.stages[0][at])
+    < min(schedule.county.districts[at].protected_rate, schedule.requested_rates()[at])
 }

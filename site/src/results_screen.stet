@@ -161,7 +161,7 @@ fn total_rows(schedule: Schedule) -> List<TotalRow> {
   county.areas.map(area => TotalRow {
     id: area.id,
     name: area.name,
-    asked: county.total_rate(area, schedule.stages[0]),
+    asked: county.total_rate(area, schedule.requested_rates()),
     total: county.total_rate(area, rates),
     cap: county.cap_of(area),
     excess: county.excess(area, rates),
@@ -170,7 +170,7 @@ fn total_rows(schedule: Schedule) -> List<TotalRow> {
 
 fn last_stage(schedule: Schedule) -> Text {
   if schedule.county.rounds_rates { return "rounding" }
-  if schedule.step_count() > schedule.cut_count() { "giving back" } else { "cuts" }
+  if schedule.has_giving_back_step() { "giving back" } else { "cuts" }
 }
 
 view TotalTable(schedule: Schedule) {

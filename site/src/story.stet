@@ -11,12 +11,10 @@ import ./protection
 
 pub view Story(schedule: Schedule, step: Size) {
   <aside class="panel story" aria-label="This step">
-    if step == 0 {
-      <Requests schedule={schedule}/>
-    } else if step <= schedule.cut_count() {
-      <Cut schedule={schedule} cut={step}/>
-    } else {
-      <GivingBack schedule={schedule}/>
+    match schedule.step(step) {
+      :requests => <Requests schedule={schedule}/>
+      :cut(cut) => <Cut schedule={schedule} cut={cut}/>
+      :giving_back => <GivingBack schedule={schedule}/>
     }
     <Outlook schedule={schedule} step={step}/>
   </aside>
@@ -38,7 +36,7 @@ view Requests(schedule: Schedule) {
           <Swatch county={county} district={district}/>{district.name}
           <small>"{dollars(district.request)} ÷ {dollars(county.tax_base(district))}"</small>
         </div>
-        <b>{mills(schedule.stages[0][at])}</b>
+        <b>{mills(schedule.requested_rates()[at])}</b>
       </li>
     }
   </ul>
@@ -158,16 +156,17 @@ view RippleRow(ripple: Ripple) {
 view Outlook(schedule: Schedule, step: Size) {
   county = schedule.county
   rates = schedule.rates_after(step)
+  next = schedule.step_after(step)
 
-  <div class="note" class.is-good={step >= schedule.cut_count()} role="status">
-    if schedule.cut_areas.get(step) is some(at) {
-      next = county.areas[at]
-      over = county.areas.count(area => county.excess(area, rates) > 0)
+  <div class="note" class.is-good={next is not some(:cut(_))} role="status">
+    if next is some(:cut(cut)) {
+      area = schedule.cut_area(cut)
+      over = county.areas.count(it => county.excess(it, rates) > 0)
       <strong>"{over.with_noun("area is", "areas are")} over the cap. "</strong>
-      "{next.name} is next, at {mills(county.excess(next, rates))} over."
+      "{area.name} is next, at {mills(county.excess(area, rates))} over."
     } else {
       <strong>"Every area is at or below its cap. "</strong>
-      if step < schedule.step_count() {
+      if next is some(:giving_back) {
         "Giving back is next."
       } else {
         if county.rounds_rates { "The rates are then rounded for the tax bill. " }

@@ -13,8 +13,8 @@ const headings: List<Text> = [
 pub fn to_csv(schedule: Schedule) -> Text {
   var writer = csv.Writer.for_people(',', [:words])
   for heading in headings { writer.write_cell(heading) }
-  for n, at in schedule.cut_areas {
-    writer.write_cell("Lost to cut {n + 1} in {schedule.county.areas[at].name}")
+  for cut in 1..=schedule.cut_count() {
+    writer.write_cell("Lost to cut {cut} in {schedule.cut_area(cut).name}")
   }
 
   for heading in ["Given back", "Protected mills"] { writer.write_cell(heading) }
