@@ -8,8 +8,12 @@ pub view ProtectedRate(rate: Int) {
 }
 
 pub view BelowMark(schedule: Schedule, at: Size) {
-  if protection.ends_below(schedule, at) {
-    cause = if protection.is_cut_below(schedule, at) { "Cut" } else { "Rounded" }
+  if protection.mark(schedule, at) is some(mark) {
+    cause = match mark {
+      :cut_below => "Cut"
+      :rounded_below => "Rounded"
+    }
+
     <small class="below danger">"{cause} below its protected rate"</small>
   }
 }

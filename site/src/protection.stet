@@ -34,27 +34,24 @@ pub fn in_cut(schedule: Schedule, at: Size, cut: Size) -> Protection {
   :untested
 }
 
+// What took a district below its protected rate. It's bill rounding only if it wasn't below before.
+pub type Mark = cut_below | rounded_below
+
 // A district that asked for less than its protected rate is only below it once it has been cut or
 // rounded down.
-pub fn ends_below(schedule: Schedule, at: Size) -> Bool {
+pub fn mark(schedule: Schedule, at: Size) -> Mark? {
   require at < schedule.county.districts.size
+  spec protected = schedule.county.districts[at].protected_rate
+  spec requested = schedule.requested_rates()[at]
   claim never panics
-  claim result
-    == (schedule.final_rates[at] < schedule.county.districts[at].protected_rate
-      and schedule.final_rates[at] != schedule.requested_rates()[at])
+  claim (result is not none)
+    == (schedule.final_rates[at] < protected and schedule.final_rates[at] != requested)
+  claim if result is some(found) {
+    (found == :cut_below)
+      == (schedule.unrounded_rates[at] < protected and schedule.unrounded_rates[at] != requested)
+  }
 
-  schedule.final_rates[at]
-    < min(schedule.county.districts[at].protected_rate, schedule.requested_rates()[at])
-}
-
-// Whether it was below already, before any rounding for the tax bill.
-pub fn is_cut_below(schedule: Schedule, at: Size) -> Bool {
-  require at < schedule.county.districts.size
-  claim never panics
-  claim result
-    == (schedule.unrounded_rates[at] < schedule.county.districts[at].protected_rate
-      and schedule.unrounded_rates[at] != schedule.requested_rates()[at])
-
-  schedule.unrounded_rates[at]
-    < min(schedule.county.districts[at].protected_rate, schedule.requested_rates()[at])
+  least = min(schedule.county.districts[at].protected_rate, schedule.requested_rates()[at])
+  if schedule.final_rates[at] >= least { return none }
+  if schedule.unrounded_rates[at] < least { :cut_below } else { :rounded_below }
 }
