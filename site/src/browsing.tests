@@ -30,6 +30,12 @@ pub fn total(tab: BrowserTab, label: Str) -> Text {
   tab.texts(css(".totals dd"))[at]
 }
 
+// A figure's digits, which are dollars for a sum and units for a rate.
+pub fn number_in(figure: Str) -> Int {
+  digits = figure.replace("$", "").replace(",", "").replace(".", "").replace("−", "-")
+  digits.to_int() else panic("that isn't a figure")
+}
+
 // The figures in one row of a table, each after its column's heading or its own label, as in
 // "Levied: $500". One that has neither is given bare. Rows count from 1.
 pub fn labeled_figures(tab: BrowserTab, table: Str, row: Int) -> List<Text> {

@@ -1,5 +1,5 @@
 import test_tabs { BrowserTab, css }
-import ./browsing { column, open_results, total }
+import ./browsing { column, number_in, open_results, total }
 import ./county { Cap }
 import ./examples
 import ./fixtures { billed, contested_county, protected_example, round_county, school_and_parks }
@@ -69,11 +69,6 @@ fn twin_county(c_cap: Cap, d_cap: Cap) -> County {
     examples.district(6, "Trails", :park, 4_000_000, 3, [4]),
   ]
   round_county([("A", 5_990), ("B", 4_989), ("C", c_cap), ("D", d_cap)], districts)
-}
-
-fn number_in(figure: Str) -> Int {
-  digits = figure.replace("$", "").replace(",", "").replace(".", "")
-  digits.to_int() else panic("that isn't a figure")
 }
 
 test "whatever the offer says is what the page shows once giving back is turned on" {
