@@ -1,15 +1,19 @@
 import test_tabs
-import ./browsing { open_county, open_editor }
+import ./browsing { open_editor, open_results }
 import ./county { County }
 import ./examples
 import ./fixtures { Sketch, billed, small_county }
 
+fn read_rows(file: Str) -> List<List<Text>> {
+  csv.rows(file.strip_prefix("\u{feff}") else panic("the mark is missing"), ',')
+}
+
+fn rows_for(county: County) -> List<List<Text>> { read_rows(to_csv(cuts.schedule(county))) }
+
 test "the worksheet has each district's rates, and what each cut cost it" with test_tabs {
-  tab = open_county(small_county())
-  tab.click("Final rates")
+  tab = open_results(small_county())
   tab.click("Download as CSV")
-  lines =
-    tab.downloads()[0].text().replace("\"", "").replace("\r", "").lines().map(line => "{line}")
+  lines = read_rows(tab.downloads()[0].text()).map(row => row.join(","))
   expect lines[0].ends_with(
     "territory,Lost to cut 1 in Middle,Lost to cut 2 in North,Given back,Protected mills"
   )
@@ -30,21 +34,10 @@ test "the download is named for its county, and marked as UTF-8" with test_tabs 
   tab.click("Download as CSV")
   file = tab.downloads()[0]
   expect file.name == "Alder County rates.csv" and file.body.starts_with([0xef, 0xbb, 0xbf])
-  expect csv.rows(file.text(), ',').last() == [
+  expect read_rows(file.text()).last() == [
     "Lake Parks", "4", "2040000000", "1.519", "0.380", "3100000", "775200", "1240", "0", "1801320",
     "1297440", "0", "0", "765000", "0.000", "10200",
   ]
-}
-
-test "a name can't run as a formula" {
-  var county = small_county()
-  county.districts[0].name = "=SUM(A1)"
-  expect to_csv(cuts.schedule(county)).contains("'=SUM(A1)")
-}
-
-fn rows_for(county: County) -> List<List<Text>> {
-  text = to_csv(cuts.schedule(county)).replace("\u{feff}", "").replace("\"", "")
-  text.lines().map(line => line.split(',').list().map(cell => "{cell}"))
 }
 
 test "each figure is under its own heading" {
@@ -68,22 +61,6 @@ test "each figure is under its own heading" {
   ]
 }
 
-test "every row fills the columns, and adds up to its request" (sketch: Sketch, gives_back: Bool) {
-  rows = rows_for(County { ..sketch.county(), gives_back })
-  expect rows.size == sketch.districts.size + 1
-  for row in rows[1..] {
-    expect row.size == rows[0].size
-    sums = row[5..row.size - 1].map(cell => cell.to_int() else panic("it's whole dollars"))
-    expect sums[0] + sums[sums.size - 1] == sums[1..sums.size - 1].sum()
-  }
-}
-
-test "a comma or a quote in a name stays in its cell" {
-  var county = small_county()
-  county.districts[0].name = `Schools, "Old"`
-  expect to_csv(cuts.schedule(county)).contains(`"Schools, ""Old""",`)
-}
-
 test "the worksheet has the rates after giving back, and what was given" {
   rows = rows_for(fixtures.giving(fixtures.east_and_west()))
   expect rows[2].join(",")
@@ -103,13 +80,40 @@ test "bill rounding is the last column while rates are rounded, and a gain has n
   expect not rows_for(examples.alder_county())[0].has("Bill rounding")
 }
 
-test "every row still adds up when rates are rounded" (sketch: Sketch, gives_back: Bool) {
-  rows = rows_for(billed(County { ..sketch.county(), gives_back }))
-  for row in rows[1..] {
-    expect row.size == rows[0].size
-    sums = (row[5..row.size - 2] + row[row.size - 1..]).map(
-      cell => cell.to_int() else panic("it's whole dollars")
-    )
-    expect sums[0] + sums[sums.size - 2..].sum() == sums[1..sums.size - 2].sum()
+// The sum of a row's cells under the headings that begin with any of these.
+fn sum_under(starts: [Str], headings: [Text], row: [Text]) -> Int {
+  var sum = 0
+  for at, heading in headings {
+    if starts.any(start => heading.starts_with(start)) {
+      sum += row[at].to_int() else panic("it's whole dollars")
+    }
   }
+
+  sum
+}
+
+test "every row fills the columns, and adds up to its request" (sketch: Sketch, gives_back: Bool) {
+  for rounds_rates in [false, true] {
+    rows = rows_for(County { ..sketch.county(), gives_back, rounds_rates })
+    headings = rows[0]
+    expect rows.size == sketch.districts.size + 1
+    for row in rows[1..] {
+      expect row.size == headings.size
+      requested = row[headings.find("Requested") else panic("it has that column")]
+      gains = sum_under(["Given back", "Bill rounding"], headings, row)
+      expect requested == "{sum_under(["Levied", "Lost "], headings, row) - gains}"
+    }
+  }
+}
+
+test "a name can't run as a formula" {
+  var county = small_county()
+  county.districts[0].name = "=SUM(A1)"
+  expect to_csv(cuts.schedule(county)).contains("'=SUM(A1)")
+}
+
+test "a comma or a quote in a name stays in its cell" {
+  var county = small_county()
+  county.districts[0].name = `Schools, "Old"`
+  expect to_csv(cuts.schedule(county)).contains(`"Schools, ""Old""",`)
 }
