@@ -25,15 +25,15 @@ pub view AreaPicker(areas: [Area], problem: Problem?, edit ids: Set<Int>, edit s
 
   <div class="entry" on.keydown.enter={pick_by_name(event)}>
     <div class="row">
-      <label for="field-areas">"Areas it covers"</label>
+      <label for={forms.field_id(:areas)}>"Areas it covers"</label>
       <button type="button" class="link end" on.click={@ids = Set.of(areas.map(area => area.id))}>
         "Cover every area"
       </button>
     </div>
     <MultiSelect
       key={@field_key}
-      id="field-areas"
-      aria-describedby="hint-areas"
+      id={forms.field_id(:areas)}
+      aria-describedby={forms.hint_id(:areas)}
       chosen={@chosen.map(option_of)}
       options={@matches.map(option_of)}
       on.search={@search = value}

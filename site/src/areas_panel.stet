@@ -3,7 +3,7 @@ import fields
 import icons { Icon }
 import extra/data_table
 import ./county { Area, County, max_areas }
-import ./entry { AreaEntry, Problem }
+import ./entry { AreaEntry }
 import ./figures { dollars, mills }
 import ./forms { FormDialog, TextField }
 import ./workspace
@@ -61,46 +61,29 @@ pub view AreasPanel(county: County) {
 
 view AreaForm(county: County, start: AreaEntry, on.close) {
   var typed = start
-  var problem: Problem? = none
+  live form = forms.submission(on.done: on.close())
   live exists = start.shown is not none
-
-  fn point_out(found: Problem) {
-    @problem = found
-    forms.focus(found.field)
-  }
-
-  fn save() {
-    changed = @typed.saved_in(county) catch found { return point_out(found) }
-    workspace.save(changed)
-    on.close()
-  }
-
-  fn delete() {
-    changed = @typed.deleted_from(county) catch found { return point_out(found) }
-    workspace.save(changed)
-    on.close()
-  }
 
   <FormDialog
     title={if @exists { "Edit area" } else { "New area" }}
     can_delete={@exists}
-    on.save={save()}
-    on.delete={delete()}
+    on.save={@form.attempt(() => @typed.saved_in(county))}
+    on.delete={@form.attempt(() => @typed.deleted_from(county))}
     on.close={on.close()}
   >
-    <TextField field={:name} label="Name" problem={@problem} text={edit @typed.name}/>
+    <TextField field={:name} label="Name" problem={@form.problem} text={edit @typed.name}/>
     <TextField
       field={:amount}
       label="Total assessed value"
       hint="In dollars, such as 560,000,000 or 560m."
-      problem={@problem}
+      problem={@form.problem}
       text={edit @typed.value}
     />
     <TextField
       field={:cap}
       label="Its own cap"
       hint="In mills. Leave it blank for the county's cap of {mills(county.cap)}."
-      problem={@problem}
+      problem={@form.problem}
       text={edit @typed.cap}
     />
   </FormDialog>

@@ -4,7 +4,7 @@ import ./books
 import ./county { Cap, County }
 import ./cuts { Schedule }
 import ./edits
-import ./entry { Problem }
+import ./entry
 import ./figures { dollars, mills }
 import ./forms { FormDialog, TextField }
 import ./workspace
@@ -79,25 +79,19 @@ view Nudge(county: County, change: Int) {
 
 view CountyForm(county: County, on.close) {
   var typed = entry.of_county(county)
-  var problem: Problem? = none
+  live form = forms.submission(on.done: on.close())
 
-  fn save() {
-    changed = @typed.saved_in(county) catch found {
-      @problem = found
-      return forms.focus(found.field)
-    }
-
-    workspace.save(changed)
-    on.close()
-  }
-
-  <FormDialog title="The county" on.save={save()} on.close={on.close()}>
-    <TextField field={:name} label="Name" problem={@problem} text={edit @typed.name}/>
+  <FormDialog
+    title="The county"
+    on.save={@form.attempt(() => @typed.saved_in(county))}
+    on.close={on.close()}
+  >
+    <TextField field={:name} label="Name" problem={@form.problem} text={edit @typed.name}/>
     <TextField
       field={:cap}
       label="Cap"
       hint="In mills. It limits the total rate of every area that has no cap of its own."
-      problem={@problem}
+      problem={@form.problem}
       text={edit @typed.cap}
     />
   </FormDialog>

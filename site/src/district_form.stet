@@ -1,50 +1,33 @@
 // The form that adds or changes a district.
 import ./area_picker { AreaPicker }
 import ./county { County, Kind, lowest_priority }
-import ./entry { DistrictEntry, Problem }
+import ./entry { DistrictEntry }
 import ./forms { FormDialog, TextField }
 import ./workspace
 
 pub view DistrictForm(county: County, start: DistrictEntry, on.close) {
   var typed = start
-  var problem: Problem? = none
+  live form = forms.submission(on.done: on.close())
   live exists = start.shown is not none
-
-  fn point_out(found: Problem) {
-    @problem = found
-    forms.focus(found.field)
-  }
-
-  fn save() {
-    changed = @typed.saved_in(county) catch found { return point_out(found) }
-    workspace.save(changed)
-    on.close()
-  }
-
-  fn delete() {
-    changed = @typed.deleted_from(county) catch found { return point_out(found) }
-    workspace.save(changed)
-    on.close()
-  }
 
   <FormDialog
     title={if @exists { "Edit district" } else { "New district" }}
     can_delete={@exists}
-    on.save={save()}
-    on.delete={delete()}
+    on.save={@form.attempt(() => @typed.saved_in(county))}
+    on.delete={@form.attempt(() => @typed.deleted_from(county))}
     on.close={on.close()}
   >
-    <TextField field={:name} label="Name" problem={@problem} text={edit @typed.name}/>
+    <TextField field={:name} label="Name" problem={@form.problem} text={edit @typed.name}/>
     <TextField
       field={:amount}
       label="Requested revenue"
       hint="In dollars, such as 3,100,000 or 3.1m."
-      problem={@problem}
+      problem={@form.problem}
       text={edit @typed.request}
     />
     <AreaPicker
       areas={county.areas}
-      problem={@problem}
+      problem={@form.problem}
       ids={edit @typed.area_ids}
       search={edit @typed.area_text}
     />
@@ -66,7 +49,7 @@ pub view DistrictForm(county: County, start: DistrictEntry, on.close) {
       field={:cap}
       label="Protected rate"
       hint="In mills, or blank for none. It's only cut once nothing unprotected is left in an area."
-      problem={@problem}
+      problem={@form.problem}
       text={edit @typed.protected_rate}
     />
   </FormDialog>
