@@ -33,7 +33,7 @@ pub view AreasPanel(county: County) {
         <Icon name={icons.plus}/>"Add an area"
       </button>
     </header>
-    if county.areas.size == max_areas { <p>"A county can have at most {max_areas} areas."</p> }
+    if county.areas.size == max_areas { <p>{entry.no_room_for_areas}</p> }
     <data_table.Table table={@table} label="Areas" class="areas" empty="Begin by adding an area.">
       view cell(row, field) {
         match field {

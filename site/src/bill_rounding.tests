@@ -1,9 +1,9 @@
-import ./county { Cap, District, Priority }
+import ./county { Cap, District, EnteredRate, Priority }
 import ./examples { district }
 import ./fixtures { Sketch, round_county }
 
 // A district of the first area, which requests 9.000 there.
-fn local(id: Int, priority: Priority, protected_rate: Cap = 0) -> District {
+fn local(id: Int, priority: Priority, protected_rate: EnteredRate = 0) -> District {
   district(id, "District {id}", :other, 9_000_000, priority, [1], protected_rate: protected_rate)
 }
 

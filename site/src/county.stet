@@ -23,6 +23,9 @@ pub type Request = Int where 0 <= it <= max_request
 // The highest cap would take all that a property is worth.
 pub type Cap = Int where 0 <= it <= dollars_per_unit
 
+// Any rate that an analyst enters, such as a protected rate, has that same range.
+pub type EnteredRate = Cap
+
 // Priority 1 is the highest, so a larger number is cut sooner.
 pub type Priority = Int where 1 <= it <= lowest_priority
 
@@ -38,7 +41,7 @@ pub table Kind | label: Str {
 // A neighborhood in which every property pays the same districts.
 pub data Area { key id: Int, name: Text, value: Value, own_cap: Cap? = none }
 
-// A protected rate is limited as a cap is, and is zero for a district that has none.
+// The protected rate is zero for a district that has none.
 pub data District {
   key id: Int,
   name: Text,
@@ -46,7 +49,7 @@ pub data District {
   request: Request,
   priority: Priority,
   area_ids: Set<Int>,
-  protected_rate: Cap = 0,
+  protected_rate: EnteredRate = 0,
 }
 
 // Every county is sound. `edits` and `county_file` are proved to keep these conditions, and any

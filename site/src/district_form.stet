@@ -46,7 +46,7 @@ pub view DistrictForm(county: County, start: DistrictEntry, on.close) {
       </label>
     </div>
     <TextField
-      field={:cap}
+      field={:protected_rate}
       label="Protected rate"
       hint="In mills, or blank for none. It's only cut once nothing unprotected is left in an area."
       problem={@form.problem}

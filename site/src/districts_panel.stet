@@ -31,9 +31,7 @@ pub view DistrictsPanel(schedule: Schedule) {
         <Icon name={icons.plus}/>"Add a district"
       </button>
     </header>
-    if @county.districts.size == max_districts {
-      <p>"A county can have at most {max_districts} districts."</p>
-    }
+    if @county.districts.size == max_districts { <p>{entry.no_room_for_districts}</p> }
     if @county.districts.is_empty() {
       <div class="note">
         "There are no districts yet. Add the areas first, so that there's something to cover."

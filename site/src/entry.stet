@@ -1,14 +1,18 @@
 // Reads what's typed into the forms, or says what's wrong with it.
 import unicode
 import ./county {
-  Area, Cap, County, District, Kind, Priority, max_areas, max_districts, max_request, max_value,
+  Area, Cap, County, District, EnteredRate, Kind, Priority, max_areas, max_districts, max_request,
+  max_value,
 }
 import ./edits
 import ./figures { dollars, mills }
 import ./names
 
-pub type Field = name | amount | cap | areas
+pub type Field = name | amount | cap | areas | protected_rate
 pub data Problem { field: Field, message: Text }
+
+pub const no_room_for_areas = "A county can have at most {max_areas} areas."
+pub const no_room_for_districts = "A county can have at most {max_districts} districts."
 
 // Reads whole dollars, such as "$1,250,000", "750k" or "1.25m".
 fn read_dollars(typed: Str) -> Int? {
@@ -36,16 +40,16 @@ fn has_commas_in_place(whole: Str) -> Bool {
   1 <= first.size <= 3 and first[0] != '0' and rest.split(',').all(group => group.size == 3)
 }
 
-pub fn read_cap(typed: Str) -> Cap {
+pub fn read_rate(typed: Str, field: Field) -> EnteredRate {
   claim never panics
 
   if not typed.has(',')
-      and read_scaled(unicode.trim(typed), 3) is some(rate)
-      and Cap.of(rate) is some(cap) {
-    return cap
+      and read_scaled(unicode.trim(typed), 3) is some(units)
+      and EnteredRate.of(units) is some(rate) {
+    return rate
   }
 
-  fail Problem { field: :cap, message: "Enter 0 to 1000 mills, with up to three decimals." }
+  fail Problem { field, message: "Enter 0 to 1000 mills, with up to three decimals." }
 }
 
 pub fn read_name(typed: Str, taken: [Text]) -> Text {
@@ -82,18 +86,18 @@ pub fn of_county(county: County) -> CountyEntry {
 pub fn CountyEntry.saved_in(self, county: County) -> County {
   claim never panics
   claim if @shown == (county.name, county.cap) {
-    succeeds == (read_name(@name, []) succeeds and read_cap(@cap) succeeds)
+    succeeds == (read_name(@name, []) succeeds and read_rate(@cap, :cap) succeeds)
   }
 
   claim if succeeds {
-    result == edits.with_name_and_cap(county, read_name(@name, []), read_cap(@cap))
+    result == edits.with_name_and_cap(county, read_name(@name, []), read_rate(@cap, :cap))
   }
 
   // No form replaces or deletes anything but what it showed.
   claim if succeeds { @shown == (county.name, county.cap) }
 
   if @shown != (county.name, county.cap) { fail out_of_date() }
-  edits.with_name_and_cap(county, read_name(@name, []), read_cap(@cap))
+  edits.with_name_and_cap(county, read_name(@name, []), read_rate(@cap, :cap))
 }
 
 pub data AreaEntry {
@@ -132,7 +136,7 @@ pub fn AreaEntry.saved_in(self, county: County) -> County {
 
   // The county may have filled up in another tab since the form was opened.
   if not edits.has_room_for_area(county, @id) {
-    fail Problem { field: :name, message: "A county can have at most {max_areas} areas." }
+    fail Problem { field: :name, message: no_room_for_areas }
   }
 
   edits.with_area(county, @to_area(county))
@@ -154,17 +158,21 @@ fn AreaEntry.to_area(self, county: County) -> Area {
   claim succeeds
     == (names.is_free(unicode.trim(@name), edits.other_area_names(county, @id))
       and (read_dollars(@value) is some(amount) and 1 <= amount <= max_value)
-      and (@cap.is_blank() or read_cap(@cap) succeeds))
+      and (@cap.is_blank() or read_rate(@cap, :cap) succeeds))
   claim if succeeds {
     result.id == @id
       and result.name == unicode.trim(@name)
       and read_dollars(@value) == result.value
-      and if @cap.is_blank() { result.own_cap is none } else { result.own_cap == read_cap(@cap) }
+      and if @cap.is_blank() {
+        result.own_cap is none
+      } else {
+        result.own_cap == read_rate(@cap, :cap)
+      }
   }
 
   name = read_name(@name, edits.other_area_names(county, @id))
   value = read_amount(@value, 1, max_value)
-  Area { id: @id, name, value, own_cap: if @cap.is_blank() { none } else { read_cap(@cap) } }
+  Area { id: @id, name, value, own_cap: if @cap.is_blank() { none } else { read_rate(@cap, :cap) } }
 }
 
 // `area_text` is what's been typed to find an area, and not yet picked.
@@ -219,7 +227,7 @@ pub fn DistrictEntry.saved_in(self, county: County) -> County {
 
   if not @is_current(county) { fail out_of_date() }
   if not edits.has_room_for_district(county, @id) {
-    fail Problem { field: :name, message: "A county can have at most {max_districts} districts." }
+    fail Problem { field: :name, message: no_room_for_districts }
   }
 
   edits.with_district(county, @to_district(county))
@@ -243,13 +251,17 @@ fn DistrictEntry.to_district(self, county: County) -> District {
       and (read_dollars(@request) is some(amount) and 0 <= amount <= max_request)
       and names.is_blank(@area_text)
       and county.areas.any(area => @area_ids.has(area.id))
-      and (@protected_rate.is_blank() or read_cap(@protected_rate) succeeds))
+      and (@protected_rate.is_blank() or read_rate(@protected_rate, :protected_rate) succeeds))
   claim if succeeds {
     (result.id, result.kind, result.priority) == (@id, @kind, @priority)
       and result.name == unicode.trim(@name)
       and read_dollars(@request) == result.request
       and result.protected_rate
-        == (if @protected_rate.is_blank() { 0 } else { read_cap(@protected_rate) })
+        == (if @protected_rate.is_blank() {
+          0
+        } else {
+          read_rate(@protected_rate, :protected_rate)
+        })
       and every area in county.areas { result.covers(area) == @area_ids.has(area.id) }
   }
 
@@ -265,6 +277,11 @@ fn DistrictEntry.to_district(self, county: County) -> District {
     fail Problem { field: :areas, message: "Choose at least one area." }
   }
 
-  protected_rate: Cap = if @protected_rate.is_blank() { 0 } else { read_cap(@protected_rate) }
+  protected_rate: EnteredRate = if @protected_rate.is_blank() {
+    0
+  } else {
+    read_rate(@protected_rate, :protected_rate)
+  }
+
   District { id: @id, name, kind: @kind, request, priority: @priority, area_ids, protected_rate }
 }

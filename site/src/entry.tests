@@ -6,9 +6,9 @@ expect read_dollars("1,250.00") == 1_250
 expect read_dollars("750K") == 750_000
 expect read_dollars("1.25 m") == 1_250_000
 expect read_dollars(".5b") == 500_000_000
-expect read_cap("5.9") == 5_900
-expect read_cap("0") == 0
-expect read_cap("1000") == 1_000_000
+expect read_rate("5.9", :cap) == 5_900
+expect read_rate("0", :cap) == 0
+expect read_rate("1000", :cap) == 1_000_000
 
 test "an amount is refused if reading it would take a guess or a rounding" {
   typed = each(
@@ -30,16 +30,15 @@ test "an amount is refused if reading it would take a guess or a rounding" {
   expect read_dollars(typed) is none
 }
 
-test "a cap is refused if it's finer than a unit, out of range or has a comma" {
-  expect read_cap(each("", "5.9001", "-1", "1000.001", "5,9", "1,000", "ten")) fails Problem {
-    field: :cap,
-    ..,
-  }
+test "a rate is refused, in its own field, if it's finer than a unit, out of range or has a comma" {
+  typed = each("", "5.9001", "-1", "1000.001", "5,9", "1,000", "ten")
+  field = each(Field.cap, Field.protected_rate)
+  expect read_rate(typed, field) fails Problem { field: field, .. }
 }
 
 test "what the page writes reads back the same" (amount: Value, cap: Cap) {
   expect read_dollars(dollars(amount)) == amount
-  expect read_cap(mills(cap)) == cap
+  expect read_rate(mills(cap), :cap) == cap
 }
 
 test "commas are taken just where the page itself would write them" {

@@ -1,5 +1,5 @@
 // Made-up counties to start from.
-import ./county { Area, Cap, County, District, Kind, Priority, Request }
+import ./county { Area, County, District, EnteredRate, Kind, Priority, Request }
 
 pub fn district(
   id: Int,
@@ -8,7 +8,7 @@ pub fn district(
   request: Request,
   priority: Priority,
   area_ids: [Int],
-  protected_rate: Cap = 0,
+  protected_rate: EnteredRate = 0,
 ) -> District {
   District { id, name, kind, request, priority, area_ids: Set.of(area_ids), protected_rate }
 }

@@ -1,4 +1,4 @@
-import ./county { Area, Cap, County, District, Kind, max_areas, max_districts }
+import ./county { Area, Cap, County, District, EnteredRate, Kind, max_areas, max_districts }
 import ./examples { district }
 
 // A county that's small enough to work by hand. These are its requested rates, in mills.
@@ -202,7 +202,7 @@ pub fn Sketch.county(self) -> County {
   for id, one in @districts {
     area_ids = [0, 1, 2, 3].filter(at => one.covers[at])
     request = Int(one.request) * 5
-    protected_rate = Cap(one.protected_rate else 0)
+    protected_rate = EnteredRate(one.protected_rate else 0)
     county.districts.push(
       district(
         id,

@@ -9,17 +9,17 @@ pub type Style = rate | final_rate | protected_rate | dollars | minor_loss | los
 
 // `field` is where an account keeps the figure, which is what the table sorts by. Every gain and
 // loss is here, so that a row adds up as it's shown.
-pub table Figure | heading: Str | field: Str | style: Style {
-  requested_rate | "Requested mills" | "requested_rate" | :rate
-  final_rate | "Final mills" | "final_rate" | :final_rate
-  protected_rate | "Protected mills" | "district.protected_rate" | :protected_rate
-  request | "Requested" | "district.request" | :dollars
-  lost_to_rounding | "Lost to rounding" | "lost_to_rounding" | :minor_loss
-  untaxed | "No territory to tax" | "untaxed" | :minor_loss
-  lost_to_cuts | "Lost to cuts" | "lost_to_cuts" | :loss
-  given_back | "Given back" | "given_back" | :gain
-  bill_rounding | "Bill rounding" | "bill_rounding" | :change
-  levied | "Levied" | "levied" | :dollars
+pub table Figure   | heading: Str          | field: Str                | style: Style {
+  requested_rate   | "Requested mills"     | "requested_rate"          | :rate
+  final_rate       | "Final mills"         | "final_rate"              | :final_rate
+  protected_rate   | "Protected mills"     | "district.protected_rate" | :protected_rate
+  request          | "Requested"           | "district.request"        | :dollars
+  lost_to_rounding | "Lost to rounding"    | "lost_to_rounding"        | :minor_loss
+  untaxed          | "No territory to tax" | "untaxed"                 | :minor_loss
+  lost_to_cuts     | "Lost to cuts"        | "lost_to_cuts"            | :loss
+  given_back       | "Given back"          | "given_back"              | :gain
+  bill_rounding    | "Bill rounding"       | "bill_rounding"           | :change
+  levied           | "Levied"              | "levied"                  | :dollars
 }
 
 pub fn shown(county: County, final: Books) -> List<Figure> {
