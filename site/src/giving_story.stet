@@ -5,6 +5,7 @@ import ./colors { Swatch }
 import ./cuts { Schedule }
 import ./figures { dollars, mills }
 import ./rises
+import ./what_stopped
 
 pub view GivingBack(schedule: Schedule) {
   <hgroup><p class="eyebrow">"After the last cut"</p><h2>"Giving back"</h2></hgroup>
@@ -22,7 +23,7 @@ pub view GivingBack(schedule: Schedule) {
           if is_in_first_pass(schedule, at) {
             <small>"It was below its protected rate, so it rose in the first pass."</small>
           }
-          <small>{what_stopped(schedule, at)}</small>
+          <small>{what_stopped.in_the_step(schedule, at)}</small>
         </div>
         if account.given_back > 0 { <b class="success">"+{dollars(account.given_back)}"</b> }
       </li>
@@ -45,14 +46,4 @@ fn is_in_first_pass(schedule: Schedule, at: Size) -> Bool {
 
 fn first_turn(schedule: Schedule, at: Size) -> (Int, Int) {
   (if is_in_first_pass(schedule, at) { 1 } else { 2 }, schedule.county.districts[at].priority)
-}
-
-// Beside rounded rates, the area may no longer be at its cap.
-pub fn what_stopped(schedule: Schedule, at: Size, is_rounded: Bool = false) -> Text {
-  match rises.stopped_by(schedule, at) {
-    some(area) if is_rounded =>
-      "It was stopped by {area.name}, which was at its cap before bill rounding."
-    some(area) => "It was stopped by {area.name}, which is at its cap."
-    none => "It stopped at its requested rate."
-  }
 }
