@@ -77,8 +77,6 @@ html, body { background: var(--paper); font-variant-numeric: tabular-nums }
 @media (min-width: 68rem) {
   .beside { grid-template-columns: minmax(0, 1fr) clamp(20rem, 26vw, 24rem) }
 }
-@media (width < 80rem) { .beside.needs-room { grid-template-columns: minmax(0, 1fr) } }
-@media (width < 84rem) { .beside.needs-more-room { grid-template-columns: minmax(0, 1fr) } }
 
 .panel > *, .page h1, .page h2 { margin-block: 0 }
 .panel h3 { font-family: var(--font-sans); font-size: 0.88rem; letter-spacing: 0 }

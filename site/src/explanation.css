@@ -1,6 +1,4 @@
 aside { outline: none }
-@media (min-width: 80rem) { aside { grid-row: span 2 } }
-@media (width < 84rem) { .needs-more-room aside { grid-row: auto } }
 
 .bar {
   position: relative;

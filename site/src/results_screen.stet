@@ -25,7 +25,7 @@ pub view ResultsScreen(schedule: Schedule) {
   live explained = @final.accounts.find_where(it => navigation.explained_id == it.district.id)
     else @final.accounts.find_where(it => @hardest_hit == it.district.id)
 
-  <div class="beside needs-room" class.needs-more-room={schedule.county.rounds_rates}>
+  <div class="beside results" class.has-bill-rounding={schedule.county.rounds_rates}>
     <section class="panel">
       <header>
         <h2>"What each district levies"</h2>

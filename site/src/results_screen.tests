@@ -58,6 +58,18 @@ test "the chart leads to a district's explanation, and that leads back to its cu
   expect tab.is_visible("What each district levies")
 }
 
+test "the explanation goes beside the tables at 80rem, or at 84rem with bill rounding on" {
+  set_time_limit(120s)
+  (rounds_rates, least_width) = each((false, 1_280), (true, 1_344))
+  tab = open_results(County { ..small_county(), rounds_rates })
+  for width in [least_width - 1, least_width] {
+    tab.resize(width, 800)
+    [rates, explanation, areas] = tab.bounding_boxes(css(".panel")) else panic("there are three")
+    expect (explanation.y == rates.y) == (width == least_width)
+    expect explanation.y < areas.y and areas.x == rates.x
+  }
+}
+
 test "no figure is cut off where the table is narrowest beside the explanation" {
   set_time_limit(120s)
   example = examples.alder_county()

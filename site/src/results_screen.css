@@ -1,0 +1,8 @@
+/* The table of rates is so wide that its figures would be cut off beside the explanation. So the
+   panels stay stacked up to 80rem, or up to 84rem if the table has a column for bill rounding. */
+@media (width < 80rem) { .beside.results { grid-template-columns: minmax(0, 1fr) } }
+@media (width < 84rem) { .beside.has-bill-rounding { grid-template-columns: minmax(0, 1fr) } }
+
+/* Once they aren't stacked, the explanation runs down beside both tables. */
+@media (width >= 80rem) { .results > :global(aside) { grid-row: span 2 } }
+@media (width < 84rem) { .has-bill-rounding > :global(aside) { grid-row: auto } }
