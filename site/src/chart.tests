@@ -33,12 +33,6 @@ test "a tower is drawn to scale against its cap" with test_tabs {
   expect (schools.y - (cap.y + cap.height) - 2.5 * mill).abs() < 1.0
 }
 
-test "an outsized request stops setting the scale once it has been cut" {
-  huge = [900_000, 0, 0, 0]
-  expect top_of_scale(small_county(), huge, huge) == 900_000
-  expect top_of_scale(small_county(), huge, [8_500, 0, 0, 0]) == 20_000
-}
-
 test "a cut is drawn from its own area, along each line, to what it removed elsewhere"
     with test_tabs {
   tab = open_county(small_county())

@@ -1,10 +1,10 @@
 // Tells the step that gives back unused room.
 import ./accounts
-import ./chart { Standing }
 import ./colors { Swatch }
 import ./cuts { Schedule }
 import ./figures { dollars, mills }
 import ./rises
+import ./standing { Standing }
 import ./what_stopped
 
 pub view GivingBack(schedule: Schedule) {

@@ -3,7 +3,6 @@ import fields
 import icons { Icon }
 import extra/data_table
 import ./books
-import ./chart { Standing }
 import ./cuts { Schedule }
 import ./explanation { Explanation }
 import ./figures { mills }
@@ -13,6 +12,7 @@ import ./offer_note { OfferNote }
 import ./offers
 import ./rate_figures
 import ./rate_table { RateTable, Totals }
+import ./standing { Standing }
 
 data AreaRow { id: Int, name: Text, requested: Int, final: Int, cap: Int, excess: Int }
 AreaRow is fields.Fields

@@ -1,5 +1,4 @@
 // Tells the current step in words, beside the chart.
-import ./chart { Standing }
 import ./colors { Swatch }
 import ./county { Area, County }
 import ./cuts { Schedule }
@@ -8,6 +7,7 @@ import ./figures { dollars, mills }
 import ./giving_story { GivingBack }
 import ./navigation
 import ./protection
+import ./standing { Standing }
 
 pub view Story(schedule: Schedule, step: Size) {
   <aside class="panel story" aria-label="This step">

@@ -1,0 +1,7 @@
+.printout { display: none; container-type: inline-size }
+@media print { .printout { display: block } }
+
+.printout > div { display: none }
+@container (width < 40rem) { .printout > .paper-narrow { display: block } }
+@container (40rem <= width < 55rem) { .printout > .paper-medium { display: block } }
+@container (55rem <= width) { .printout > .paper-wide { display: block } }
