@@ -67,6 +67,11 @@ fn card_label(tab: BrowserTab, cell: Str) -> Text? {
   tab.attribute(css(cell), "data-label")
 }
 
+// Whether the chart is scrolled so that this area is in view.
+pub fn shows_area(tab: BrowserTab, name: Str) -> Bool {
+  tab.bounding_box(css(".caption strong", text: name)).overlaps(tab.bounding_box(css("#chart")))
+}
+
 pub fn open_editor(county: County) -> BrowserTab {
   tab = open_county(county)
   tab.click("Districts and rules")

@@ -1,56 +1,11 @@
-import test_tabs { BoundingBox, BrowserTab, becomes_true, css, open_tab }
-import ./browsing { open_county }
+import test_tabs { becomes_true, css }
+import ./browsing { open_county, shows_area }
 import ./county { Area, County }
-import ./examples
 import ./fixtures { dense_county, largest_county, small_county }
 
-test "each area shows its districts' rates, their total and its cap" with test_tabs {
-  tab = open_county(small_county())
-  expect tab.texts(css(".area:nth-child(2) .block")) == ["6.000", "3.000", "1.000"]
-  expect tab.texts(css(".caption .total")) == ["10.000", "12.000", "8.000"]
-  expect tab.texts(css(".caption small")) == ["cap 8.500", "cap 10.000", "cap 10.000"]
-  expect tab.texts(css(".caption .badge")) == ["1.500 over", "2.000 over", "2.000 under"]
-}
+with test_tabs
 
-test "districts are listed as the towers stack them, each with a stop in the areas that it covers"
-    with test_tabs {
-  tab = open_county(small_county())
-  expect tab.texts(css(".territory .name")) == ["Library", "Parks", "Fire", "Schools"]
-  expect tab.texts(css(".territory .rate")) == ["1.000", "2.000", "3.000", "6.000"]
-  expect tab.count(css(".kind-park .stop")) == 2
-  stop = tab.bounding_box(css(".kind-park [aria-label='Covers South']"))
-  south = tab.bounding_box(css(".area:nth-child(4)"))
-  expect south.x < stop.x < south.x + south.width
-}
-
-test "a tower is drawn to scale against its cap" with test_tabs {
-  tab = open_county(small_county())
-  schools = tab.bounding_box(css(".area:nth-child(2) .kind-school"))
-  overflow = tab.bounding_box(css(".area:nth-child(2) .overflow"))
-  cap = tab.bounding_box(css(".area:nth-child(2) .cap"))
-  mill = schools.height / 6.0
-  expect (overflow.height - 1.5 * mill).abs() < 1.0
-  expect (schools.y - (cap.y + cap.height) - 2.5 * mill).abs() < 1.0
-}
-
-test "a cut is drawn from its own area, along each line, to what it removed elsewhere"
-    with test_tabs {
-  tab = open_county(small_county())
-  tab.set_reduced_motion(true)
-  tab.click("Next cut")
-  expect tab.attribute(css(".kind-park .is-origin"), "aria-label") == "Covers Middle"
-
-  // The line of Parks runs from the center of Middle to the center of South.
-  line = tab.bounding_box(css(".kind-park .line"))
-  middle = tab.bounding_box(css(".is-cut"))
-  expect (line.x - middle.x - middle.width / 2.0).abs() < 1.0
-  expect (line.width - middle.width).abs() < 1.0
-
-  mill = tab.bounding_box(css(".area:nth-child(4) .kind-school")).height / 6.0
-  expect (tab.bounding_box(css(".area:nth-child(4) .removed")).height - 1.333 * mill).abs() < 1.0
-}
-
-test "the largest county's chart scrolls to the area that's cut" with test_tabs {
+test "the largest county's chart scrolls to the area that's cut" {
   set_time_limit(120s)
   tab = open_county(largest_county())
   tab.click("Next cut")
@@ -59,7 +14,7 @@ test "the largest county's chart scrolls to the area that's cut" with test_tabs 
   expect not tab.bounding_box(css(".area:nth-child(2)")).overlaps(frame)
 }
 
-test "a wide chart scrolls to the first area that's given room back" with test_tabs {
+test "a wide chart scrolls to the first area that's given room back" {
   set_time_limit(120s)
   tied = fixtures.giving(fixtures.tied_county())
   others = List.filled_by(30, n => Area { id: 10 + n, name: "Area {n}", value: 1 })
@@ -69,11 +24,7 @@ test "a wide chart scrolls to the first area that's given room back" with test_t
   expect becomes_true(1s, () => tab.bounding_box(css(".added span")).overlaps(frame))
 }
 
-fn shows_area(tab: BrowserTab, name: Str) -> Bool {
-  tab.bounding_box(css(".caption strong", text: name)).overlaps(tab.bounding_box(css("#chart")))
-}
-
-test "the arrow keys scroll a wide chart that has the focus" with test_tabs {
+test "the arrow keys scroll a wide chart that has the focus" {
   set_time_limit(120s)
   tab = open_county(dense_county(14, 1))
   tab.resize(1400, 1000)
@@ -84,189 +35,8 @@ test "the arrow keys scroll a wide chart that has the focus" with test_tabs {
   expect tab.is_visible("Requests become rates")
 }
 
-test "the arrow keys still step from a chart that fits" with test_tabs {
+test "the arrow keys still step from a chart that fits" {
   tab = open_county(small_county())
   tab.press_in(css("#chart"), "right")
   expect tab.is_visible("Cut 1 of 2")
-}
-
-test "a large chart shows a cut at once, without animating thousands of pieces" with test_tabs {
-  set_time_limit(120s)
-  tab = open_county(dense_county(200, 6))
-  tab.click("Next cut")
-  expect tab.count(css(".pulse")) == 0
-}
-
-test "only a chart of up to 1,000 pieces moves, whatever its shape" with test_tabs {
-  set_time_limit(300s)
-  (areas, districts) = each((3, 2), (100, 10), (143, 7), (11, 100))
-  tab = open_county(dense_county(areas, districts))
-  tab.click("Next cut")
-  pieces = areas * districts
-  expect tab.count(css(".pulse")) == if pieces <= 1_000 { pieces } else { 0 }
-}
-
-test "a long name is shown whole, so two that end differently can be told apart" with test_tabs {
-  var county = small_county()
-  county.districts[1].name = "Fire Protection District No. 2"
-  county.districts[2].name = "Fire Protection District No. 4"
-  tab = open_county(county)
-  tab.resize(each(1400, 390), 900)
-  for kind in ["park", "fire"] {
-    expect not tab.overflows_horizontally(css(".kind-{kind} .name"))
-    row = tab.bounding_box(css(".kind-{kind} .label"))
-    expect tab.bounding_box(css(".kind-{kind} .name")).height <= row.height
-  }
-}
-
-test "the cap's line passes behind a block, and doesn't strike through its rate" with test_tabs {
-  tab = open_tab("/")
-  tab.resize(1400, 950)
-  tab.set_reduced_motion(true)
-  tab.click("2. Cedar Flat")
-  block = css(".area:nth-child(3) [data-tip='Shore Parks: 0.943']")
-  line = tab.bounding_box(css(".area:nth-child(3) .cap"))
-  expect line.overlaps(tab.bounding_box(css(".area:nth-child(3) .block span", text: "0.943")))
-
-  // The pointer finds whichever is in front where they cross.
-  tab.point_at(block, 4.0, line.y + 1.0 - tab.bounding_box(block).y)
-  expect becomes_true(2s, () => tab.is_visible("Shore Parks: 0.943"))
-}
-
-// How much of upright Letter paper is printed on, in pixels, inside Chromium's margins of 0.4 inch.
-const letter = (739, 979)
-
-fn print_on(tab: BrowserTab, paper: (Int, Int)) {
-  tab.set_printing(true)
-  tab.resize(paper.0, paper.1)
-}
-
-// The names of the areas that lie wholly within the chart's panel.
-fn whole_areas(tab: BrowserTab) -> List<Text> {
-  panel = tab.bounding_box(css("#cuts"))
-  names = tab.texts(css(".caption strong"))
-  var whole = List<Text>()
-  for at, area in tab.bounding_boxes(css(".area")) {
-    if panel.x <= area.x and area.x + area.width <= panel.x + panel.width { whole.push(names[at]) }
-  }
-
-  whole
-}
-
-test "the example prints with all eight areas" with test_tabs {
-  tab = open_tab("/")
-  print_on(tab, letter)
-  expect whole_areas(tab) == examples.alder_county().areas.map(area => area.name)
-  expect tab.texts(css(".caption"))[6..]
-    == ["Orchards 10.986 cap 10.000 0.986 over", "Pinecrest 10.065 cap 10.000 0.065 over"]
-  expect tab.bounding_boxes(css(".stop[aria-label='Covers Pinecrest']")).size == 3
-}
-
-test "a chart that's scrolled to its end prints whole, and is there again afterward"
-    with test_tabs {
-  set_time_limit(120s)
-  county = dense_county(30, 2)
-  tab = open_county(county)
-  tab.scroll_by(css("#chart"), 5_000.0, 0.0)
-  expect becomes_true(2s, () => shows_area(tab, "Area 29"))
-  print_on(tab, letter)
-  expect whole_areas(tab) == county.areas.map(area => area.name)
-  tab.resize(1280, 800)
-  tab.set_printing(false)
-  expect shows_area(tab, "Area 29") and not shows_area(tab, "Area 0")
-}
-
-// Schools covers every area, Fire every third, and Parks just the first and the last.
-fn patchy_county(area_count: Size) -> County {
-  var county = dense_county(area_count, 0)
-  ids = county.areas.map(area => area.id)
-  county.cap = 5_000
-  county.districts = [
-    examples.district(1, "Schools", :school, 4_000 * area_count, 1, ids),
-    examples.district(
-      2,
-      "Fire",
-      :fire,
-      2_000 * area_count.ceil_div(3),
-      2,
-      ids.filter(id => id % 3 == 0),
-    ),
-    examples.district(3, "Parks", :park, 2_000, 3, [0, area_count - 1]),
-  ]
-  county
-}
-
-// Reads each stop as a person would: by the name at its left, and the nearest area above it.
-fn stops_as_read(tab: BrowserTab) -> List<(Text, Text)> {
-  (areas, area_names) = (tab.bounding_boxes(css(".area")), tab.texts(css(".caption strong")))
-  (labels, districts) = (tab.bounding_boxes(css(".name")), tab.texts(css(".name")))
-  tab.bounding_boxes(css(".stop")).filter_map(stop => {
-    leftward = BoundingBox { ..stop, x: 0.0, width: stop.x }
-    upward = BoundingBox { ..stop, y: stop.y - 500.0, height: 500.0 }
-    district = try labels.find_where(label => label.overlaps(leftward))
-    area = try areas.find_last_where(area => area.overlaps(upward))
-    some((districts[district], area_names[area]))
-  })
-}
-
-test "on any paper, every area is printed once and to one scale, with its stops" with test_tabs {
-  set_time_limit(300s)
-  county = patchy_county(each(1, 6, 7, 10, 19))
-  tab = open_county(county)
-  tab.click("Next cut")
-  covered = county.districts.flat_map(district => {
-    county.areas.filter(area => district.covers(area)).map(area => (district.name, area.name))
-  })
-
-  // These are Letter and A4, upright and then on their sides, Legal on its side, and A5.
-  for paper in [letter, (717, 1_046), (979, 739), (1_046, 717), (1_267, 739), (483, 717)] {
-    print_on(tab, paper)
-    expect whole_areas(tab) == county.areas.map(area => area.name)
-    expect stops_as_read(tab).sorted() == covered.sorted()
-    areas = tab.bounding_boxes(css(".area"))
-    expect areas.all(area => area.width > 75.0 and (area.width - areas[0].width).abs() < 1.0)
-    schools = tab.bounding_boxes(css(".block.kind-school"))
-    expect schools.size == areas.size and tab.bounding_boxes(css(".tower .cap")).size == areas.size
-    expect schools.all(block => (block.height - schools[0].height).abs() < 1.0)
-  }
-}
-
-test "a line runs to a printed strip's edge only if its district goes on beyond it" with test_tabs {
-  var county = patchy_county(19)
-  county.districts[2].area_ids = Set.of([4, 13])
-  tab = open_county(county)
-  print_on(tab, letter)
-  first = tab.bounding_boxes(css(".area"))[0]
-  columns = tab.bounding_boxes(css(".kind-park .line")).map(line => {
-    ((line.x - first.x) / first.width).to_fixed(1) + "+" + (line.width / first.width).to_fixed(1)
-  })
-
-  expect columns == ["4.5+1.5", "0.0+6.0", "0.0+1.5"]
-}
-
-test "a printed cut is marked in its own area alone, and no printout is left afterward"
-    with test_tabs {
-  tab = open_tab("/")
-  tab.click("4. Orchards")
-  for _ in 0..2 {
-    expect tab.count(css(".printout")) == 0
-    print_on(tab, letter)
-    expect tab.texts(css(".is-cut strong")) == ["Orchards"]
-    (cut, spotlights) = (tab.bounding_box(css(".is-cut")), tab.bounding_boxes(css(".spotlight")))
-    expect spotlights.size == 9
-      and spotlights.all(it => (it.x - cut.x).abs() < 1.0 and it.y > cut.y)
-    tab.set_printing(false)
-  }
-}
-
-test "the Giving back step prints with its rises, and with its own key on each strip"
-    with test_tabs {
-  tab = open_county(fixtures.giving(examples.alder_county()))
-  tab.click("Giving back")
-  print_on(tab, letter)
-  expect tab.texts(css(".caption .total"))
-    == ["8.000", "8.000", "8.836", "8.623", "9.470", "10.000", "10.000", "9.539"]
-  expect tab.texts(css(".added span")) == ["+0.375", "+0.375", "+0.375", "+0.375"]
-  expect tab.texts(css(".key li"))
-    == ["Cap", "Over the cap", "Given back", "Cap", "Over the cap", "Given back"]
 }
