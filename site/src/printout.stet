@@ -4,12 +4,13 @@ import ./county { County }
 import ./scenes { Scene }
 import ./strip { Strip }
 
-// How many areas fit across, each about as wide as it's drawn on a screen. Letter and A4 are medium
-// when they're upright, and wide on their sides.
-table Paper | areas_across: Size {
-  narrow    | 3
-  medium    | 6
-  wide      | 9
+// printout.css chooses a paper once the chart is `least_rem` wide, and a test holds it to these
+// widths. At 40rem and at 55rem, the labels' 11.5rem leave each area at least 4.75rem, or about its
+// width on a screen. Letter and A4 are medium when they're upright, and wide on their sides.
+table Paper | areas_across: Size | least_rem: Int {
+  narrow    | 3                  | 0
+  medium    | 6                  | 40
+  wide      | 9                  | 55
 }
 
 // Only the styles are told how wide the paper is, so this draws the strips for each width, and they

@@ -102,6 +102,26 @@ test "on any paper, every area is printed once and to one scale, with its stops"
   }
 }
 
+test "each paper is chosen from its least width, at which its areas still have room" {
+  set_time_limit(120s)
+  (paper, narrower) = each((Paper.medium, Paper.narrow), (Paper.wide, Paper.medium))
+  tab = open_county(dense_county(9, 1))
+  least = F64(paper.least_rem * 16)
+  var chosen = Set<Text>()
+
+  // The window is wider than the chart by the margins around it, which are under 80 pixels.
+  for margins in 40..80 by 2 {
+    print_on(tab, (paper.least_rem * 16 + margins, 979))
+    expected = if tab.bounding_box(css(".printout")).width >= least { paper } else { narrower }
+    areas = tab.bounding_boxes(css(".area"))
+    expect areas.count(area => area.y == areas[0].y) == expected.areas_across
+    expect areas[0].width >= 4.75 * 16.0
+    chosen.add(expected.name)
+  }
+
+  expect chosen.size == 2
+}
+
 test "a line runs to a printed strip's edge only if its district goes on beyond it" {
   var county = patchy_county(19)
   county.districts[2].area_ids = Set.of([4, 13])
