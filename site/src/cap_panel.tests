@@ -27,7 +27,7 @@ test "the county's name and cap are saved together or not at all" {
   expect tab.is_disabled("Lower the cap by 0.250")
 }
 
-test "the switch starts off, gives back when it's on, and is undone and saved like any other change" {
+test "giving back starts off, raises a rate when it's on, and is undone and saved like any change" {
   set_time_limit(120s)
   tab = open_tab("/")
   tab.click("Districts and rules")
@@ -46,7 +46,7 @@ test "the switch starts off, gives back when it's on, and is undone and saved li
   expect tab.is_checked("Give back unused room")
 }
 
-test "the switch that rounds rates starts off, and is undone and saved like the other" {
+test "bill rounding starts off, rounds a rate when it's on, and is undone and saved like any change" {
   set_time_limit(120s)
   tab = open_editor(fixtures.school_and_parks(6_667))
   expect not tab.is_checked("Round rates for the tax bill")

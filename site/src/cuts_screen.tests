@@ -52,7 +52,7 @@ test "a very long area name stays inside the row of steps" {
   expect not tab.overflows_horizontally(css("html"))
 }
 
-test "rounding keeps the steps and their figures, and only the last one tells of it" {
+test "bill rounding keeps the steps and their figures, and only the last one tells of it" {
   set_time_limit(120s)
   (county, east, parks) = each(
     (school_and_parks(6_667), "6.167", "1.667"),

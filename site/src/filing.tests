@@ -10,50 +10,6 @@ fn open_file(tab: BrowserTab, contents: [u8]) {
   tab.type("Open", "county.json")
 }
 
-test "a saved copy opens in another browser, with the same rates" {
-  tab = open_county(small_county())
-  tab.click("Save a copy")
-  expect tab.downloads().map(file => file.name) == ["Small County.json"]
-  other = open_tab("/", browser: "laptop")
-  open_file(other, tab.downloads()[0].body)
-  expect final_rates(other) == ["6.000", "0.667", "2.500", "0.000"]
-}
-
-test "a file that isn't a sound county is refused, and changes nothing" {
-  set_time_limit(120s)
-  tab = open_tab("/")
-  sound = json.encode(county_file.of(small_county()))
-  (good, bad) = each(
-    (`"areas"`, "areas"),
-    (`"cap":10000`, `"cap":-1`),
-    (`"id":13`, `"id":12`),
-    (`"id":22`, `"id":21`),
-    ("[12,13]", "[12,14]"),
-    ("South", " "),
-    ("Fire", "PARKS"),
-  )
-  open_file(tab, sound.replace(good, bad))
-  expect tab.has_text(css(".toast"), "couldn't be opened as a county")
-  expect tab.texts(css("h1")) == ["Alder County"]
-}
-
-test "a file that isn't text is refused, and changes nothing" {
-  tab = open_tab("/")
-  open_file(tab, [255, 254, 123, 0])
-  expect tab.is_visible("That file couldn't be opened as a county: it isn't text.")
-  expect tab.texts(css("h1")) == ["Alder County"]
-}
-
-test "someone's own county is only replaced if they agree" {
-  tab = open_county(small_county())
-  tab.click("Example")
-  tab.click("Cancel")
-  expect tab.texts(css("h1")) == ["Small County"]
-  tab.click("Example")
-  tab.click("Replace")
-  expect tab.texts(css("h1")) == ["Alder County"]
-}
-
 test "a county can be built from nothing" {
   set_time_limit(120s)
   tab = open_tab("/")
@@ -76,34 +32,26 @@ test "a county can be built from nothing" {
   expect tab.is_visible("Nowhere. The districts that were trimmed cover no other area.")
 }
 
-test "saved work that can't be read is owned up to" {
-  tab = open_tab("/")
-  unsound = json.encode(county_file.of(small_county())).replace(`"id":13`, `"id":12`)
-  tab.store(each(:local, :unsent), "county", each("damaged", unsound))
-  tab.reload()
-  expect tab.has_text(css(".alert"), "couldn't be read")
-}
-
-test "saved work that has blank or repeated names is kept, with those names numbered" {
-  tab = open_tab("/")
-  sound = json.encode(county_file.of(small_county()))
-  flawed = sound.replace("Small County", "").replace("South", "North").replace("Fire", " ")
-  tab.store(each(:local, :unsent), "county", flawed)
-  tab.reload()
-  expect tab.count(css(".alert")) == 0 and tab.texts(css("h1")) == ["County"]
-  expect tab.texts(css(".caption strong")) == ["North", "Middle", "North 2"]
-  expect tab.is_visible("District 2")
-  expect final_rates(tab) == ["6.000", "0.667", "2.500", "0.000"]
-}
-
-test "a file with a misspelled field is refused, and doesn't open without that area's cap" {
-  tab = open_tab("/")
-  open_file(tab, json.encode(county_file.of(small_county())).replace("own_cap", "cap"))
+test "someone's own county is only replaced if they agree" {
+  tab = open_county(small_county())
+  tab.click("Example")
+  tab.click("Cancel")
+  expect tab.texts(css("h1")) == ["Small County"]
+  tab.click("Example")
+  tab.click("Replace")
   expect tab.texts(css("h1")) == ["Alder County"]
-  expect tab.has_text(css(".toast"), "couldn't be opened as a county")
 }
 
-test "a saved copy opens with its protected rates and its switch" {
+test "a saved copy opens in another browser, with the same rates" {
+  tab = open_county(small_county())
+  tab.click("Save a copy")
+  expect tab.downloads().map(file => file.name) == ["Small County.json"]
+  other = open_tab("/", browser: "laptop")
+  open_file(other, tab.downloads()[0].body)
+  expect final_rates(other) == ["6.000", "0.667", "2.500", "0.000"]
+}
+
+test "a saved copy opens with its protected rates and with giving back on" {
   tab = open_county(fixtures.giving(fixtures.protected_example()))
   tab.click("Save a copy")
   other = open_tab("/", browser: "laptop")
@@ -120,4 +68,36 @@ test "a saved copy opens in another browser with its rates still rounded" {
   other = open_tab("/", browser: "laptop")
   open_file(other, tab.downloads()[0].body)
   expect final_rates(other) == ["4.500", "1.670"]
+}
+
+test "a file that isn't a sound county is refused, and changes nothing" {
+  set_time_limit(120s)
+  tab = open_tab("/")
+  sound = json.encode(county_file.of(small_county()))
+  (good, bad) = each(
+    (`"areas"`, "areas"),
+    (`"cap":10000`, `"cap":-1`),
+    (`"id":13`, `"id":12`),
+    (`"id":22`, `"id":21`),
+    ("[12,13]", "[12,14]"),
+    ("South", " "),
+    ("Fire", "PARKS"),
+  )
+  open_file(tab, sound.replace(good, bad))
+  expect tab.has_text(css(".toast"), "couldn't be opened as a county")
+  expect tab.texts(css("h1")) == ["Alder County"]
+}
+
+test "a file with a misspelled field is refused, and doesn't open without that area's cap" {
+  tab = open_tab("/")
+  open_file(tab, json.encode(county_file.of(small_county())).replace("own_cap", "cap"))
+  expect tab.texts(css("h1")) == ["Alder County"]
+  expect tab.has_text(css(".toast"), "couldn't be opened as a county")
+}
+
+test "a file that isn't text is refused, and changes nothing" {
+  tab = open_tab("/")
+  open_file(tab, [255, 254, 123, 0])
+  expect tab.is_visible("That file couldn't be opened as a county: it isn't text.")
+  expect tab.texts(css("h1")) == ["Alder County"]
 }

@@ -34,7 +34,7 @@ test "the button reads Give back just when that's the next step" {
   }
 }
 
-test "there's no such step if the switch is off, or nothing is given" {
+test "there's no Giving back step if giving back is off, or nothing is given" {
   (county, last) =
     each((examples.alder_county(), "4. Orchards"), (giving(protected_example()), "3. Old Town"))
   tab = open_county(county)

@@ -54,7 +54,7 @@ test "rates that round down have their bill rounding in a column and a total" {
   expect column(tab, ".area-totals", "Mills after rounding") == ["6.120"]
 }
 
-test "a rate is rounded after the cuts and any giving back, and its row adds up as shown" {
+test "bill rounding comes after the cuts and any giving back, and its row adds up as shown" {
   set_time_limit(120s)
   (cap, gives_back, rate, lost, given, rounding, levied, east) = each(
     (6_667, false, "1.670", "$1,333,000", "$0", "+$3,000", "$1,670,000", "6.170"),
