@@ -189,30 +189,32 @@ pub fn cause_of(schedule: Schedule, at: Size, cut: Size) -> Cause {
   }
 
   // A district is only told that its lower priorities were exhausted if it has some, and they were.
-  spec lower = range_list(0, districts.size).filter(
-    i => districts[i].priority > districts[at].priority and districts[i].area_ids.has(cut_area.id)
-  )
   claim if result.reason == :lower_are_exhausted and after[at] < before[at] {
-    lower.size > 0 and every i in lower { after[i] == 0 }
+    (any other in districts { is_lower_in(cut_area, other, districts[at]) })
+      and every i in 0..districts.size {
+        if is_lower_in(cut_area, districts[i], districts[at]) { after[i] == 0 }
+      }
   }
 
   claim if result.reason == :lower_are_protected and after[at] < before[at] {
-    (any i in lower { after[i] > 0 })
-      and every i in lower { after[i] <= districts[i].protected_rate }
+    (any i in 0..districts.size {
+      is_lower_in(cut_area, districts[i], districts[at]) and after[i] > 0
+    })
+      and every i in 0..districts.size {
+        if is_lower_in(cut_area, districts[i], districts[at]) {
+          after[i] <= districts[i].protected_rate
+        }
+      }
   }
 
   county = schedule.county
   area = schedule.cut_area(cut)
+  left = schedule.rates_after(cut)
   priority = county.districts[at].priority
   proof law.lower_give_first(county, schedule.cut_area_at(cut), before, after)
-  prove every i in 0..districts.size {
-    if districts[i].covers(area) and districts[i].priority > priority { lower.has(i) }
-  }
-
   var reason = Reason.is_lowest
   for i, other in county.districts {
     invariant reason != :lower_are_protected
-    invariant if reason == :lower_are_exhausted { lower.size > 0 }
     invariant (reason == :lower_are_exhausted) == any done in 0..i {
       districts[done].covers(area) and districts[done].priority > priority
     }
@@ -222,8 +224,7 @@ pub fn cause_of(schedule: Schedule, at: Size, cut: Size) -> Cause {
     }
 
     if not other.covers(area) or other.priority <= priority { continue }
-    if schedule.rates_after(cut)[i] > 0 {
-      prove lower.has(i) and after[i] > 0
+    if left[i] > 0 {
       reason = :lower_are_protected
       break
     }
@@ -232,6 +233,11 @@ pub fn cause_of(schedule: Schedule, at: Size, cut: Size) -> Cause {
   }
 
   Cause { excess: county.excess(area, schedule.rates_before(cut)), reason }
+}
+
+// `other` covers the area, and has a lower priority than `district`.
+spec fn is_lower_in(area: Area, other: District, district: District) -> Bool {
+  other.area_ids.has(area.id) and other.priority > district.priority
 }
 
 // A later cut can open up room in an area that was cut earlier. This is how much of its rate the

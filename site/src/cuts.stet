@@ -61,6 +61,20 @@ pub fn Schedule.cut_area(self, cut: Size) -> read Area { @county.areas[@cut_area
 // That area's position in the county.
 pub fn Schedule.cut_area_at(self, cut: Size) -> Size { @cut_areas[cut - 1] }
 
+pub fn Schedule.rates_before(self, cut: Size) -> [Int] {
+  require 1 <= cut <= @cut_count()
+  claim law.are_within_requests(@county, result)
+
+  @stages[cut - 1]
+}
+
+pub fn Schedule.rates_after(self, cut: Size) -> [Int] {
+  require cut <= @cut_count()
+  claim law.are_within_requests(@county, result)
+
+  @stages[cut]
+}
+
 // Step 0 is the requests, and each cut is the step that has its number. Giving back is one more, if
 // it raises any rate. Bill rounding isn't a step, so no step's rates are rounded.
 pub type Step = requests | cut(Size) | giving_back
@@ -81,27 +95,27 @@ pub fn Schedule.step_after(self, number: Size) -> Step? {
   if number < @last_step() { @step(number + 1) } else { none }
 }
 
-// Nothing comes before the requests, so step 0 begins and ends with them.
-pub fn Schedule.rates_before(self, step: Size) -> [Int] { @stages[max(step - 1, 0)] }
-
-pub fn Schedule.rates_after(self, step: Size) -> [Int] {
+// The rates once this step has been taken.
+pub fn Schedule.rates_at(self, step: Size) -> [Int] {
   if step > @cut_count() { @unrounded_rates } else { @stages[step] }
 }
 
 // Other modules' claims use those methods, as their code does, so this holds them to the law.
 pub proof fn steps_lead_from_the_requests(made: Schedule) {
   claim law.are_requested(made.county, made.requested_rates())
-  claim made.rates_before(0) == made.requested_rates()
-  claim made.rates_after(0) == made.requested_rates()
-  claim every step in 1..=made.last_step() { made.rates_before(step) == made.rates_after(step - 1) }
+  claim made.rates_at(0) == made.requested_rates()
+  claim every cut in 1..=made.cut_count() {
+    made.rates_before(cut) == made.rates_at(cut - 1) and made.rates_after(cut) == made.rates_at(cut)
+  }
+
   claim every cut in 1..=made.cut_count() {
     is_lawful_cut(made.county, made.cut_area_at(cut), made.rates_before(cut), made.rates_after(cut))
       and identical(made.cut_area(cut), made.county.areas[made.cut_area_at(cut)])
   }
 
-  claim made.rates_after(made.cut_count()) == made.rates_after_cuts()
+  claim made.rates_at(made.cut_count()) == made.rates_after_cuts()
   claim law.are_within_caps(made.county, made.rates_after_cuts())
-  claim made.rates_after(made.last_step()) == made.unrounded_rates
+  claim made.rates_at(made.last_step()) == made.unrounded_rates
 }
 
 // Rates only fall, so an area that has been cut is never over its cap again.

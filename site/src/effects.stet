@@ -263,6 +263,11 @@ pub proof fn agrees_with_accounts(schedule: Schedule, cut: Size) {
       trim.dollars == was[trim.at] * base / 1_000_000 - midway[trim.at] * base / 1_000_000
     }
 
+    prove every deeper in made.protected_tiers, more in deeper.trims {
+      base = law.taxable(schedule.county, schedule.county.districts[more.at])
+      more.dollars == midway[more.at] * base / 1_000_000 - now[more.at] * base / 1_000_000
+    }
+
     prove every tier in made.tiers, trim in tier.trims {
       base = law.taxable(schedule.county, schedule.county.districts[trim.at])
       if accounts.account(schedule, trim.at) returns account {

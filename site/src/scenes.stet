@@ -18,10 +18,10 @@ pub data Scene {
 
 pub fn of(schedule: Schedule, step: Size) -> Scene {
   county = schedule.county
-  before = schedule.rates_before(step)
+  before = schedule.rates_at(max(step - 1, 0))
   Scene {
     before,
-    rates: schedule.rates_after(step),
+    rates: schedule.rates_at(step),
     cut_area: if schedule.step(step) is :cut(cut) { schedule.cut_area_at(cut) } else { none },
     is_giving_back: schedule.step(step) == :giving_back,
     top: top_of_scale(county, schedule.requested_rates(), before),

@@ -155,7 +155,7 @@ view RippleRow(ripple: Ripple) {
 
 view Outlook(schedule: Schedule, step: Size) {
   county = schedule.county
-  rates = schedule.rates_after(step)
+  rates = schedule.rates_at(step)
   next = schedule.step_after(step)
 
   <div class="note" class.is-good={next is not some(:cut(_))} role="status">
