@@ -115,7 +115,7 @@ test "each paper is chosen from its least width, at which its areas still have r
     expected = if tab.bounding_box(css(".printout")).width >= least { paper } else { narrower }
     areas = tab.bounding_boxes(css(".area"))
     expect areas.count(area => area.y == areas[0].y) == expected.areas_across
-    expect areas[0].width >= 4.75 * 16.0
+    expect areas[0].width >= 4.75 * 16.0 and not tab.overflows_horizontally(css(".printout"))
     chosen.add(expected.name)
   }
 

@@ -3,6 +3,5 @@
 @media (width < 80rem) { .beside.results { grid-template-columns: minmax(0, 1fr) } }
 @media (width < 84rem) { .beside.has-bill-rounding { grid-template-columns: minmax(0, 1fr) } }
 
-/* Once they aren't stacked, the explanation runs down beside both tables. */
+/* Where it's beside the tables, the explanation runs down beside both. */
 @media (width >= 80rem) { .results > :global(aside) { grid-row: span 2 } }
-@media (width < 84rem) { .has-bill-rounding > :global(aside) { grid-row: auto } }

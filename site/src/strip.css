@@ -26,7 +26,7 @@
 }
 
 @media print {
-  .printout .chart { min-width: 0 }
+  :global(.printout) .chart { min-width: 0 }
 
   /* The first strip may break between its lines, so as not to leave the first sheet blank. */
   .chart :global(.band), .chart + .chart { break-inside: avoid }

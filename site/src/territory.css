@@ -77,7 +77,7 @@
 
 @media print { .pulse { display: none } }
 
-.is-still .stop { transition: none }
+:global(.is-still) .stop { transition: none }
 @media (prefers-reduced-motion: reduce) {
   .stop { transition: none }
   .pulse { animation: none }

@@ -77,7 +77,7 @@
   text-align: center;
   line-height: 1.3;
 }
-.caption > * { max-width: 100%; overflow-wrap: anywhere }
+.caption > :global(*) { max-width: 100%; overflow-wrap: anywhere }
 .caption strong { font-size: 0.82rem }
 .caption small { margin-bottom: 0.25rem; color: var(--muted-foreground); font-size: 0.7rem }
 .caption :global(.badge) { padding-inline: 0.35rem; font-size: 0.68rem }
@@ -104,5 +104,5 @@
   .total { font-size: 0.7rem; font-weight: 700 }
 }
 
-.is-still .tower > div { transition: none }
+:global(.is-still) .tower > div { transition: none }
 @media (prefers-reduced-motion: reduce) { .tower > div { transition: none } }

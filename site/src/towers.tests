@@ -1,6 +1,6 @@
 import test_tabs { becomes_true, css, open_tab }
 import ./browsing { open_county }
-import ./fixtures { small_county }
+import ./fixtures { dense_county, small_county }
 
 with test_tabs
 
@@ -34,4 +34,13 @@ test "the cap's line passes behind a block, and doesn't strike through its rate"
   // The pointer finds whichever is in front where they cross.
   tab.point_at(block, 4.0, line.y + 1.0 - tab.bounding_box(block).y)
   expect becomes_true(2s, () => tab.is_visible("Shore Parks: 0.943"))
+}
+
+test "on a phone, a badge with a long figure stays within its area's column" {
+  var county = dense_county(14, 1)
+  county.districts[0].request = 50_000_000_000
+  tab = open_county(county)
+  tab.resize(390, 800)
+  (area, badge) = (tab.bounding_boxes(css(".area"))[0], tab.bounding_boxes(css(".badge"))[0])
+  expect tab.texts(css(".badge"))[0] == "3571428.071 over" and badge.width <= area.width
 }
