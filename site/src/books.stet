@@ -34,6 +34,9 @@ pub fn of(schedule: Schedule) -> Books {
   claim result.requested + result.given_back + result.bill_rounding
     == result.levied + result.lost_to_rounding + result.untaxed + result.lost_to_cuts
 
+  // The county levies no more than its districts requested.
+  claim 0 <= result.levied <= result.requested
+
   all = accounts.all(schedule)
   Books {
     accounts: all,
