@@ -1,145 +1,174 @@
 # Levy Trimmer
 
-A page that steps through the cuts needed when overlapping districts together exceed a property
-tax cap, and follows each cut into the other neighborhoods that it touches. It has no server, and
-keeps your county in your browser. It's written in Stet, whose pages are experimental, and has only
-been tried in Chromium.
+This page is for a county tax analyst whose school, fire and park districts overlap, and together
+ask for more property tax than a cap allows. It turns their requests into rates, and steps through
+the cuts that bring every area within its cap. A district charges one rate everywhere, so the page
+follows each cut into the other areas that it touches, and explains what each district lost.
 
-    stet run --watch    # serves it at http://127.0.0.1:8080, with Node 22.15 or later
+It has no server, and keeps your county in your browser. It's written in Stet, whose pages are
+experimental, and has only been tried in Chromium. To run it, you need Stet and Node 22.15 or later.
+
+    stet run --watch    # serves it at http://127.0.0.1:8080
+    stet test           # runs the tests
+    stet prove          # proves the claims
     stet release        # writes the site to site/dist
 
-## Using it
+## An example
 
-It opens on a made-up county. **New** starts your own, and **Save a copy** and **Open** keep one in
-a file. Changes can be undone. A form won't save or delete something that another tab has changed
-since the form was opened.
+The page opens on Alder County, which is made up, and the **Example** button brings it back. Rates
+are in mills, which are dollars per $1,000 of assessed value. The county's cap is 10.000, and Old
+Town has its own cap of 8.000.
 
-- **Districts and rules.** Enter each area's assessed value, and each district's request,
-  territory and any protected rate. Set the county's cap, give an area its own, drag districts
-  between priorities, and choose whether to give back unused room and to round the rates. A
-  district isn't saved while "Areas it covers" holds any typed text but spaces. Its form stays
-  open, and says to pick the area or clear the text. If that text is the whole name of an area on
-  offer, the area comes first in the list, and Enter picks it.
-- **Cut by cut.** Step with **Next cut** or the arrow keys, or press Play. Each area is a tower of
-  rates, and the lines below show how a cut in one area reaches the others. While a chart that's
-  too wide to fit has the focus, the arrow keys scroll it instead. If anything is given back, that's
-  the last step, and the button before it reads **Give back**. No step shows rounded rates.
-  A printed chart has every area. Those that don't fit across the paper go on below or on further
-  sheets, at the same scale, with the districts' names again.
-- **Final rates.** Pick a district to see where each dollar of its request went, or download all
-  of that as a spreadsheet. While giving back is off, this says how much could be given back.
-  With bill rounding on, that offer also says how much more or less the county would levy, and names
-  each district whose final rate would fall, with that rate now and then.
+**Start with the requests.** Lake Parks requests $3,100,000 from areas that are worth
+$2,040,000,000, so its rate is 1.519. In the chart, each area is a tower of its districts' rates.
+Seven of the eight are over their caps, and Millbrook, at 12.191, is the furthest over.
 
-Rates are shown in mills, which are dollars per $1,000 of assessed value. They're held as whole
-units of 0.001 mill. Revenue is rounded down to a dollar. In any window from 320 pixels wide, each
-figure in a table has its column's heading, or a label of its own.
+**Click Next cut four times.**
 
-## The rules it keeps
+1. Millbrook sheds 2.191 mills. Its two park districts have its lowest priority, so they share the
+   cut in proportion. Shore Parks falls from 2.251 to 0.943, and Lake Parks from 1.519 to 0.636.
+   Five other areas fall with them, and Lakeside is no longer over its cap.
+2. Cedar Flat sheds 1.247. That takes the last 0.636 from Lake Parks, so the other 0.611 comes from
+   the next priority, which is Rural Library and Hill Hospital.
+3. Old Town sheds 0.443, all of it from Shore Parks.
+4. Orchards sheds 0.375, from the library and the hospital. Every area is now within its cap.
 
-Each district has a single rate throughout its territory. That's so by construction: a step holds
-one integer for each district, and an area's total is added up from those.
+**Click See the final rates.** The school and fire districts keep the rates that they asked for, and
+the county levies $38,184,870 of the $47,300,000 that was requested. These four were cut.
 
-**Protected rates.** A district may have one, and it never lifts the district above its requested
-rate. A cut first takes what the area's districts have above their protected rates, lowest priority
-first, so a district counts as exhausted at its protected rate. Only when nothing unprotected is
-left in the area does the same cut go on into protected rates, again lowest priority first. The cap
-always wins. A district is marked if it ends below both its protected rate and its requested rate.
-The mark says "Rounded below" if only bill rounding took it there, and otherwise "Cut below".
+| District | Requested mills | Final mills | Lost to cuts | Levied |
+|-|-:|-:|-:|-:|
+| Rural Library | 0.921 | 0.461 | $1,048,800 | $1,051,080 |
+| Hill Hospital | 1.056 | 0.530 | $373,460 | $376,300 |
+| Shore Parks | 2.251 | 0.500 | $4,587,620 | $1,310,000 |
+| Lake Parks | 1.519 | 0.000 | $3,098,760 | $0 |
 
-**Giving back.** Room goes back only if the county's switch, **Give back unused room**, is on. Rates
-then rise after the last cut, first toward protected rates and then toward requested rates, each
-time from priority 1 down. Each district of a priority that's short, and has no area at its cap,
-asks for all that it's short. Asks that don't fit are trimmed as rates are cut, what's left is
-granted, and that repeats until none of them can ask.
+Click Lake Parks to see where its request went. It lost $1,240 when its rate was rounded down,
+$1,801,320 in the first cut and $1,297,440 in the second.
 
-**Bill rounding.** If the county's second switch, **Round rates for the tax bill**, is on, each rate
-is rounded once, after the cuts and any giving back, to the nearest hundredth of a mill that it can
-have. A half goes up. A district can't have a rate that's above its requested rate, or that puts an
-area over its cap, so then it goes down instead, by at most 0.009. The room that other rates free by
-going down counts. If there's room for only some to go up, those that would otherwise end below
-their protected rates go first, and then the rest, each time from priority 1 down. Within a priority
-the one that's nearest goes first, and of those that tie, the first in the row is the first to give
-way, as in a cut.
+**Try the two switches,** in Districts and rules. The last cut left Cedar Flat 0.375 under its cap.
+Turn on **Give back unused room**, and Lake Parks rises to 0.375, which raises $765,000. Then turn
+on **Round rates for the tax bill**, and its final rate is 0.380.
 
-- Bill rounding never lifts a district above its request, even if that leaves it nothing. So one
-  that was never cut can only go down, as from 5.287 to 5.280, or from 0.009 to 0.000.
-- A protected rate doesn't stop a rate from rounding down, and the district is marked. One that's
-  held at 1.234 is billed at 1.230, even if 1.240 would fit.
+## Using it on your own county
 
-**Ties.** Of areas that are equally far over, the first entered is cut first, and the step names the
-others.
+**New** starts your own county, and **Save a copy** and **Open** keep one in a file. Changes can be
+undone.
 
-**The accounts.** A district's request, less its losses, plus what was given back and its bill
-rounding, is exactly what it levies. "Lost to cuts" is what the cuts took, whether or not any of it
-came back. "Bill rounding" is what rounding for the tax bill gained or lost it, and changes none of
-its other gains or losses.
+- In **Districts and rules**, enter each area's assessed value, and each district's request,
+  territory and any protected rate. Set the county's cap, give an area its own, and drag districts
+  between priorities.
+- In **Cut by cut**, step with **Next cut** or the arrow keys, or press Play. The lines under the
+  towers show how a cut in one area reaches the others. While a chart that's too wide to fit has the
+  focus, the arrow keys scroll it instead.
+- In **Final rates**, pick a district to see where each dollar of its request went, or download all
+  of that as a spreadsheet.
 
-### Proved
+## The rules, and which are proved
 
-These hold for every county. They're about the figures, and not how the page shows them.
+A rule that's listed as proved holds for every county. The proofs are about the figures, and not
+about how the page shows them. A dagger (†) marks a choice that this page made where its brief was
+silent. Those aren't any state's law, so check them against yours.
 
-The rules of cuts and of giving back speak of the rates **before bill rounding**. Rounding can then
-take a rate below its protected rate, or leave room under a cap. With it on, turning on giving back
-can even lower a district's final rate, by using the room that it needed to round up.
+### Rates and cuts
 
-**Cuts** (stated in `law`, and proved in `cuts`, as are the next two lists)
+A rate is held as a whole number of units of 0.001 mill, and revenue is rounded down to a dollar.
+Each district has a single rate throughout its territory, since a step holds just one number for it.
+It also has the same priority everywhere, and priority 1 is cut last.† A district may have a
+protected rate, which never lifts it above its requested rate. One of 0 is the same as none.†
+
+These are proved, of the rates before any bill rounding.
 
 - A district starts at the highest whole rate that raises no more than its request, or at zero if
   it covers no area.
-- Each cut is made for the area that's furthest over its cap, or the first of those that tie, and
-  brings it exactly to that cap.
+- Each cut is made for the area that's furthest over its cap, measured in mills,† and brings it
+  exactly to that cap. Of areas that tie, the first entered is cut first.
 - A cut lowers only that area's districts. It raises no rate, and takes none below zero.
-- No cut takes a district below its protected rate while anything unprotected is left in that area.
-- A cut reaches a district only if it leaves the area's lower priorities with nothing above their
-  protected rates. It goes into the district's own protected rate only if it leaves them at zero.
-- The area's districts of one priority give in proportion, to within less than one unit: first to
-  what each has above its protected rate, and then to what each still has. Those with the largest
-  remainders give the spare units, and the earliest if they tie.
+- A cut first takes what the districts have above their protected rates, lowest priority first. It
+  reaches a district only if it leaves the lower priorities exhausted, with nothing above theirs.
+- The cap always wins. Only when nothing unprotected is left in the area does the same cut go on
+  into protected rates. It goes into a district's only if it leaves the lower priorities at zero.
+- Districts of one priority give in proportion, to within less than one unit: first to what each
+  has above its protected rate, and then to what each still has. Those with the largest remainders
+  give the spare units, and of those that tie, the first in the priority's row gives first.†
 - There are no more cuts than areas, and they leave every area at or below its cap.
 
-**Giving back**
+### Giving back
 
-- With its switch off, no rate rises after the last cut.
+If **Give back unused room** is on, rates rise after the last cut. They rise first toward protected
+rates and then toward requested rates, each time from priority 1 down.
+
+These are proved, again of the rates before any bill rounding.
+
+- With giving back off, no rate rises after the last cut.
 - With it on, giving back comes to an end. It lowers no rate, lifts none past its requested rate,
   and puts no area over its cap.
 - A district that's still short afterward has an area exactly at its cap, and none of that area's
-  room went to a district whose turn came later. How districts of one priority share room is only
-  tested, except that each trim of their asks is proved to be in proportion.
+  room went to a district whose turn came later.
 
-**Bill rounding**
+How one priority shares room is only tested, except that each trim is proved to be in proportion.
+Each district that's short, and has no area at its cap, asks for all that it's short. Asks that
+don't fit are trimmed as rates are cut, what's left is granted, and that repeats until none can ask.
 
-- With its switch off, the final rates are those after the cuts and any giving back.
-- With it on, every final rate is a whole number of hundredths, and less than 0.01 mill from what it
-  was before rounding. No area is over its cap, and no rate is above its requested rate.
+### Bill rounding
+
+If **Round rates for the tax bill** is on, each rate is rounded once, after the cuts and any giving
+back. These are proved.
+
+- With bill rounding off, the final rates are those after the cuts and any giving back.
+- With it on, every final rate is a whole number of hundredths, and at most 0.009 from what it was.
+  No area is over its cap, and no rate is above its requested rate.
 - A rate goes to its nearest hundredth, and a half goes up. It goes down instead only if going up
-  would pass its requested rate, or put one of its areas over its cap, given the others' final
-  rates. Who goes up when there's room for only some is only tested.
+  would pass its requested rate, or put one of its areas over its cap. That's judged by the others'
+  final rates, so the room that they free by going down counts.
 
-**The accounts** (`accounts` and `books`)
+So a district that was never cut can only go down, as from 5.287 to 5.280, or even from 0.009 to
+nothing. A protected rate doesn't stop that: one that's held at 1.234 is billed at 1.230, even if
+1.240 would fit. Rounding can leave room under a cap. And turning on giving back can lower a
+district's final rate, by using the room that it needed to round up.
 
-- No district levies more than it requested, or is given back more than the cuts took.
+These are only tested.
+
+- If there's room for only some to go up, those that would otherwise end below their protected rates
+  go first, and then the rest, each time from priority 1 down. Within a priority the nearest goes
+  first, and of those that tie, the first in the row is the first to give way, as in a cut.
+- Turning bill rounding on changes no cut, nothing that's given back, and no other gain or loss. So
+  the rates before rounding are those with it off.
+
+### The accounts
+
+These are proved.
+
 - A district's request, less its losses, plus what was given back and its bill rounding, is exactly
-  what it levies. The county's totals add up in the same way. A district with no territory loses its
-  whole request.
-- Every cut that lowered a district's rate is listed once, with what it took, and those add up to
-  its "Lost to cuts". So do its losses by cut in the spreadsheet.
+  what it levies. The county's totals add up in the same way.
+- No district levies more than it requested, or is given back more than the cuts took. One with no
+  territory loses its whole request.
+- "Lost to cuts" is what the cuts took, whether or not any of it came back. Every cut that lowered a
+  district's rate is listed once, with what it took, and those add up to that figure. So do its
+  losses by cut in the spreadsheet.
 - The part of a loss that fell in other areas is the fall in the rate times their value, and is
   never more than the loss.
 - "Bill rounding" is what a district's final rate raises, less what its rate raised before rounding.
-- Giving back is offered just when it's off and would give back a dollar or more. The offer's sum,
-  and its change in what the county levies, are those of the same county with the switch on. It
-  lists just the districts whose final rates would then be lower, with both rates.
+- Giving back is offered just when it's off and would give back a dollar or more. The offer's sum is
+  from before bill rounding, since that's when room goes back.† That sum, and the change in what the
+  county would levy, are those of the same county with giving back on. The offer lists just the
+  districts whose final rates would then be lower, with both rates.
 
-**The explanations** (`accounts`, `effects`, `protection`, `rises` and `rounding`)
+The page tells that change and those districts only while bill rounding is on. It's only tested that
+with it off, the county gains just the sum on offer, so there's no more to tell.
+
+### The explanations
+
+These are proved.
 
 - The reason for a loss is true: the area had no lower priority, or its lower priorities were all
   left at zero, or they kept something but nothing above their protected rates.
 - A protection "gave way" in just the cuts that took some of it. It "held" in just those that got as
   far as its district, and left it the protected part of its rate and no more.
 - A district is marked exactly when its final rate is below both its protected and requested rates.
-- The room that later cuts left a district is the most that it could take back, before rounding,
-  without passing its requested rate or a cap.
+  The mark is "Rounded below" if only bill rounding took it there, and otherwise "Cut below".
+- The room that later cuts left a district is the most that it could take back, before bill
+  rounding,† without passing its requested rate or a cap.
 - A cut's step names the areas that tied with its own, and no others. It lists each priority that
   the cut reached, with the area's districts that have it. What they give adds up to what the area
   had to shed, and their dollars agree with their accounts.
@@ -147,72 +176,65 @@ can even lower a district's final rate, by using the room that it needed to roun
   each fell and whether it's still over its cap.
 - The Giving back step lists just the districts and areas that rose, and by how much. A district
   that's said to have stopped at its requested rate has that rate. For any other, the area that's
-  named is one of its own, and exactly at its cap before rounding. That it was the first to fill is
-  only tested.
+  named is one of its own, and exactly at its cap before bill rounding.
 - When a request or an area's cap is said to keep a rate from rounding up, it does.
 
-**Changing a county** (`edits`, `entry` and `county_file`)
+It's only tested that the area that's said to have stopped a district is the first of its areas to
+fill, and of those that filled together, the first entered.†
+
+### Changing a county
 
 A county is *sound* if it's within the limits below, no two of its areas or of its districts share
-an id or a name, no name is blank, and districts cover only areas that are listed.
+an id or a name, no name is blank, and districts cover only areas that are listed. These are proved.
 
 - Every edit keeps a county sound, and changes only what was edited. Deleting an area also takes it
   out of its districts' territories. Nothing changes order but a dragged district, which goes where
   it was dropped.
 - A form replaces or deletes an area, a district or the county's name and cap only if that's still
-  as the form first showed it.
-- A form that's up to date is saved exactly when the county has room, the name is free, the figures
-  can be read and are in range, and a district has an area, with none typed but not picked. The
-  county then holds what was read. That the form passes on what's been typed is only tested.
+  as the form first showed it, which it may not be if another tab has changed it.
+- A form that's up to date is saved exactly when the county has room, the name is free, and the
+  figures can be read and are in range. A district also needs an area, and no text but spaces left
+  in "Areas it covers". The county then holds what was read.
 - A file opens only if it's sound, and a saved copy of any county opens again unchanged.
 
-Nothing overflows or panics in reading what's typed, making an edit, checking a file's county, or
-working out the cuts and the figures above. That doesn't cover drawing, or reading a file's text.
+These are only tested. The proofs above take the reading of names and figures on trust.
 
-### Checked as it runs
+- A form passes on what's been typed, and its buttons make the right edits. One that's refused stays
+  open, and points out one problem at a time, from the top.† For text in "Areas it covers", it says
+  to pick the area or clear the text.
+- If that text is the whole name of an area on offer, the area comes first in the list, and Enter
+  picks it.
+- A typed amount or rate is read as the right number, or refused. In an amount a comma only
+  separates thousands, so 1,250m is $1,250,000,000.†
+- A name of only spaces is blank. Two names are the same if they differ only in case, in spaces at
+  their ends, or in how an accent was typed.†
+- **Open** refuses a blank or repeated name, as the forms do.† It once took them, so a county that
+  a browser already holds has such names numbered, as in "North 2". It also refuses a field that it
+  doesn't know, and a number that's written with a point.†
 
-- That a screen only asks for a cut, a district or a rate that's in range.
-- That a county which is made anywhere else is sound, as the examples are.
+### Everything else
 
-### Only tested
+It's proved that nothing overflows or panics in reading what's typed, making an edit, checking a
+file's county, or working out the figures above. That doesn't cover drawing, or reading a file's
+text. The page checks as it runs that a screen only asks for a cut, a district or a rate that's in
+range, and that a county which is made anywhere else is sound, as the examples are.
 
-- All that the page draws and says. The proofs stop at the figures, and don't cover the words
-  around them, which cell they go in, or the chart's own arithmetic. Page tests read these back,
-  and compare them with counties that were worked by hand. They measure a printed chart, but how it
-  breaks into sheets was only tried by hand. Of a label in a narrow table, they check its words and
-  the room for it.
-- That with bill rounding off, giving back adds just the sum on offer, so there's no more to tell.
-- That turning bill rounding on changes no cut, nothing that's given back, and no other gain or
-  loss. So it's tested, and not proved, that the rates before rounding are those with it off.
-- Whether a typed amount or rate can be read, and as which number, and which names count as blank
-  or the same. The proofs about forms and files take those answers on trust.
-- That the forms' buttons make the right edits, and which area Enter picks. Undo, storage, opening
-  and downloading files, refusing a misspelled field, the spreadsheet's layout, and mending the
-  names in an old save. That a save outlasts a killed browser was only tried by hand.
+All that the page draws and says is only tested: the words around the figures, which cell they go
+in, the chart's own arithmetic and the spreadsheet's layout. So are Undo, storage, opening and
+downloading files, and these rules.
 
-The cuts, giving back and bill rounding are also compared with slow, plain models on generated
-counties, and the largest figures are read back from the page, since no proof covers the JavaScript
-that it's built into.
+- If anything is given back, that's the last step, and the button before it reads **Give back**. No
+  step shows rounded rates.
+- A printed chart has every area. Those that don't fit across the paper go on below or on further
+  sheets, at the same scale, with the districts' names again. The tests measure it, but how it
+  breaks into sheets was only tried by hand.
+- In any window from 320 pixels wide, each figure in a table has its column's heading, or a label of
+  its own. Of a label, the tests check its words and the room for it.
 
-## Where the brief was silent
-
-These are this page's choices, and not any state's law. Check them against yours.
-
-- Priority 1 is cut last. A district has the same priority everywhere.
-- "Furthest over" is measured in mills.
-- When a cut doesn't divide evenly, the districts with the largest remainders give the spare units.
-  Of those that tie, the one that's first in its priority's row gives first.
-- A protected rate of 0 is the same as none.
-- If several of a district's areas end at their caps, the one that's said to have stopped it is the
-  first to fill, and of those that filled together, the first entered.
-- What could be given back, and the room that later cuts left a district, are told as they stand
-  before bill rounding, since that's when room goes back. The rest of the offer is from after it.
-- Two names are the same if they differ only in case, in spaces at their ends, or in how an accent
-  was typed. **Open** refuses a file with a blank or repeated name, as the forms do. It once took
-  them, so a county that a browser already holds has such names numbered, as in "North 2".
-- **Open** also refuses a field that it doesn't know, and a number that's written with a point.
-- In a typed amount a comma only separates thousands, so 1,250m is $1,250,000,000.
-- A form points out one problem at a time, from the top.
+The tests read the page back, and compare it with counties that were worked by hand. They compare
+the cuts, giving back and bill rounding with slow, plain models on generated counties. They also
+read back the largest figures, since no proof covers the JavaScript that the page is built into.
+That a save outlasts a killed browser was only tried by hand.
 
 ## Limits
 
@@ -234,10 +256,30 @@ These are this page's choices, and not any state's law. Check them against yours
 
 ## The code
 
-It's all in `site/src`. The rules have no vars or views: read `county`, `law`, `cuts`, `ladder`,
-`shares`, `giving_back`, `rounding`, `accounts`, `books`, `effects`, `protection` and `rises`, in
-that order, and then `edits`, `entry` and `county_file` for how a county changes. `workspace`,
-`playback` and `navigation` hold the state, and `app` draws the three screens.
+It's all in `site/src`. A module's tests and styles lie beside it, under its name. The rules have no
+vars or views, and are best read in this order.
+
+1. `county` is what an analyst enters, and `law` states the rules for the claims.
+2. `cuts` makes a county's `Schedule`, whose methods name its rates, cuts and steps. It uses
+   `ladder` and `shares` to divide a cut, and then `giving_back` and `bill_rounding`.
+3. `accounts` has each district's gains and losses, `books` the county's totals, and `offers` what
+   giving back would do.
+4. `effects`, `protection` and `rises` work out what the explanations tell.
+5. `edits`, `entry` and `county_file` change a county, read the forms, and save it.
+
+`law`, `effects_law`, the other spec functions and the tests' slow models look like copies of the
+code on purpose. Keep them apart from it, so that one slip can't change both.
+
+`workspace`, `playback` and `navigation` hold the state, and `app` draws the three screens.
+
+- `county_screen` has the panels. Their forms are made of `forms`, which also saves them all.
+- `cuts_screen` has `story` and `chart`. The chart, or its `printout`, draws a step's scene
+  (`scenes`) in a `strip` of `towers`, with a `territory` for each district, clipped by `columns`.
+- `results_screen` has `rate_table`, whose figures are listed in `rate_figures`, and `offer_note`
+  and `explanation`, with its `ledger`. `worksheet` writes the spreadsheet.
+
+The tests of `undo`, `limits` and `walkthrough`, which follows the example above, span the whole
+page. `fixtures` and `browsing` have the counties and helpers that the tests share.
 
 The page uses Stet's look, data tables, sortable board, undo, dialogs, tabs, toasts, tooltips,
 shortcuts, multi-select, file button and icons. These parts were left:
