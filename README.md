@@ -256,8 +256,8 @@ That a save outlasts a killed browser was only tried by hand.
 
 ## The code
 
-It's all in `site/src`. A module's tests and styles lie beside it, under its name. The rules have no
-vars or views, and are best read in this order.
+It's all in `site/src`, apart from the shared styles in `site/style.css`. A module's tests and its
+own styles lie beside it. The rules have no vars or views, and are best read in this order.
 
 1. `county` is what an analyst enters, and `law` states the rules for the claims.
 2. `cuts` makes a county's `Schedule`, whose methods name its rates, cuts and steps. It uses
